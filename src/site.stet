@@ -1,0 +1,56 @@
+// The elevator and the train, as they are at the start of the day. Nothing here changes later.
+
+pub const seconds_per_day = 86_400
+
+// The upper bound only keeps sums far from overflow. It's a billion tonnes.
+pub type Kg = Int where 0 <= it <= 1_000_000_000_000
+pub type PositiveKg = Int where 1 <= it <= 1_000_000_000_000
+pub type Seconds = Int where 0 <= it <= seconds_per_day
+pub type PositiveSeconds = Int where 1 <= it <= seconds_per_day
+
+pub type CropId = index of Site.crops
+pub type BinId = index of Site.bins
+pub type ConveyorId = index of Site.conveyors
+pub type SpoutId = index of Site.spouts
+pub type CarId = index of Site.cars
+
+pub data Site {
+  crops: List<Text>,
+  bins: List<Bin>,
+  conveyors: List<Conveyor>,
+  spouts: List<Spout>,
+  cars: List<Car>,
+}
+
+// Somewhere that a bin or a conveyor can send grain.
+pub type Inlet = conveyor(ConveyorId) | spout(SpoutId)
+
+// What a gate's maker promises. A real gate is somewhat slower to pour and quicker to close.
+pub data GateRating { kg_per_second: PositiveKg, close_seconds: Seconds }
+
+pub data Bin {
+  name: Text,
+  crop: CropId,
+  kg: Kg,  // Only the simulator may read this. The crews find out that a bin is dry by opening it.
+  gate: GateRating,
+  feeds: List<Inlet>,
+}
+
+// A belt or a lift.
+pub data Conveyor {
+  name: Text,
+  transit_seconds: PositiveSeconds,
+  start_seconds: PositiveSeconds,  // The longest that a working motor takes to reach its speed.
+  feeds: List<Inlet>,
+}
+
+// A loading point, with a track scale under it.
+pub data Spout { name: Text, spot_seconds: Seconds }
+
+pub data Car { name: Text, crop: CropId, target_kg: PositiveKg, limit_kg: Kg, tolerance_kg: Kg }
+
+// One way for grain to get from a bin to a spout. The conveyors are in the order that it rides
+// them.
+pub data Route { bin: BinId, conveyors: List<ConveyorId>, spout: SpoutId }
+
+pub fn Car.is_full(self, loaded_kg: Int) -> Bool { loaded_kg >= @target_kg - @tolerance_kg }

@@ -1,0 +1,111 @@
+// Reads a site from JSON, and turns the names in it into ids.
+import json { Json }
+import ./site {
+  Bin, Car, Conveyor, ConveyorId, CropId, GateRating, Inlet, Kg, PositiveKg, PositiveSeconds,
+  Seconds, Site, Spout, SpoutId,
+}
+
+pub data Invalid { reason: Text }
+
+type Name = Text where is_printable(it), "must be printable, and not blank"
+
+fn is_printable(name: Str) -> Bool {
+  not name.is_blank() and not name.chars.any(c => c.is_unsafe_to_print())
+}
+
+data SiteFile is Json {
+  bins: List<BinEntry>,
+  conveyors: List<ConveyorEntry>,
+  spouts: List<SpoutEntry>,
+  cars: List<CarEntry>,
+}
+
+data BinEntry {
+  name: Name,
+  crop: Name,
+  kg: Kg,
+  gate_kg_per_second: PositiveKg,
+  gate_close_seconds: Seconds = 4,
+  feeds: List<Name>,
+}
+
+data ConveyorEntry {
+  name: Name,
+  transit_seconds: PositiveSeconds,
+  start_seconds: PositiveSeconds = 10,
+  feeds: List<Name>,
+}
+
+data SpoutEntry { name: Name, spot_seconds: Seconds = 90 }
+
+data CarEntry {
+  name: Name,
+  crop: Name,
+  target_kg: PositiveKg,
+  limit_kg: Kg,
+  tolerance_kg: Kg = 100,
+}
+  where target_kg <= limit_kg, "has a target_kg above its limit_kg",
+    tolerance_kg < target_kg, "needs a tolerance_kg below its target_kg"
+
+pub fn parse(source: [u8]) -> Site fails Invalid {
+  file = json.decode_strict<SiteFile>(source) catch e { fail Invalid { reason: "{e}" } }
+  check_unique(file.cars.map(car => car.name))
+  check_unique(
+    file.bins.map(bin => bin.name)
+      + file.conveyors.map(conveyor => conveyor.name)
+      + file.spouts.map(spout => spout.name)
+  )
+
+  var inlets = Map<Text, Inlet>(), crops = List<Text>()
+  for at, conveyor in file.conveyors { inlets[conveyor.name] = :conveyor(ConveyorId(at)) }
+  for at, spout in file.spouts { inlets[spout.name] = :spout(SpoutId(at)) }
+
+  bins = file.bins.map(bin => Bin {
+    name: bin.name,
+    crop: crop_id(edit crops, bin.crop),
+    kg: bin.kg,
+    gate: GateRating {
+      kg_per_second: bin.gate_kg_per_second,
+      close_seconds: bin.gate_close_seconds,
+    },
+    feeds: find_inlets(inlets, bin.name, bin.feeds),
+  })
+
+  conveyors = file.conveyors.map(conveyor => Conveyor {
+    name: conveyor.name,
+    transit_seconds: conveyor.transit_seconds,
+    start_seconds: conveyor.start_seconds,
+    feeds: find_inlets(inlets, conveyor.name, conveyor.feeds),
+  })
+
+  spouts = file.spouts.map(spout => Spout { name: spout.name, spot_seconds: spout.spot_seconds })
+  cars = file.cars.map(car => Car {
+    name: car.name,
+    crop: crop_id(edit crops, car.crop),
+    target_kg: car.target_kg,
+    limit_kg: car.limit_kg,
+    tolerance_kg: car.tolerance_kg,
+  })
+
+  Site { crops, bins, conveyors, spouts, cars }
+}
+
+fn check_unique(names: [Name]) {
+  var seen = Set<Text>()
+  for name in names {
+    if not seen.add(name) { fail Invalid { reason: "the name {name} is used twice" } }
+  }
+}
+
+// Adds the crop to the list if it's new.
+fn crop_id(edit crops: List<Text>, name: Str) -> CropId {
+  if crops.find_where(crop => crop == name) is some(at) { return CropId(at) }
+  crops.push(name)
+  CropId(crops.size - 1)
+}
+
+fn find_inlets(inlets: Map<Text, Inlet>, feeder: Str, names: [Name]) -> List<Inlet> {
+  names.map(name => inlets.get(name)
+    else fail Invalid { reason: "{feeder} feeds {name}, which isn't a conveyor or a spout" })
+}

@@ -1,0 +1,39 @@
+const sample = `
+  {
+    "bins": [{"name": "W", "crop": "wheat", "kg": 9000, "gate_kg_per_second": 50, "feeds": ["leg"]}],
+    "conveyors": [{"name": "leg", "transit_seconds": 20, "feeds": ["east"]}],
+    "spouts": [{"name": "east"}],
+    "cars": [
+      {"name": "c1", "crop": "oats", "target_kg": 5000, "limit_kg": 5500},
+      {"name": "c2", "crop": "wheat", "target_kg": 4000, "limit_kg": 4000}
+    ]
+  }
+  `
+
+test "names become ids" {
+  parsed = parse(sample)
+  expect parsed.crops == ["wheat", "oats"]
+  expect parsed.bins[0].feeds == [:conveyor(ConveyorId(0))]
+  expect parsed.conveyors[0].feeds == [:spout(SpoutId(0))]
+  expect parsed.cars.map(car => Int(car.crop)) == [1, 0]
+}
+
+// Returns why the sample is refused once `from` is changed to `to`.
+fn refusal(from: Str, to: Str) -> Text {
+  _ = parse(sample.replace(from, to)) catch e { return e.reason }
+  "accepted"
+}
+
+test refusal {
+  `["leg"]`, `["lag"]`                   => "W feeds lag, which isn't a conveyor or a spout"
+  `["east"]`, `["W"]`                    => "leg feeds W, which isn't a conveyor or a spout"
+  `"W"`, `"east"`                        => "the name east is used twice"
+  `"c2"`, `"c1"`                         => "the name c1 is used twice"
+  `"c2"`, `"c\n2"`                       => `"cars[1].name": must be printable, and not blank`
+  "5500", "4999"                         => `"cars[0]": has a target_kg above its limit_kg`
+  "5000", "100"                          => `"cars[0]": needs a tolerance_kg below its target_kg`
+  "9000", "-1"                           => `"bins[0].kg": must be 0 to 1000000000000`
+  ": 20", ": 0"                          => `"conveyors[0].transit_seconds": must be 1 to 86400`
+  `"east"}`, `"east", "spot_second": 1}` =>
+    `"spouts[0]": line 4: spot_second isn't allowed here. Did you mean spot_seconds?`
+}
