@@ -1,0 +1,51 @@
+// A simulated bin, with its gate and the weigher under it.
+import random
+import /src/readings { GateState }
+import /src/site { Bin, GateRating }
+
+pub type Gate {
+  pub readonly left_kg: Int,
+  pub readonly drawn_kg: Int = 0,
+  pub readonly rating: GateRating,
+  pub readonly is_open: Bool = false,
+  pub readonly closing_seconds: Int = 0,  // How much longer it runs on after being told to close.
+  usual_kg: Int,                          // Its real flow in a second, which no crew is told.
+  lag_seconds: Int,                       // Its real time to close, likewise.
+  rng: random.Rng,
+}
+  claim @left_kg >= 0 and 1 <= @usual_kg <= @rating.kg_per_second
+  claim 0 <= @closing_seconds <= @lag_seconds <= @rating.close_seconds
+
+pub fn Gate.new(bin: Bin, take rng: random.Rng) -> Gate {
+  rating = bin.gate
+  usual_kg = (rating.kg_per_second * rng.between(75, 95)).ceil_div(100)
+  lag_seconds = rng.between(rating.close_seconds.ceil_div(3), rating.close_seconds)
+  Gate { left_kg: bin.kg, rating, usual_kg, lag_seconds, rng }
+}
+
+pub fn Gate.state(self) -> GateState {
+  if @is_open { :open } else if @closing_seconds > 0 { :closing } else { :shut }
+}
+
+pub fn Gate.open(edit self) { @is_open = true }
+
+pub fn Gate.close(edit self) {
+  if @is_open { @closing_seconds = @lag_seconds }
+  @is_open = false
+}
+
+// Lets one second pass, and returns the kilograms that came through.
+pub fn Gate.tick(edit self) -> Int {
+  claim 0 <= result <= @rating.kg_per_second
+  claim @drawn_kg == old @drawn_kg + result and @left_kg == old @left_kg - result
+  claim if (old self).state() is :shut { result == 0 }
+
+  if @state() is :shut { return 0 }
+  if not @is_open { @closing_seconds -= 1 }
+  jitter = @usual_kg / 20
+  flow = @rng.between(@usual_kg - jitter, min(@usual_kg + jitter, @rating.kg_per_second))
+  kg = min(flow, @left_kg)
+  @left_kg -= kg
+  @drawn_kg += kg
+  kg
+}

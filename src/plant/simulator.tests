@@ -1,0 +1,68 @@
+import /src/site_file
+
+const line = `
+  {
+    "bins": [{"name": "W", "crop": "wheat", "kg": 900, "gate_kg_per_second": 50, "feeds": ["a"]}],
+    "conveyors": [
+      {"name": "a", "transit_seconds": 5, "feeds": ["b"]},
+      {"name": "b", "transit_seconds": 7, "feeds": ["east"]}
+    ],
+    "spouts": [{"name": "east", "spot_seconds": 20}, {"name": "west"}],
+    "cars": [{"name": "c1", "crop": "wheat", "target_kg": 500, "limit_kg": 500}]
+  }
+  `
+
+const route = Route { bin: BinId(0), conveyors: [ConveyorId(0), ConveyorId(1)], spout: SpoutId(0) }
+
+fn Simulator.run_for(edit self, seconds: Int) -> Reading {
+  for _ in 0..seconds { @tick() }
+  @read(route)
+}
+
+// A plant whose route is running, with the car in place and the spout aimed at it.
+fn running_plant(text: Str, seed: Int) -> Simulator {
+  var plant = Simulator.new(site_file.parse(text), seed)
+  plant.line_up(route)
+  plant.spot_car(route.spout, CarId(0))
+  plant.aim(route.spout, :car)
+  for conveyor in route.conveyors { plant.start(conveyor) }
+  _ = plant.run_for(20)
+  plant
+}
+
+test "grain reaches the car after the belts' transit times" (seed: Int) {
+  var plant = running_plant(line, seed)
+  plant.open_gate(route.bin)
+  first_kg = plant.run_for(1).drawn_kg
+  expect 35 <= first_kg <= 50
+  expect plant.run_for(11).car_kg == 0
+  expect plant.run_for(1).car_kg == first_kg
+}
+
+test "a gate runs on after it's closed, but no longer than it's rated to" (seed: Int) {
+  var plant = running_plant(line, seed)
+  plant.open_gate(route.bin)
+  at_close = plant.run_for(3)
+  plant.close_gate(route.bin)
+  shut = plant.run_for(4)
+  expect shut.gate is :shut and shut.drawn_kg > at_close.drawn_kg
+  expect plant.run_for(12).car_kg == shut.drawn_kg
+}
+
+test "a gate that's left open empties the bin, whatever the car's limit" {
+  var plant = running_plant(line, 1)
+  plant.open_gate(route.bin)
+  expect plant.run_for(100).car_kg == 900
+}
+
+test "a stopped belt keeps what lands on it, and a spout with no car sends it to the flush bin" {
+  var plant = running_plant(line, 1)
+  plant.stop(ConveyorId(1))
+  plant.open_gate(route.bin)
+  expect plant.run_for(100).belts.map(belt => belt.held_kg) == [0, 900]
+
+  plant.spot_car(SpoutId(1), CarId(0))
+  plant.start(ConveyorId(1))
+  expect not plant.run_for(1).belts[1].is_running
+  expect plant.run_for(20) is Reading { car: none, flushed_kg: 900, .. }
+}
