@@ -54,3 +54,9 @@ pub data Car { name: Text, crop: CropId, target_kg: PositiveKg, limit_kg: Kg, to
 pub data Route { bin: BinId, conveyors: List<ConveyorId>, spout: SpoutId }
 
 pub fn Car.is_full(self, loaded_kg: Int) -> Bool { loaded_kg >= @target_kg - @tolerance_kg }
+
+pub fn Site.route_name(self, route: Route) -> Text {
+  var name = copy @bins[route.bin].name
+  for conveyor in route.conveyors { name += " > {@conveyors[conveyor].name}" }
+  name + " > {@spouts[route.spout].name}"
+}

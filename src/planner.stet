@@ -1,0 +1,119 @@
+// Chooses routes that can run together, from the equipment that's free.
+import graph
+import ./site { BinId, CarId, ConveyorId, Inlet, Route, Site, SpoutId, seconds_per_day }
+
+// A car, and the route that's to fill it.
+pub data Job { car: CarId, route: Route }
+
+// A car that needs grain.
+pub data Want {
+  car: CarId,
+  loaded_kg: Int = 0,
+  spout: SpoutId? = none,  // Where it's standing now.
+  bins: List<BinId>,       // The bins that it may be filled from.
+}
+
+// Something that only one job can have at a time.
+pub type Piece = car(CarId) | bin(BinId) | conveyor(ConveyorId) | spout(SpoutId)
+
+pub fn Job.pieces(self) -> List<Piece> {
+  [Piece.car(@car), :bin(@route.bin), :spout(@route.spout)]
+    + @route.conveyors.map(conveyor => Piece.conveyor(conveyor))
+}
+
+// Gives out one job after another, until no more fit. Part-loaded cars come first, and then
+// whichever would be done soonest. A tie goes to the earlier of `wants`.
+pub fn plan(site: Site, wants: [Want], take unavailable: Set<Piece>) -> List<Job> {
+  var jobs = List<Job>()
+  loop {
+    web = Web.new(site, wants, unavailable)
+    offers = wants.filter_map(want => web.quickest(site, want))
+    best = offers.min_by(offer => (offer.is_new_car, offer.seconds)) else return jobs
+    unavailable.extend(best.job.pieces())
+    jobs.push(best.job)
+  }
+}
+
+data Offer { job: Job, is_new_car: Bool, seconds: Int }
+
+// The free pieces as a network, in which a job is a path from a car through its bin and conveyors
+// to a spout. Piece number n is edge number n, from the node entry(n) to the node exit(n). The
+// edges after those join the pieces up.
+type Web { pieces: List<Piece>, numbers: Map<Piece, Int>, network: graph.Network }
+
+const sink = 0
+
+fn entry(number: Int) -> Int { 2 * number + 1 }
+fn exit(number: Int) -> Int { 2 * number + 2 }
+
+fn Web.new(site: Site, wants: [Want], unavailable: Set<Piece>) -> Web {
+  var links = Map<Piece, List<Piece>>()
+  for want in wants { links[:car(want.car)] = want.bins.map(bin => Piece.bin(bin)) }
+  for id: BinId, bin in site.bins { links[:bin(id)] = as_pieces(bin.feeds) }
+  for id: ConveyorId, conveyor in site.conveyors {
+    links[:conveyor(id)] = as_pieces(conveyor.feeds)
+  }
+
+  for id: SpoutId, _ in site.spouts { links[:spout(id)] = [] }
+
+  pieces = links.keys().filter(piece => not unavailable.has(piece))
+  var numbers = Map<Piece, Int>(), edges = List<(Int, Int)>()
+  for number, piece in pieces {
+    numbers[piece] = number
+    edges.push((entry(number), exit(number)))
+  }
+
+  for number, piece in pieces {
+    if piece is :spout(_) { edges.push((exit(number), sink)) }
+    for next in links[piece] {
+      if numbers.get(next) is some(to) { edges.push((exit(number), entry(to))) }
+    }
+  }
+
+  network =
+    graph.Network.from_edges(entry(pieces.size), edges) else panic("each edge has its nodes")
+  Web { pieces, numbers, network }
+}
+
+fn as_pieces(inlets: [Inlet]) -> List<Piece> {
+  inlets.map(inlet => match inlet {
+    :conveyor(id) => Piece.conveyor(id)
+    :spout(id) => Piece.spout(id)
+  })
+}
+
+// A cost for each edge, given one for each piece.
+fn Web.costs(self, seconds: fn(Piece) -> Int) -> List<u32> {
+  var costs = @pieces.map(piece => u32(seconds(piece)))
+  costs.grow_to(@network.edge_count, 0)
+  costs
+}
+
+fn Web.quickest(self, site: Site, want: Want) -> Offer? {
+  from = entry(try @numbers.get(:car(want.car)))
+  path = try @network.shortest_path(from, sink, @costs(piece => seconds_for(site, want, piece)))
+  Offer { job: @job_along(path.edges), is_new_car: want.loaded_kg == 0, seconds: path.cost }
+}
+
+fn Web.job_along(self, edges: [u32]) -> Job {
+  pieces = edges.filter_map(edge => @pieces.get(edge))
+  ([:car(car), :bin(bin), ..], some(:spout(spout))) = (pieces, pieces.last()) else {
+    panic("a path goes from a car and its bin to a spout")
+  }
+
+  conveyors = pieces.filter_map(piece => if piece is :conveyor(id) { id } else { none })
+  Job { car, route: Route { bin, conveyors, spout } }
+}
+
+// Roughly how long a piece adds to this car's job.
+fn seconds_for(site: Site, want: Want, piece: Piece) -> Int {
+  match piece {
+    :car(_) => 0
+    :bin(id) => {
+      missing_kg = site.cars[want.car].target_kg - want.loaded_kg
+      min(missing_kg.ceil_div(site.bins[id].gate.kg_per_second), seconds_per_day)
+    }
+    :conveyor(id) => site.conveyors[id].start_seconds + site.conveyors[id].transit_seconds
+    :spout(id) => if want.spout == id { 0 } else { site.spouts[id].spot_seconds }
+  }
+}
