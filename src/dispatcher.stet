@@ -1,0 +1,129 @@
+// Hands out jobs, and remembers what came of them. This is the state that the crews share.
+import ./cutoff { Afterflow }
+import ./ledger { Ledger }
+import ./planner { Job, Piece, Want }
+import ./readings { Reading }
+import ./site { BinId, CarId, Route, Site, SpoutId }
+
+pub shared port Dispatch = Dispatcher {
+  hand_out_jobs,
+  is_idle,
+  job_for,
+  afterflow_on,
+  finish,
+  snapshot,
+}
+
+// Why a job ended.
+pub type Outcome = full | bin_dry | no_room
+
+pub type Dispatcher {
+  site: Site,
+  pub readonly ledger: Ledger,
+  jobs: List<Job> = [],
+  afterflows: Map<Route, Afterflow> = Map(),
+  cars_at: List<CarId?>,  // by spout
+  // Equipment that's no more use today, such as a dry bin.
+  retired: Set<Piece> = Set(),
+  // The room that's left in each car that some gate was too coarse to finish.
+  tight_room_kg: Map<CarId, Int> = Map(),
+  // Whether anything has changed since the last plan.
+  has_news: Bool = true,
+}
+  // Jobs that run at the same time share nothing.
+  claim every i in 0..@jobs.size {
+    every j in 0..@jobs.size { i == j or are_apart(@jobs[i], @jobs[j]) }
+  }
+
+fn are_apart(a: Job, b: Job) -> Bool {
+  a.car != b.car
+    and a.route.bin != b.route.bin
+    and a.route.spout != b.route.spout
+    and not a.route.conveyors.any(conveyor => b.route.conveyors.has(conveyor))
+}
+
+pub fn Dispatcher.new(site: Site) -> Dispatcher {
+  Dispatcher { site, ledger: Ledger.new(site), cars_at: site.spouts.map(_ => none) }
+}
+
+pub fn Dispatcher.snapshot(self) -> Dispatcher { self }
+pub fn Dispatcher.is_idle(self) -> Bool { @jobs.is_empty() }
+
+pub fn Dispatcher.job_for(self, spout: SpoutId) -> Job? {
+  @jobs.first_where(job => job.route.spout == spout)
+}
+
+pub fn Dispatcher.afterflow_on(self, route: Route) -> Afterflow {
+  @afterflows.get(route) else Afterflow.new(@site.bins[route.bin].gate)
+}
+
+// Starts as many jobs as fit beside those that are running.
+pub fn Dispatcher.hand_out_jobs(edit self) {
+  if not replace(edit @has_news, false) { return }
+  var unavailable = copy @retired
+  for job in @jobs { unavailable.extend(job.pieces()) }
+  for job in planner.plan(@site, @wants(), unavailable) { @assign(job) }
+}
+
+fn Dispatcher.assign(edit self, job: Job) {
+  if not @jobs.all(other => are_apart(job, other)) { panic("the planner shared out a piece twice") }
+  @jobs.push(job)
+  for edit car in @cars_at {
+    if car == job.car { car = none }
+  }
+
+  @cars_at[Int(job.route.spout)] = job.car
+}
+
+// The cars that are worth planning for, in the train's order. Of the cars that no crew has touched,
+// only the first few of each crop could get a spout, so the rest are left out.
+fn Dispatcher.wants(self) -> List<Want> {
+  var wants = List<Want>(), queued = List.filled(@site.crops.size, 0)
+  for id: CarId, car in @site.cars {
+    loaded_kg = @ledger.loaded_kg(id)
+    if car.is_full(loaded_kg) or @jobs.any(job => job.car == id) { continue }
+    spout = @cars_at.find(id).map(at => SpoutId(at))
+    if loaded_kg == 0 and spout is none and not @tight_room_kg.has(id) {
+      queued[Int(car.crop)] += 1
+      if queued[Int(car.crop)] > @site.spouts.size - @jobs.size { continue }
+    }
+
+    bins = @bins_for(id)
+    if not bins.is_empty() { wants.push(Want { car: id, loaded_kg, spout, bins }) }
+  }
+
+  wants
+}
+
+// The bins that have this car's crop, and a gate that's fine enough for the room that's left in it.
+fn Dispatcher.bins_for(self, car: CarId) -> List<BinId> {
+  room_kg = @tight_room_kg.get(car)
+  var bins = List<BinId>()
+  for id: BinId, bin in @site.bins {
+    if bin.crop != @site.cars[car].crop or @retired.has(:bin(id)) { continue }
+    if room_kg is some(kg) and cutoff.worst_case_kg(bin.gate) > kg { continue }
+    bins.push(id)
+  }
+
+  bins
+}
+
+// Takes back a job's equipment, once its gate is shut and its conveyors are stopped.
+pub fn Dispatcher.finish(
+  edit self,
+  job: Job,
+  outcome: Outcome,
+  last: Reading,
+  afterflow: Afterflow,
+) {
+  @ledger.record(job, last)
+  @afterflows[job.route] = afterflow
+  match outcome {
+    :full => {}
+    :bin_dry => @retired.add(:bin(job.route.bin))
+    :no_room => @tight_room_kg[job.car] = cutoff.room_kg(@site.cars[job.car], last)
+  }
+
+  @jobs.retain(other => other != job)
+  @has_news = true
+}

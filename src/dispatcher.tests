@@ -1,0 +1,63 @@
+import ./site_file
+
+// The bins drop straight into the spout. W1's gate is the faster, and W2's is the finer.
+const one_spout = `
+  {
+    "bins": [
+      {"name": "W1", "crop": "wheat", "kg": 1, "gate_kg_per_second": 100, "feeds": ["east"]},
+      {"name": "W2", "crop": "wheat", "kg": 1, "gate_kg_per_second": 10, "feeds": ["east"]}
+    ],
+    "conveyors": [],
+    "spouts": [{"name": "east"}],
+    "cars": [
+      {"name": "c1", "crop": "wheat", "target_kg": 9000, "limit_kg": 9000},
+      {"name": "c2", "crop": "wheat", "target_kg": 9000, "limit_kg": 9000}
+    ]
+  }
+  `
+
+// Ends the running job once its car holds `car_kg`, and names the car and the bin of the next one.
+fn Dispatcher.next_after(edit self, outcome: Outcome, car_kg: Int) -> Text {
+  job = @job_for(SpoutId(0)) else panic("a job is running")
+  drawn_kg = @ledger.drawn_kg[Int(job.route.bin)] + car_kg - @ledger.loaded_kg(job.car)
+  last = Reading {
+    second: 0,
+    gate: :shut,
+    drawn_kg,
+    belts: [],
+    aim: :car,
+    car: job.car,
+    car_kg,
+    flushed_kg: 0,
+  }
+
+  @finish(job, outcome, last, @afterflow_on(job.route))
+  @hand_out_jobs()
+  next = @job_for(SpoutId(0)) else return "idle"
+  "{@site.cars[next.car].name} from {@site.bins[next.route.bin].name}"
+}
+
+fn started() -> Dispatcher {
+  var dispatcher = Dispatcher.new(site_file.parse(one_spout))
+  dispatcher.hand_out_jobs()
+  dispatcher
+}
+
+test "cars are filled in the train's order, until none is left" {
+  var dispatcher = started()
+  expect dispatcher.next_after(:full, 8950) == "c2 from W1"
+  expect dispatcher.next_after(:full, 9000) == "idle"
+}
+
+test "when a bin runs dry, its car goes on from another" {
+  var dispatcher = started()
+  expect dispatcher.next_after(:bin_dry, 4000) == "c1 from W2"
+  expect dispatcher.next_after(:full, 9000) == "c2 from W2"
+  expect dispatcher.next_after(:bin_dry, 10) == "idle"
+}
+
+test "a car that's too near its limit for one gate is finished by a finer one" {
+  var dispatcher = started()
+  expect dispatcher.next_after(:no_room, 8700) == "c1 from W2"
+  expect dispatcher.next_after(:full, 8960) == "c2 from W1"
+}
