@@ -24,3 +24,8 @@ pub data Reading {
 }
 
 pub fn Reading.on_belts_kg(self) -> Int { @belts.sum(belt => belt.held_kg) }
+
+// Whether no more grain is on its way.
+pub fn Reading.is_settled(self) -> Bool {
+  @gate is :shut and not @belts.any(belt => belt.is_carrying)
+}

@@ -1,0 +1,98 @@
+// A crew works one spout, in a task of its own. It sees the plant only through readings.
+import ./cutoff { Afterflow }
+import ./dispatcher { Dispatch, Outcome }
+import ./interlock
+import ./metronome
+import ./planner { Job }
+import ./plant/simulator { Plant }
+import ./readings { Reading }
+import ./site { Car, GateRating, Site, SpoutId }
+
+// Does each job that's handed to this spout, until the task is canceled.
+pub fn work_at(site: Site, spout: SpoutId) {
+  loop {
+    if Dispatch.job_for(spout) is some(job) { Crew.new(site, job).do_job() }
+    metronome.wait_a_second()
+  }
+}
+
+type Crew { job: Job, car: Car, gate: GateRating, afterflow: Afterflow }
+
+fn Crew.new(site: Site, job: Job) -> Crew {
+  Crew {
+    job,
+    car: site.cars[job.car],
+    gate: site.bins[job.route.bin].gate,
+    afterflow: Dispatch.afterflow_on(job.route),
+  }
+}
+
+fn Crew.do_job(take self) {
+  route = @job.route
+  Plant.line_up(route)
+  Plant.aim(route.spout, :flush_bin)
+  Plant.spot_car(route.spout, @job.car)
+  @start_conveyors()
+  Plant.aim(route.spout, :car)
+  outcome = @fill()
+  @stop_conveyors()
+  Dispatch.finish(@job, outcome, @read(), @afterflow)
+}
+
+fn Crew.read(self) -> Reading { Plant.read(@job.route) }
+
+// Waits a second, and takes a new reading.
+fn Crew.watch(self) -> Reading {
+  metronome.wait_a_second()
+  @read()
+}
+
+fn Crew.watch_until(self, is_done: fn(Reading) -> Bool) -> Reading {
+  var reading = @read()
+  while not is_done(reading) { reading = @watch() }
+  reading
+}
+
+// Works from the railcar backward, so that no conveyor ever feeds one that's standing still.
+fn Crew.start_conveyors(self) {
+  for at, conveyor in reverse @job.route.conveyors {
+    Plant.start(conveyor)
+    _ = @watch_until(reading => reading.belts[at].is_running)
+  }
+}
+
+// Pours, and tops the car up for as long as it settles light.
+fn Crew.fill(edit self) -> Outcome {
+  loop {
+    ready = @watch_until(reading => interlock.is_ready(@job, reading))
+    if @car.is_full(ready.car_kg) { return :full }
+    if not cutoff.has_room(@car, @gate, ready) { return :no_room }
+
+    Plant.open_gate(@job.route.bin)
+    at_close = @watch_pour(ready)
+    Plant.close_gate(@job.route.bin)
+    settled = @watch_until(reading => reading.is_settled())
+    if at_close.is_dry { return :bin_dry }
+    @afterflow.learn(at_close.reading, settled)
+  }
+}
+
+data PourEnd { reading: Reading, is_dry: Bool }
+
+// Watches the scales while the gate is open, and returns as soon as it has to close.
+fn Crew.watch_pour(self, at_open: Reading) -> PourEnd {
+  var drawn_kg = at_open.drawn_kg
+  loop {
+    reading = @watch()
+    flow_kg = reading.drawn_kg - replace(edit drawn_kg, reading.drawn_kg)
+    if flow_kg == 0
+        or not cutoff.has_room(@car, @gate, reading)
+        or @afterflow.reaches_target(@car, reading, flow_kg) {
+      return PourEnd { reading, is_dry: flow_kg == 0 }
+    }
+  }
+}
+
+fn Crew.stop_conveyors(self) {
+  for conveyor in @job.route.conveyors { Plant.stop(conveyor) }
+}

@@ -1,0 +1,47 @@
+import sim
+import ./plant/simulator { Simulator }
+import ./samples { two_lines }
+import ./site { BinId }
+import ./site_file
+
+fn load(text: Str, seed: Int = 1) -> Summary {
+  yard = site_file.parse(text)
+  with Plant = Simulator.new(yard, seed) { run(yard) }
+}
+
+fn Summary.weights(self) -> List<Int> { @ledger.loads.map(load => load.values().sum()) }
+
+test "two spouts fill the train in about half the time of one" (seed: Int) {
+  both = load(two_lines, seed)
+  one = load(two_lines.replace(`["west"]`, "[]"), seed)
+  expect (both.weights() + one.weights()).all(kg => 9900 <= kg <= 10_500)
+  expect both.seconds * 10 < one.seconds * 7
+}
+
+test "each route starts from the railcar backward" {
+  _ = load(two_lines.replace(`["west"]`, "[]"))
+  expect Plant.start.calls.map(call => Int(call.args.conveyor)) == [1, 0, 1, 0, 1, 0, 1, 0]
+}
+
+test "once a route has been learned, one pour fills a car" (seed: Int) {
+  summary = load(two_lines.replace(`["west"]`, "[]"), seed)
+  expect summary.weights()[1..].all(kg => 9930 <= kg <= 10_070)
+  expect Plant.open_gate.calls.size <= 4 + 1
+}
+
+test "a car whose target is its limit isn't overfilled" (seed: Int) {
+  summary = load(two_lines.replace("11000", "10000"), seed)
+  expect summary.weights().all(kg => 9500 < kg <= 10_000)
+}
+
+test "a car is finished from another bin when its own runs dry" {
+  summary = load(two_lines.replace("90000", "4000"))
+  expect summary.weights().all(kg => kg >= 9900)
+  expect summary.ledger.loads[0].keys() == [BinId(0), BinId(1)]
+  expect summary.ledger.loads[0][BinId(0)] == 4000
+}
+
+test "the order in which the tasks run changes nothing" {
+  text = two_lines.replace("90000", "4000")
+  expect simulate(only: [], () => load(text)).ledger.loads == load(text).ledger.loads
+}
