@@ -1,19 +1,25 @@
 // Runs the day: a task for each spout's crew, and one that hands out jobs and moves time on.
 import tasks
 import ./crew
-import ./dispatcher { Dispatch, Dispatcher }
+import ./dispatcher { Dispatch, Dispatcher, Shortfall }
 import ./ledger { Ledger }
 import ./metronome { Beats, Metronome }
 import ./plant/simulator { Plant }
-import ./site { Site, SpoutId }
+import ./site { CarId, Site, SpoutId }
 
-pub data Summary { ledger: Ledger, seconds: Int }
+pub data Summary {
+  ledger: Ledger,
+  shortfalls: List<Shortfall?>,  // by car, and none for one that's full
+  seconds: Int,
+}
 
 // Loads the train on whichever plant the caller provides.
 pub fn run(site: Site) -> Summary {
   with Dispatch = Dispatcher.new(site), Metronome = Beats.new(site.spouts.size) {
     tasks.cancel_when(() => oversee(), () => run_crews(site))
-    Summary { ledger: Dispatch.snapshot().ledger, seconds: Metronome.count() }
+    office = Dispatch.snapshot()
+    shortfalls = List.filled_by(site.cars.size, at => office.shortfall(CarId(at)))
+    Summary { ledger: office.ledger, shortfalls, seconds: Metronome.count() }
   }
 }
 

@@ -17,6 +17,9 @@ pub shared port Dispatch = Dispatcher {
 // Why a job ended.
 pub type Outcome = full | bin_dry | no_room
 
+// Why a car isn't full.
+pub type Shortfall = no_bin | bins_dry | no_room | no_route
+
 pub type Dispatcher {
   site: Site,
   pub readonly ledger: Ledger,
@@ -126,4 +129,13 @@ pub fn Dispatcher.finish(
 
   @jobs.retain(other => other != job)
   @has_news = true
+}
+
+// Says why a car isn't full at the end of the day, or returns none if it is.
+pub fn Dispatcher.shortfall(self, id: CarId) -> Shortfall? {
+  car = @site.cars[id]
+  if car.is_full(@ledger.loaded_kg(id)) { return none }
+  if not @site.bins.any(bin => bin.crop == car.crop) { return :no_bin }
+  if @tight_room_kg.has(id) { return :no_room }
+  if @bins_for(id).is_empty() { :bins_dry } else { :no_route }
 }

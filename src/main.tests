@@ -15,9 +15,59 @@ fn with_site(text: Str, scene: fn()) {
   scenarios.run(main, autostart: false, files: [("site.json", text)], scene)
 }
 
-test "a site is read" with scenarios {
+test "a full train exits with 0" with scenarios {
   with_site(one_car, () => {
-    expect run_command("site.json") == CommandResult { stdout: "1 car to load\n" }
+    run = run_command("site.json --seed 7")
+    expect run.exit_code == 0 and run.stdout.contains("1 of 1 car full")
+  })
+}
+
+// Each bin is emptied or left alone, so no weight depends on the seed.
+const hard_day = `
+  {
+    "bins": [
+      {"name": "W1", "crop": "wheat", "kg": 3000, "gate_kg_per_second": 50, "feeds": ["leg"]},
+      {"name": "W2", "crop": "wheat", "kg": 1950, "gate_kg_per_second": 5, "feeds": ["leg"]},
+      {"name": "R", "crop": "rye", "kg": 9000, "gate_kg_per_second": 50, "feeds": []},
+      {"name": "F", "crop": "flax", "kg": 9000, "gate_kg_per_second": 50, "feeds": ["east"]}
+    ],
+    "conveyors": [{"name": "leg", "transit_seconds": 20, "feeds": ["east"]}],
+    "spouts": [{"name": "east"}],
+    "cars": [
+      {"name": "c1", "crop": "wheat", "target_kg": 5000, "limit_kg": 5500},
+      {"name": "c2", "crop": "wheat", "target_kg": 5000, "limit_kg": 5500},
+      {"name": "c3", "crop": "oats", "target_kg": 5000, "limit_kg": 5500},
+      {"name": "c4", "crop": "rye", "target_kg": 5000, "limit_kg": 5500},
+      {"name": "c5", "crop": "flax", "target_kg": 200, "limit_kg": 200}
+    ]
+  }
+  `
+
+test "the report gives each car's weight and sources, and why it's short" with scenarios {
+  with_site(hard_day, () => {
+    run = run_command("site.json")
+    expect run.exit_code == 1 and run.stderr == ""
+    expect run.stdout.cut_text(" after ").0 == """
+      Car  Crop   Target kg  Limit kg  Loaded kg  Sources              Result
+      c1   wheat      5,000     5,500      4,950  W1 3,000 + W2 1,950  full
+      c2   wheat      5,000     5,500          0  -                    SHORT 5,000 kg: the wheat ran out
+      c3   oats       5,000     5,500          0  -                    SHORT 5,000 kg: no bin holds oats
+      c4   rye        5,000     5,500          0  -                    SHORT 5,000 kg: no working route
+      c5   flax         200       200          0  -                    SHORT 200 kg: another pour could pass its limit
+
+      Bin  Crop   Drawn kg
+      W1   wheat     3,000
+      W2   wheat     1,950
+      R    rye           0
+      F    flax          0
+
+      Drawn                   4,950 kg
+      Loaded                  4,950 kg
+      Flushed                     0 kg
+      Still in the equipment      0 kg
+
+      1 of 5 cars full
+      """
   })
 }
 

@@ -16,7 +16,7 @@ pub type Belt {
   claim 0 <= @head < @cells.size
   claim @moving_kg == @cells.sum()
 
-pub fn Belt.new(conveyor: Conveyor, take rng: random.Rng) -> Belt {
+pub fn Belt.new(conveyor: Conveyor, edit rng: random.Rng) -> Belt {
   Belt {
     cells: List.filled(conveyor.transit_seconds, 0),
     spin_up_seconds: rng.between(conveyor.start_seconds.ceil_div(2), conveyor.start_seconds),

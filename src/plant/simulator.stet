@@ -37,17 +37,12 @@ pub type Simulator {
   belt_outlets: List<Inlet?>,
 }
 
-// Each piece of equipment has its own random numbers, so the order of commands can't change them.
+// Each gate has its own random numbers, so the order of commands can't change them.
 pub fn Simulator.new(site: Site, seed: Int) -> Simulator {
+  var rng = random.new(seed)
   Simulator {
-    gates: List.filled_by(
-      site.bins.size,
-      at => Gate.new(site.bins[at], random.stream(seed, 2 * at)),
-    ),
-    belts: List.filled_by(
-      site.conveyors.size,
-      at => Belt.new(site.conveyors[at], random.stream(seed, 2 * at + 1)),
-    ),
+    gates: site.bins.map(bin => Gate.new(bin, random.new(rng.next()))),
+    belts: site.conveyors.map(conveyor => Belt.new(conveyor, edit rng)),
     bays: site.spouts.map(spout => Bay { spot_seconds: spout.spot_seconds }),
     cars_kg: List.filled(site.cars.size, 0),
     gate_outlets: site.bins.map(_ => none),
