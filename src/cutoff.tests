@@ -12,7 +12,13 @@ const hopper = Car {
 const rating = GateRating { kg_per_second: 100, close_seconds: 4 }
 
 fn scales(car_kg: Int, belts_kg: [Int]) -> Reading {
-  belts = belts_kg.map(held_kg => BeltReading { is_running: true, is_carrying: true, held_kg })
+  belts = belts_kg.map(held_kg => BeltReading {
+    is_running: true,
+    is_carrying: true,
+    held_kg,
+    soil: :clean,
+  })
+
   Reading {
     second: 0,
     gate: :open,

@@ -13,7 +13,9 @@ fn job_from(bin: Int) -> Job {
 }
 
 fn scales(drawn_kg: Int, car_kg: Int, flushed_kg: Int, held_kg: Int) -> Reading {
-  belts: List<BeltReading> = [BeltReading { is_running: false, is_carrying: false, held_kg }]
+  belts: List<BeltReading> = [
+    BeltReading { is_running: false, is_carrying: false, held_kg, soil: :clean },
+  ]
   Reading { second: 0, gate: :shut, drawn_kg, belts, aim: :car, car: CarId(0), car_kg, flushed_kg }
 }
 

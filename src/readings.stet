@@ -1,5 +1,5 @@
 // What the scales and sensors along a route show. This is all that a crew can see of the plant.
-import ./site { CarId }
+import ./site { CarId, Soil }
 
 pub type GateState = shut | open | closing
 
@@ -9,7 +9,8 @@ pub type Aim = flush_bin | car
 pub data BeltReading {
   is_running: Bool,   // Its speed sensor confirms that it's up to speed.
   is_carrying: Bool,  // Grain is riding on it.
-  held_kg: Int,
+  held_kg: Int,       // The grain that's riding on it, and its residue.
+  soil: Soil,
 }
 
 pub data Reading {

@@ -36,11 +36,19 @@ pub data Bin {
   feeds: List<Inlet>,
 }
 
+// Which crops have touched a conveyor since it was last flushed.
+pub type Soil = clean | only(CropId) | mixed
+
+pub fn Soil.is_clean_for(self, crop: CropId) -> Bool { self == :clean or self == :only(crop) }
+
 // A belt or a lift.
 pub data Conveyor {
   name: Text,
   transit_seconds: PositiveSeconds,
   start_seconds: PositiveSeconds,  // The longest that a working motor takes to reach its speed.
+  flush_seconds: PositiveSeconds,
+  residue_kg: Kg,  // How much grain stays in its pockets and corners until it's flushed.
+  soil: Soil,      // Yesterday's dust, which weighs nothing.
   feeds: List<Inlet>,
 }
 

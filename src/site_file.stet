@@ -33,6 +33,9 @@ data ConveyorEntry {
   name: Name,
   transit_seconds: PositiveSeconds,
   start_seconds: PositiveSeconds = 10,
+  flush_seconds: PositiveSeconds = 120,
+  residue_kg: Kg = 0,
+  last_crop: Name?,
   feeds: List<Name>,
 }
 
@@ -76,6 +79,9 @@ pub fn parse(source: [u8]) -> Site fails Invalid {
     name: conveyor.name,
     transit_seconds: conveyor.transit_seconds,
     start_seconds: conveyor.start_seconds,
+    flush_seconds: conveyor.flush_seconds,
+    residue_kg: conveyor.residue_kg,
+    soil: if conveyor.last_crop is some(crop) { :only(crop_id(edit crops, crop)) } else { :clean },
     feeds: find_inlets(inlets, conveyor.name, conveyor.feeds),
   })
 

@@ -1,7 +1,11 @@
 // A simulated conveyor, which may be a belt or a lift.
 import random
 import /src/readings { BeltReading }
-import /src/site { Conveyor }
+import /src/site { Conveyor, Soil }
+
+pub data Grain { kg: Int, soil: Soil }
+
+const no_grain = Grain { kg: 0, soil: :clean }
 
 type Motor = stopped | starting(seconds_left: Int) | running
 
@@ -12,6 +16,11 @@ pub type Belt {
   moving_kg: Int = 0,
   motor: Motor = :stopped,
   spin_up_seconds: Int,
+  residue_kg: Int = 0,
+  max_residue_kg: Int,
+  soil: Soil,
+  flush_seconds: Int,
+  flush_seconds_left: Int = 0,
 }
   claim 0 <= @head < @cells.size
   claim @moving_kg == @cells.sum()
@@ -20,47 +29,72 @@ pub fn Belt.new(conveyor: Conveyor, edit rng: random.Rng) -> Belt {
   Belt {
     cells: List.filled(conveyor.transit_seconds, 0),
     spin_up_seconds: rng.between(conveyor.start_seconds.ceil_div(2), conveyor.start_seconds),
+    max_residue_kg: conveyor.residue_kg,
+    soil: conveyor.soil,
+    flush_seconds: conveyor.flush_seconds,
   }
 }
 
-pub fn Belt.held_kg(self) -> Int { @moving_kg }
+pub fn Belt.held_kg(self) -> Int { @moving_kg + @residue_kg }
 
 pub fn Belt.read(self) -> BeltReading {
-  BeltReading { is_running: @motor is :running, is_carrying: @moving_kg > 0, held_kg: @held_kg() }
+  BeltReading {
+    is_running: @motor is :running,
+    is_carrying: @moving_kg > 0,
+    held_kg: @held_kg(),
+    soil: @soil,
+  }
 }
 
 pub fn Belt.start(edit self) {
   if @motor is :stopped { @motor = :starting(@spin_up_seconds) }
 }
 
-pub fn Belt.stop(edit self) { @motor = :stopped }
-
-// Grain that falls on a stopped belt piles up at its tail.
-pub fn Belt.receive(edit self, kg: Int) {
-  claim @held_kg() == (old self).held_kg() + kg
-
-  tail = if @head == 0 { @cells.size - 1 } else { @head - 1 }
-  @cells[tail] += kg
-  @moving_kg += kg
+// A flush that hasn't finished is abandoned, and cleans nothing.
+pub fn Belt.stop(edit self) {
+  @motor = :stopped
+  @flush_seconds_left = 0
 }
 
-// Lets one second pass, and returns the kilograms that fell off the end.
-pub fn Belt.tick(edit self) -> Int {
-  claim @held_kg() == (old self).held_kg() - result
+// Turns on the sweeps. They only make headway while the belt is running empty.
+pub fn Belt.flush(edit self) { @flush_seconds_left = @flush_seconds }
+
+// Grain that falls on a stopped belt piles up at its tail.
+pub fn Belt.receive(edit self, grain: Grain) {
+  claim @held_kg() == (old self).held_kg() + grain.kg
+
+  tail = if @head == 0 { @cells.size - 1 } else { @head - 1 }
+  @cells[tail] += grain.kg
+  @moving_kg += grain.kg
+  @soil = if @soil == :clean or @soil == grain.soil { grain.soil } else { :mixed }
+}
+
+// Lets one second pass, and returns what fell off the end.
+pub fn Belt.tick(edit self) -> Grain {
+  claim @held_kg() == (old self).held_kg() - result.kg
 
   match @motor {
-    :stopped => 0
+    :stopped => no_grain
     :starting(seconds_left) => {
       @motor = if seconds_left > 1 { :starting(seconds_left - 1) } else { :running }
-      0
+      no_grain
     }
-    :running => @advance()
+    :running => if @moving_kg == 0 and @flush_seconds_left > 0 { @sweep() } else { @advance() }
   }
 }
 
-fn Belt.advance(edit self) -> Int {
+fn Belt.advance(edit self) -> Grain {
   kg = replace(edit @cells[@head], 0)
   @moving_kg -= kg
   @head = if @head + 1 == @cells.size { 0 } else { @head + 1 }
-  kg
+  caught_kg = min(kg, @max_residue_kg - @residue_kg)
+  @residue_kg += caught_kg
+  Grain { kg: kg - caught_kg, soil: @soil }
+}
+
+// At the end of a flush the residue falls off, and soils whatever it lands on.
+fn Belt.sweep(edit self) -> Grain {
+  @flush_seconds_left -= 1
+  if @flush_seconds_left > 0 { return no_grain }
+  Grain { kg: replace(edit @residue_kg, 0), soil: replace(edit @soil, :clean) }
 }

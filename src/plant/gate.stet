@@ -1,9 +1,10 @@
 // A simulated bin, with its gate and the weigher under it.
 import random
 import /src/readings { GateState }
-import /src/site { Bin, GateRating }
+import /src/site { Bin, CropId, GateRating }
 
 pub type Gate {
+  pub readonly crop: CropId,
   pub readonly left_kg: Int,
   pub readonly drawn_kg: Int = 0,
   pub readonly rating: GateRating,
@@ -20,7 +21,7 @@ pub fn Gate.new(bin: Bin, take rng: random.Rng) -> Gate {
   rating = bin.gate
   usual_kg = (rating.kg_per_second * rng.between(75, 95)).ceil_div(100)
   lag_seconds = rng.between(rating.close_seconds.ceil_div(3), rating.close_seconds)
-  Gate { left_kg: bin.kg, rating, usual_kg, lag_seconds, rng }
+  Gate { crop: bin.crop, left_kg: bin.kg, rating, usual_kg, lag_seconds, rng }
 }
 
 pub fn Gate.state(self) -> GateState {

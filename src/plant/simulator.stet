@@ -3,7 +3,7 @@
 import random
 import /src/readings { Aim, Reading }
 import /src/site { BinId, CarId, ConveyorId, Inlet, Route, Site, SpoutId }
-import ./belt { Belt }
+import ./belt { Belt, Grain }
 import ./gate { Gate }
 
 pub shared port Plant = Simulator {
@@ -12,6 +12,7 @@ pub shared port Plant = Simulator {
   spot_car,
   start,
   stop,
+  flush,
   open_gate,
   close_gate,
   read,
@@ -74,6 +75,7 @@ pub fn Simulator.spot_car(edit self, spout: SpoutId, car: CarId) {
 
 pub fn Simulator.start(edit self, conveyor: ConveyorId) { @belts[Int(conveyor)].start() }
 pub fn Simulator.stop(edit self, conveyor: ConveyorId) { @belts[Int(conveyor)].stop() }
+pub fn Simulator.flush(edit self, conveyor: ConveyorId) { @belts[Int(conveyor)].flush() }
 pub fn Simulator.open_gate(edit self, bin: BinId) { @gates[Int(bin)].open() }
 pub fn Simulator.close_gate(edit self, bin: BinId) { @gates[Int(bin)].close() }
 
@@ -98,32 +100,32 @@ pub fn Simulator.read(self, route: Route) -> Reading {
 }
 
 // Grain that's in the air between two pieces of equipment.
-data Fall { kg: Int, onto: Inlet }
+data Fall { grain: Grain, onto: Inlet }
 
 // Lets one second pass. Everything moves before anything lands, so no grain moves twice.
 pub fn Simulator.tick(edit self) {
   var falls = List<Fall>()
   for at, outlet in @gate_outlets {
     onto = outlet else continue
-    kg = @gates[at].tick()
-    if kg != 0 { falls.push(Fall { kg, onto }) }
+    grain = Grain { kg: @gates[at].tick(), soil: :only(@gates[at].crop) }
+    if grain.kg != 0 { falls.push(Fall { grain, onto }) }
   }
 
   for at, outlet in @belt_outlets {
     onto = outlet else continue
-    kg = @belts[at].tick()
-    if kg != 0 { falls.push(Fall { kg, onto }) }
+    grain = @belts[at].tick()
+    if grain.kg != 0 { falls.push(Fall { grain, onto }) }
   }
 
   for fall in falls {
     match fall.onto {
-      :conveyor(id) => @belts[Int(id)].receive(fall.kg)
+      :conveyor(id) => @belts[Int(id)].receive(fall.grain)
       :spout(id) => {
         edit bay = @bays[Int(id)]
         if bay.aim is :car and bay.car_in_place(@second) is some(car) {
-          @cars_kg[Int(car)] += fall.kg
+          @cars_kg[Int(car)] += fall.grain.kg
         } else {
-          bay.flushed_kg += fall.kg
+          bay.flushed_kg += fall.grain.kg
         }
       }
     }

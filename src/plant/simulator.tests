@@ -1,3 +1,4 @@
+import /src/site { CropId }
 import /src/site_file
 
 const line = `
@@ -65,4 +66,26 @@ test "a stopped belt keeps what lands on it, and a spout with no car sends it to
   plant.start(ConveyorId(1))
   expect not plant.run_for(1).belts[1].is_running
   expect plant.run_for(20) is Reading { car: none, flushed_kg: 900, .. }
+}
+
+test "residue stays on a belt until it's flushed, and then soils the next one" {
+  text = line.replace(`: 5,`, `: 5, "residue_kg": 40, "flush_seconds": 30,`)
+  var plant = running_plant(text, 1)
+  plant.open_gate(route.bin)
+  expect plant.run_for(100).car_kg == 860
+
+  plant.aim(route.spout, :flush_bin)
+  plant.flush(ConveyorId(1))
+  expect plant.run_for(120).belts.map(belt => belt.soil) == [:only(CropId(0)), :clean]
+  plant.flush(ConveyorId(0))
+  expect plant.run_for(29).belts.map(belt => belt.held_kg) == [40, 0]
+  flushed = plant.run_for(8)
+  expect flushed.belts.map(belt => belt.soil) == [:clean, :only(CropId(0))]
+  expect flushed.flushed_kg == 40
+}
+
+test "a second crop on an unflushed belt is mixed, and so is all that it carries" {
+  var plant = running_plant(line.replace(`: 5,`, `: 5, "last_crop": "oats",`), 1)
+  plant.open_gate(route.bin)
+  expect plant.run_for(100).belts.all(belt => belt.soil is :mixed)
 }
