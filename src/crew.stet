@@ -33,6 +33,7 @@ fn Crew.do_job(take self) {
   Plant.aim(route.spout, :flush_bin)
   Plant.spot_car(route.spout, @job.car)
   @start_conveyors()
+  @flush_conveyors()
   Plant.aim(route.spout, :car)
   outcome = @fill()
   @stop_conveyors()
@@ -61,10 +62,20 @@ fn Crew.start_conveyors(self) {
   }
 }
 
+// Works from the bin forward, because what's swept off one conveyor rides over all the later ones.
+fn Crew.flush_conveyors(self) {
+  for at, conveyor in @job.route.conveyors {
+    emptied = @watch_until(reading => not reading.belts[at].is_carrying)
+    if emptied.belts[at].soil.is_clean_for(@car.crop) { continue }
+    Plant.flush(conveyor)
+    _ = @watch_until(reading => reading.belts[at].soil is :clean)
+  }
+}
+
 // Pours, and tops the car up for as long as it settles light.
 fn Crew.fill(edit self) -> Outcome {
   loop {
-    ready = @watch_until(reading => interlock.is_ready(@job, reading))
+    ready = @watch_until(reading => interlock.is_ready(@job, @car.crop, reading))
     if @car.is_full(ready.car_kg) { return :full }
     if not cutoff.has_room(@car, @gate, ready) { return :no_room }
 

@@ -1,6 +1,6 @@
 import sim
 import ./plant/simulator { Simulator }
-import ./samples { two_lines }
+import ./samples { two_crops, two_lines }
 import ./site { BinId }
 import ./site_file
 
@@ -44,4 +44,19 @@ test "a car is finished from another bin when its own runs dry" {
 test "the order in which the tasks run changes nothing" {
   text = two_lines.replace("90000", "4000")
   expect simulate(only: [], () => load(text)).ledger.loads == load(text).ledger.loads
+}
+
+test "shared conveyors are flushed once, between the two crops" (seed: Int) {
+  summary = load(two_crops, seed)
+  expect summary.shortfalls.all(shortfall => shortfall is none)
+  expect Plant.flush.calls.map(call => Int(call.args.conveyor)) == [1, 2]
+  expect summary.ledger.flushed_kg == [60 + 7]
+  expect summary.ledger.held_kg == [15, 60, 7]
+}
+
+test "yesterday's dust is flushed before the first gate opens" {
+  one_line = two_lines.replace(`["west"]`, "[]")
+  summary = load(one_line.replace(`"name": "a1",`, `"name": "a1", "last_crop": "oats",`))
+  expect summary.shortfalls.all(shortfall => shortfall is none)
+  expect Plant.flush.calls.map(call => Int(call.args.conveyor)) == [0]
 }

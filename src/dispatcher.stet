@@ -3,7 +3,7 @@ import ./cutoff { Afterflow }
 import ./ledger { Ledger }
 import ./planner { Job, Piece, Want }
 import ./readings { Reading }
-import ./site { BinId, CarId, Route, Site, SpoutId }
+import ./site { BinId, CarId, Route, Site, Soil, SpoutId }
 
 pub shared port Dispatch = Dispatcher {
   hand_out_jobs,
@@ -26,6 +26,7 @@ pub type Dispatcher {
   jobs: List<Job> = [],
   afterflows: Map<Route, Afterflow> = Map(),
   cars_at: List<CarId?>,  // by spout
+  soils: List<Soil>,      // by conveyor
   // Equipment that's no more use today, such as a dry bin.
   retired: Set<Piece> = Set(),
   // The room that's left in each car that some gate was too coarse to finish.
@@ -46,7 +47,12 @@ fn are_apart(a: Job, b: Job) -> Bool {
 }
 
 pub fn Dispatcher.new(site: Site) -> Dispatcher {
-  Dispatcher { site, ledger: Ledger.new(site), cars_at: site.spouts.map(_ => none) }
+  Dispatcher {
+    site,
+    ledger: Ledger.new(site),
+    cars_at: site.spouts.map(_ => none),
+    soils: site.conveyors.map(conveyor => conveyor.soil),
+  }
 }
 
 pub fn Dispatcher.snapshot(self) -> Dispatcher { self }
@@ -65,7 +71,7 @@ pub fn Dispatcher.hand_out_jobs(edit self) {
   if not replace(edit @has_news, false) { return }
   var unavailable = copy @retired
   for job in @jobs { unavailable.extend(job.pieces()) }
-  for job in planner.plan(@site, @wants(), unavailable) { @assign(job) }
+  for job in planner.plan(@site, @soils, @wants(), unavailable) { @assign(job) }
 }
 
 fn Dispatcher.assign(edit self, job: Job) {
@@ -121,6 +127,7 @@ pub fn Dispatcher.finish(
 ) {
   @ledger.record(job, last)
   @afterflows[job.route] = afterflow
+  for at, conveyor in job.route.conveyors { @soils[Int(conveyor)] = last.belts[at].soil }
   match outcome {
     :full => {}
     :bin_dry => @retired.add(:bin(job.route.bin))

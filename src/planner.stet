@@ -1,6 +1,6 @@
 // Chooses routes that can run together, from the equipment that's free.
 import graph
-import ./site { BinId, CarId, ConveyorId, Inlet, Route, Site, SpoutId, seconds_per_day }
+import ./site { BinId, CarId, ConveyorId, Inlet, Route, Site, Soil, SpoutId, seconds_per_day }
 
 // A car, and the route that's to fill it.
 pub data Job { car: CarId, route: Route }
@@ -23,11 +23,11 @@ pub fn Job.pieces(self) -> List<Piece> {
 
 // Gives out one job after another, until no more fit. Part-loaded cars come first, and then
 // whichever would be done soonest. A tie goes to the earlier of `wants`.
-pub fn plan(site: Site, wants: [Want], take unavailable: Set<Piece>) -> List<Job> {
+pub fn plan(site: Site, soils: [Soil], wants: [Want], take unavailable: Set<Piece>) -> List<Job> {
   var jobs = List<Job>()
   loop {
     web = Web.new(site, wants, unavailable)
-    offers = wants.filter_map(want => web.quickest(site, want))
+    offers = wants.filter_map(want => web.quickest(site, soils, want))
     best = offers.min_by(offer => (offer.is_new_car, offer.seconds)) else return jobs
     unavailable.extend(best.job.pieces())
     jobs.push(best.job)
@@ -89,9 +89,10 @@ fn Web.costs(self, seconds: fn(Piece) -> Int) -> List<u32> {
   costs
 }
 
-fn Web.quickest(self, site: Site, want: Want) -> Offer? {
+fn Web.quickest(self, site: Site, soils: [Soil], want: Want) -> Offer? {
   from = entry(try @numbers.get(:car(want.car)))
-  path = try @network.shortest_path(from, sink, @costs(piece => seconds_for(site, want, piece)))
+  costs = @costs(piece => seconds_for(site, soils, want, piece))
+  path = try @network.shortest_path(from, sink, costs)
   Offer { job: @job_along(path.edges), is_new_car: want.loaded_kg == 0, seconds: path.cost }
 }
 
@@ -106,14 +107,19 @@ fn Web.job_along(self, edges: [u32]) -> Job {
 }
 
 // Roughly how long a piece adds to this car's job.
-fn seconds_for(site: Site, want: Want, piece: Piece) -> Int {
+fn seconds_for(site: Site, soils: [Soil], want: Want, piece: Piece) -> Int {
+  car = site.cars[want.car]
   match piece {
     :car(_) => 0
     :bin(id) => {
-      missing_kg = site.cars[want.car].target_kg - want.loaded_kg
+      missing_kg = car.target_kg - want.loaded_kg
       min(missing_kg.ceil_div(site.bins[id].gate.kg_per_second), seconds_per_day)
     }
-    :conveyor(id) => site.conveyors[id].start_seconds + site.conveyors[id].transit_seconds
+    :conveyor(id) => {
+      conveyor = site.conveyors[id]
+      flush_seconds = if soils[Int(id)].is_clean_for(car.crop) { 0 } else { conveyor.flush_seconds }
+      conveyor.start_seconds + flush_seconds + conveyor.transit_seconds
+    }
     :spout(id) => if want.spout == id { 0 } else { site.spouts[id].spot_seconds }
   }
 }

@@ -25,7 +25,8 @@ fn want(car: Int) -> Want { Want { car: CarId(car), bins: [BinId(0), BinId(1)] }
 // Each job, as its car's name and then its route's.
 fn planned(text: Str, wants: [Want], unavailable: [Piece] = []) -> List<Text> {
   yard = site_file.parse(text)
-  plan(yard, wants, Set.of(unavailable))
+  soils = yard.conveyors.map(conveyor => conveyor.soil)
+  plan(yard, soils, wants, Set.of(unavailable))
     .map(job => { "{yard.cars[job.car].name}: {yard.route_name(job.route)}" })
 }
 
@@ -48,4 +49,9 @@ test "a part-loaded car comes first, and stays under its spout" {
 test "a car is only filled from the bins that it allows" {
   expect planned(two_lines, [Want { ..want(0), bins: [BinId(1)] }]) == ["c1: W2 > a > east"]
   expect planned(two_lines, [Want { ..want(0), bins: [] }]).is_empty()
+}
+
+test "a slower route is chosen if it saves a longer flush" {
+  dusty = two_lines.replace(`"name": "a",`, `"name": "a", "last_crop": "oats",`)
+  expect planned(dusty, [want(0)]) == ["c1: W2 > b > west"]
 }
