@@ -21,9 +21,22 @@ pub fn Job.pieces(self) -> List<Piece> {
     + @route.conveyors.map(conveyor => Piece.conveyor(conveyor))
 }
 
+// Returns as many jobs as can run together. `soils` has an entry for each conveyor.
+pub fn plan(site: Site, soils: [Soil], wants: [Want], unavailable: Set<Piece>) -> List<Job> {
+  // A quick route may cut across two others, so taking the best each time can leave a spout idle.
+  preferred = one_at_a_time(site, soils, wants, copy unavailable)
+  most = Web.new(site, wants, unavailable).most_jobs(site, wants)
+  if most.size > preferred.size { most } else { preferred }
+}
+
 // Gives out one job after another, until no more fit. Part-loaded cars come first, and then
 // whichever would be done soonest. A tie goes to the earlier of `wants`.
-pub fn plan(site: Site, soils: [Soil], wants: [Want], take unavailable: Set<Piece>) -> List<Job> {
+fn one_at_a_time(
+  site: Site,
+  soils: [Soil],
+  wants: [Want],
+  take unavailable: Set<Piece>,
+) -> List<Job> {
   var jobs = List<Job>()
   loop {
     web = Web.new(site, wants, unavailable)
@@ -41,10 +54,11 @@ data Offer { job: Job, is_new_car: Bool, seconds: Int }
 // edges after those join the pieces up.
 type Web { pieces: List<Piece>, numbers: Map<Piece, Int>, network: graph.Network }
 
-const sink = 0
+const source = 0
+const sink = 1
 
-fn entry(number: Int) -> Int { 2 * number + 1 }
-fn exit(number: Int) -> Int { 2 * number + 2 }
+fn entry(number: Int) -> Int { 2 * number + 2 }
+fn exit(number: Int) -> Int { 2 * number + 3 }
 
 fn Web.new(site: Site, wants: [Want], unavailable: Set<Piece>) -> Web {
   var links = Map<Piece, List<Piece>>()
@@ -64,6 +78,7 @@ fn Web.new(site: Site, wants: [Want], unavailable: Set<Piece>) -> Web {
   }
 
   for number, piece in pieces {
+    if piece is :car(_) { edges.push((source, entry(number))) }
     if piece is :spout(_) { edges.push((exit(number), sink)) }
     for next in links[piece] {
       if numbers.get(next) is some(to) { edges.push((exit(number), entry(to))) }
@@ -94,6 +109,44 @@ fn Web.quickest(self, site: Site, soils: [Soil], want: Want) -> Offer? {
   costs = @costs(piece => seconds_for(site, soils, want, piece))
   path = try @network.shortest_path(from, sink, costs)
   Offer { job: @job_along(path.edges), is_new_car: want.loaded_kg == 0, seconds: path.cost }
+}
+
+// The largest flow through the network, when each piece carries one job at most. A flow has one
+// cost for each edge, so it can't weigh a flush, which depends on the crop. It prefers short
+// routes, and cars that are part-loaded or else near the front of the train.
+fn Web.most_jobs(self, site: Site, wants: [Want]) -> List<Job> {
+  costs = @costs(piece => match piece {
+    :car(id) => if wants.any(want => want.car == id and want.loaded_kg > 0) {
+      0
+    } else {
+      Int(id) + 1
+    }
+    :conveyor(id) => site.conveyors[id].transit_seconds
+    :bin(_) | :spout(_) => 0
+  })
+
+  capacities = List.filled(@network.edge_count, u32(1))
+  flow = @network.min_cost_flow(source, sink, capacities, costs, wants.size)
+  @steps_from(source, flow).map(((_, start)) => {
+    var edges = List<u32>(), node = start
+    while node != sink {
+      [(edge, next)] = @steps_from(node, flow) else panic("one job passes through a piece")
+      edges.push(edge)
+      node = next
+    }
+
+    @job_along(edges)
+  })
+}
+
+// Each edge that the flow leaves a node by, and the node that it leads to.
+fn Web.steps_from(self, node: Int, flow: graph.Flow) -> List<(u32, Int)> {
+  var steps = List<(u32, Int)>()
+  for at, edge in @network.out_edges(node) {
+    if flow.edge_flows[edge] > 0 { steps.push((edge, @network.successors(node)[at])) }
+  }
+
+  steps
 }
 
 fn Web.job_along(self, edges: [u32]) -> Job {

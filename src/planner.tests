@@ -1,3 +1,4 @@
+import ./site { Bin, Car, Conveyor, CropId, GateRating, Spout }
 import ./site_file
 
 // W1 and W2 both reach each spout. The belts between them make a loop.
@@ -43,7 +44,7 @@ test "equipment that's taken is routed around" {
 
 test "a part-loaded car comes first, and stays under its spout" {
   started = Want { ..want(2), loaded_kg: 1, spout: SpoutId(1) }
-  expect planned(two_lines, [want(0), started])[0] == "c3: W1 > a > b > west"
+  expect planned(two_lines, [want(0), started], [:bin(BinId(1))]) == ["c3: W1 > a > b > west"]
 }
 
 test "a car is only filled from the bins that it allows" {
@@ -54,4 +55,98 @@ test "a car is only filled from the bins that it allows" {
 test "a slower route is chosen if it saves a longer flush" {
   dusty = two_lines.replace(`"name": "a",`, `"name": "a", "last_crop": "oats",`)
   expect planned(dusty, [want(0)]) == ["c1: W2 > b > west"]
+}
+
+test "the quickest route gives way if it would block another" {
+  started = Want { ..want(2), loaded_kg: 1, spout: SpoutId(1), bins: [BinId(0)] }
+  expect planned(two_lines, [want(0), started]) == ["c1: W2 > b > west", "c3: W1 > a > east"]
+}
+
+// For each of 3 bins and then 4 conveyors, whether it feeds each of the conveyors and then 3
+// spouts.
+data SmallWeb { feeds: [[Bool; 7]; 7], car_bins: [[Bool; 3]; 3] }
+
+fn SmallWeb.site(self) -> Site {
+  gate = GateRating { kg_per_second: 10, close_seconds: 0 }
+  Site {
+    crops: ["wheat"],
+    bins: List.filled_by(3, at => Bin {
+      name: "",
+      crop: CropId(0),
+      kg: 1,
+      gate,
+      feeds: @inlets(at),
+    }),
+    conveyors: List.filled_by(4, at => Conveyor {
+      name: "",
+      transit_seconds: 1 + at,
+      start_seconds: 1,
+      flush_seconds: 1,
+      residue_kg: 0,
+      soil: :clean,
+      feeds: @inlets(3 + at),
+    }),
+    spouts: List.filled_by(3, at => Spout { name: "", spot_seconds: 10 * at }),
+    cars: List.filled(3, Car {
+      name: "",
+      crop: CropId(0),
+      target_kg: 9,
+      limit_kg: 9,
+      tolerance_kg: 0,
+    }),
+  }
+}
+
+fn SmallWeb.inlets(self, feeder: Int) -> List<Inlet> {
+  [0, 1, 2, 3, 4, 5, 6].filter(to => @feeds[feeder][to]).map(to => {
+    if to < 4 { Inlet.conveyor(ConveyorId(to)) } else { Inlet.spout(SpoutId(to - 4)) }
+  })
+}
+
+// The most jobs for the cars from `car` on, by trying every way. Bins are numbered 0 to 2,
+// conveyors 3 to 6 and spouts 7 to 9.
+fn SmallWeb.most(self, car: Int, used: List<Int>) -> Int {
+  if car == 3 { return 0 }
+  var best = @most(car + 1, used)
+  for bin in 0..3 {
+    if @car_bins[car][bin] { best = max(best, @most_through(car, bin, used)) }
+  }
+
+  best
+}
+
+fn SmallWeb.most_through(self, car: Int, piece: Int, used: List<Int>) -> Int {
+  if used.has(piece) { return 0 }
+  if piece >= 7 { return 1 + @most(car + 1, used + [piece]) }
+  var best = 0
+  for to in 0..7 {
+    if @feeds[piece][to] { best = max(best, @most_through(car, 3 + to, used + [piece])) }
+  }
+
+  best
+}
+
+test "a plan has real routes that share nothing, and as many as a full search finds" (
+  web: SmallWeb,
+) {
+  wants = List.filled_by(3, car => Want {
+    car: CarId(car),
+    bins: [0, 1, 2].filter(bin => web.car_bins[car][bin]).map(bin => BinId(bin)),
+  })
+
+  yard = web.site()
+  jobs = plan(yard, List.filled(4, Soil.clean), wants, Set())
+  expect jobs.size == web.most(0, [])
+  pieces = jobs.flat_map(job => job.pieces())
+  expect Set.of(pieces).size == pieces.size
+  for job in jobs {
+    expect wants[Int(job.car)].bins.has(job.route.bin)
+    var feeds = copy yard.bins[job.route.bin].feeds
+    for conveyor in job.route.conveyors {
+      expect feeds.has(:conveyor(conveyor))
+      feeds = yard.conveyors[conveyor].feeds
+    }
+
+    expect feeds.has(:spout(job.route.spout))
+  }
 }
