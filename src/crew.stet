@@ -2,32 +2,51 @@
 import ./cutoff { Afterflow }
 import ./dispatcher { Dispatch, Outcome }
 import ./interlock
-import ./metronome
+import ./metronome { Metronome }
 import ./planner { Job }
 import ./plant/simulator { Plant }
 import ./readings { Reading }
 import ./site { Car, GateRating, Site, SpoutId }
 
 // Does each job that's handed to this spout, until the task is canceled.
-pub fn work_at(site: Site, spout: SpoutId) {
+pub fn work_at(site: Site, spout: SpoutId, deadline: Int) {
   loop {
-    if Dispatch.job_for(spout) is some(job) { Crew.new(site, job).do_job() }
+    if Dispatch.job_for(spout) is some(job) { Crew.new(site, job, deadline).do_job() }
     metronome.wait_a_second()
   }
 }
 
-type Crew { job: Job, car: Car, gate: GateRating, afterflow: Afterflow }
+type Crew {
+  job: Job,
+  car: Car,
+  gate: GateRating,
+  deadline: Int,
+  last_call: Int,
+  afterflow: Afterflow,
+}
 
-fn Crew.new(site: Site, job: Job) -> Crew {
+// Something that ends a job in the middle of a wait.
+data Setback { outcome: Outcome }
+
+fn Crew.new(site: Site, job: Job, deadline: Int) -> Crew {
+  gate = site.bins[job.route.bin].gate
   Crew {
     job,
     car: site.cars[job.car],
-    gate: site.bins[job.route.bin].gate,
+    gate,
+    deadline,
+    last_call: cutoff.last_call(deadline, gate, site.transit_seconds(job.route)),
     afterflow: Dispatch.afterflow_on(job.route),
   }
 }
 
 fn Crew.do_job(take self) {
+  outcome = @load() catch Setback(setback) { setback.outcome }
+  @stop_conveyors()
+  Dispatch.finish(@job, outcome, @read(), @afterflow)
+}
+
+fn Crew.load(edit self) -> Outcome {
   route = @job.route
   Plant.line_up(route)
   Plant.aim(route.spout, :flush_bin)
@@ -35,15 +54,14 @@ fn Crew.do_job(take self) {
   @start_conveyors()
   @flush_conveyors()
   Plant.aim(route.spout, :car)
-  outcome = @fill()
-  @stop_conveyors()
-  Dispatch.finish(@job, outcome, @read(), @afterflow)
+  @fill()
 }
 
 fn Crew.read(self) -> Reading { Plant.read(@job.route) }
 
 // Waits a second, and takes a new reading.
 fn Crew.watch(self) -> Reading {
+  if Metronome.count() >= @deadline { fail Setback { outcome: :out_of_time } }
   metronome.wait_a_second()
   @read()
 }
@@ -78,6 +96,7 @@ fn Crew.fill(edit self) -> Outcome {
     ready = @watch_until(reading => interlock.is_ready(@job, @car.crop, reading))
     if @car.is_full(ready.car_kg) { return :full }
     if not cutoff.has_room(@car, @gate, ready) { return :no_room }
+    if ready.second > @last_call { return :out_of_time }
 
     Plant.open_gate(@job.route.bin)
     at_close = @watch_pour(ready)
@@ -97,6 +116,7 @@ fn Crew.watch_pour(self, at_open: Reading) -> PourEnd {
     reading = @watch()
     flow_kg = reading.drawn_kg - replace(edit drawn_kg, reading.drawn_kg)
     if flow_kg == 0
+        or reading.second > @last_call
         or not cutoff.has_room(@car, @gate, reading)
         or @afterflow.reaches_target(@car, reading, flow_kg) {
       return PourEnd { reading, is_dry: flow_kg == 0 }

@@ -25,6 +25,11 @@ pub fn has_room(car: Car, gate: GateRating, reading: Reading) -> Bool {
   worst_case_kg(gate) <= room_kg(car, reading)
 }
 
+// The last second at which a gate may be open, if all that it lets by is to land by the deadline.
+pub fn last_call(deadline: Int, gate: GateRating, transit_seconds: Int) -> Int {
+  deadline - transit_seconds - gate.close_seconds - 1
+}
+
 // What a route has taught about the grain that keeps coming after its gate closes. That's whatever
 // is on the belts, plus `extra_kg`: what the gate lets by as it closes, less what the belts keep.
 pub type Afterflow { extra_kg: Int, has_learned: Bool = false }

@@ -13,10 +13,10 @@ pub data Summary {
   seconds: Int,
 }
 
-// Loads the train on whichever plant the caller provides.
-pub fn run(site: Site) -> Summary {
+// Loads the train on whichever plant the caller provides. The deadline is in seconds.
+pub fn run(site: Site, deadline: Int) -> Summary {
   with Dispatch = Dispatcher.new(site), Metronome = Beats.new(site.spouts.size) {
-    tasks.cancel_when(() => oversee(), () => run_crews(site))
+    tasks.cancel_when(() => oversee(deadline), () => run_crews(site, deadline))
     office = Dispatch.snapshot()
     shortfalls = List.filled_by(site.cars.size, at => office.shortfall(CarId(at)))
     Summary { ledger: office.ledger, shortfalls, seconds: Metronome.count() }
@@ -25,10 +25,10 @@ pub fn run(site: Site) -> Summary {
 
 // Crews only touch their own equipment, and jobs are only handed out while they all wait. So the
 // order in which the tasks run makes no difference to the day.
-fn oversee() {
+fn oversee(deadline: Int) {
   loop {
     metronome.wait_for_crews()
-    Dispatch.hand_out_jobs()
+    if Metronome.count() < deadline { Dispatch.hand_out_jobs() }
     if Dispatch.is_idle() { return }
     Plant.tick()
     Metronome.beat()
@@ -36,7 +36,10 @@ fn oversee() {
 }
 
 // Runs until it's canceled, even if there are no spouts.
-fn run_crews(site: Site) {
-  tasks.each_index(site.spouts.size, at => crew.work_at(site, SpoutId(at))) catch _ { return }
+fn run_crews(site: Site, deadline: Int) {
+  tasks.each_index(site.spouts.size, at => crew.work_at(site, SpoutId(at), deadline)) catch _ {
+    return
+  }
+
   _ = tasks.sleep(forever)
 }

@@ -4,9 +4,9 @@ import ./samples { two_crops, two_lines }
 import ./site { BinId }
 import ./site_file
 
-fn load(text: Str, seed: Int = 1) -> Summary {
+fn load(text: Str, seed: Int = 1, deadline: Int = 86_400) -> Summary {
   yard = site_file.parse(text)
-  with Plant = Simulator.new(yard, seed) { run(yard) }
+  with Plant = Simulator.new(yard, seed) { run(yard, deadline) }
 }
 
 fn Summary.weights(self) -> List<Int> { @ledger.loads.map(load => load.values().sum()) }
@@ -59,4 +59,25 @@ test "yesterday's dust is flushed before the first gate opens" {
   summary = load(one_line.replace(`"name": "a1",`, `"name": "a1", "last_crop": "oats",`))
   expect summary.shortfalls.all(shortfall => shortfall is none)
   expect Plant.flush.calls.map(call => Int(call.args.conveyor)) == [0]
+}
+
+test "whenever the deadline is, it's kept, and only residue is left on the belts" {
+  deadline = each(0..140) * 11
+  summary = load(two_crops, deadline: deadline)
+  expect summary.seconds <= deadline
+
+  // A flush that's cut short may leave one conveyor's residue on the next.
+  held_kg = summary.ledger.held_kg
+  expect held_kg[0] <= 15 and held_kg[1] <= 60 and held_kg[1] + held_kg[2] <= 60 + 7
+  for at, kg in summary.weights() {
+    expect summary.shortfalls[at] == if kg >= 9900 { none } else { :out_of_time }
+  }
+}
+
+test "a pour goes on for as long as its grain can land in time" {
+  summary = load(two_crops, deadline: 150)
+
+  // The car is in place at 91 s. The last 39 s are for the gate to close and the belts to empty.
+  expect 20 * 70 < summary.weights()[0] < 24 * 100
+  expect summary.seconds >= 147
 }

@@ -15,10 +15,10 @@ pub shared port Dispatch = Dispatcher {
 }
 
 // Why a job ended.
-pub type Outcome = full | bin_dry | no_room
+pub type Outcome = full | bin_dry | no_room | out_of_time
 
 // Why a car isn't full.
-pub type Shortfall = no_bin | bins_dry | no_room | no_route
+pub type Shortfall = no_bin | bins_dry | no_room | no_route | out_of_time
 
 pub type Dispatcher {
   site: Site,
@@ -132,6 +132,7 @@ pub fn Dispatcher.finish(
     :full => {}
     :bin_dry => @retired.add(:bin(job.route.bin))
     :no_room => @tight_room_kg[job.car] = cutoff.room_kg(@site.cars[job.car], last)
+    :out_of_time => @retired.add(:spout(job.route.spout))
   }
 
   @jobs.retain(other => other != job)
@@ -143,6 +144,11 @@ pub fn Dispatcher.shortfall(self, id: CarId) -> Shortfall? {
   car = @site.cars[id]
   if car.is_full(@ledger.loaded_kg(id)) { return none }
   if not @site.bins.any(bin => bin.crop == car.crop) { return :no_bin }
+
+  // A spout is only ever retired for lack of time, so ask what could be done if they were all open.
+  want = Want { car: id, bins: @bins_for(id) }
+  unusable = @retired.filter(piece => piece is not :spout(_))
+  if not planner.plan(@site, @soils, [want], unusable).is_empty() { return :out_of_time }
   if @tight_room_kg.has(id) { return :no_room }
-  if @bins_for(id).is_empty() { :bins_dry } else { :no_route }
+  if want.bins.is_empty() { :bins_dry } else { :no_route }
 }

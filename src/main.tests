@@ -81,3 +81,12 @@ test "a missing or mistaken site exits with 2" with scenarios {
     }
   })
 }
+
+test "a car that's short at the deadline is reported" with scenarios {
+  with_site(one_car, () => {
+    run = run_command("site.json --deadline 1m")
+    expect run.exit_code == 1 and run.stdout.contains("SHORT 5,000 kg: time ran out")
+    expect run.stdout.ends_with("0 of 1 car full after 00:01:00.\n")
+    expect run_command("site.json --deadline 25h").exit_code == 2
+  })
+}

@@ -52,6 +52,7 @@ fn explain(shortfall: Shortfall, crop: Str) -> Text {
     :bins_dry => "the {crop} ran out"
     :no_room => "another pour could pass its limit"
     :no_route => "no working route"
+    :out_of_time => "time ran out"
   }
 }
 

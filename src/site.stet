@@ -68,3 +68,8 @@ pub fn Site.route_name(self, route: Route) -> Text {
   for conveyor in route.conveyors { name += " > {@conveyors[conveyor].name}" }
   name + " > {@spouts[route.spout].name}"
 }
+
+// How long grain takes to get from the route's gate to its spout.
+pub fn Site.transit_seconds(self, route: Route) -> Int {
+  route.conveyors.sum(conveyor => Int(@conveyors[conveyor].transit_seconds))
+}
