@@ -17,12 +17,15 @@ pub fn work_at(site: Site, spout: SpoutId, deadline: Int) {
 }
 
 type Crew {
+  site: read Site,
   job: Job,
   car: Car,
   gate: GateRating,
   deadline: Int,
   last_call: Int,
   afterflow: Afterflow,
+  // The route's conveyors from this position on have been confirmed running.
+  confirmed_from: Int,
 }
 
 // Something that ends a job in the middle of a wait.
@@ -31,18 +34,20 @@ data Setback { outcome: Outcome }
 fn Crew.new(site: Site, job: Job, deadline: Int) -> Crew {
   gate = site.bins[job.route.bin].gate
   Crew {
+    site,
     job,
     car: site.cars[job.car],
     gate,
     deadline,
     last_call: cutoff.last_call(deadline, gate, site.transit_seconds(job.route)),
     afterflow: Dispatch.afterflow_on(job.route),
+    confirmed_from: job.route.conveyors.size,
   }
 }
 
 fn Crew.do_job(take self) {
   outcome = @load() catch Setback(setback) { setback.outcome }
-  @stop_conveyors()
+  @shut_down()
   Dispatch.finish(@job, outcome, @read(), @afterflow)
 }
 
@@ -59,11 +64,18 @@ fn Crew.load(edit self) -> Outcome {
 
 fn Crew.read(self) -> Reading { Plant.read(@job.route) }
 
-// Waits a second, and takes a new reading.
+// Waits a second, and takes a new reading. It fails at the deadline, or if a conveyor has stopped.
 fn Crew.watch(self) -> Reading {
   if Metronome.count() >= @deadline { fail Setback { outcome: :out_of_time } }
   metronome.wait_a_second()
-  @read()
+  reading = @read()
+  for at in @confirmed_from..reading.belts.size {
+    if not reading.belts[at].is_running {
+      fail Setback { outcome: :broken(@job.route.conveyors[at]) }
+    }
+  }
+
+  reading
 }
 
 fn Crew.watch_until(self, is_done: fn(Reading) -> Bool) -> Reading {
@@ -73,10 +85,13 @@ fn Crew.watch_until(self, is_done: fn(Reading) -> Bool) -> Reading {
 }
 
 // Works from the railcar backward, so that no conveyor ever feeds one that's standing still.
-fn Crew.start_conveyors(self) {
+fn Crew.start_conveyors(edit self) {
   for at, conveyor in reverse @job.route.conveyors {
     Plant.start(conveyor)
-    _ = @watch_until(reading => reading.belts[at].is_running)
+    due = Metronome.count() + @site.conveyors[conveyor].start_seconds
+    seen = @watch_until(reading => reading.belts[at].is_running or reading.second >= due)
+    if not seen.belts[at].is_running { fail Setback { outcome: :broken(conveyor) } }
+    @confirmed_from = at
   }
 }
 
@@ -124,6 +139,24 @@ fn Crew.watch_pour(self, at_open: Reading) -> PourEnd {
   }
 }
 
-fn Crew.stop_conveyors(self) {
-  for conveyor in @job.route.conveyors { Plant.stop(conveyor) }
+// Stops the route from the bin forward. Each conveyor runs until it's empty, unless one after it
+// has stopped. Then it stops at once and keeps its grain, which a later job will flush.
+fn Crew.shut_down(self) {
+  Plant.close_gate(@job.route.bin)
+  for at, conveyor in @job.route.conveyors {
+    @linger_until(reading => {
+      is_blocked = reading.belts[at..].any(belt => not belt.is_running)
+      is_blocked or (reading.gate is :shut and not reading.belts[at].is_carrying)
+    })
+
+    Plant.stop(conveyor)
+  }
+
+  // No other crew may have the route while its gate is still dribbling.
+  @linger_until(reading => reading.gate is :shut)
+}
+
+// Waits as `watch_until` does, but puts up with a stopped conveyor, and gives up at the deadline.
+fn Crew.linger_until(self, is_done: fn(Reading) -> Bool) {
+  while not is_done(@read()) and Metronome.count() < @deadline { metronome.wait_a_second() }
 }

@@ -1,7 +1,7 @@
 import sim
 import ./plant/simulator { Simulator }
 import ./samples { two_crops, two_lines }
-import ./site { BinId }
+import ./site { BinId, ConveyorId }
 import ./site_file
 
 fn load(text: Str, seed: Int = 1, deadline: Int = 86_400) -> Summary {
@@ -80,4 +80,35 @@ test "a pour goes on for as long as its grain can land in time" {
   // The car is in place at 91 s. The last 39 s are for the gate to close and the belts to empty.
   expect 20 * 70 < summary.weights()[0] < 24 * 100
   expect summary.seconds >= 147
+}
+
+fn breaking(text: Str, conveyor: Str, second: Int) -> Text {
+  name = "\"name\": \"{conveyor}\","
+  text.replace(name, "{name} \"breaks_at_second\": {second},")
+}
+
+test "a conveyor that doesn't start gets no grain, and its car is filled elsewhere" {
+  summary = load(breaking(two_lines, "a2", 0))
+  expect summary.shortfalls.all(shortfall => shortfall is none)
+  expect summary.ledger.held_kg == [0, 0, 0, 0]
+  expect Plant.start(conveyor: ConveyorId(0)) never called
+}
+
+test "a breakdown during a pour strands the grain before it, and the rest reaches the car" {
+  summary = load(breaking(two_crops, "leg", 140))
+  expect summary.shortfalls.all(shortfall => shortfall is some(:no_route))
+  expect summary.ledger.held_kg is [tunnel_kg, leg_kg, 7] and tunnel_kg > 700 and leg_kg > 1400
+  expect summary.ledger.flushed_kg == [0]
+
+  // The gate opens at 91 s, so 19 seconds of flow get past the leg. The belts keep 82 kg of it.
+  expect 19 * 72 <= summary.weights()[0] + 82 <= 19 * 100
+}
+
+test "stranded grain goes to the flush bin when another route takes its conveyor" {
+  with_bypass = two_crops
+    .replace(`15, "feeds": ["leg"]`, `15, "feeds": ["leg", "bypass"]`)
+    .replace(`["east"]}`, `["east"]}, {"name": "bypass", "transit_seconds": 90, "feeds": ["boom"]}`)
+  summary = load(breaking(with_bypass, "leg", 140))
+  expect summary.shortfalls == [none, :no_route, none, :no_route]
+  expect summary.ledger.held_kg[0] == 15 and summary.ledger.flushed_kg[0] > 700
 }

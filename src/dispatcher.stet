@@ -3,7 +3,7 @@ import ./cutoff { Afterflow }
 import ./ledger { Ledger }
 import ./planner { Job, Piece, Want }
 import ./readings { Reading }
-import ./site { BinId, CarId, Route, Site, Soil, SpoutId }
+import ./site { BinId, CarId, ConveyorId, Route, Site, Soil, SpoutId }
 
 pub shared port Dispatch = Dispatcher {
   hand_out_jobs,
@@ -15,7 +15,7 @@ pub shared port Dispatch = Dispatcher {
 }
 
 // Why a job ended.
-pub type Outcome = full | bin_dry | no_room | out_of_time
+pub type Outcome = full | bin_dry | no_room | out_of_time | broken(ConveyorId)
 
 // Why a car isn't full.
 pub type Shortfall = no_bin | bins_dry | no_room | no_route | out_of_time
@@ -133,6 +133,7 @@ pub fn Dispatcher.finish(
     :bin_dry => @retired.add(:bin(job.route.bin))
     :no_room => @tight_room_kg[job.car] = cutoff.room_kg(@site.cars[job.car], last)
     :out_of_time => @retired.add(:spout(job.route.spout))
+    :broken(conveyor) => @retired.add(:conveyor(conveyor))
   }
 
   @jobs.retain(other => other != job)

@@ -49,6 +49,8 @@ pub data Conveyor {
   flush_seconds: PositiveSeconds,
   residue_kg: Kg,  // How much grain stays in its pockets and corners until it's flushed.
   soil: Soil,      // Yesterday's dust, which weighs nothing.
+  // When its motor fails for good. Only the simulator may read this.
+  breaks_at_second: Seconds? = none,
   feeds: List<Inlet>,
 }
 

@@ -36,6 +36,7 @@ data ConveyorEntry {
   flush_seconds: PositiveSeconds = 120,
   residue_kg: Kg = 0,
   last_crop: Name?,
+  breaks_at_second: Seconds?,
   feeds: List<Name>,
 }
 
@@ -82,6 +83,7 @@ pub fn parse(source: [u8]) -> Site fails Invalid {
     flush_seconds: conveyor.flush_seconds,
     residue_kg: conveyor.residue_kg,
     soil: if conveyor.last_crop is some(crop) { :only(crop_id(edit crops, crop)) } else { :clean },
+    breaks_at_second: conveyor.breaks_at_second,
     feeds: find_inlets(inlets, conveyor.name, conveyor.feeds),
   })
 

@@ -1,7 +1,7 @@
 // A simulated conveyor, which may be a belt or a lift.
 import random
 import /src/readings { BeltReading }
-import /src/site { Conveyor, Soil }
+import /src/site { Conveyor, Seconds, Soil }
 
 pub data Grain { kg: Int, soil: Soil }
 
@@ -16,6 +16,7 @@ pub type Belt {
   moving_kg: Int = 0,
   motor: Motor = :stopped,
   spin_up_seconds: Int,
+  breaks_at_second: Seconds?,
   residue_kg: Int = 0,
   max_residue_kg: Int,
   soil: Soil,
@@ -29,6 +30,7 @@ pub fn Belt.new(conveyor: Conveyor, edit rng: random.Rng) -> Belt {
   Belt {
     cells: List.filled(conveyor.transit_seconds, 0),
     spin_up_seconds: rng.between(conveyor.start_seconds.ceil_div(2), conveyor.start_seconds),
+    breaks_at_second: conveyor.breaks_at_second,
     max_residue_kg: conveyor.residue_kg,
     soil: conveyor.soil,
     flush_seconds: conveyor.flush_seconds,
@@ -69,10 +71,11 @@ pub fn Belt.receive(edit self, grain: Grain) {
   @soil = if @soil == :clean or @soil == grain.soil { grain.soil } else { :mixed }
 }
 
-// Lets one second pass, and returns what fell off the end.
-pub fn Belt.tick(edit self) -> Grain {
+// Lets this second pass, and returns what fell off the end.
+pub fn Belt.tick(edit self, second: Int) -> Grain {
   claim @held_kg() == (old self).held_kg() - result.kg
 
+  if @breaks_at_second is some(end) and second >= end { @stop() }
   match @motor {
     :stopped => no_grain
     :starting(seconds_left) => {

@@ -113,7 +113,7 @@ pub fn Simulator.tick(edit self) {
 
   for at, outlet in @belt_outlets {
     onto = outlet else continue
-    grain = @belts[at].tick()
+    grain = @belts[at].tick(@second)
     if grain.kg != 0 { falls.push(Fall { grain, onto }) }
   }
 
