@@ -201,6 +201,10 @@ fn audit(yard: Site, seed: Int, deadline: Int) {
   for route in inspector.routes {
     seen = inspector.plant.read(route)
     expect seen.gate is :shut and not seen.belts.any(belt => belt.is_running)
+
+    // Only a breakdown may leave a car's grain on its way.
+    can_break = yard.conveyors.any(conveyor => conveyor.breaks_at_second is not none)
+    if seen.aim is :car and not can_break { expect not seen.belts.any(belt => belt.is_carrying) }
   }
 }
 

@@ -53,3 +53,7 @@ test "the gate closes at the second that lands nearest the target" {
   expect not afterflow.reaches_target(hopper, scales(6559, [2000]), flow_kg: 80)
   expect afterflow.reaches_target(hopper, scales(6560, [2000]), flow_kg: 80)
 }
+
+test "last call leaves time for one second's flow, the gate to close and the belts to empty" {
+  expect last_call(100, rating, transit_seconds: 30) == 65
+}
