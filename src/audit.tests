@@ -180,7 +180,10 @@ fn random_inlets(
 
 fn audit(yard: Site, seed: Int, deadline: Int) {
   var inspector = Inspector.new(yard, seed)
-  summary = with Plant = edit inspector { day.run(yard, deadline) }
+  summary = with Plant = edit inspector {
+    day.run(yard, deadline, (_, _) => {})
+  }
+
   expect summary.seconds <= deadline
   expect summary.ledger.loads == inspector.sources
   expect summary.ledger.drawn_kg == inspector.drawn_kg

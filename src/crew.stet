@@ -2,6 +2,7 @@
 import ./cutoff { Afterflow }
 import ./dispatcher { Dispatch, Outcome }
 import ./interlock
+import ./journal { Journal }
 import ./metronome { Metronome }
 import ./planner { Job }
 import ./plant/simulator { Plant }
@@ -46,7 +47,9 @@ fn Crew.new(site: Site, job: Job, deadline: Int) -> Crew {
 }
 
 fn Crew.do_job(take self) {
+  @note("{@car.name} by {@site.route_name(@job.route)}")
   outcome = @load() catch Setback(setback) { setback.outcome }
+  @note(@describe(outcome))
   @shut_down()
   Dispatch.finish(@job, outcome, @read(), @afterflow)
 }
@@ -62,6 +65,18 @@ fn Crew.load(edit self) -> Outcome {
   @fill()
 }
 
+fn Crew.describe(self, outcome: Outcome) -> Text {
+  match outcome {
+    :full => "{@car.name} is full"
+    :bin_dry => "{@bin_name()} is dry"
+    :no_room => "{@car.name} is too near its limit for more from {@bin_name()}"
+    :out_of_time => "out of time"
+    :broken(conveyor) => "{@site.conveyors[conveyor].name} has failed"
+  }
+}
+
+fn Crew.bin_name(self) -> Str { @site.bins[@job.route.bin].name }
+fn Crew.note(self, text: Str) { Journal.note(@job.route.spout, text) }
 fn Crew.read(self) -> Reading { Plant.read(@job.route) }
 
 // Waits a second, and takes a new reading. It fails at the deadline, or if a conveyor has stopped.
@@ -92,6 +107,7 @@ fn Crew.start_conveyors(edit self) {
     seen = @watch_until(reading => reading.belts[at].is_running or reading.second >= due)
     if not seen.belts[at].is_running { fail Setback { outcome: :broken(conveyor) } }
     @confirmed_from = at
+    @note("{@site.conveyors[conveyor].name} is running")
   }
 }
 
@@ -100,6 +116,7 @@ fn Crew.flush_conveyors(self) {
   for at, conveyor in @job.route.conveyors {
     emptied = @watch_until(reading => not reading.belts[at].is_carrying)
     if emptied.belts[at].soil.is_clean_for(@car.crop) { continue }
+    @note("flushing {@site.conveyors[conveyor].name}")
     Plant.flush(conveyor)
     _ = @watch_until(reading => reading.belts[at].soil is :clean)
   }
@@ -114,12 +131,22 @@ fn Crew.fill(edit self) -> Outcome {
     if ready.second > @last_call { return :out_of_time }
 
     Plant.open_gate(@job.route.bin)
-    at_close = @watch_pour(ready)
+    @note("{@bin_name()} opens")
+    end = @watch_pour(ready)
     Plant.close_gate(@job.route.bin)
-    settled = @watch_until(reading => reading.is_settled())
-    if at_close.is_dry { return :bin_dry }
-    @afterflow.learn(at_close.reading, settled)
+    if end.is_dry { return :bin_dry }
+    @settle(end.reading)
   }
+}
+
+// Waits for the grain that's still coming, and learns from how much there was.
+fn Crew.settle(edit self, at_close: Reading) {
+  expected = @afterflow.forecast_kg(at_close).with_commas()
+  @note("{@bin_name()} closes at {at_close.car_kg.with_commas()} kg, expecting {expected} more")
+  settled = @watch_until(reading => reading.is_settled())
+  came = (settled.car_kg - at_close.car_kg).with_commas()
+  @note("{@car.name} settles at {settled.car_kg.with_commas()} kg, after {came} more")
+  @afterflow.learn(at_close, settled)
 }
 
 data PourEnd { reading: Reading, is_dry: Bool }

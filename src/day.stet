@@ -2,6 +2,7 @@
 import tasks
 import ./crew
 import ./dispatcher { Dispatch, Dispatcher, Shortfall }
+import ./journal { Entry, Journal, Notebook }
 import ./ledger { Ledger }
 import ./metronome { Beats, Metronome }
 import ./plant/simulator { Plant }
@@ -13,10 +14,13 @@ pub data Summary {
   seconds: Int,
 }
 
-// Loads the train on whichever plant the caller provides. The deadline is in seconds.
-pub fn run(site: Site, deadline: Int) -> Summary {
-  with Dispatch = Dispatcher.new(site), Metronome = Beats.new(site.spouts.size) {
-    tasks.cancel_when(() => oversee(deadline), () => run_crews(site, deadline))
+// Loads the train on whichever plant the caller provides. The deadline is in seconds. At the end of
+// each second, `each_second` is told which it was and what happened in it.
+pub fn run<E>(site: Site, deadline: Int, each_second: fn(Int, [Entry]) fails E) -> Summary {
+  with Dispatch = Dispatcher.new(site),
+      Metronome = Beats.new(site.spouts.size),
+      Journal = Notebook.new() {
+    tasks.cancel_when(() => oversee(deadline, each_second), () => run_crews(site, deadline))
     office = Dispatch.snapshot()
     shortfalls = List.filled_by(site.cars.size, at => office.shortfall(CarId(at)))
     Summary { ledger: office.ledger, shortfalls, seconds: Metronome.count() }
@@ -25,9 +29,10 @@ pub fn run(site: Site, deadline: Int) -> Summary {
 
 // Crews only touch their own equipment, and jobs are only handed out while they all wait. So the
 // order in which the tasks run makes no difference to the day.
-fn oversee(deadline: Int) {
+fn oversee<E>(deadline: Int, each_second: fn(Int, [Entry]) fails E) {
   loop {
     metronome.wait_for_crews()
+    each_second(Metronome.count(), Journal.take_entries())
     if Metronome.count() < deadline { Dispatch.hand_out_jobs() }
     if Dispatch.is_idle() { return }
     Plant.tick()

@@ -6,7 +6,9 @@ import ./site_file
 
 fn load(text: Str, seed: Int = 1, deadline: Int = 86_400) -> Summary {
   yard = site_file.parse(text)
-  with Plant = Simulator.new(yard, seed) { run(yard, deadline) }
+  with Plant = Simulator.new(yard, seed) {
+    run(yard, deadline, (_, _) => {})
+  }
 }
 
 fn Summary.weights(self) -> List<Int> { @ledger.loads.map(load => load.values().sum()) }

@@ -1,4 +1,4 @@
-// graintrain SITE [--deadline DURATION] [--seed N]
+// graintrain SITE [--deadline DURATION] [--seed N] [--log]
 //
 // Loads a train from a simulated grain elevator.
 import cli
@@ -7,6 +7,7 @@ import system
 import ./day
 import ./plant/simulator { Plant, Simulator }
 import ./report
+import ./site { Site }
 import ./site_file
 
 // Loads a train from a simulated grain elevator.
@@ -14,6 +15,7 @@ data Options {
   site: cli.File,            // the elevator and the train, in JSON
   deadline: Deadline = 24h,  // when the train leaves
   seed: Int = 1,             // chooses how the simulated gates and motors differ from their ratings
+  log: Bool,                 // print each step as it happens
 }
 
 Options is cli.Cli { site as "SITE", deadline as "--deadline DURATION" }
@@ -24,17 +26,28 @@ fn report_error(exit_code: u8, message: Str) -> u8 {
   io.report(exit_code, "graintrain: {system.unquoted_line(message)}")
 }
 
+// Runs the day and prints its report. Returns whether every car is full.
+fn load_train(site: Site, options: Options) -> Bool {
+  summary = with Plant = Simulator.new(site, options.seed) {
+    day.run(site, options.deadline.seconds(), (second, entries) => {
+      if options.log and not entries.is_empty() {
+        io.write_stdout(report.log_lines(site, second, entries))
+      }
+    })
+  }
+
+  if options.log { io.write_stdout("\n") }
+  io.write_stdout(report.text(site, summary))
+  summary.shortfalls.all(shortfall => shortfall is none)
+}
+
 fn main() -> u8 {
   options = cli.read<Options>("graintrain") catch e { return cli.report(e) }
   source = io.read(options.site.path()) catch e { return report_error(2, "{e}") }
   site = site_file.parse(source) catch e { return report_error(2, e.reason) }
-  summary = with Plant = Simulator.new(site, options.seed) {
-    day.run(site, options.deadline.seconds())
-  }
-
-  io.write_stdout(report.text(site, summary)) catch e {
+  is_full = load_train(site, options) catch io.Error(e) {
     return report_error(3, "the output is incomplete: {e}")
   }
 
-  if summary.shortfalls.all(shortfall => shortfall is none) { 0 } else { 1 }
+  if is_full { 0 } else { 1 }
 }

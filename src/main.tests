@@ -1,5 +1,5 @@
 // These tests run the real main on a simulated machine.
-import server/scenarios { CommandResult, run_command }
+import server/scenarios { CommandResult, run_command, start_command }
 
 const one_car = `
   {
@@ -88,5 +88,23 @@ test "a car that's short at the deadline is reported" with scenarios {
     expect run.exit_code == 1 and run.stdout.contains("SHORT 5,000 kg: time ran out")
     expect run.stdout.ends_with("0 of 1 car full after 00:01:00.\n")
     expect run_command("site.json --deadline 25h").exit_code == 2
+  })
+}
+
+test "the log shows each step, and is followed by the same report" with scenarios {
+  with_site(one_car.replace("9000", "1000"), () => {
+    (log, rest) = run_command("site.json --log").stdout.cut_text("\n\n")
+    expect log.lines().map(line => line[9..])
+      == ["east: c1 by W > leg > east", "east: leg is running", "east: W opens", "east: W is dry"]
+    expect log.contains("00:01:31 east: W opens")
+    expect rest == run_command("site.json").stdout
+  })
+}
+
+test "output that can't be written exits with 3, even while crews are at work" with scenarios {
+  with_site(one_car, () => {
+    process = start_command(each("site.json", "site.json --log"))
+    process.close_output()
+    expect process.wait_for_exit(1m) == 3
   })
 }

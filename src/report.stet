@@ -2,6 +2,7 @@
 import unicode
 import ./day { Summary }
 import ./dispatcher { Shortfall }
+import ./journal { Entry }
 import ./ledger { Ledger, Sources }
 import ./site { BinId, CarId, ConveyorId, Site }
 
@@ -15,8 +16,12 @@ pub fn text(site: Site, summary: Summary) -> Text {
   ].join("\n")
 }
 
+pub fn log_lines(site: Site, second: Int, entries: [Entry]) -> Text {
+  entries.map(entry => "{clock(second)} {site.spouts[entry.spout].name}: {entry.text}\n").join("")
+}
+
 // The time since loading began.
-pub fn clock(seconds: Int) -> Text {
+fn clock(seconds: Int) -> Text {
   "{(seconds / 3600).zero_pad(2)}:{(seconds / 60 % 60).zero_pad(2)}:{(seconds % 60).zero_pad(2)}"
 }
 
