@@ -178,10 +178,10 @@ fn random_inlets(
   inlets
 }
 
-fn audit(yard: Site, seed: Int, deadline: Int) {
+fn audit(yard: Site, seed: Int, deadline: Int, stop_at: Int?) {
   var inspector = Inspector.new(yard, seed)
   summary = with Plant = edit inspector {
-    day.run(yard, deadline, (_, _) => {})
+    day.run(yard, deadline, (second, _) => if second == stop_at { :call_off } else { :carry_on })
   }
 
   expect summary.seconds <= deadline
@@ -216,6 +216,7 @@ test "no command breaks a rule, and the books match the inspector's" (seed: Int)
   var rng = random.new(seed)
   for _ in 0..10 {
     yard = random_site(edit rng)
-    audit(yard, seed, deadline: if rng.chance(0.3) { rng.between(0, 300) } else { 86_400 })
+    deadline = if rng.chance(0.3) { rng.between(0, 300) } else { 86_400 }
+    audit(yard, seed, deadline, stop_at: if rng.chance(0.2) { rng.between(0, 200) } else { none })
   }
 }

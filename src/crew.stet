@@ -71,6 +71,7 @@ fn Crew.describe(self, outcome: Outcome) -> Text {
     :bin_dry => "{@bin_name()} is dry"
     :no_room => "{@car.name} is too near its limit for more from {@bin_name()}"
     :out_of_time => "out of time"
+    :called_off => "told to stop"
     :broken(conveyor) => "{@site.conveyors[conveyor].name} has failed"
   }
 }
@@ -79,10 +80,11 @@ fn Crew.bin_name(self) -> Str { @site.bins[@job.route.bin].name }
 fn Crew.note(self, text: Str) { Journal.note(@job.route.spout, text) }
 fn Crew.read(self) -> Reading { Plant.read(@job.route) }
 
-// Waits a second, and takes a new reading. It fails at the deadline, or if a conveyor has stopped.
+// Waits a second, and takes a new reading. It fails if the day is over or a conveyor has stopped.
 fn Crew.watch(self) -> Reading {
   if Metronome.count() >= @deadline { fail Setback { outcome: :out_of_time } }
   metronome.wait_a_second()
+  if Dispatch.is_called_off() { fail Setback { outcome: :called_off } }
   reading = @read()
   for at in @confirmed_from..reading.belts.size {
     if not reading.belts[at].is_running {

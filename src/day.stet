@@ -14,9 +14,15 @@ pub data Summary {
   seconds: Int,
 }
 
+pub type Order = carry_on | call_off
+
 // Loads the train on whichever plant the caller provides. The deadline is in seconds. At the end of
 // each second, `each_second` is told which it was and what happened in it.
-pub fn run<E>(site: Site, deadline: Int, each_second: fn(Int, [Entry]) fails E) -> Summary {
+pub fn run<E>(
+  site: Site,
+  deadline: Int,
+  each_second: fn(Int, [Entry]) -> Order fails E,
+) -> Summary {
   with Dispatch = Dispatcher.new(site),
       Metronome = Beats.new(site.spouts.size),
       Journal = Notebook.new() {
@@ -29,10 +35,10 @@ pub fn run<E>(site: Site, deadline: Int, each_second: fn(Int, [Entry]) fails E) 
 
 // Crews only touch their own equipment, and jobs are only handed out while they all wait. So the
 // order in which the tasks run makes no difference to the day.
-fn oversee<E>(deadline: Int, each_second: fn(Int, [Entry]) fails E) {
+fn oversee<E>(deadline: Int, each_second: fn(Int, [Entry]) -> Order fails E) {
   loop {
     metronome.wait_for_crews()
-    each_second(Metronome.count(), Journal.take_entries())
+    if each_second(Metronome.count(), Journal.take_entries()) is :call_off { Dispatch.call_off() }
     if Metronome.count() < deadline { Dispatch.hand_out_jobs() }
     if Dispatch.is_idle() { return }
     Plant.tick()

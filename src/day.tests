@@ -6,9 +6,7 @@ import ./site_file
 
 fn load(text: Str, seed: Int = 1, deadline: Int = 86_400) -> Summary {
   yard = site_file.parse(text)
-  with Plant = Simulator.new(yard, seed) {
-    run(yard, deadline, (_, _) => {})
-  }
+  with Plant = Simulator.new(yard, seed) { run(yard, deadline, (_, _) => :carry_on) }
 }
 
 fn Summary.weights(self) -> List<Int> { @ledger.loads.map(load => load.values().sum()) }

@@ -7,6 +7,8 @@ import ./site { BinId, CarId, ConveyorId, Route, Site, Soil, SpoutId }
 
 pub shared port Dispatch = Dispatcher {
   hand_out_jobs,
+  call_off,
+  is_called_off,
   is_idle,
   job_for,
   afterflow_on,
@@ -15,10 +17,10 @@ pub shared port Dispatch = Dispatcher {
 }
 
 // Why a job ended.
-pub type Outcome = full | bin_dry | no_room | out_of_time | broken(ConveyorId)
+pub type Outcome = full | bin_dry | no_room | out_of_time | called_off | broken(ConveyorId)
 
 // Why a car isn't full.
-pub type Shortfall = no_bin | bins_dry | no_room | no_route | out_of_time
+pub type Shortfall = no_bin | bins_dry | no_room | no_route | out_of_time | called_off
 
 pub type Dispatcher {
   site: Site,
@@ -33,6 +35,7 @@ pub type Dispatcher {
   tight_room_kg: Map<CarId, Int> = Map(),
   // Whether anything has changed since the last plan.
   has_news: Bool = true,
+  was_called_off: Bool = false,
 }
   // Jobs that run at the same time share nothing.
   claim every i in 0..@jobs.size {
@@ -58,6 +61,10 @@ pub fn Dispatcher.new(site: Site) -> Dispatcher {
 pub fn Dispatcher.snapshot(self) -> Dispatcher { self }
 pub fn Dispatcher.is_idle(self) -> Bool { @jobs.is_empty() }
 
+// Ends the day early. The crews shut their routes down, and get no more jobs.
+pub fn Dispatcher.call_off(edit self) { @was_called_off = true }
+pub fn Dispatcher.is_called_off(self) -> Bool { @was_called_off }
+
 pub fn Dispatcher.job_for(self, spout: SpoutId) -> Job? {
   @jobs.first_where(job => job.route.spout == spout)
 }
@@ -68,7 +75,7 @@ pub fn Dispatcher.afterflow_on(self, route: Route) -> Afterflow {
 
 // Starts as many jobs as fit beside those that are running.
 pub fn Dispatcher.hand_out_jobs(edit self) {
-  if not replace(edit @has_news, false) { return }
+  if @was_called_off or not replace(edit @has_news, false) { return }
   var unavailable = copy @retired
   for job in @jobs { unavailable.extend(job.pieces()) }
   for job in planner.plan(@site, @soils, @wants(), unavailable) { @assign(job) }
@@ -129,7 +136,7 @@ pub fn Dispatcher.finish(
   @afterflows[job.route] = afterflow
   for at, conveyor in job.route.conveyors { @soils[Int(conveyor)] = last.belts[at].soil }
   match outcome {
-    :full => {}
+    :full | :called_off => {}
     :bin_dry => @retired.add(:bin(job.route.bin))
     :no_room => @tight_room_kg[job.car] = cutoff.room_kg(@site.cars[job.car], last)
     :out_of_time => @retired.add(:spout(job.route.spout))
@@ -149,7 +156,10 @@ pub fn Dispatcher.shortfall(self, id: CarId) -> Shortfall? {
   // A spout is only ever retired for lack of time, so ask what could be done if they were all open.
   want = Want { car: id, bins: @bins_for(id) }
   unusable = @retired.filter(piece => piece is not :spout(_))
-  if not planner.plan(@site, @soils, [want], unusable).is_empty() { return :out_of_time }
+  if not planner.plan(@site, @soils, [want], unusable).is_empty() {
+    return if @was_called_off { :called_off } else { :out_of_time }
+  }
+
   if @tight_room_kg.has(id) { return :no_room }
   if want.bins.is_empty() { :bins_dry } else { :no_route }
 }

@@ -1,10 +1,12 @@
-// graintrain SITE [--deadline DURATION] [--seed N] [--log]
+// graintrain SITE [--deadline DURATION] [--seed N] [--log] [--speed N]
 //
 // Loads a train from a simulated grain elevator.
 import cli
 import io
+import sockets
 import system
 import ./day
+import ./pace { Pace }
 import ./plant/simulator { Plant, Simulator }
 import ./report
 import ./site { Site }
@@ -16,6 +18,7 @@ data Options {
   deadline: Deadline = 24h,  // when the train leaves
   seed: Int = 1,             // chooses how the simulated gates and motors differ from their ratings
   log: Bool,                 // print each step as it happens
+  speed: pace.Speed?,        // run at N times real time, and not flat out
 }
 
 Options is cli.Cli { site as "SITE", deadline as "--deadline DURATION" }
@@ -27,17 +30,22 @@ fn report_error(exit_code: u8, message: Str) -> u8 {
 }
 
 // Runs the day and prints its report. Returns whether every car is full.
-fn load_train(site: Site, options: Options) -> Bool {
+fn load_train(site: Site, options: Options, signals: sockets.SignalQueue) -> Bool {
+  var clock = Pace.new(options.speed)
   summary = with Plant = Simulator.new(site, options.seed) {
     day.run(site, options.deadline.seconds(), (second, entries) => {
       if options.log and not entries.is_empty() {
         io.write_stdout(report.log_lines(site, second, entries))
       }
+
+      clock.wait_out(second, signals)
+      if clock.signal is none { :carry_on } else { :call_off }
     })
   }
 
   if options.log { io.write_stdout("\n") }
   io.write_stdout(report.text(site, summary))
+  if clock.signal is some(signal) { Signals.exit_with_signal(signal) }
   summary.shortfalls.all(shortfall => shortfall is none)
 }
 
@@ -45,7 +53,9 @@ fn main() -> u8 {
   options = cli.read<Options>("graintrain") catch e { return cli.report(e) }
   source = io.read(options.site.path()) catch e { return report_error(2, "{e}") }
   site = site_file.parse(source) catch e { return report_error(2, e.reason) }
-  is_full = load_train(site, options) catch io.Error(e) {
+  is_full = sockets.receive_signals([:int, :term], signals => {
+    load_train(site, options, signals)
+  }) catch io.Error(e) {
     return report_error(3, "the output is incomplete: {e}")
   }
 

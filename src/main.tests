@@ -1,5 +1,5 @@
 // These tests run the real main on a simulated machine.
-import server/scenarios { CommandResult, run_command, start_command }
+import server/scenarios { CommandResult, run_command, start_command, wait }
 
 const one_car = `
   {
@@ -106,5 +106,27 @@ test "output that can't be written exits with 3, even while crews are at work" w
     process = start_command(each("site.json", "site.json --log"))
     process.close_output()
     expect process.wait_for_exit(1m) == 3
+  })
+}
+
+test "--speed changes how long the day takes, and not what happens" with scenarios {
+  with_site(one_car, () => {
+    began = Clock.monotonic()
+    paced = run_command("site.json --speed 100")
+    expect 2s < Clock.monotonic() - began < 3s
+    expect paced == run_command("site.json")
+  })
+}
+
+test "Ctrl-C closes the gate, runs the belts empty and still reports" with scenarios {
+  with_site(one_car, () => {
+    process = start_command("site.json --speed 10")
+    wait(12s)
+    process.signal(:int)
+    expect process.wait_for_exit(1s) == 130
+    output = process.stdout()
+    expect output.contains("kg: loading was stopped")
+    expect output.lines()
+      .any(line => line.words().list() == ["Still", "in", "the", "equipment", "0", "kg"])
   })
 }

@@ -58,6 +58,7 @@ fn explain(shortfall: Shortfall, crop: Str) -> Text {
     :no_room => "another pour could pass its limit"
     :no_route => "no working route"
     :out_of_time => "time ran out"
+    :called_off => "loading was stopped"
   }
 }
 
