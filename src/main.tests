@@ -130,3 +130,18 @@ test "Ctrl-C closes the gate, runs the belts empty and still reports" with scena
       .any(line => line.words().list() == ["Still", "in", "the", "equipment", "0", "kg"])
   })
 }
+
+const prairie: Str = embed "../examples/prairie.json"
+
+test "the example changes bins and crops, and runs out of barley" with scenarios {
+  with_site(prairie, () => {
+    output = run_command("site.json").stdout
+    expect output.contains("W1 49,836 + W2 ") and output.contains("9 of 10 cars full")
+    expect output.contains("SHORT 30,202 kg: the barley ran out")
+    expect output.contains("""
+      Flushed                     165 kg
+      Still in the equipment      325 kg
+        north-tunnel               25 kg
+      """)
+  })
+}

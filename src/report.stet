@@ -12,7 +12,7 @@ pub fn text(site: Site, summary: Summary) -> Text {
     car_table(site, summary),
     bin_table(site, summary.ledger),
     balance(site, summary.ledger),
-    "{full_count} of {site.cars.size.with_noun("car", "cars")} full after {clock(summary.seconds)}.\n",
+    "{full_count.with_commas()} of {site.cars.size.with_noun("car", "cars")} full after {clock(summary.seconds)}.\n",
   ].join("\n")
 }
 

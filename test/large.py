@@ -1,0 +1,56 @@
+#!/usr/bin/env python3
+# Runs the built program on a full-size train, and on a terminal far larger than any real one.
+import json
+import os
+import random
+import subprocess
+
+CROPS = ["wheat", "canola", "barley", "oats", "peas"]
+
+
+# Bins feed the first of five rows of conveyors, and each row feeds three of the next.
+def make_site(bin_count, width, car_count):
+    rng = random.Random(1)
+
+    def row(depth):
+        return [f"row{depth}-{at}" for at in range(width)]
+
+    return {
+        "bins": [
+            {"name": f"bin{at}", "crop": CROPS[at % 5], "kg": 130_000 * car_count // bin_count,
+             "gate_kg_per_second": rng.randint(60, 140), "feeds": rng.sample(row(0), 3)}
+            for at in range(bin_count)
+        ],
+        "conveyors": [
+            {"name": name, "transit_seconds": rng.randint(5, 40), "residue_kg": rng.randint(0, 99),
+             "feeds": rng.sample(row(depth + 1), 3)}
+            for depth in range(5) for name in row(depth)
+        ],
+        "spouts": [{"name": name} for name in row(5)],
+        "cars": [
+            {"name": f"car{at}", "crop": CROPS[at % 5], "target_kg": 100_000, "limit_kg": 101_500}
+            for at in range(car_count)
+        ],
+    }
+
+
+def check(site):
+    with open("site.json", "w") as file:
+        json.dump(site, file)
+    run = subprocess.run([os.environ["PROGRAM"], "site.json"], capture_output=True, text=True)
+    assert run.returncode == 0, run.stdout + run.stderr
+
+    rows = [line.replace(",", "").split() for line in run.stdout.splitlines() if line]
+    weights = [int(row[4]) for row in rows if row[0].startswith("car")]
+    assert len(weights) == len(site["cars"])
+    # A car that's just too light gets a top-up: one second of flow, and four as the gate closes.
+    assert all(99_900 <= kg < 99_900 + 140 * 5 for kg in weights), (min(weights), max(weights))
+
+    total = {row[0]: int(row[-2]) for row in rows if row[0] != "Bin" and row[-1] == "kg"}
+    assert total["Loaded"] == sum(weights)
+    assert total["Drawn"] == total["Loaded"] + total["Flushed"] + total["Still"]
+    print(run.stdout.splitlines()[-1])
+
+
+check(make_site(bin_count=20, width=3, car_count=150))
+check(make_site(bin_count=300, width=40, car_count=2000))
