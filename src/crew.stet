@@ -126,6 +126,15 @@ fn Crew.flush_conveyors(self) {
 
 // Pours, and tops the car up for as long as it settles light.
 fn Crew.fill(edit self) -> Outcome {
+  // A gate opens only if the latest reading of its route confirms that it's ready, and has room.
+  claim before Plant.open_gate(bin) {
+    last Plant.read(route) returned reading
+      and route == (old @job).route
+      and bin == route.bin
+      and interlock.is_confirmed(old @job, (old @car).crop, reading)
+      and cutoff.cannot_overfill(old @car, old @gate, reading)
+  }
+
   loop {
     ready = @watch_until(reading => interlock.is_ready(@job, @car.crop, reading))
     if @car.is_full(ready.car_kg) { return :full }
@@ -155,6 +164,13 @@ data PourEnd { reading: Reading, is_dry: Bool }
 
 // Watches the scales while the gate is open, and returns as soon as it has to close.
 fn Crew.watch_pour(self, at_open: Reading) -> PourEnd {
+  // The gate is left open for another second only if the latest reading leaves room for that.
+  proved require cutoff.cannot_overfill(@car, @gate, at_open)
+  claim before metronome.wait_a_second() {
+    Plant.read never called
+      or last Plant.read(_) returned reading and cutoff.cannot_overfill(@car, @gate, reading)
+  }
+
   var drawn_kg = at_open.drawn_kg
   loop {
     reading = @watch()

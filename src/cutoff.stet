@@ -13,14 +13,17 @@ pub fn room_kg(car: Car, reading: Reading) -> Int {
   car.limit_kg - reading.car_kg - reading.on_belts_kg()
 }
 
+// The car stays within its limit even if it gets all that's on the belts, another second at the
+// gate's full rate, and that rate for as long as the gate may take to close.
+pub spec fn cannot_overfill(car: Car, gate: GateRating, reading: Reading) -> Bool {
+  on_belts = reading.belts.sum(belt => belt.held_kg)
+  run_on = gate.kg_per_second * gate.close_seconds
+  reading.car_kg + on_belts + gate.kg_per_second + run_on <= car.limit_kg
+}
+
 // Whether the gate may be open for the next second.
 pub fn has_room(car: Car, gate: GateRating, reading: Reading) -> Bool {
-  claim result
-    == (reading.car_kg
-        + reading.belts.sum(belt => belt.held_kg)
-        + gate.kg_per_second
-        + gate.kg_per_second * gate.close_seconds
-      <= car.limit_kg)
+  claim result == cannot_overfill(car, gate, reading)
 
   worst_case_kg(gate) <= room_kg(car, reading)
 }

@@ -39,10 +39,21 @@ pub type Dispatcher {
 }
   // Jobs that run at the same time share nothing.
   claim every i in 0..@jobs.size {
-    every j in 0..@jobs.size { i == j or are_apart(@jobs[i], @jobs[j]) }
+    every j in 0..@jobs.size { i == j or share_nothing(@jobs[i], @jobs[j]) }
   }
 
+spec fn share_nothing(a: Job, b: Job) -> Bool {
+  a.car != b.car
+    and a.route.bin != b.route.bin
+    and a.route.spout != b.route.spout
+    and every mine in a.route.conveyors {
+      every theirs in b.route.conveyors { mine != theirs }
+    }
+}
+
 fn are_apart(a: Job, b: Job) -> Bool {
+  claim result == share_nothing(a, b)
+
   a.car != b.car
     and a.route.bin != b.route.bin
     and a.route.spout != b.route.spout
@@ -149,6 +160,10 @@ pub fn Dispatcher.finish(
 
 // Says why a car isn't full at the end of the day, or returns none if it is.
 pub fn Dispatcher.shortfall(self, id: CarId) -> Shortfall? {
+  claim (result is none)
+    == (@ledger.loads[Int(id)].values().sum() + @site.cars[id].tolerance_kg
+      >= @site.cars[id].target_kg)
+
   car = @site.cars[id]
   if car.is_full(@ledger.loaded_kg(id)) { return none }
   if not @site.bins.any(bin => bin.crop == car.crop) { return :no_bin }

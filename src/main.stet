@@ -5,12 +5,16 @@ import cli
 import io
 import sockets
 import system
+import ./crew
 import ./day
 import ./pace { Pace }
 import ./plant/simulator { Plant, Simulator }
 import ./report
 import ./site { Site }
 import ./site_file
+
+// Every gate is opened by the function that proves the interlock.
+claim never uses Plant.open_gate except [crew.Crew.fill]
 
 // Loads a train from a simulated grain elevator.
 data Options {

@@ -13,11 +13,11 @@ pub type Belt {
   // A ring, with the grain on each second's length of belt. The cell at `head` falls off next.
   cells: List<Int>,
   head: Int = 0,
-  moving_kg: Int = 0,
+  pub readonly moving_kg: Int = 0,
   motor: Motor = :stopped,
   spin_up_seconds: Int,
   breaks_at_second: Seconds?,
-  residue_kg: Int = 0,
+  pub readonly residue_kg: Int = 0,
   max_residue_kg: Int,
   soil: Soil,
   flush_seconds: Int,
@@ -37,13 +37,11 @@ pub fn Belt.new(conveyor: Conveyor, edit rng: random.Rng) -> Belt {
   }
 }
 
-pub fn Belt.held_kg(self) -> Int { @moving_kg + @residue_kg }
-
 pub fn Belt.read(self) -> BeltReading {
   BeltReading {
     is_running: @motor is :running,
     is_carrying: @moving_kg > 0,
-    held_kg: @held_kg(),
+    held_kg: @moving_kg + @residue_kg,
     soil: @soil,
   }
 }
@@ -63,7 +61,7 @@ pub fn Belt.flush(edit self) { @flush_seconds_left = @flush_seconds }
 
 // Grain that falls on a stopped belt piles up at its tail.
 pub fn Belt.receive(edit self, grain: Grain) {
-  claim @held_kg() == (old self).held_kg() + grain.kg
+  claim @moving_kg + @residue_kg == old @moving_kg + old @residue_kg + grain.kg
 
   tail = if @head == 0 { @cells.size - 1 } else { @head - 1 }
   @cells[tail] += grain.kg
@@ -73,7 +71,7 @@ pub fn Belt.receive(edit self, grain: Grain) {
 
 // Lets this second pass, and returns what fell off the end.
 pub fn Belt.tick(edit self, second: Int) -> Grain {
-  claim @held_kg() == (old self).held_kg() - result.kg
+  claim @moving_kg + @residue_kg == old @moving_kg + old @residue_kg - result.kg
 
   if @breaks_at_second is some(end) and second >= end { @stop() }
   match @motor {

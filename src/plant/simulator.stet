@@ -37,6 +37,13 @@ pub type Simulator {
   gate_outlets: List<Inlet?>,
   belt_outlets: List<Inlet?>,
 }
+  // All that has come through the gates is in a car, a flush bin or a conveyor.
+  claim missing_kg(@gates, @belts, @bays, @cars_kg) == 0
+
+spec fn missing_kg(gates: [Gate], belts: [Belt], bays: [Bay], cars_kg: [Int]) -> Int {
+  held_kg = belts.sum(belt => belt.moving_kg + belt.residue_kg)
+  gates.sum(gate => gate.drawn_kg) - cars_kg.sum() - bays.sum(bay => bay.flushed_kg) - held_kg
+}
 
 // Each gate has its own random numbers, so the order of commands can't change them.
 pub fn Simulator.new(site: Site, seed: Int) -> Simulator {
@@ -106,18 +113,24 @@ data Fall { grain: Grain, onto: Inlet }
 pub fn Simulator.tick(edit self) {
   var falls = List<Fall>()
   for at, outlet in @gate_outlets {
+    invariant missing_kg(@gates, @belts, @bays, @cars_kg) == falls.sum(fall => fall.grain.kg)
+
     onto = outlet else continue
     grain = Grain { kg: @gates[at].tick(), soil: :only(@gates[at].crop) }
     if grain.kg != 0 { falls.push(Fall { grain, onto }) }
   }
 
   for at, outlet in @belt_outlets {
+    invariant missing_kg(@gates, @belts, @bays, @cars_kg) == falls.sum(fall => fall.grain.kg)
+
     onto = outlet else continue
     grain = @belts[at].tick(@second)
     if grain.kg != 0 { falls.push(Fall { grain, onto }) }
   }
 
-  for fall in falls {
+  for at, fall in falls {
+    invariant missing_kg(@gates, @belts, @bays, @cars_kg) == falls[at..].sum(each => each.grain.kg)
+
     match fall.onto {
       :conveyor(id) => @belts[Int(id)].receive(fall.grain)
       :spout(id) => {
