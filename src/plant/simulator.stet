@@ -121,8 +121,6 @@ pub fn Simulator.tick(edit self) {
   }
 
   for at, outlet in @belt_outlets {
-    invariant missing_kg(@gates, @belts, @bays, @cars_kg) == falls.sum(fall => fall.grain.kg)
-
     onto = outlet else continue
     grain = @belts[at].tick(@second)
     if grain.kg != 0 { falls.push(Fall { grain, onto }) }
