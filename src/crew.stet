@@ -33,6 +33,9 @@ type Crew {
 data Setback { outcome: Outcome }
 
 fn Crew.new(site: Site, job: Job, deadline: Int) -> Crew {
+  // The interlock goes by the car's crop, so that has to be the one that the gate lets out.
+  require site.bins[job.route.bin].crop == site.cars[job.car].crop
+
   gate = site.bins[job.route.bin].gate
   Crew {
     site,
