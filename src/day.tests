@@ -112,3 +112,23 @@ test "stranded grain goes to the flush bin when another route takes its conveyor
   expect summary.shortfalls == [none, :no_route, none, :no_route]
   expect summary.ledger.held_kg[0] == 15 and summary.ledger.flushed_kg[0] > 700
 }
+
+// This day is short, so that many more orders can be tried.
+test "two crews that pour and finish in the same seconds keep their loads apart" {
+  text = `
+    {
+      "bins": [
+        {"name": "A", "crop": "rye", "kg": 3, "gate_kg_per_second": 1, "feeds": ["east"]},
+        {"name": "B", "crop": "rye", "kg": 3, "gate_kg_per_second": 1, "feeds": ["west"]}
+      ],
+      "conveyors": [],
+      "spouts": [{"name": "east", "spot_seconds": 0}, {"name": "west", "spot_seconds": 0}],
+      "cars": [
+        {"name": "c1", "crop": "rye", "target_kg": 9, "limit_kg": 99, "tolerance_kg": 0},
+        {"name": "c2", "crop": "rye", "target_kg": 9, "limit_kg": 99, "tolerance_kg": 0}
+      ]
+    }
+    `
+  expect simulate(only: [], () => load(text)).ledger.loads
+    == [Map.of_pairs([(BinId(0), 3)]), Map.of_pairs([(BinId(1), 3)])]
+}
