@@ -2,11 +2,12 @@
 // every command. The inspector keeps its own books, and calls none of the controller's rules.
 import random
 import ./day
+import ./plant/hidden { Hidden }
 import ./plant/simulator { Plant, Simulator }
 import ./readings { Aim, Reading }
 import ./site {
-  Bin, BinId, Car, CarId, Conveyor, ConveyorId, CropId, GateRating, Inlet, Route, Site, Spout,
-  SpoutId,
+  Bin, BinId, Car, CarId, Conveyor, ConveyorId, CropId, GateRating, Inlet, Kg, Route, Seconds, Site,
+  Spout, SpoutId,
 }
 
 shared type Inspector {
@@ -21,10 +22,10 @@ shared type Inspector {
   flushed_kg: List<Int>,           // by spout
 }
 
-fn Inspector.new(yard: Site, seed: Int) -> Inspector {
+fn Inspector.new(yard: Site, hidden: Hidden, seed: Int) -> Inspector {
   Inspector {
     yard,
-    plant: Simulator.new(yard, seed),
+    plant: Simulator.new(yard, hidden, seed),
     crops_on: yard.conveyors.map(conveyor => {
       if conveyor.soil is :only(crop) { Set.of([crop]) } else { Set<CropId>() }
     }),
@@ -123,7 +124,31 @@ fn Inspector.follow_grain(edit self, route: Route, before: Reading) {
   expect now.car_kg == @cars_kg[Int(car)] <= @yard.cars[car].limit_kg
 }
 
-// A small, crowded elevator, with loops, dead ends, tight limits, and bins that run dry.
+data Day {
+  yard: Site,
+  bins_kg: List<Kg>,
+  breaks_at_seconds: List<Seconds?>,
+  seed: Int,
+  deadline: Int,
+  stop_at: Int?,  // The second of a Ctrl-C.
+}
+
+// Bins run dry, conveyors break, and the day may be cut short.
+fn random_day(edit rng: random.Rng, seed: Int) -> Day {
+  yard = random_site(edit rng)
+  Day {
+    bins_kg: yard.bins.map(_ => Kg(rng.between(0, 8000))),
+    breaks_at_seconds: yard.conveyors.map(_ => {
+      if rng.chance(0.25) { Seconds(rng.between(0, 200)) } else { none }
+    }),
+    yard,
+    seed,
+    deadline: if rng.chance(0.3) { rng.between(0, 300) } else { 86_400 },
+    stop_at: if rng.chance(0.2) { rng.between(0, 200) } else { none },
+  }
+}
+
+// A small, crowded elevator, with loops, dead ends and tight limits.
 fn random_site(edit rng: random.Rng) -> Site {
   conveyor_count = rng.between(0, 7)
   spout_count = rng.between(1, 3)
@@ -132,7 +157,6 @@ fn random_site(edit rng: random.Rng) -> Site {
     bins: List.filled_by(rng.between(1, 6), _ => Bin {
       name: "",
       crop: CropId(rng.below(3)),
-      kg: rng.between(0, 8000),
       gate: GateRating { kg_per_second: rng.between(1, 120), close_seconds: rng.between(0, 6) },
       feeds: random_inlets(edit rng, conveyor_count, spout_count, spout_chance: 0.05),
     }),
@@ -143,7 +167,6 @@ fn random_site(edit rng: random.Rng) -> Site {
       flush_seconds: rng.between(1, 20),
       residue_kg: if rng.chance(0.3) { 0 } else { rng.between(1, 150) },
       soil: if rng.chance(0.3) { :only(CropId(rng.below(3))) } else { :clean },
-      breaks_at_second: if rng.chance(0.25) { rng.between(0, 200) } else { none },
       feeds: random_inlets(edit rng, conveyor_count, spout_count, spout_chance: 0.25),
     }),
     spouts: List.filled_by(spout_count, _ => Spout { name: "", spot_seconds: rng.between(0, 20) }),
@@ -178,8 +201,9 @@ fn random_inlets(
   inlets
 }
 
-fn audit(yard: Site, seed: Int, deadline: Int, stop_at: Int?) {
-  var inspector = Inspector.new(yard, seed)
+fn audit(today: Day) {
+  Day { yard, bins_kg, breaks_at_seconds, seed, deadline, stop_at } = today
+  var inspector = Inspector.new(yard, Hidden.new(bins_kg, breaks_at_seconds), seed)
   summary = with Plant = edit inspector {
     day.run(yard, deadline, (second, _) => if second == stop_at { :call_off } else { :carry_on })
   }
@@ -194,7 +218,7 @@ fn audit(yard: Site, seed: Int, deadline: Int, stop_at: Int?) {
     expect (summary.shortfalls[at] is not none) == is_short
     if summary.shortfalls[at] is some(:bins_dry) {
       for bin_at, bin in yard.bins {
-        if bin.crop == car.crop { expect inspector.drawn_kg[bin_at] == bin.kg }
+        if bin.crop == car.crop { expect inspector.drawn_kg[bin_at] == bins_kg[bin_at] }
       }
     }
 
@@ -206,7 +230,7 @@ fn audit(yard: Site, seed: Int, deadline: Int, stop_at: Int?) {
     expect seen.gate is :shut and not seen.belts.any(belt => belt.is_running)
 
     // Only a breakdown may leave a car's grain on its way.
-    can_break = yard.conveyors.any(conveyor => conveyor.breaks_at_second is not none)
+    can_break = breaks_at_seconds.any(second => second is not none)
     if seen.aim is :car and not can_break { expect not seen.belts.any(belt => belt.is_carrying) }
   }
 }
@@ -214,9 +238,5 @@ fn audit(yard: Site, seed: Int, deadline: Int, stop_at: Int?) {
 test "no command breaks a rule, and the books match the inspector's" (seed: Int) {
   set_time_limit(120s)
   var rng = random.new(seed)
-  for _ in 0..10 {
-    yard = random_site(edit rng)
-    deadline = if rng.chance(0.3) { rng.between(0, 300) } else { 86_400 }
-    audit(yard, seed, deadline, stop_at: if rng.chance(0.2) { rng.between(0, 200) } else { none })
-  }
+  for _ in 0..10 { audit(random_day(edit rng, seed)) }
 }

@@ -5,8 +5,8 @@ import ./site { BinId, ConveyorId }
 import ./site_file
 
 fn load(text: Str, seed: Int = 1, deadline: Int = 86_400) -> Summary {
-  yard = site_file.parse(text)
-  with Plant = Simulator.new(yard, seed) { run(yard, deadline, (_, _) => :carry_on) }
+  (yard, hidden) = site_file.parse(text)
+  with Plant = Simulator.new(yard, hidden, seed) { run(yard, deadline, (_, _) => :carry_on) }
 }
 
 fn Summary.weights(self) -> List<Int> { @ledger.loads.map(load => load.values().sum()) }
@@ -131,4 +131,15 @@ test "two crews that pour and finish in the same seconds keep their loads apart"
     `
   expect simulate(only: [], () => load(text)).ledger.loads
     == [Map.of_pairs([(BinId(0), 3)]), Map.of_pairs([(BinId(1), 3)])]
+}
+
+test "the crews find out that a bin is empty by opening it" {
+  summary = load(two_lines.replace("90000", "0"))
+  expect Plant.open_gate.calls.count(call => call.args.bin == BinId(0)) == 1
+  expect summary.shortfalls.all(shortfall => shortfall is none)
+}
+
+test "the crews find out that a conveyor is broken by starting it" {
+  _ = load(breaking(two_lines, "a2", 0))
+  expect Plant.start.calls.count(call => call.args.conveyor == ConveyorId(1)) == 1
 }

@@ -38,7 +38,7 @@ fn Dispatcher.next_after(edit self, outcome: Outcome, car_kg: Int) -> Text {
 }
 
 fn started() -> Dispatcher {
-  var dispatcher = Dispatcher.new(site_file.parse(one_spout))
+  var dispatcher = Dispatcher.new(site_file.parse(one_spout).0)
   dispatcher.hand_out_jobs()
   dispatcher
 }

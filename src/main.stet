@@ -8,6 +8,7 @@ import system
 import ./crew
 import ./day
 import ./pace { Pace }
+import ./plant/hidden { Hidden }
 import ./plant/simulator { Plant, Simulator }
 import ./report
 import ./site { Site }
@@ -34,9 +35,9 @@ fn report_error(exit_code: u8, message: Str) -> u8 {
 }
 
 // Runs the day and prints its report. Returns whether every car is full.
-fn load_train(site: Site, options: Options, signals: sockets.SignalQueue) -> Bool {
+fn load_train(site: Site, hidden: Hidden, options: Options, signals: sockets.SignalQueue) -> Bool {
   var clock = Pace.new(options.speed)
-  summary = with Plant = Simulator.new(site, options.seed) {
+  summary = with Plant = Simulator.new(site, hidden, options.seed) {
     day.run(site, options.deadline.seconds(), (second, entries) => {
       if options.log and not entries.is_empty() {
         io.write_stdout(report.log_lines(site, second, entries))
@@ -56,9 +57,9 @@ fn load_train(site: Site, options: Options, signals: sockets.SignalQueue) -> Boo
 fn main() -> u8 {
   options = cli.read<Options>("graintrain") catch e { return cli.report(e) }
   source = io.read(options.site.path()) catch e { return report_error(2, "{e}") }
-  site = site_file.parse(source) catch e { return report_error(2, e.reason) }
+  (site, hidden) = site_file.parse(source) catch e { return report_error(2, e.reason) }
   is_full = sockets.receive_signals([:int, :term], signals => {
-    load_train(site, options, signals)
+    load_train(site, hidden, options, signals)
   }) catch io.Error(e) {
     return report_error(3, "the output is incomplete: {e}")
   }

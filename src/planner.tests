@@ -25,7 +25,7 @@ fn want(car: Int) -> Want { Want { car: CarId(car), bins: [BinId(0), BinId(1)] }
 
 // Each job, as its car's name and then its route's.
 fn planned(text: Str, wants: [Want], unavailable: [Piece] = []) -> List<Text> {
-  yard = site_file.parse(text)
+  (yard, _) = site_file.parse(text)
   soils = yard.conveyors.map(conveyor => conveyor.soil)
   plan(yard, soils, wants, Set.of(unavailable))
     .map(job => { "{yard.cars[job.car].name}: {yard.route_name(job.route)}" })
@@ -70,13 +70,7 @@ fn SmallWeb.site(self) -> Site {
   gate = GateRating { kg_per_second: 10, close_seconds: 0 }
   Site {
     crops: ["wheat"],
-    bins: List.filled_by(3, at => Bin {
-      name: "",
-      crop: CropId(0),
-      kg: 1,
-      gate,
-      feeds: @inlets(at),
-    }),
+    bins: List.filled_by(3, at => Bin { name: "", crop: CropId(0), gate, feeds: @inlets(at) }),
     conveyors: List.filled_by(4, at => Conveyor {
       name: "",
       transit_seconds: 1 + at,

@@ -1,4 +1,5 @@
-// The elevator and the train, as they are at the start of the day. Nothing here changes later.
+// The elevator and the train, as the crews know them at the start of the day. Nothing here changes
+// later. What they aren't told is in plant/hidden.
 
 pub const seconds_per_day = 86_400
 
@@ -28,13 +29,7 @@ pub type Inlet = conveyor(ConveyorId) | spout(SpoutId)
 // What a gate's maker promises. A real gate is somewhat slower to pour and quicker to close.
 pub data GateRating { kg_per_second: PositiveKg, close_seconds: Seconds }
 
-pub data Bin {
-  name: Text,
-  crop: CropId,
-  kg: Kg,  // Only the simulator may read this. The crews find out that a bin is dry by opening it.
-  gate: GateRating,
-  feeds: List<Inlet>,
-}
+pub data Bin { name: Text, crop: CropId, gate: GateRating, feeds: List<Inlet> }
 
 // Which crops have touched a conveyor since it was last flushed.
 pub type Soil = clean | only(CropId) | mixed
@@ -49,8 +44,6 @@ pub data Conveyor {
   flush_seconds: PositiveSeconds,
   residue_kg: Kg,  // How much grain stays in its pockets and corners until it's flushed.
   soil: Soil,      // Yesterday's dust, which weighs nothing.
-  // When its motor fails for good. Only the simulator may read this.
-  breaks_at_second: Seconds? = none,
   feeds: List<Inlet>,
 }
 

@@ -1,5 +1,6 @@
 // Reads a site from JSON, and turns the names in it into ids.
 import json { Json }
+import ./plant/hidden { Hidden }
 import ./site {
   Bin, Car, Conveyor, ConveyorId, CropId, GateRating, Inlet, Kg, PositiveKg, PositiveSeconds,
   Seconds, Site, Spout, SpoutId,
@@ -52,7 +53,7 @@ data CarEntry {
   where target_kg <= limit_kg, "has a target_kg above its limit_kg",
     tolerance_kg < target_kg, "needs a tolerance_kg below its target_kg"
 
-pub fn parse(source: [u8]) -> Site fails Invalid {
+pub fn parse(source: [u8]) -> (Site, Hidden) fails Invalid {
   file = json.decode_strict<SiteFile>(source) catch e { fail Invalid { reason: "{e}" } }
   check_unique(file.cars.map(car => car.name))
   check_unique(
@@ -68,7 +69,6 @@ pub fn parse(source: [u8]) -> Site fails Invalid {
   bins = file.bins.map(bin => Bin {
     name: bin.name,
     crop: crop_id(edit crops, bin.crop),
-    kg: bin.kg,
     gate: GateRating {
       kg_per_second: bin.gate_kg_per_second,
       close_seconds: bin.gate_close_seconds,
@@ -83,7 +83,6 @@ pub fn parse(source: [u8]) -> Site fails Invalid {
     flush_seconds: conveyor.flush_seconds,
     residue_kg: conveyor.residue_kg,
     soil: if conveyor.last_crop is some(crop) { :only(crop_id(edit crops, crop)) } else { :clean },
-    breaks_at_second: conveyor.breaks_at_second,
     feeds: find_inlets(inlets, conveyor.name, conveyor.feeds),
   })
 
@@ -96,7 +95,12 @@ pub fn parse(source: [u8]) -> Site fails Invalid {
     tolerance_kg: car.tolerance_kg,
   })
 
-  Site { crops, bins, conveyors, spouts, cars }
+  hidden = Hidden.new(
+    file.bins.map(bin => bin.kg),
+    file.conveyors.map(conveyor => conveyor.breaks_at_second),
+  )
+
+  (Site { crops, bins, conveyors, spouts, cars }, hidden)
 }
 
 fn check_unique(names: [Name]) {

@@ -11,11 +11,19 @@ const sample = `
   `
 
 test "names become ids" {
-  parsed = parse(sample)
+  (parsed, _) = parse(sample)
   expect parsed.crops == ["wheat", "oats"]
   expect parsed.bins[0].feeds == [:conveyor(ConveyorId(0))]
   expect parsed.conveyors[0].feeds == [:spout(SpoutId(0))]
   expect parsed.cars.map(car => Int(car.crop)) == [1, 0]
+}
+
+test "a bin's weight and a breakdown leave no trace in the site that the crews get" (
+  kg: Kg,
+  second: Seconds,
+) {
+  changed = sample.replace("9000", "{kg}").replace(": 20,", ": 20, \"breaks_at_second\": {second},")
+  expect parse(changed).0 == parse(sample).0
 }
 
 // Returns why the sample is refused once `from` is changed to `to`.

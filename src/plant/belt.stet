@@ -26,11 +26,11 @@ pub type Belt {
   claim 0 <= @head < @cells.size
   claim @moving_kg == @cells.sum()
 
-pub fn Belt.new(conveyor: Conveyor, edit rng: random.Rng) -> Belt {
+pub fn Belt.new(conveyor: Conveyor, breaks_at_second: Seconds?, edit rng: random.Rng) -> Belt {
   Belt {
     cells: List.filled(conveyor.transit_seconds, 0),
     spin_up_seconds: rng.between(conveyor.start_seconds.ceil_div(2), conveyor.start_seconds),
-    breaks_at_second: conveyor.breaks_at_second,
+    breaks_at_second,
     max_residue_kg: conveyor.residue_kg,
     soil: conveyor.soil,
     flush_seconds: conveyor.flush_seconds,

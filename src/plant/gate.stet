@@ -1,7 +1,7 @@
 // A simulated bin, with its gate and the weigher under it.
 import random
 import /src/readings { GateState }
-import /src/site { Bin, CropId, GateRating }
+import /src/site { Bin, CropId, GateRating, Kg }
 
 pub type Gate {
   pub readonly crop: CropId,
@@ -17,11 +17,11 @@ pub type Gate {
   claim @left_kg >= 0 and 1 <= @usual_kg <= @rating.kg_per_second
   claim 0 <= @closing_seconds <= @lag_seconds <= @rating.close_seconds
 
-pub fn Gate.new(bin: Bin, take rng: random.Rng) -> Gate {
+pub fn Gate.new(bin: Bin, left_kg: Kg, take rng: random.Rng) -> Gate {
   rating = bin.gate
   usual_kg = (rating.kg_per_second * rng.between(75, 95)).ceil_div(100)
   lag_seconds = rng.between(rating.close_seconds.ceil_div(3), rating.close_seconds)
-  Gate { crop: bin.crop, left_kg: bin.kg, rating, usual_kg, lag_seconds, rng }
+  Gate { crop: bin.crop, left_kg, rating, usual_kg, lag_seconds, rng }
 }
 
 pub fn Gate.state(self) -> GateState {

@@ -5,6 +5,7 @@ import /src/readings { Aim, Reading }
 import /src/site { BinId, CarId, ConveyorId, Inlet, Route, Site, SpoutId }
 import ./belt { Belt, Grain }
 import ./gate { Gate }
+import ./hidden { Hidden }
 
 pub shared port Plant = Simulator {
   line_up,
@@ -46,11 +47,15 @@ spec fn missing_kg(gates: [Gate], belts: [Belt], bays: [Bay], cars_kg: [Int]) ->
 }
 
 // Each gate has its own random numbers, so the order of commands can't change them.
-pub fn Simulator.new(site: Site, seed: Int) -> Simulator {
+pub fn Simulator.new(site: Site, hidden: Hidden, seed: Int) -> Simulator {
   var rng = random.new(seed)
   Simulator {
-    gates: site.bins.map(bin => Gate.new(bin, random.new(rng.next()))),
-    belts: site.conveyors.map(conveyor => Belt.new(conveyor, edit rng)),
+    gates: List.filled_by(site.bins.size, at => {
+      Gate.new(site.bins[at], hidden.bins_kg[at], random.new(rng.next()))
+    }),
+    belts: List.filled_by(site.conveyors.size, at => {
+      Belt.new(site.conveyors[at], hidden.breaks_at_seconds[at], edit rng)
+    }),
     bays: site.spouts.map(spout => Bay { spot_seconds: spout.spot_seconds }),
     cars_kg: List.filled(site.cars.size, 0),
     gate_outlets: site.bins.map(_ => none),

@@ -22,7 +22,8 @@ fn Simulator.run_for(edit self, seconds: Int) -> Reading {
 
 // A plant whose route is running, with the car in place and the spout aimed at it.
 fn running_plant(text: Str, seed: Int) -> Simulator {
-  var plant = Simulator.new(site_file.parse(text), seed)
+  (yard, hidden) = site_file.parse(text)
+  var plant = Simulator.new(yard, hidden, seed)
   plant.line_up(route)
   plant.spot_car(route.spout, CarId(0))
   plant.aim(route.spout, :car)
