@@ -4,15 +4,15 @@ import random
 import ./day
 import ./plant/hidden { Hidden }
 import ./plant/simulator { Plant, Simulator }
+import ./random_days { Day, random_day }
 import ./readings { Aim, Reading }
-import ./site {
-  Bin, BinId, Car, CarId, Conveyor, ConveyorId, CropId, GateRating, Inlet, Kg, Route, Seconds, Site,
-  Spout, SpoutId,
-}
+import ./report
+import ./site { BinId, CarId, ConveyorId, CropId, Route, Site, SpoutId }
 
 shared type Inspector {
   yard: Site,
   plant: Simulator,
+  second: Int = 0,
   routes: List<Route> = [],     // The routes that are still lined up.
   crops_on: List<Set<CropId>>,  // by conveyor
   cars_kg: List<Int>,
@@ -81,6 +81,7 @@ Inspector is Plant {
   fn tick(edit self) {
     before = @routes.map(route => @plant.read(route))
     @plant.tick()
+    @second += 1
     for at, route in copy @routes { @follow_grain(route, before[at]) }
     expect @drawn_kg.sum() == @cars_kg.sum() + @flushed_kg.sum() + @held_kg.sum()
   }
@@ -124,84 +125,69 @@ fn Inspector.follow_grain(edit self, route: Route, before: Reading) {
   expect now.car_kg == @cars_kg[Int(car)] <= @yard.cars[car].limit_kg
 }
 
-data Day {
-  yard: Site,
-  bins_kg: List<Kg>,
-  breaks_at_seconds: List<Seconds?>,
-  seed: Int,
-  deadline: Int,
-  stop_at: Int?,  // The second of a Ctrl-C.
-}
-
-// Bins run dry, conveyors break, and the day may be cut short.
-fn random_day(edit rng: random.Rng, seed: Int) -> Day {
-  yard = random_site(edit rng)
-  Day {
-    bins_kg: yard.bins.map(_ => Kg(rng.between(0, 8000))),
-    breaks_at_seconds: yard.conveyors.map(_ => {
-      if rng.chance(0.25) { Seconds(rng.between(0, 200)) } else { none }
-    }),
-    yard,
-    seed,
-    deadline: if rng.chance(0.3) { rng.between(0, 300) } else { 86_400 },
-    stop_at: if rng.chance(0.2) { rng.between(0, 200) } else { none },
-  }
-}
-
-// A small, crowded elevator, with loops, dead ends and tight limits.
-fn random_site(edit rng: random.Rng) -> Site {
-  conveyor_count = rng.between(0, 7)
-  spout_count = rng.between(1, 3)
-  Site {
-    crops: ["wheat", "canola", "oats"],
-    bins: List.filled_by(rng.between(1, 6), _ => Bin {
-      name: "",
-      crop: CropId(rng.below(3)),
-      gate: GateRating { kg_per_second: rng.between(1, 120), close_seconds: rng.between(0, 6) },
-      feeds: random_inlets(edit rng, conveyor_count, spout_count, spout_chance: 0.05),
-    }),
-    conveyors: List.filled_by(conveyor_count, _ => Conveyor {
-      name: "",
-      transit_seconds: rng.between(1, 12),
-      start_seconds: rng.between(1, 5),
-      flush_seconds: rng.between(1, 20),
-      residue_kg: if rng.chance(0.3) { 0 } else { rng.between(1, 150) },
-      soil: if rng.chance(0.3) { :only(CropId(rng.below(3))) } else { :clean },
-      feeds: random_inlets(edit rng, conveyor_count, spout_count, spout_chance: 0.25),
-    }),
-    spouts: List.filled_by(spout_count, _ => Spout { name: "", spot_seconds: rng.between(0, 20) }),
-    cars: List.filled_by(rng.between(1, 8), _ => {
-      target_kg = rng.between(50, 3000)
-      Car {
-        name: "",
-        crop: CropId(rng.below(3)),
-        target_kg,
-        limit_kg: target_kg + if rng.chance(0.3) { 0 } else { rng.between(0, 1200) },
-        tolerance_kg: rng.between(0, 49),
-      }
-    }),
-  }
-}
-
-fn random_inlets(
-  edit rng: random.Rng,
-  conveyors: Int,
-  spouts: Int,
-  spout_chance: F64,
-) -> List<Inlet> {
-  var inlets = List<Inlet>()
-  for at in 0..conveyors {
-    if rng.chance(0.35) { inlets.push(:conveyor(ConveyorId(at))) }
+// What the report has to say, cell by cell. It leaves out why a car is short.
+fn Inspector.report_cells(self) -> List<List<Text>> {
+  var rows: List<List<Text>> = [
+    ["Car", "Crop", "Target kg", "Limit kg", "Loaded kg", "Sources", "Result"],
+  ]
+  for at, car in @yard.cars {
+    sources = @sources[at].map((bin, kg) => "{@yard.bins[bin].name} {kg.with_commas()}")
+    missing_kg = car.target_kg - @cars_kg[at]
+    rows.push([
+      car.name,
+      @yard.crops[car.crop],
+      car.target_kg.with_commas(),
+      car.limit_kg.with_commas(),
+      @cars_kg[at].with_commas(),
+      if sources.is_empty() { "-" } else { sources.join(" + ") },
+      if @is_short(at) { "SHORT {missing_kg.with_commas()} kg" } else { "full" },
+    ])
   }
 
-  for at in 0..spouts {
-    if rng.chance(spout_chance) { inlets.push(:spout(SpoutId(at))) }
+  rows += [[], ["Bin", "Crop", "Drawn kg"]]
+  for at, bin in @yard.bins {
+    rows.push([bin.name, @yard.crops[bin.crop], @drawn_kg[at].with_commas()])
   }
 
-  inlets
+  rows += [
+    [],
+    ["Drawn", "{@drawn_kg.sum().with_commas()} kg"],
+    ["Loaded", "{@cars_kg.sum().with_commas()} kg"],
+    ["Flushed", "{@flushed_kg.sum().with_commas()} kg"],
+    ["Still in the equipment", "{@held_kg.sum().with_commas()} kg"],
+  ]
+  for at, kg in @held_kg {
+    if kg > 0 {
+      rows.push([@yard.conveyors[at].name, "{kg.with_commas()} kg"])
+    }
+  }
+
+  train = if @yard.cars.size == 1 { "1 car" } else { "{@yard.cars.size} cars" }
+  clock = [@second / 3600, @second % 3600 / 60, @second % 60].map(part => part.zero_pad(2))
+  rows + [[], ["{@yard.cars.size - @short_count()} of {train} full after {clock.join(":")}."]]
 }
 
-fn audit(today: Day) {
+fn Inspector.is_short(self, at: Int) -> Bool {
+  @cars_kg[at] + @yard.cars[at].tolerance_kg < @yard.cars[at].target_kg
+}
+
+fn Inspector.short_count(self) -> Int {
+  var count = 0
+  for at in 0..@yard.cars.size {
+    if @is_short(at) { count += 1 }
+  }
+
+  count
+}
+
+fn cells(line: Str) -> List<Text> {
+  line.cut_text(": ").0.split_text("  ").filter(cell => cell != "").map(cell => "{cell.trim()}")
+}
+
+pub data Audited { report: Text, short_count: Int }
+
+// Runs the day past the inspector, and returns the report once that has been checked too.
+pub fn audit(today: Day) -> Audited {
   Day { yard, bins_kg, breaks_at_seconds, seed, deadline, stop_at } = today
   var inspector = Inspector.new(yard, Hidden.new(bins_kg, breaks_at_seconds), seed)
   summary = with Plant = edit inspector {
@@ -214,8 +200,7 @@ fn audit(today: Day) {
   expect summary.ledger.flushed_kg == inspector.flushed_kg
   expect summary.ledger.held_kg == inspector.held_kg
   for at, car in yard.cars {
-    is_short = inspector.cars_kg[at] + car.tolerance_kg < car.target_kg
-    expect (summary.shortfalls[at] is not none) == is_short
+    expect (summary.shortfalls[at] is not none) == inspector.is_short(at)
     if summary.shortfalls[at] is some(:bins_dry) {
       for bin_at, bin in yard.bins {
         if bin.crop == car.crop { expect inspector.drawn_kg[bin_at] == bins_kg[bin_at] }
@@ -233,10 +218,14 @@ fn audit(today: Day) {
     can_break = breaks_at_seconds.any(second => second is not none)
     if seen.aim is :car and not can_break { expect not seen.belts.any(belt => belt.is_carrying) }
   }
+
+  text = report.text(yard, summary)
+  expect text.lines().map(cells) == inspector.report_cells()
+  Audited { report: text, short_count: inspector.short_count() }
 }
 
-test "no command breaks a rule, and the books match the inspector's" (seed: Int) {
+test "no command breaks a rule, and the books and the report match the inspector's" (seed: Int) {
   set_time_limit(120s)
   var rng = random.new(seed)
-  for _ in 0..10 { audit(random_day(edit rng, seed)) }
+  for _ in 0..10 { _ = audit(random_day(edit rng, seed)) }
 }

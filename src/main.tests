@@ -1,5 +1,8 @@
 // These tests run the real main on a simulated machine.
+import random
 import server/scenarios { CommandResult, run_command, start_command, wait }
+import ./audit
+import ./random_days { Day, random_day }
 
 const one_car = `
   {
@@ -68,6 +71,22 @@ test "the report gives each car's weight and sources, and why it's short" with s
 
       1 of 5 cars full
       """
+  })
+}
+
+test "for a generated file, main prints the report that the inspector checked" (seed: Int)
+    with scenarios {
+  set_time_limit(120s)
+  var rng = random.new(seed)
+  today = Day { ..random_day(edit rng, seed), stop_at: none }
+  audited = audit.audit(today)
+  with_site(today.site_file(), () => {
+    // The half second is dropped.
+    deadline = if today.deadline == 86_400 { "" } else { " --deadline {today.deadline}.5s" }
+    expect run_command("site.json --seed {seed}{deadline}") == CommandResult {
+      exit_code: if audited.short_count == 0 { 0 } else { 1 },
+      stdout: audited.report,
+    }
   })
 }
 

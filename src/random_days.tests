@@ -1,0 +1,130 @@
+// Generates days for the inspector in audit.tests.
+import random
+import ./site {
+  Bin, Car, Conveyor, ConveyorId, CropId, GateRating, Inlet, Kg, Seconds, Site, Spout, SpoutId,
+}
+
+pub data Day {
+  yard: Site,
+  bins_kg: List<Kg>,
+  breaks_at_seconds: List<Seconds?>,
+  seed: Int,
+  deadline: Int,
+  stop_at: Int?,  // The second of a Ctrl-C.
+}
+
+// Bins run dry, conveyors break, and the day may be cut short.
+pub fn random_day(edit rng: random.Rng, seed: Int) -> Day {
+  yard = random_site(edit rng)
+  Day {
+    bins_kg: yard.bins.map(_ => Kg(rng.between(0, 8000))),
+    breaks_at_seconds: yard.conveyors.map(_ => {
+      if rng.chance(0.25) { Seconds(rng.between(0, 200)) } else { none }
+    }),
+    yard,
+    seed,
+    deadline: if rng.chance(0.3) { rng.between(0, 300) } else { 86_400 },
+    stop_at: if rng.chance(0.2) { rng.between(0, 200) } else { none },
+  }
+}
+
+// A small, crowded elevator, with loops, dead ends and tight limits.
+fn random_site(edit rng: random.Rng) -> Site {
+  conveyor_count = rng.between(0, 7)
+  spout_count = rng.between(1, 3)
+  Site {
+    crops: ["wheat", "canola", "oats"],
+    bins: List.filled_by(rng.between(1, 6), at => Bin {
+      name: "bin-{at}",
+      crop: CropId(rng.below(3)),
+      gate: GateRating { kg_per_second: rng.between(1, 120), close_seconds: rng.between(0, 6) },
+      feeds: random_inlets(edit rng, conveyor_count, spout_count, spout_chance: 0.05),
+    }),
+    conveyors: List.filled_by(conveyor_count, at => Conveyor {
+      name: "belt-{at}",
+      transit_seconds: rng.between(1, 12),
+      start_seconds: rng.between(1, 5),
+      flush_seconds: rng.between(1, 20),
+      residue_kg: if rng.chance(0.3) { 0 } else { rng.between(1, 150) },
+      soil: if rng.chance(0.3) { :only(CropId(rng.below(3))) } else { :clean },
+      feeds: random_inlets(edit rng, conveyor_count, spout_count, spout_chance: 0.25),
+    }),
+    spouts: List.filled_by(spout_count, at => Spout {
+      name: "spout-{at}",
+      spot_seconds: rng.between(0, 20),
+    }),
+    cars: List.filled_by(rng.between(1, 8), at => {
+      target_kg = rng.between(50, 3000)
+      Car {
+        name: "car-{at}",
+        crop: CropId(rng.below(3)),
+        target_kg,
+        limit_kg: target_kg + if rng.chance(0.3) { 0 } else { rng.between(0, 1200) },
+        tolerance_kg: rng.between(0, 49),
+      }
+    }),
+  }
+}
+
+fn random_inlets(
+  edit rng: random.Rng,
+  conveyors: Int,
+  spouts: Int,
+  spout_chance: F64,
+) -> List<Inlet> {
+  var inlets = List<Inlet>()
+  for at in 0..conveyors {
+    if rng.chance(0.35) { inlets.push(:conveyor(ConveyorId(at))) }
+  }
+
+  for at in 0..spouts {
+    if rng.chance(spout_chance) { inlets.push(:spout(SpoutId(at))) }
+  }
+
+  inlets
+}
+
+// The day's site, as a user would write it.
+pub fn Day.site_file(self) -> Text {
+  bins = List.filled_by(@yard.bins.size, at => {
+    bin = @yard.bins[at]
+    """
+      \{"name": "{bin.name}", "crop": "{@yard.crops[bin.crop]}", "kg": {@bins_kg[at]},
+       "gate_kg_per_second": {bin.gate.kg_per_second},
+       "gate_close_seconds": {bin.gate.close_seconds}, "feeds": [{@names_of(bin.feeds)}]}
+      """
+  })
+
+  conveyors = List.filled_by(@yard.conveyors.size, at => {
+    belt = @yard.conveyors[at]
+    dust = if belt.soil is :only(crop) { "\"{@yard.crops[crop]}\"" } else { "null" }
+    end = if @breaks_at_seconds[at] is some(second) { "{second}" } else { "null" }
+    """
+      \{"name": "{belt.name}", "transit_seconds": {belt.transit_seconds},
+       "start_seconds": {belt.start_seconds}, "flush_seconds": {belt.flush_seconds},
+       "residue_kg": {belt.residue_kg}, "last_crop": {dust}, "breaks_at_second": {end},
+       "feeds": [{@names_of(belt.feeds)}]}
+      """
+  })
+
+  spouts = @yard.spouts.map(spout => """
+    \{"name": "{spout.name}", "spot_seconds": {spout.spot_seconds}}
+    """)
+  cars = @yard.cars.map(car => """
+    \{"name": "{car.name}", "crop": "{@yard.crops[car.crop]}", "target_kg": {car.target_kg},
+     "limit_kg": {car.limit_kg}, "tolerance_kg": {car.tolerance_kg}}
+    """)
+  """
+    \{"bins": [{bins.join(",")}], "conveyors": [{conveyors.join(",")}],
+     "spouts": [{spouts.join(",")}], "cars": [{cars.join(",")}]}
+    """
+}
+
+fn Day.names_of(self, inlets: [Inlet]) -> Text {
+  names = inlets.map(inlet => match inlet {
+    :conveyor(id) => "\"{@yard.conveyors[id].name}\""
+    :spout(id) => "\"{@yard.spouts[id].name}\""
+  })
+
+  names.join(", ")
+}
