@@ -22,7 +22,9 @@ test "a bin's weight and a breakdown leave no trace in the site that the crews g
   kg: Kg,
   second: Seconds,
 ) {
-  changed = sample.replace("9000", "{kg}").replace(": 20,", ": 20, \"breaks_at_second\": {second},")
+  changed = sample
+    .replace(`"kg": 9000`, "\"kg\": {kg}")
+    .replace(`"name": "leg"`, "\"name\": \"leg\", \"breaks_at_second\": {second}")
   expect parse(changed).0 == parse(sample).0
 }
 
