@@ -6,6 +6,7 @@ import ./plant/hidden { Hidden }
 import ./plant/simulator { Plant, Simulator }
 import ./random_days { Day, random_day }
 import ./readings { Aim, Reading }
+import ./reasons { Evening }
 import ./report
 import ./site { BinId, CarId, ConveyorId, CropId, Route, Site, SpoutId }
 
@@ -125,8 +126,8 @@ fn Inspector.follow_grain(edit self, route: Route, before: Reading) {
   expect now.car_kg == @cars_kg[Int(car)] <= @yard.cars[car].limit_kg
 }
 
-// What the report has to say, cell by cell. It leaves out why a car is short.
-fn Inspector.report_cells(self) -> List<List<Text>> {
+// What the report has to say, cell by cell.
+fn Inspector.report_cells(self, evening: Evening) -> List<List<Text>> {
   var rows: List<List<Text>> = [
     ["Car", "Crop", "Target kg", "Limit kg", "Loaded kg", "Sources", "Result"],
   ]
@@ -140,7 +141,11 @@ fn Inspector.report_cells(self) -> List<List<Text>> {
       car.limit_kg.with_commas(),
       @cars_kg[at].with_commas(),
       if sources.is_empty() { "-" } else { sources.join(" + ") },
-      if @is_short(at) { "SHORT {missing_kg.with_commas()} kg" } else { "full" },
+      if @is_short(at) {
+        "SHORT {missing_kg.with_commas()} kg: {evening.reason(at)}"
+      } else {
+        "full"
+      },
     ])
   }
 
@@ -167,6 +172,10 @@ fn Inspector.report_cells(self) -> List<List<Text>> {
   rows + [[], ["{@yard.cars.size - @short_count()} of {train} full after {clock.join(":")}."]]
 }
 
+fn Inspector.evening(self, today: Day, log: [Text]) -> Evening {
+  Evening { today, second: @second, log, cars_kg: @cars_kg, held_kg: @held_kg, crops_on: @crops_on }
+}
+
 fn Inspector.is_short(self, at: Int) -> Bool {
   @cars_kg[at] + @yard.cars[at].tolerance_kg < @yard.cars[at].target_kg
 }
@@ -181,7 +190,7 @@ fn Inspector.short_count(self) -> Int {
 }
 
 fn cells(line: Str) -> List<Text> {
-  line.cut_text(": ").0.split_text("  ").filter(cell => cell != "").map(cell => "{cell.trim()}")
+  line.split_text("  ").filter(cell => cell != "").map(cell => "{cell.trim()}")
 }
 
 pub data Audited { report: Text, short_count: Int }
@@ -190,8 +199,12 @@ pub data Audited { report: Text, short_count: Int }
 pub fn audit(today: Day) -> Audited {
   Day { yard, bins_kg, breaks_at_seconds, seed, deadline, stop_at } = today
   var inspector = Inspector.new(yard, Hidden.new(bins_kg, breaks_at_seconds), seed)
+  var log = List<Text>()
   summary = with Plant = edit inspector {
-    day.run(yard, deadline, (second, _) => if second == stop_at { :call_off } else { :carry_on })
+    day.run(yard, deadline, (second, entries) => {
+      log += entries.map(entry => entry.text)
+      if second == stop_at { :call_off } else { :carry_on }
+    })
   }
 
   expect summary.seconds <= deadline
@@ -219,8 +232,19 @@ pub fn audit(today: Day) -> Audited {
     if seen.aim is :car and not can_break { expect not seen.belts.any(belt => belt.is_carrying) }
   }
 
+  // The reasons for short cars rest on these lines of the log.
+  for at, bin in yard.bins {
+    if log.has("{bin.name} is dry") { expect inspector.drawn_kg[at] == bins_kg[at] }
+  }
+
+  for at, conveyor in yard.conveyors {
+    if log.has("{conveyor.name} has failed") {
+      expect breaks_at_seconds[at] is some(second) and second < inspector.second
+    }
+  }
+
   text = report.text(yard, summary)
-  expect text.lines().map(cells) == inspector.report_cells()
+  expect text.lines().map(cells) == inspector.report_cells(inspector.evening(today, log))
   Audited { report: text, short_count: inspector.short_count() }
 }
 

@@ -39,7 +39,8 @@ fn oversee<E>(deadline: Int, each_second: fn(Int, [Entry]) -> Order fails E) {
   loop {
     metronome.wait_for_crews()
     if each_second(Metronome.count(), Journal.take_entries()) is :call_off { Dispatch.call_off() }
-    if Metronome.count() < deadline { Dispatch.hand_out_jobs() }
+    seconds_left = deadline - Metronome.count()
+    if seconds_left > 0 { Dispatch.hand_out_jobs(seconds_left) }
     if Dispatch.is_idle() { return }
     Plant.tick()
     Metronome.beat()

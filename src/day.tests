@@ -143,3 +143,39 @@ test "the crews find out that a conveyor is broken by starting it" {
   _ = load(breaking(two_lines, "a2", 0))
   expect Plant.start.calls.count(call => call.args.conveyor == ConveyorId(1)) == 1
 }
+
+// A is the quicker way to fill a car, but it has to go by the leg. B drops straight into the spout.
+const fast_and_fine = `
+  {
+    "bins": [
+      {"name": "A", "crop": "rye", "kg": 90000, "gate_kg_per_second": 100, "feeds": ["leg"]},
+      {"name": "B", "crop": "rye", "kg": 90000, "gate_kg_per_second": 10, "feeds": ["east"]}
+    ],
+    "conveyors": [{"name": "leg", "transit_seconds": 10, "residue_kg": 900, "feeds": ["east"]}],
+    "spouts": [{"name": "east"}],
+    "cars": [
+      {"name": "c1", "crop": "rye", "target_kg": 10000, "limit_kg": 12000},
+      {"name": "c2", "crop": "rye", "target_kg": 10001, "limit_kg": 12000}
+    ]
+  }
+  `
+
+test "one route's residue doesn't keep a car from another route that has none" {
+  summary = load(fast_and_fine.replace(`10001, "limit_kg": 12000`, `800, "limit_kg": 800`))
+  expect summary.shortfalls == [none, none]
+  expect summary.ledger.loads[1].keys() == [BinId(1)]
+}
+
+test "a route that's too long for the deadline doesn't keep a shorter one from its spout" {
+  long_leg = fast_and_fine.replace(`"transit_seconds": 10`, `"transit_seconds": 600`)
+  summary = load(long_leg, deadline: 600)
+  expect summary.weights()[0] > 3500 and summary.seconds >= 597
+}
+
+test "a car isn't said to be too near its limit once its crop has run out" {
+  tight = fast_and_fine
+    .replace("12000", "10001")
+    .replace(`"B", "crop": "rye", "kg": 90000`, `"B", "crop": "rye", "kg": 0`)
+  expect load(tight).shortfalls == [:no_room, :no_room]
+  expect load(tight.replace("90000", "15000")).shortfalls == [:bins_dry, :bins_dry]
+}

@@ -1,9 +1,10 @@
 // Hands out jobs, and remembers what came of them. This is the state that the crews share.
 import ./cutoff { Afterflow }
+import ./last_resort { Finest }
 import ./ledger { Ledger }
 import ./planner { Job, Piece, Want }
 import ./readings { Reading }
-import ./site { BinId, CarId, ConveyorId, Route, Site, Soil, SpoutId }
+import ./site { BinId, CarId, ConveyorId, CropId, Route, Site, Soil, SpoutId }
 
 pub shared port Dispatch = Dispatcher {
   hand_out_jobs,
@@ -29,7 +30,7 @@ pub type Dispatcher {
   afterflows: Map<Route, Afterflow> = Map(),
   cars_at: List<CarId?>,  // by spout
   soils: List<Soil>,      // by conveyor
-  // Equipment that's no more use today, such as a dry bin.
+  // Equipment that the planner gets no more today, such as a dry bin.
   retired: Set<Piece> = Set(),
   // The room that's left in each car that some gate was too coarse to finish.
   tight_room_kg: Map<CarId, Int> = Map(),
@@ -85,11 +86,47 @@ pub fn Dispatcher.afterflow_on(self, route: Route) -> Afterflow {
 }
 
 // Starts as many jobs as fit beside those that are running.
-pub fn Dispatcher.hand_out_jobs(edit self) {
+pub fn Dispatcher.hand_out_jobs(edit self, seconds_left: Int) {
   if @was_called_off or not replace(edit @has_news, false) { return }
   var unavailable = copy @retired
   for job in @jobs { unavailable.extend(job.pieces()) }
   for job in planner.plan(@site, @soils, @wants(), unavailable) { @assign(job) }
+
+  // Unless a spout or a gate was held back from the planner, it has found all that there is.
+  if @tight_room_kg.is_empty() and not @retired.any(piece => piece is :spout(_)) { return }
+  for crop: CropId, _ in @site.crops {
+    while @last_resort_job(crop, seconds_left) is some(job) { @assign(job) }
+  }
+}
+
+// A job that the planner passed over, for a part-loaded car if one has room.
+fn Dispatcher.last_resort_job(self, crop: CropId, seconds_left: Int) -> Job? {
+  var unavailable = @out_of_order()
+  for job in @jobs { unavailable.extend(job.pieces()) }
+  finest = try @finest_route(crop, unavailable, seconds_left)
+  var cars = List<CarId>()
+  for id: CarId, car in @site.cars {
+    if car.crop != crop or car.is_full(@ledger.loaded_kg(id)) { continue }
+    if @has_room(id, finest) and not unavailable.has(:car(id)) { cars.push(id) }
+  }
+
+  Job { car: try cars.min_by(id => @ledger.loaded_kg(id) == 0), route: finest.route }
+}
+
+// The dry bins and failed conveyors. A spout is only ever retired for lack of time.
+fn Dispatcher.out_of_order(self) -> Set<Piece> { @retired.filter(piece => piece is not :spout(_)) }
+
+fn Dispatcher.finest_route(
+  self,
+  crop: CropId,
+  unavailable: Set<Piece>,
+  seconds_left: Int,
+) -> Finest? {
+  last_resort.finest_route(@site, @soils, @ledger.held_kg, crop, unavailable, seconds_left)
+}
+
+fn Dispatcher.has_room(self, car: CarId, finest: Finest) -> Bool {
+  @ledger.loaded_kg(car) + finest.room_kg <= @site.cars[car].limit_kg
 }
 
 fn Dispatcher.assign(edit self, job: Job) {
@@ -167,14 +204,16 @@ pub fn Dispatcher.shortfall(self, id: CarId) -> Shortfall? {
   car = @site.cars[id]
   if car.is_full(@ledger.loaded_kg(id)) { return none }
   if not @site.bins.any(bin => bin.crop == car.crop) { return :no_bin }
+  if @has_run_out(car.crop) { return :bins_dry }
+  finest = @finest_route(car.crop, @out_of_order(), Int.max_value()) else return :no_route
+  if not @has_room(id, finest) { return :no_room }
+  if @was_called_off { :called_off } else { :out_of_time }
+}
 
-  // A spout is only ever retired for lack of time, so ask what could be done if they were all open.
-  want = Want { car: id, bins: @bins_for(id) }
-  unusable = @retired.filter(piece => piece is not :spout(_))
-  if not planner.plan(@site, @soils, [want], unusable).is_empty() {
-    return if @was_called_off { :called_off } else { :out_of_time }
+fn Dispatcher.has_run_out(self, crop: CropId) -> Bool {
+  for id: BinId, bin in @site.bins {
+    if bin.crop == crop and not @retired.has(:bin(id)) { return false }
   }
 
-  if @tight_room_kg.has(id) { return :no_room }
-  if want.bins.is_empty() { :bins_dry } else { :no_route }
+  true
 }

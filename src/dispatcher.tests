@@ -32,14 +32,14 @@ fn Dispatcher.next_after(edit self, outcome: Outcome, car_kg: Int) -> Text {
   }
 
   @finish(job, outcome, last, @afterflow_on(job.route))
-  @hand_out_jobs()
+  @hand_out_jobs(seconds_left: 3600)
   next = @job_for(SpoutId(0)) else return "idle"
   "{@site.cars[next.car].name} from {@site.bins[next.route.bin].name}"
 }
 
 fn started() -> Dispatcher {
   var dispatcher = Dispatcher.new(site_file.parse(one_spout).0)
-  dispatcher.hand_out_jobs()
+  dispatcher.hand_out_jobs(seconds_left: 3600)
   dispatcher
 }
 

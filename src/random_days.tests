@@ -23,7 +23,7 @@ pub fn random_day(edit rng: random.Rng, seed: Int) -> Day {
     }),
     yard,
     seed,
-    deadline: if rng.chance(0.3) { rng.between(0, 300) } else { 86_400 },
+    deadline: if rng.chance(0.5) { rng.between(0, 300) } else { 86_400 },
     stop_at: if rng.chance(0.2) { rng.between(0, 200) } else { none },
   }
 }
@@ -42,7 +42,7 @@ fn random_site(edit rng: random.Rng) -> Site {
     }),
     conveyors: List.filled_by(conveyor_count, at => Conveyor {
       name: "belt-{at}",
-      transit_seconds: rng.between(1, 12),
+      transit_seconds: rng.between(1, if rng.chance(0.15) { 150 } else { 12 }),
       start_seconds: rng.between(1, 5),
       flush_seconds: rng.between(1, 20),
       residue_kg: if rng.chance(0.3) { 0 } else { rng.between(1, 150) },
