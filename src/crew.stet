@@ -7,14 +7,53 @@ import ./metronome { Metronome }
 import ./planner { Job }
 import ./plant/simulator { Plant }
 import ./readings { Reading }
-import ./site { Car, GateRating, Site, SpoutId }
+import ./site { Car, GateRating, Route, Site, SpoutId }
 
 // Does each job that's handed to this spout, until the task is canceled.
 pub fn work_at(site: Site, spout: SpoutId, deadline: Int) {
   loop {
-    if Dispatch.job_for(spout) is some(job) { Crew.new(site, job, deadline).do_job() }
+    if Dispatch.job_for(spout) is some(job) { do_job(site, job, deadline) }
     metronome.wait_a_second()
   }
+}
+
+fn do_job(site: Site, job: Job, deadline: Int) {
+  spec car = site.cars[job.car]
+  spec bin = site.bins[job.route.bin]
+
+  // A gate opens only for a car of its own crop, and on a fresh reading that's ready and has room.
+  claim before Plant.open_gate(opened) {
+    opened == job.route.bin
+      and bin.crop == car.crop
+      and has_fresh_room(job.route, car, bin.gate)
+      and last Plant.read(_) returned reading
+      and interlock.is_confirmed(job, bin.crop, reading)
+  }
+
+  // No second passes with the gate open, unless that second's own reading has room.
+  claim before metronome.wait_a_second() {
+    is_gate_closed() or has_fresh_room(job.route, car, bin.gate)
+  }
+
+  // However the job ends, even by a failure, its gate is closed. That comes before it's handed
+  // back.
+  claim is_gate_closed()
+  claim before Dispatch.finish(_, _, _, _) { is_gate_closed() }
+
+  Crew.new(site, job, deadline).work()
+}
+
+// Each gate that was opened has been told to close since.
+spec fn is_gate_closed() -> Bool {
+  after Plant.open_gate(bin) returned _ { Plant.close_gate(bin) called }
+}
+
+// The latest reading is of this route, no wait has come after it, and it leaves room.
+spec fn has_fresh_room(route: Route, car: Car, gate: GateRating) -> Bool {
+  (after metronome.wait_a_second() returned _ { Plant.read called })
+    and last Plant.read(seen) returned reading
+    and seen == route
+    and cutoff.cannot_overfill(car, gate, reading)
 }
 
 type Crew {
@@ -49,7 +88,7 @@ fn Crew.new(site: Site, job: Job, deadline: Int) -> Crew {
   }
 }
 
-fn Crew.do_job(take self) {
+fn Crew.work(take self) {
   @note("{@car.name} by {@site.route_name(@job.route)}")
   outcome = @load() catch Setback(setback) { setback.outcome }
   @note(@describe(outcome))
@@ -144,9 +183,14 @@ fn Crew.fill(edit self) -> Outcome {
     if not cutoff.has_room(@car, @gate, ready) { return :no_room }
     if ready.second > @last_call { return :out_of_time }
 
+    prove has_fresh_room(@job.route, @car, @gate)
     Plant.open_gate(@job.route.bin)
     @note("{@bin_name()} opens")
-    end = @watch_pour(ready)
+    end = @watch_pour(ready) catch problem {
+      Plant.close_gate(@job.route.bin)
+      fail problem
+    }
+
     Plant.close_gate(@job.route.bin)
     if end.is_dry { return :bin_dry }
     @settle(end.reading)
@@ -170,8 +214,8 @@ fn Crew.watch_pour(self, at_open: Reading) -> PourEnd {
   // The gate is left open for another second only if the latest reading leaves room for that.
   proved require cutoff.cannot_overfill(@car, @gate, at_open)
   claim before metronome.wait_a_second() {
-    Plant.read never called
-      or last Plant.read(_) returned reading and cutoff.cannot_overfill(@car, @gate, reading)
+    (Plant.read never called and metronome.wait_a_second never called)
+      or has_fresh_room(@job.route, @car, @gate)
   }
 
   var drawn_kg = at_open.drawn_kg

@@ -179,3 +179,17 @@ test "a car isn't said to be too near its limit once its crop has run out" {
   expect load(tight).shortfalls == [:no_room, :no_room]
   expect load(tight.replace("90000", "15000")).shortfalls == [:bins_dry, :bins_dry]
 }
+
+data OutputLost {}
+
+test "a gate is closed even if the day fails in the middle of a pour" {
+  (yard, hidden) = site_file.parse(two_lines)
+  with Plant = Simulator.new(yard, hidden, 1) {
+    expect run(yard, 86_400, (second, _) => {
+      if second == 60 { fail OutputLost {} }
+      :carry_on
+    }) fails OutputLost {}
+
+    expect Plant.open_gate.calls.size == 2 and Plant.close_gate.calls.size == 2
+  }
+}
