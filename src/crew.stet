@@ -40,6 +40,27 @@ fn do_job(site: Site, job: Job, deadline: Int) {
   claim is_gate_closed()
   claim before Dispatch.finish(_, _, _, _) { is_gate_closed() }
 
+  // What's left on the conveyors goes to the flush bin. They're only started or swept with the
+  // spout aimed there, and it's only turned to the car on a fresh reading that shows no other crop.
+  claim before Plant.start(_) { is_aimed_at_flush_bin() }
+  claim before Plant.flush(_) { is_aimed_at_flush_bin() }
+  claim before Plant.aim(_, aim) {
+    aim is :flush_bin
+      or is_fresh()
+        and last Plant.read(route) returned reading
+        and route == job.route
+        and interlock.holds_only(car.crop, reading)
+  }
+
+  // A crew only commands its own job's equipment.
+  claim before Plant.line_up(route) { route == job.route }
+  claim before Plant.spot_car(spout, id) { spout == job.route.spout and id == job.car }
+  claim before Plant.aim(spout, _) { spout == job.route.spout }
+  claim before Plant.start(conveyor) { job.route.conveyors.has(conveyor) }
+  claim before Plant.flush(conveyor) { job.route.conveyors.has(conveyor) }
+  claim before Plant.stop(conveyor) { job.route.conveyors.has(conveyor) }
+  claim before Plant.close_gate(closed) { closed == job.route.bin }
+
   Crew.new(site, job, deadline).work()
 }
 
@@ -48,9 +69,16 @@ spec fn is_gate_closed() -> Bool {
   after Plant.open_gate(bin) returned _ { Plant.close_gate(bin) called }
 }
 
-// The latest reading is of this route, no wait has come after it, and it leaves room.
+spec fn is_aimed_at_flush_bin() -> Bool { last Plant.aim(_, aim) returned _ and aim is :flush_bin }
+
+// No wait has come after the latest reading.
+spec fn is_fresh() -> Bool {
+  after metronome.wait_a_second() returned _ { Plant.read called }
+}
+
+// The latest reading is fresh, is of this route, and leaves room.
 spec fn has_fresh_room(route: Route, car: Car, gate: GateRating) -> Bool {
-  (after metronome.wait_a_second() returned _ { Plant.read called })
+  is_fresh()
     and last Plant.read(seen) returned reading
     and seen == route
     and cutoff.cannot_overfill(car, gate, reading)
@@ -103,6 +131,7 @@ fn Crew.load(edit self) -> Outcome {
   Plant.spot_car(route.spout, @job.car)
   @start_conveyors()
   @flush_conveyors()
+  _ = @watch_until(reading => interlock.is_swept(@car.crop, reading))
   Plant.aim(route.spout, :car)
   @fill()
 }

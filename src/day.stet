@@ -36,6 +36,13 @@ pub fn run<E>(
 // Crews only touch their own equipment, and jobs are only handed out while they all wait. So the
 // order in which the tasks run makes no difference to the day.
 fn oversee<E>(deadline: Int, each_second: fn(Int, [Entry]) -> Order fails E) {
+  // The plant moves on one second for each beat, and only once the crews are waiting for it.
+  claim before Plant.tick() {
+    Plant.tick.calls.size == Metronome.beat.calls.size
+      and metronome.wait_for_crews returned _
+      and after Metronome.beat() returned _ { metronome.wait_for_crews returned _ }
+  }
+
   loop {
     metronome.wait_for_crews()
     if each_second(Metronome.count(), Journal.take_entries()) is :call_off { Dispatch.call_off() }

@@ -1,4 +1,4 @@
-// When a gate may open.
+// When a spout may be turned to its car, and when a gate may open.
 import ./planner { Job }
 import ./readings { Reading }
 import ./site { CropId }
@@ -26,4 +26,15 @@ pub spec fn is_confirmed(job: Job, crop: CropId, reading: Reading) -> Bool {
         :mixed => false
       }
     }
+}
+
+// Whether nothing but this crop could come off the route's conveyors.
+pub fn is_swept(crop: CropId, reading: Reading) -> Bool {
+  claim result == holds_only(crop, reading)
+
+  reading.belts.all(belt => belt.soil.is_clean_for(crop))
+}
+
+pub spec fn holds_only(crop: CropId, reading: Reading) -> Bool {
+  every belt in reading.belts { belt.soil == :clean or belt.soil == :only(crop) }
 }

@@ -17,6 +17,10 @@ import ./site_file
 // Every gate is opened by the function that proves the interlock.
 claim never uses Plant.open_gate except [crew.Crew.fill]
 
+// The plant gets no command but from a job, or from the loop that moves time on.
+claim never uses Plant except [crew.do_job, Plant.tick]
+claim never uses Plant.tick except [day.oversee]
+
 // Loads a train from a simulated grain elevator.
 data Options {
   site: cli.File,            // the elevator and the train, in JSON
