@@ -81,6 +81,7 @@ Inspector is Plant {
 
   fn tick(edit self) {
     before = @routes.map(route => @plant.read(route))
+    for at, route in @routes { @check_conditions(route, before[at]) }
     @plant.tick()
     @second += 1
     for at, route in copy @routes { @follow_grain(route, before[at]) }
@@ -96,6 +97,21 @@ Inspector is Plant {
 
 fn overlap(a: Route, b: Route) -> Bool {
   a.bin == b.bin or a.spout == b.spout or a.conveyors.any(conveyor => b.conveyors.has(conveyor))
+}
+
+// Checks what the simulator's claims take for granted, as a second is about to pass.
+fn Inspector.check_conditions(self, route: Route, seen: Reading) {
+  is_at_work = seen.gate is not :shut or seen.belts.any(belt => belt.is_running)
+  if not is_at_work { return }
+  if seen.car is some(car) { expect @plant.check_sealed(route, car) }
+  if seen.gate is not :open { return }
+
+  car = seen.car else panic("a gate is open with no car under its spout")
+  gate = @yard.bins[route.bin].gate
+  to_come_kg =
+    route.conveyors.sum(id => @held_kg[Int(id)]) + gate.kg_per_second * (1 + gate.close_seconds)
+  expect @cars_kg[Int(car)] + to_come_kg <= @yard.cars[car].limit_kg
+  expect seen.belts.all(belt => belt.is_running)
 }
 
 // Works out from the scales what passed from each piece to the next in the last second.

@@ -3,7 +3,8 @@ import random
 import /src/readings { BeltReading }
 import /src/site { Conveyor, Seconds, Soil }
 
-pub data Grain { kg: Int, soil: Soil }
+// Grain that weighs anything is of some crop.
+pub data Grain { kg: Int, soil: Soil } where kg >= 0, kg == 0 or soil != :clean
 
 const no_grain = Grain { kg: 0, soil: :clean }
 
@@ -25,6 +26,8 @@ pub type Belt {
 }
   claim 0 <= @head < @cells.size
   claim @moving_kg == @cells.sum()
+  claim every kg in @cells { kg >= 0 }
+  claim 0 <= @residue_kg <= @max_residue_kg
 
 pub fn Belt.new(conveyor: Conveyor, breaks_at_second: Seconds?, edit rng: random.Rng) -> Belt {
   Belt {
@@ -37,7 +40,12 @@ pub fn Belt.new(conveyor: Conveyor, breaks_at_second: Seconds?, edit rng: random
   }
 }
 
+pub spec fn Belt.held_kg(self) -> Int { @moving_kg + @residue_kg }
+pub fn Belt.is_stopped(self) -> Bool { @motor is :stopped }
+
 pub fn Belt.read(self) -> BeltReading {
+  claim result.held_kg == @held_kg() >= 0
+
   BeltReading {
     is_running: @motor is :running,
     is_carrying: @moving_kg > 0,
@@ -72,6 +80,7 @@ pub fn Belt.receive(edit self, grain: Grain) {
 // Lets this second pass, and returns what fell off the end.
 pub fn Belt.tick(edit self, second: Int) -> Grain {
   claim @moving_kg + @residue_kg == old @moving_kg + old @residue_kg - result.kg
+  claim if (old self).is_stopped() { result.kg == 0 }
 
   if @breaks_at_second is some(end) and second >= end { @stop() }
   match @motor {

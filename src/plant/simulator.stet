@@ -1,8 +1,11 @@
 // The simulated elevator. It does as it's told, even if that overfills a car, so keeping it safe is
 // wholly up to the crews.
+part sealed
+
 import random
+import /src/cutoff
 import /src/readings { Aim, Reading }
-import /src/site { BinId, CarId, ConveyorId, Inlet, Route, Site, SpoutId }
+import /src/site { BinId, Car, CarId, ConveyorId, Inlet, Route, Site, SpoutId }
 import ./belt { Belt, Grain }
 import ./gate { Gate }
 import ./hidden { Hidden }
@@ -39,15 +42,29 @@ pub type Simulator {
   belt_outlets: List<Inlet?>,
 }
   // All that has come through the gates is in a car, a flush bin or a conveyor.
-  claim missing_kg(@gates, @belts, @bays, @cars_kg) == 0
+  claim drawn_kg(@gates) == landed_kg(@belts, @bays, @cars_kg)
+  claim @gate_outlets.size == @gates.size and @belt_outlets.size == @belts.size
+  // Only the passing of time moves grain.
+  claim every pub method except [tick] {
+    @cars_kg == old @cars_kg
+      and @belts.size == old @belts.size
+      and every at in 0..@belts.size { @belts[at].held_kg() == (old @belts)[at].held_kg() }
+  }
 
-spec fn missing_kg(gates: [Gate], belts: [Belt], bays: [Bay], cars_kg: [Int]) -> Int {
-  held_kg = belts.sum(belt => belt.moving_kg + belt.residue_kg)
-  gates.sum(gate => gate.drawn_kg) - cars_kg.sum() - bays.sum(bay => bay.flushed_kg) - held_kg
+spec fn drawn_kg(gates: [Gate]) -> Int { gates.sum(gate => gate.drawn_kg) }
+spec fn held_kg(belts: [Belt]) -> Int { belts.sum(belt => belt.held_kg()) }
+spec fn falling_kg(falls: [Fall]) -> Int { falls.sum(fall => fall.grain.kg) }
+
+spec fn landed_kg(belts: [Belt], bays: [Bay], cars_kg: [Int]) -> Int {
+  cars_kg.sum() + bays.sum(bay => bay.flushed_kg) + held_kg(belts)
 }
 
 // Each gate has its own random numbers, so the order of commands can't change them.
 pub fn Simulator.new(site: Site, hidden: Hidden, seed: Int) -> Simulator {
+  claim every at in 0..site.bins.size {
+    result.gates[at].crop == site.bins[at].crop and result.gates[at].rating == site.bins[at].gate
+  }
+
   var rng = random.new(seed)
   Simulator {
     gates: List.filled_by(site.bins.size, at => {
@@ -89,13 +106,28 @@ pub fn Simulator.start(edit self, conveyor: ConveyorId) { @belts[Int(conveyor)].
 pub fn Simulator.stop(edit self, conveyor: ConveyorId) { @belts[Int(conveyor)].stop() }
 pub fn Simulator.flush(edit self, conveyor: ConveyorId) { @belts[Int(conveyor)].flush() }
 pub fn Simulator.open_gate(edit self, bin: BinId) { @gates[Int(bin)].open() }
-pub fn Simulator.close_gate(edit self, bin: BinId) { @gates[Int(bin)].close() }
+
+pub fn Simulator.close_gate(edit self, bin: BinId) {
+  claim not @gates[Int(bin)].is_open
+  claim @gates[Int(bin)].run_on_kg() <= (old @gates)[Int(bin)].run_on_kg()
+
+  @gates[Int(bin)].close()
+}
 
 fn Bay.car_in_place(self, second: Int) -> CarId? {
   if second >= @arrives_at { @car } else { none }
 }
 
 pub fn Simulator.read(self, route: Route) -> Reading {
+  // The scales are true, so a reading that has room covers all that the gate may let by.
+  claim every id: CarId, car: Car {
+    gate = @gates[Int(route.bin)]
+    if result.car == id and cutoff.cannot_overfill(car, gate.rating, result) {
+      @cars_kg[Int(id)] <= @exposure_kg(route, id)
+        and @exposure_kg(route, id) + gate.allowance_kg() <= car.limit_kg
+    }
+  }
+
   gate = @gates[Int(route.bin)]
   bay = @bays[Int(route.spout)]
   car = bay.car_in_place(@second)
@@ -116,36 +148,132 @@ data Fall { grain: Grain, onto: Inlet }
 
 // Lets one second pass. Everything moves before anything lands, so no grain moves twice.
 pub fn Simulator.tick(edit self) {
+  // The most that a car could end up with only grows while its gate is open, by a second's flow.
+  claim every route: Route, car: CarId {
+    if (old self).is_sealed(route, car) {
+      @exposure_kg(route, car) + @gates[Int(route.bin)].run_on_kg()
+        <= (old self).exposure_kg(route, car) + (old @gates)[Int(route.bin)].allowance_kg()
+    }
+  }
+
+  var falls = tick_gates(edit @gates, @gate_outlets)
+  tick_belts(edit @belts, @belt_outlets, @second, edit falls)
+  land(falls, edit @belts, edit @bays, edit @cars_kg, @second)
+  @second += 1
+}
+
+fn tick_gates(edit gates: List<Gate>, outlets: [Inlet?]) -> List<Fall> {
+  proved require outlets.size == gates.size
+  claim gates.size == old gates.size
+  claim drawn_kg(gates) == drawn_kg(old gates) + falling_kg(result)
+  claim every route: Route {
+    if gates_keep_off(route, old gates, outlets) {
+      kg_onto(route, result) + gates[Int(route.bin)].run_on_kg()
+        <= (old gates)[Int(route.bin)].allowance_kg()
+    }
+  }
+
   var falls = List<Fall>()
-  for at, outlet in @gate_outlets {
-    invariant missing_kg(@gates, @belts, @bays, @cars_kg) == falls.sum(fall => fall.grain.kg)
+  for at, outlet in outlets {
+    invariant gates.size == old gates.size
+    invariant every later in at..gates.size { identical(gates[later], (old gates)[later]) }
+    invariant drawn_kg(gates) == drawn_kg(old gates) + falling_kg(falls)
+    invariant every route: Route {
+      if gates_keep_off(route, old gates, outlets) {
+        bin = Int(route.bin)
+        if bin < at {
+          kg_onto(route, falls) + gates[bin].run_on_kg() <= (old gates)[bin].allowance_kg()
+        } else {
+          kg_onto(route, falls) == 0
+        }
+      }
+    }
 
     onto = outlet else continue
-    grain = Grain { kg: @gates[at].tick(), soil: :only(@gates[at].crop) }
+    grain = Grain { kg: gates[at].tick(), soil: :only(gates[at].crop) }
     if grain.kg != 0 { falls.push(Fall { grain, onto }) }
   }
 
-  for at, outlet in @belt_outlets {
+  falls
+}
+
+fn tick_belts(edit belts: List<Belt>, outlets: [Inlet?], second: Int, edit falls: List<Fall>) {
+  proved require outlets.size == belts.size
+  claim belts.size == old belts.size
+  claim held_kg(belts) + falling_kg(falls) == held_kg(old belts) + falling_kg(old falls)
+  claim every route: Route {
+    if belts_keep_off(route, old belts, outlets) {
+      kg_along(route.conveyors, belts) + kg_onto(route, falls)
+        <= kg_along(route.conveyors, old belts) + kg_onto(route, old falls)
+    }
+  }
+
+  for at, outlet in outlets {
+    invariant belts.size == old belts.size
+    invariant every later in at..belts.size { identical(belts[later], (old belts)[later]) }
+    invariant held_kg(belts) + falling_kg(falls) == held_kg(old belts) + falling_kg(old falls)
+    invariant every route: Route {
+      if belts_keep_off(route, old belts, outlets) {
+        kg_along(route.conveyors, belts) + kg_onto(route, falls)
+          <= kg_along(route.conveyors, old belts) + kg_onto(route, old falls)
+      }
+    }
+
     onto = outlet else continue
-    grain = @belts[at].tick(@second)
+    spec before = belts
+    grain = belts[at].tick(second)
+    proof one_belt_changes(before, belts, at)
     if grain.kg != 0 { falls.push(Fall { grain, onto }) }
+  }
+}
+
+fn land(
+  falls: [Fall],
+  edit belts: List<Belt>,
+  edit bays: List<Bay>,
+  edit cars_kg: List<Int>,
+  second: Int,
+) {
+  claim belts.size == old belts.size and cars_kg.size == old cars_kg.size
+  claim landed_kg(belts, bays, cars_kg)
+    == landed_kg(old belts, old bays, old cars_kg) + falling_kg(falls)
+  claim every route: Route, car: CarId {
+    if is_only_under(route.spout, car, old bays, old cars_kg) and has_no_loop(route.conveyors) {
+      cars_kg[Int(car)] + kg_along(route.conveyors, belts)
+        <= (old cars_kg)[Int(car)] + kg_along(route.conveyors, old belts) + kg_onto(route, falls)
+    }
   }
 
   for at, fall in falls {
-    invariant missing_kg(@gates, @belts, @bays, @cars_kg) == falls[at..].sum(each => each.grain.kg)
+    invariant belts.size == old belts.size
+      and cars_kg.size == old cars_kg.size
+      and bays.size == old bays.size
+    invariant every spout in 0..bays.size { bays[spout].car == (old bays)[spout].car }
+    invariant landed_kg(belts, bays, cars_kg)
+      == landed_kg(old belts, old bays, old cars_kg) + falling_kg(falls[..at])
+    invariant every route: Route, car: CarId {
+      if is_only_under(route.spout, car, old bays, old cars_kg) and has_no_loop(route.conveyors) {
+        cars_kg[Int(car)] + kg_along(route.conveyors, belts)
+          <= (old cars_kg)[Int(car)]
+            + kg_along(route.conveyors, old belts)
+            + kg_onto(route, falls[..at])
+      }
+    }
 
     match fall.onto {
-      :conveyor(id) => @belts[Int(id)].receive(fall.grain)
+      :conveyor(id) => {
+        spec before = belts
+        belts[Int(id)].receive(fall.grain)
+        proof one_belt_changes(before, belts, Int(id))
+      }
       :spout(id) => {
-        edit bay = @bays[Int(id)]
-        if bay.aim is :car and bay.car_in_place(@second) is some(car) {
-          @cars_kg[Int(car)] += fall.grain.kg
+        edit bay = bays[Int(id)]
+        if bay.aim is :car and bay.car_in_place(second) is some(car) {
+          cars_kg[Int(car)] += fall.grain.kg
         } else {
           bay.flushed_kg += fall.grain.kg
         }
       }
     }
   }
-
-  @second += 1
 }

@@ -90,3 +90,13 @@ test "a second crop on an unflushed belt is mixed, and so is all that it carries
   plant.open_gate(route.bin)
   expect plant.run_for(100).belts.all(belt => belt.soil is :mixed)
 }
+
+test "a route isn't sealed while another can feed it" {
+  var plant = running_plant(line, 1)
+  last_leg = Route { ..route, conveyors: [ConveyorId(1)] }
+  expect plant.check_sealed(route, CarId(0)) and not plant.check_sealed(last_leg, CarId(0))
+  plant.stop(ConveyorId(0))
+  expect plant.check_sealed(last_leg, CarId(0))
+  plant.spot_car(SpoutId(1), CarId(0))
+  expect not plant.check_sealed(route, CarId(0))
+}
