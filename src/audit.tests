@@ -104,6 +104,11 @@ fn Inspector.check_conditions(self, route: Route, seen: Reading) {
   is_at_work = seen.gate is not :shut or seen.belts.any(belt => belt.is_running)
   if not is_at_work { return }
   if seen.car is some(car) { expect @plant.check_sealed(route, car) }
+  if seen.aim is :car {
+    crop = @yard.bins[route.bin].crop
+    expect seen.belts.all(belt => belt.soil == :clean or belt.soil == :only(crop))
+  }
+
   if seen.gate is not :open { return }
 
   car = seen.car else panic("a gate is open with no car under its spout")
@@ -230,6 +235,8 @@ pub fn audit(today: Day) -> Audited {
   expect summary.ledger.held_kg == inspector.held_kg
   for at, car in yard.cars {
     expect (summary.shortfalls[at] is not none) == inspector.is_short(at)
+    expect inspector.plant.car_soils[at]
+      == if inspector.cars_kg[at] == 0 { :clean } else { :only(car.crop) }
     if summary.shortfalls[at] is some(:bins_dry) {
       for bin_at, bin in yard.bins {
         if bin.crop == car.crop { expect inspector.drawn_kg[bin_at] == bins_kg[bin_at] }

@@ -36,6 +36,16 @@ pub type Soil = clean | only(CropId) | mixed
 
 pub fn Soil.is_clean_for(self, crop: CropId) -> Bool { self == :clean or self == :only(crop) }
 
+// What's left when the two are put together. One crop never hides another.
+pub fn Soil.mixed_with(self, other: Soil) -> Soil {
+  claim every crop: CropId {
+    result.is_clean_for(crop) == (@is_clean_for(crop) and other.is_clean_for(crop))
+  }
+
+  if other == :clean { return self }
+  if self == :clean or self == other { other } else { :mixed }
+}
+
 // A belt or a lift.
 pub data Conveyor {
   name: Text,

@@ -20,7 +20,7 @@ pub type Belt {
   breaks_at_second: Seconds?,
   pub readonly residue_kg: Int = 0,
   max_residue_kg: Int,
-  soil: Soil,
+  pub readonly soil: Soil,
   flush_seconds: Int,
   flush_seconds_left: Int = 0,
 }
@@ -28,6 +28,8 @@ pub type Belt {
   claim @moving_kg == @cells.sum()
   claim every kg in @cells { kg >= 0 }
   claim 0 <= @residue_kg <= @max_residue_kg
+  // A belt is only called clean if it's empty.
+  claim @soil != :clean or @moving_kg + @residue_kg == 0
 
 pub fn Belt.new(conveyor: Conveyor, breaks_at_second: Seconds?, edit rng: random.Rng) -> Belt {
   Belt {
@@ -44,7 +46,7 @@ pub spec fn Belt.held_kg(self) -> Int { @moving_kg + @residue_kg }
 pub fn Belt.is_stopped(self) -> Bool { @motor is :stopped }
 
 pub fn Belt.read(self) -> BeltReading {
-  claim result.held_kg == @held_kg() >= 0
+  claim result.held_kg == @held_kg() >= 0 and result.soil == @soil
 
   BeltReading {
     is_running: @motor is :running,
@@ -70,17 +72,20 @@ pub fn Belt.flush(edit self) { @flush_seconds_left = @flush_seconds }
 // Grain that falls on a stopped belt piles up at its tail.
 pub fn Belt.receive(edit self, grain: Grain) {
   claim @moving_kg + @residue_kg == old @moving_kg + old @residue_kg + grain.kg
+  claim @soil == (old @soil).mixed_with(grain.soil)
 
   tail = if @head == 0 { @cells.size - 1 } else { @head - 1 }
   @cells[tail] += grain.kg
   @moving_kg += grain.kg
-  @soil = if @soil == :clean or @soil == grain.soil { grain.soil } else { :mixed }
+  @soil = @soil.mixed_with(grain.soil)
 }
 
 // Lets this second pass, and returns what fell off the end.
 pub fn Belt.tick(edit self, second: Int) -> Grain {
   claim @moving_kg + @residue_kg == old @moving_kg + old @residue_kg - result.kg
   claim if (old self).is_stopped() { result.kg == 0 }
+  claim result.kg == 0 or result.soil == old @soil
+  claim @soil == old @soil or @soil == :clean
 
   if @breaks_at_second is some(end) and second >= end { @stop() }
   match @motor {
@@ -104,6 +109,8 @@ fn Belt.advance(edit self) -> Grain {
 
 // At the end of a flush the residue falls off, and soils whatever it lands on.
 fn Belt.sweep(edit self) -> Grain {
+  proved require @moving_kg == 0
+
   @flush_seconds_left -= 1
   if @flush_seconds_left > 0 { return no_grain }
   Grain { kg: replace(edit @residue_kg, 0), soil: replace(edit @soil, :clean) }

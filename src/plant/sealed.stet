@@ -82,6 +82,30 @@ spec fn kg_onto(route: Route, falls: [Fall]) -> Int {
   falls.sum(fall => if leads_onto(route, fall.onto) { fall.grain.kg } else { 0 })
 }
 
+// No crop but the gate's is in the car, or on the conveyors that lead to it.
+spec fn Simulator.holds_one_crop(self, route: Route, car: CarId) -> Bool {
+  0 <= Int(route.bin) < @gates.size
+    and 0 <= Int(car) < @car_soils.size
+    and @car_soils[Int(car)].is_clean_for(@gates[Int(route.bin)].crop)
+    and belts_are_of(@gates[Int(route.bin)].crop, route, @belts)
+}
+
+spec fn belts_are_of(crop: CropId, route: Route, belts: [Belt]) -> Bool {
+  every at in 0..belts.size {
+    not is_among(at, route.conveyors) or belts[at].soil.is_clean_for(crop)
+  }
+}
+
+spec fn falls_are_of(crop: CropId, route: Route, falls: [Fall]) -> Bool {
+  every fall in falls {
+    not leads_onto(route, fall.onto) or fall.grain.soil.is_clean_for(crop)
+  }
+}
+
+spec fn is_aimed_at(car: Int, bays: [Bay]) -> Bool {
+  any bay in bays { bay.aim is :car and bay.car is some(id) and Int(id) == car }
+}
+
 // A change to one belt changes the grain along each route that it's on, and no other.
 proof fn one_belt_changes(before: [Belt], now: [Belt], at: Int) {
   require 0 <= at < before.size == now.size

@@ -4,8 +4,9 @@ part sealed
 
 import random
 import /src/cutoff
+import /src/interlock
 import /src/readings { Aim, Reading }
-import /src/site { BinId, Car, CarId, ConveyorId, Inlet, Route, Site, SpoutId }
+import /src/site { BinId, Car, CarId, ConveyorId, Inlet, CropId, Route, Site, Soil, SpoutId }
 import ./belt { Belt, Grain }
 import ./gate { Gate }
 import ./hidden { Hidden }
@@ -37,6 +38,7 @@ pub type Simulator {
   belts: List<Belt>,
   bays: List<Bay>,
   cars_kg: List<Int>,
+  pub readonly car_soils: List<Soil>,  // Which crops are in each car. No reading shows this.
   // Where each diverter points. A gate or a belt is blocked until it's first lined up.
   gate_outlets: List<Inlet?>,
   belt_outlets: List<Inlet?>,
@@ -44,11 +46,18 @@ pub type Simulator {
   // All that has come through the gates is in a car, a flush bin or a conveyor.
   claim drawn_kg(@gates) == landed_kg(@belts, @bays, @cars_kg)
   claim @gate_outlets.size == @gates.size and @belt_outlets.size == @belts.size
+  claim @car_soils.size == @cars_kg.size
+  // A car that holds any grain holds some crop.
+  claim every at in 0..@cars_kg.size { @cars_kg[at] == 0 or @car_soils[at] != :clean }
   // Only the passing of time moves grain.
   claim every pub method except [tick] {
     @cars_kg == old @cars_kg
+      and @car_soils == old @car_soils
       and @belts.size == old @belts.size
-      and every at in 0..@belts.size { @belts[at].held_kg() == (old @belts)[at].held_kg() }
+      and every at in 0..@belts.size {
+        @belts[at].held_kg() == (old @belts)[at].held_kg()
+          and @belts[at].soil == (old @belts)[at].soil
+      }
   }
 
 spec fn drawn_kg(gates: [Gate]) -> Int { gates.sum(gate => gate.drawn_kg) }
@@ -75,6 +84,7 @@ pub fn Simulator.new(site: Site, hidden: Hidden, seed: Int) -> Simulator {
     }),
     bays: site.spouts.map(spout => Bay { spot_seconds: spout.spot_seconds }),
     cars_kg: List.filled(site.cars.size, 0),
+    car_soils: List.filled(site.cars.size, Soil.clean),
     gate_outlets: site.bins.map(_ => none),
     belt_outlets: site.conveyors.map(_ => none),
   }
@@ -128,6 +138,11 @@ pub fn Simulator.read(self, route: Route) -> Reading {
     }
   }
 
+  // Nor does a reading hide a crop that's on the route.
+  claim every crop: CropId {
+    if interlock.holds_only(crop, result) { belts_are_of(crop, route, @belts) }
+  }
+
   gate = @gates[Int(route.bin)]
   bay = @bays[Int(route.spout)]
   car = bay.car_in_place(@second)
@@ -156,9 +171,23 @@ pub fn Simulator.tick(edit self) {
     }
   }
 
+  // A route and a car that hold only the gate's crop stay that way.
+  claim every route: Route, car: CarId {
+    if (old self).is_sealed(route, car) and (old self).holds_one_crop(route, car) {
+      @holds_one_crop(route, car)
+    }
+  }
+
+  // A car gets nothing unless a spout is aimed at it.
+  claim every car in 0..@cars_kg.size {
+    if not is_aimed_at(car, old @bays) {
+      @cars_kg[car] == (old @cars_kg)[car] and @car_soils[car] == (old @car_soils)[car]
+    }
+  }
+
   var falls = tick_gates(edit @gates, @gate_outlets)
   tick_belts(edit @belts, @belt_outlets, @second, edit falls)
-  land(falls, edit @belts, edit @bays, edit @cars_kg, @second)
+  land(falls, edit @belts, edit @bays, edit @cars_kg, edit @car_soils, @second)
   @second += 1
 }
 
@@ -173,8 +202,23 @@ fn tick_gates(edit gates: List<Gate>, outlets: [Inlet?]) -> List<Fall> {
     }
   }
 
+  claim every at in 0..gates.size { gates[at].crop == (old gates)[at].crop }
+  claim every route: Route {
+    if gates_keep_off(route, old gates, outlets) {
+      falls_are_of((old gates)[Int(route.bin)].crop, route, result)
+    }
+  }
+
   var falls = List<Fall>()
   for at, outlet in outlets {
+    invariant gates.size == old gates.size
+    invariant every any_gate in 0..gates.size { gates[any_gate].crop == (old gates)[any_gate].crop }
+    invariant every route: Route {
+      if gates_keep_off(route, old gates, outlets) {
+        falls_are_of((old gates)[Int(route.bin)].crop, route, falls)
+      }
+    }
+
     invariant gates.size == old gates.size
     invariant every later in at..gates.size { identical(gates[later], (old gates)[later]) }
     invariant drawn_kg(gates) == drawn_kg(old gates) + falling_kg(falls)
@@ -208,8 +252,24 @@ fn tick_belts(edit belts: List<Belt>, outlets: [Inlet?], second: Int, edit falls
     }
   }
 
+  claim every route: Route, crop: CropId {
+    if belts_keep_off(route, old belts, outlets)
+        and belts_are_of(crop, route, old belts)
+        and falls_are_of(crop, route, old falls) {
+      belts_are_of(crop, route, belts) and falls_are_of(crop, route, falls)
+    }
+  }
+
   for at, outlet in outlets {
     invariant belts.size == old belts.size
+    invariant every route: Route, crop: CropId {
+      if belts_keep_off(route, old belts, outlets)
+          and belts_are_of(crop, route, old belts)
+          and falls_are_of(crop, route, old falls) {
+        belts_are_of(crop, route, belts) and falls_are_of(crop, route, falls)
+      }
+    }
+
     invariant every later in at..belts.size { identical(belts[later], (old belts)[later]) }
     invariant held_kg(belts) + falling_kg(falls) == held_kg(old belts) + falling_kg(old falls)
     invariant every route: Route {
@@ -232,8 +292,13 @@ fn land(
   edit belts: List<Belt>,
   edit bays: List<Bay>,
   edit cars_kg: List<Int>,
+  edit car_soils: List<Soil>,
   second: Int,
 ) {
+  proved require car_soils.size == cars_kg.size
+  proved require every car in 0..cars_kg.size { cars_kg[car] == 0 or car_soils[car] != :clean }
+  claim car_soils.size == cars_kg.size
+  claim every car in 0..cars_kg.size { cars_kg[car] == 0 or car_soils[car] != :clean }
   claim belts.size == old belts.size and cars_kg.size == old cars_kg.size
   claim landed_kg(belts, bays, cars_kg)
     == landed_kg(old belts, old bays, old cars_kg) + falling_kg(falls)
@@ -244,11 +309,46 @@ fn land(
     }
   }
 
+  claim every route: Route, car: CarId, crop: CropId {
+    if is_only_under(route.spout, car, old bays, old cars_kg)
+        and falls_are_of(crop, route, falls)
+        and belts_are_of(crop, route, old belts)
+        and (old car_soils)[Int(car)].is_clean_for(crop) {
+      belts_are_of(crop, route, belts) and car_soils[Int(car)].is_clean_for(crop)
+    }
+  }
+
+  claim every car in 0..cars_kg.size {
+    if not is_aimed_at(car, old bays) {
+      cars_kg[car] == (old cars_kg)[car] and car_soils[car] == (old car_soils)[car]
+    }
+  }
+
   for at, fall in falls {
+    invariant car_soils.size == cars_kg.size == old cars_kg.size
+    invariant every car in 0..cars_kg.size { cars_kg[car] == 0 or car_soils[car] != :clean }
+    invariant every route: Route, car: CarId, crop: CropId {
+      if is_only_under(route.spout, car, old bays, old cars_kg)
+          and falls_are_of(crop, route, falls)
+          and belts_are_of(crop, route, old belts)
+          and (old car_soils)[Int(car)].is_clean_for(crop) {
+        belts_are_of(crop, route, belts) and car_soils[Int(car)].is_clean_for(crop)
+      }
+    }
+
+    invariant every car in 0..cars_kg.size {
+      if not is_aimed_at(car, old bays) {
+        cars_kg[car] == (old cars_kg)[car] and car_soils[car] == (old car_soils)[car]
+      }
+    }
+
     invariant belts.size == old belts.size
       and cars_kg.size == old cars_kg.size
       and bays.size == old bays.size
-    invariant every spout in 0..bays.size { bays[spout].car == (old bays)[spout].car }
+    invariant every spout in 0..bays.size {
+      bays[spout].car == (old bays)[spout].car and bays[spout].aim == (old bays)[spout].aim
+    }
+
     invariant landed_kg(belts, bays, cars_kg)
       == landed_kg(old belts, old bays, old cars_kg) + falling_kg(falls[..at])
     invariant every route: Route, car: CarId {
@@ -270,6 +370,7 @@ fn land(
         edit bay = bays[Int(id)]
         if bay.aim is :car and bay.car_in_place(second) is some(car) {
           cars_kg[Int(car)] += fall.grain.kg
+          car_soils[Int(car)] = car_soils[Int(car)].mixed_with(fall.grain.soil)
         } else {
           bay.flushed_kg += fall.grain.kg
         }

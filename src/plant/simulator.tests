@@ -89,6 +89,7 @@ test "a second crop on an unflushed belt is mixed, and so is all that it carries
   var plant = running_plant(line.replace(`: 5,`, `: 5, "last_crop": "oats",`), 1)
   plant.open_gate(route.bin)
   expect plant.run_for(100).belts.all(belt => belt.soil is :mixed)
+  expect plant.car_soils == [:mixed]
 }
 
 test "a route isn't sealed while another can feed it" {
