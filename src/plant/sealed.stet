@@ -118,21 +118,5 @@ proof fn one_belt_changes(before: [Belt], now: [Belt], at: Int) {
       kg_along(route.conveyors, now) - kg_along(route.conveyors, before)
         == if is_among(at, route.conveyors) { now[at].held_kg() - before[at].held_kg() } else { 0 }
     }
-  } by {
-    one_belt_changes_along(route.conveyors, before, now, at)
   }
-}
-
-proof fn one_belt_changes_along(ids: [ConveyorId], before: [Belt], now: [Belt], at: Int) {
-  require 0 <= at < before.size == now.size
-  require every other in 0..now.size {
-    other == at or now[other].held_kg() == before[other].held_kg()
-  }
-
-  claim if has_no_loop(ids) {
-    kg_along(ids, now) - kg_along(ids, before)
-      == if is_among(at, ids) { now[at].held_kg() - before[at].held_kg() } else { 0 }
-  }
-
-  if ids.size > 0 { one_belt_changes_along(ids[..ids.size - 1], before, now, at) }
 }

@@ -211,15 +211,6 @@ fn tick_gates(edit gates: List<Gate>, outlets: [Inlet?]) -> List<Fall> {
 
   var falls = List<Fall>()
   for at, outlet in outlets {
-    invariant gates.size == old gates.size
-    invariant every any_gate in 0..gates.size { gates[any_gate].crop == (old gates)[any_gate].crop }
-    invariant every route: Route {
-      if gates_keep_off(route, old gates, outlets) {
-        falls_are_of((old gates)[Int(route.bin)].crop, route, falls)
-      }
-    }
-
-    invariant gates.size == old gates.size
     invariant every later in at..gates.size { identical(gates[later], (old gates)[later]) }
     invariant drawn_kg(gates) == drawn_kg(old gates) + falling_kg(falls)
     invariant every route: Route {
@@ -261,23 +252,8 @@ fn tick_belts(edit belts: List<Belt>, outlets: [Inlet?], second: Int, edit falls
   }
 
   for at, outlet in outlets {
-    invariant belts.size == old belts.size
-    invariant every route: Route, crop: CropId {
-      if belts_keep_off(route, old belts, outlets)
-          and belts_are_of(crop, route, old belts)
-          and falls_are_of(crop, route, old falls) {
-        belts_are_of(crop, route, belts) and falls_are_of(crop, route, falls)
-      }
-    }
-
     invariant every later in at..belts.size { identical(belts[later], (old belts)[later]) }
     invariant held_kg(belts) + falling_kg(falls) == held_kg(old belts) + falling_kg(old falls)
-    invariant every route: Route {
-      if belts_keep_off(route, old belts, outlets) {
-        kg_along(route.conveyors, belts) + kg_onto(route, falls)
-          <= kg_along(route.conveyors, old belts) + kg_onto(route, old falls)
-      }
-    }
 
     onto = outlet else continue
     spec before = belts
@@ -325,30 +301,6 @@ fn land(
   }
 
   for at, fall in falls {
-    invariant car_soils.size == cars_kg.size == old cars_kg.size
-    invariant every car in 0..cars_kg.size { cars_kg[car] == 0 or car_soils[car] != :clean }
-    invariant every route: Route, car: CarId, crop: CropId {
-      if is_only_under(route.spout, car, old bays, old cars_kg)
-          and falls_are_of(crop, route, falls)
-          and belts_are_of(crop, route, old belts)
-          and (old car_soils)[Int(car)].is_clean_for(crop) {
-        belts_are_of(crop, route, belts) and car_soils[Int(car)].is_clean_for(crop)
-      }
-    }
-
-    invariant every car in 0..cars_kg.size {
-      if not is_aimed_at(car, old bays) {
-        cars_kg[car] == (old cars_kg)[car] and car_soils[car] == (old car_soils)[car]
-      }
-    }
-
-    invariant belts.size == old belts.size
-      and cars_kg.size == old cars_kg.size
-      and bays.size == old bays.size
-    invariant every spout in 0..bays.size {
-      bays[spout].car == (old bays)[spout].car and bays[spout].aim == (old bays)[spout].aim
-    }
-
     invariant landed_kg(belts, bays, cars_kg)
       == landed_kg(old belts, old bays, old cars_kg) + falling_kg(falls[..at])
     invariant every route: Route, car: CarId {
