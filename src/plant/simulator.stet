@@ -59,6 +59,13 @@ pub type Simulator {
           and @belts[at].soil == (old @belts)[at].soil
       }
   }
+  // A gate only changes with time, or when it's the one that's told to.
+  claim every pub method except [tick, open_gate, close_gate] { identical(@gates, old @gates) }
+
+spec fn only_gate_changed(bin: BinId, before: [Gate], now: [Gate]) -> Bool {
+  now.size == before.size
+    and every at in 0..now.size { at == Int(bin) or identical(now[at], before[at]) }
+}
 
 spec fn drawn_kg(gates: [Gate]) -> Int { gates.sum(gate => gate.drawn_kg) }
 spec fn held_kg(belts: [Belt]) -> Int { belts.sum(belt => belt.held_kg()) }
@@ -115,10 +122,15 @@ pub fn Simulator.spot_car(edit self, spout: SpoutId, car: CarId) {
 pub fn Simulator.start(edit self, conveyor: ConveyorId) { @belts[Int(conveyor)].start() }
 pub fn Simulator.stop(edit self, conveyor: ConveyorId) { @belts[Int(conveyor)].stop() }
 pub fn Simulator.flush(edit self, conveyor: ConveyorId) { @belts[Int(conveyor)].flush() }
-pub fn Simulator.open_gate(edit self, bin: BinId) { @gates[Int(bin)].open() }
+
+pub fn Simulator.open_gate(edit self, bin: BinId) {
+  claim only_gate_changed(bin, old @gates, @gates)
+
+  @gates[Int(bin)].open()
+}
 
 pub fn Simulator.close_gate(edit self, bin: BinId) {
-  claim not @gates[Int(bin)].is_open
+  claim only_gate_changed(bin, old @gates, @gates) and not @gates[Int(bin)].is_open
   claim @gates[Int(bin)].run_on_kg() <= (old @gates)[Int(bin)].run_on_kg()
 
   @gates[Int(bin)].close()
