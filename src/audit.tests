@@ -13,6 +13,7 @@ import ./site { BinId, CarId, ConveyorId, CropId, Route, Site, SpoutId }
 shared type Inspector {
   yard: Site,
   plant: Simulator,
+  deadline: Int,
   second: Int = 0,
   routes: List<Route> = [],     // The routes that are still lined up.
   crops_on: List<Set<CropId>>,  // by conveyor
@@ -23,10 +24,11 @@ shared type Inspector {
   flushed_kg: List<Int>,           // by spout
 }
 
-fn Inspector.new(yard: Site, hidden: Hidden, seed: Int) -> Inspector {
+fn Inspector.new(yard: Site, hidden: Hidden, seed: Int, deadline: Int) -> Inspector {
   Inspector {
     yard,
     plant: Simulator.new(yard, hidden, seed),
+    deadline,
     crops_on: yard.conveyors.map(conveyor => {
       if conveyor.soil is :only(crop) { Set.of([crop]) } else { Set<CropId>() }
     }),
@@ -39,8 +41,15 @@ fn Inspector.new(yard: Site, hidden: Hidden, seed: Int) -> Inspector {
 }
 
 Inspector is Plant {
-  // A route may only be taken from one that's at a standstill.
+  // A route has to exist, and may only be taken from one that's at a standstill.
   fn line_up(edit self, route: Route) {
+    var feeds = copy @yard.bins[route.bin].feeds
+    for conveyor in route.conveyors {
+      expect feeds.has(:conveyor(conveyor))
+      feeds = @yard.conveyors[conveyor].feeds
+    }
+
+    expect feeds.has(:spout(route.spout))
     for other in @routes.filter(other => overlap(route, other)) {
       seen = @plant.read(other)
       expect seen.gate is :shut and not seen.belts.any(belt => belt.is_running)
@@ -69,6 +78,19 @@ Inspector is Plant {
     @plant.start(conveyor)
   }
 
+  // Short of a breakdown or the deadline, a conveyor runs until nothing more can come over it.
+  fn stop(edit self, conveyor: ConveyorId) {
+    route = @routes.first_where(route => route.conveyors.has(conveyor)) else panic("not lined up")
+    at = route.conveyors.find(conveyor) else panic("it's on the route")
+    seen = @plant.read(route)
+    expect not seen.belts[..at].any(belt => belt.is_running)
+    if seen.belts[at..].all(belt => belt.is_running) and @second < @deadline {
+      expect seen.gate is :shut and not seen.belts[at].is_carrying
+    }
+
+    @plant.stop(conveyor)
+  }
+
   fn open_gate(edit self, bin: BinId) {
     route = @routes.first_where(route => route.bin == bin) else panic("not lined up")
     seen = @plant.read(route)
@@ -89,7 +111,6 @@ Inspector is Plant {
   }
 
   fn flush(edit self, conveyor: ConveyorId) { @plant.flush(conveyor) }
-  fn stop(edit self, conveyor: ConveyorId) { @plant.stop(conveyor) }
   fn aim(edit self, spout: SpoutId, aim: Aim) { @plant.aim(spout, aim) }
   fn close_gate(edit self, bin: BinId) { @plant.close_gate(bin) }
   fn read(self, route: Route) -> Reading { @plant.read(route) }
@@ -219,7 +240,7 @@ pub data Audited { report: Text, short_count: Int }
 // Runs the day past the inspector, and returns the report once that has been checked too.
 pub fn audit(today: Day) -> Audited {
   Day { yard, bins_kg, breaks_at_seconds, seed, deadline, stop_at } = today
-  var inspector = Inspector.new(yard, Hidden.new(bins_kg, breaks_at_seconds), seed)
+  var inspector = Inspector.new(yard, Hidden.new(bins_kg, breaks_at_seconds), seed, deadline)
   var log = List<Text>()
   summary = with Plant = edit inspector {
     day.run(yard, deadline, (second, entries) => {

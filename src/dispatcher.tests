@@ -37,8 +37,8 @@ fn Dispatcher.next_after(edit self, outcome: Outcome, car_kg: Int) -> Text {
   "{@site.cars[next.car].name} from {@site.bins[next.route.bin].name}"
 }
 
-fn started() -> Dispatcher {
-  var dispatcher = Dispatcher.new(site_file.parse(one_spout).0)
+fn started(text: Str = one_spout) -> Dispatcher {
+  var dispatcher = Dispatcher.new(site_file.parse(text).0)
   dispatcher.hand_out_jobs(seconds_left: 3600)
   dispatcher
 }
@@ -60,4 +60,22 @@ test "a car that's too near its limit for one gate is finished by a finer one" {
   var dispatcher = started()
   expect dispatcher.next_after(:no_room, 8700) == "c1 from W2"
   expect dispatcher.next_after(:full, 8960) == "c2 from W1"
+}
+
+test "a car is finished by the fastest gate that fits, to the kilogram" {
+  finest = `{"name": "W3", "crop": "wheat", "kg": 1, "gate_kg_per_second": 1, "feeds": ["east"]}`
+  text = one_spout
+    .replace(`10, "feeds": ["east"]}`, `10, "feeds": ["east"]}, ` + finest)
+    .replace(`"limit_kg": 9000`, `"limit_kg": 9000, "tolerance_kg": 0`)
+  (room_kg, next) =
+    each((50, "c1 from W2"), (49, "c1 from W3"), (5, "c1 from W3"), (4, "c2 from W1"))
+  var dispatcher = started(text)
+  expect dispatcher.next_after(:no_room, 9000 - room_kg) == next
+}
+
+test "a spout that ran out of time still takes a part-loaded car, if the finest pour fits" {
+  text = one_spout.replace(`"limit_kg": 9000`, `"limit_kg": 9000, "tolerance_kg": 0`)
+  (room_kg, next) = each((50, "c1 from W2"), (49, "c2 from W2"))
+  var dispatcher = started(text)
+  expect dispatcher.next_after(:out_of_time, 9000 - room_kg) == next
 }

@@ -47,6 +47,11 @@ test "a part-loaded car comes first, and stays under its spout" {
   expect planned(two_lines, [want(0), started], [:bin(BinId(1))]) == ["c3: W1 > a > b > west"]
 }
 
+test "a part-loaded car comes first, even if another would be done sooner" {
+  slow = Want { ..want(2), loaded_kg: 1, bins: [BinId(1)] }
+  expect planned(two_lines, [want(0), slow], [:spout(SpoutId(1))]) == ["c3: W2 > a > east"]
+}
+
 test "a car is only filled from the bins that it allows" {
   expect planned(two_lines, [Want { ..want(0), bins: [BinId(1)] }]) == ["c1: W2 > a > east"]
   expect planned(two_lines, [Want { ..want(0), bins: [] }]).is_empty()

@@ -21,14 +21,11 @@ pub fn Evening.reason(self, car_at: Int) -> Text {
   crop = yard.crops[car.crop]
   if not yard.bins.any(bin => bin.crop == car.crop) { return "no bin holds {crop}" }
 
-  var routes = List<Route>(), has_grain = false
-  for id: BinId, bin in yard.bins {
-    if bin.crop != car.crop or @log.has("{bin.name} is dry") { continue }
-    has_grain = true
-    routes += @routes_from(id, [], bin.feeds)
+  if yard.bins.all(bin => bin.crop != car.crop or @log.has("{bin.name} is dry")) {
+    return "the {crop} ran out"
   }
 
-  if not has_grain { return "the {crop} ran out" }
+  var routes = @working_routes(car.crop)
   if routes.is_empty() { return "no working route" }
   routes.retain(route => @cars_kg[car_at] + @smallest_pour_kg(route, car.crop) <= car.limit_kg)
   if routes.is_empty() { return "another pour could pass its limit" }
@@ -38,6 +35,17 @@ pub fn Evening.reason(self, car_at: Int) -> Text {
   }
 
   "time ran out"
+}
+
+pub fn Evening.working_routes(self, crop: CropId) -> List<Route> {
+  var routes = List<Route>()
+  for id: BinId, bin in @today.yard.bins {
+    if bin.crop == crop and not @log.has("{bin.name} is dry") {
+      routes += @routes_from(id, [], bin.feeds)
+    }
+  }
+
+  routes
 }
 
 // Every way on from the end of `so_far`, over conveyors that haven't failed.
@@ -62,7 +70,7 @@ fn Evening.needs_flush(self, id: ConveyorId, crop: CropId) -> Bool {
 }
 
 // A second of flow, the run-on, and the residue that wouldn't be flushed first.
-fn Evening.smallest_pour_kg(self, route: Route, crop: CropId) -> Int {
+pub fn Evening.smallest_pour_kg(self, route: Route, crop: CropId) -> Int {
   gate = @today.yard.bins[route.bin].gate
   residue_kg = route.conveyors
     .filter(id => not @needs_flush(id, crop))
@@ -72,7 +80,7 @@ fn Evening.smallest_pour_kg(self, route: Route, crop: CropId) -> Int {
 
 // Each step at its rated time, one after another. The crew takes a second to get the job, and
 // another to pour.
-fn Evening.seconds_to_deliver(self, route: Route, crop: CropId) -> Int {
+pub fn Evening.seconds_to_deliver(self, route: Route, crop: CropId) -> Int {
   yard = @today.yard
   var seconds = 2 + yard.spouts[route.spout].spot_seconds + yard.bins[route.bin].gate.close_seconds
   for id in route.conveyors {

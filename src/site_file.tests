@@ -18,6 +18,22 @@ test "names become ids" {
   expect parsed.cars.map(car => Int(car.crop)) == [1, 0]
 }
 
+test "names are compared exactly" {
+  expect parse(sample.replace("oats", "Wheat")).0.crops == ["wheat", "Wheat"]
+}
+
+test "what's left out has the default that the README gives" {
+  spelled_out = sample
+    .replace(`"name": "W"`, `"name": "W", "gate_close_seconds": 4`)
+    .replace(
+      `"name": "leg"`,
+      `"name": "leg", "start_seconds": 10, "flush_seconds": 120, "residue_kg": 0`,
+    )
+    .replace(`"name": "east"`, `"name": "east", "spot_seconds": 90`)
+    .replace(`"limit_kg"`, `"tolerance_kg": 100, "limit_kg"`)
+  expect parse(spelled_out).0 == parse(sample).0
+}
+
 test "a bin's weight and a breakdown leave no trace in the site that the crews get" (
   kg: Kg,
   second: Seconds,
