@@ -94,8 +94,10 @@ pub fn Dispatcher.hand_out_jobs(edit self, seconds_left: Int) {
 
   // Unless a spout or a gate was held back from the planner, it has found all that there is.
   if @tight_room_kg.is_empty() and not @retired.any(piece => piece is :spout(_)) { return }
-  for crop: CropId, _ in @site.crops {
-    while @last_resort_job(crop, seconds_left) is some(job) { @assign(job) }
+  loop {
+    offers = List.filled_by(@site.crops.size, at => @last_resort_job(CropId(at), seconds_left))
+    jobs = offers.filter_map(offer => offer)
+    @assign(jobs.min_by(job => (@ledger.loaded_kg(job.car) == 0, Int(job.car))) else return)
   }
 }
 

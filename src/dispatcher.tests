@@ -79,3 +79,12 @@ test "a spout that ran out of time still takes a part-loaded car, if the finest 
   var dispatcher = started(text)
   expect dispatcher.next_after(:out_of_time, 9000 - room_kg) == next
 }
+
+test "a part-loaded car keeps such a spout, whichever crop is listed first" {
+  oats = `{"name": "O", "crop": "oats", "kg": 1, "gate_kg_per_second": 1, "feeds": ["east"]}`
+  text = one_spout
+    .replace(`"bins": [`, `"bins": [` + oats + ",")
+    .replace(`"c2", "crop": "wheat"`, `"c2", "crop": "oats"`)
+  var dispatcher = started(text)
+  expect dispatcher.next_after(:out_of_time, 100) == "c1 from W2"
+}

@@ -74,9 +74,7 @@ test "the report gives each car's weight and sources, and why it's short" with s
   })
 }
 
-test "for a generated file, main prints the report that the inspector checked" (seed: Int)
-    with scenarios {
-  set_time_limit(120s)
+fn compare_with_audit(seed: Int) {
   var rng = random.new(seed)
   today = Day { ..random_day(edit rng, seed), stop_at: none }
   audited = audit.audit(today)
@@ -88,6 +86,17 @@ test "for a generated file, main prints the report that the inspector checked" (
       stdout: audited.report,
     }
   })
+}
+
+test "for a generated file, main prints the report that the inspector checked" (seed: Int)
+    with scenarios {
+  set_time_limit(120s)
+  compare_with_audit(seed)
+}
+
+// On this day, two crops want the same last-resort route.
+test "it doesn't matter in which order a file names its crops" with scenarios {
+  compare_with_audit(34_425_784_821_845_228)
 }
 
 test "a missing or mistaken site exits with 2" with scenarios {
