@@ -25,6 +25,6 @@
 - A conveyor that stops, or isn't running within its `start_seconds`, is out for the day. Grain that's stranded behind it is flushed by the next route to use those conveyors, even if it's the right crop.
 - Once a spout's route can't deliver by the deadline, that spout only gets routes that could still be set up and deliver, with each step at its rated time. It gets the one with the finest pour, which may not be the fastest.
 - A short car's reason is the first of these that's true when the day ends: no bin holds its crop, every bin of it was found dry, no working route reaches a spout, no such route leaves room, loading was stopped, time ran out.
-- The day ends as soon as no more can be loaded. Its deadline is 24 hours unless a shorter one is given, and a fraction of a second is dropped.
+- The day ends as soon as no more can be loaded, so small top-ups of short cars can keep it going until the deadline. Its deadline is 24 hours unless a shorter one is given, and a fraction of a second is dropped.
 - What a route has taught is forgotten at the end of the run.
 - Names are compared exactly, so "Wheat" and "wheat" are two crops. Bins, conveyors and spouts share one set of names.
