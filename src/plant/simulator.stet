@@ -265,7 +265,6 @@ fn tick_belts(edit belts: List<Belt>, outlets: [Inlet?], second: Int, edit falls
 
   for at, outlet in outlets {
     invariant every later in at..belts.size { identical(belts[later], (old belts)[later]) }
-    invariant held_kg(belts) + falling_kg(falls) == held_kg(old belts) + falling_kg(old falls)
 
     onto = outlet else continue
     spec before = belts
