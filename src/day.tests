@@ -193,3 +193,11 @@ test "a gate is closed even if the day fails in the middle of a pour" {
     expect Plant.open_gate.calls.size == 2 and Plant.close_gate.calls.size == 2
   }
 }
+
+// The leg keeps more than the last few pours into a car, and the other crop's job flushes it.
+test "two short cars don't take turns pouring their crops into the flush bin" {
+  tight = two_crops.replace("11000", "10000").replace(`"residue_kg": 60`, `"residue_kg": 900`)
+  summary = load(tight)
+  expect summary.ledger.flushed_kg[0] < 4 * (900 + 7)
+  expect summary.shortfalls.all(shortfall => shortfall is some(:no_room))
+}
