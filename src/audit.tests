@@ -4,11 +4,14 @@ import random
 import ./day
 import ./plant/hidden { Hidden }
 import ./plant/simulator { Plant, Simulator }
-import ./random_days { Day, random_day }
+import ./random_days { Day, quiet_day, random_day }
 import ./readings { Aim, Reading }
 import ./reasons { Evening }
 import ./report
 import ./site { BinId, CarId, ConveyorId, CropId, Route, Site, SpoutId }
+
+// One job, as the scales saw it.
+pub data Stint { route: Route, car: CarId, drawn_kg: Int = 0, loaded_kg: Int = 0 }
 
 shared type Inspector {
   yard: Site,
@@ -22,6 +25,7 @@ shared type Inspector {
   drawn_kg: List<Int>,             // by bin
   held_kg: List<Int>,              // by conveyor
   flushed_kg: List<Int>,           // by spout
+  stints: List<Stint> = [],
 }
 
 fn Inspector.new(yard: Site, hidden: Hidden, seed: Int, deadline: Int) -> Inspector {
@@ -68,6 +72,8 @@ Inspector is Plant {
       }
     }
 
+    lined_up = @routes.first_where(route => route.spout == spout) else panic("not lined up")
+    @stints.push(Stint { route: lined_up, car })
     @plant.spot_car(spout, car)
   }
 
@@ -157,11 +163,14 @@ fn Inspector.follow_grain(edit self, route: Route, before: Reading) {
     @held_kg[Int(conveyor)] = now.belts[at].held_kg
   }
 
+  edit stint = @stints.last_where(stint => stint.route == route) else panic("it has no car")
+  stint.drawn_kg += now.drawn_kg - before.drawn_kg
   @drawn_kg[Int(route.bin)] = now.drawn_kg
   @flushed_kg[Int(route.spout)] = now.flushed_kg
   if kg == now.flushed_kg - before.flushed_kg { return }
 
   car = now.car else panic("grain left the spout and went nowhere")
+  stint.loaded_kg += kg
   @cars_kg[Int(car)] += kg
   @sources[Int(car)].get_or_insert(route.bin, 0) += kg
   expect crops == Set.of([@yard.cars[car].crop])
@@ -235,7 +244,7 @@ fn cells(line: Str) -> List<Text> {
   line.split_text("  ").filter(cell => cell != "").map(cell => "{cell.trim()}")
 }
 
-pub data Audited { report: Text, short_count: Int }
+pub data Audited { report: Text, short_count: Int, stints: List<Stint> }
 
 // Runs the day past the inspector, and returns the report once that has been checked too.
 pub fn audit(today: Day) -> Audited {
@@ -289,11 +298,22 @@ pub fn audit(today: Day) -> Audited {
 
   text = report.text(yard, summary)
   expect text.lines().map(cells) == inspector.report_cells(inspector.evening(today, log))
-  Audited { report: text, short_count: inspector.short_count() }
+  Audited { report: text, short_count: inspector.short_count(), stints: inspector.stints }
 }
 
 test "no command breaks a rule, and the books and the report match the inspector's" (seed: Int) {
   set_time_limit(120s)
   var rng = random.new(seed)
   for _ in 0..10 { _ = audit(random_day(edit rng, seed)) }
+}
+
+// One try may be needed to find out that the belts keep all that a car has room for.
+test "grain isn't drawn twice from a bin for a car that gets none of it" (seed: Int) {
+  set_time_limit(120s)
+  var rng = random.new(seed)
+  for _ in 0..20 {
+    stints = audit(quiet_day(edit rng, seed)).stints
+    wasted = stints.filter(stint => stint.drawn_kg > 0 and stint.loaded_kg == 0)
+    expect Set.of(wasted.map(stint => (stint.car, stint.route.bin))).size == wasted.size
+  }
 }

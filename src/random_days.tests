@@ -28,6 +28,19 @@ pub fn random_day(edit rng: random.Rng, seed: Int) -> Day {
   }
 }
 
+// No bin runs dry, nothing breaks, and there's all day.
+pub fn quiet_day(edit rng: random.Rng, seed: Int) -> Day {
+  yard = random_site(edit rng)
+  Day {
+    bins_kg: yard.bins.map(_ => Kg(1_000_000_000)),
+    breaks_at_seconds: yard.conveyors.map(_ => none),
+    yard,
+    seed,
+    deadline: 86_400,
+    stop_at: none,
+  }
+}
+
 // A small, crowded elevator, with loops, dead ends and tight limits.
 fn random_site(edit rng: random.Rng) -> Site {
   conveyor_count = rng.between(0, 7)
