@@ -12,7 +12,8 @@
 4. Every kilogram drawn is recorded as loaded, flushed or still in the equipment.
 5. Two routes that run at the same time never share a bin, a conveyor, a spout or a car.
 6. The report gives each car's true weight and sources, and hides no short car.
-7. The day doesn't end by itself while a working route has the room and the time to give a short car more, and the reason given for a short car is true.
+7. Grain isn't drawn from a bin over and over for a car that gets none of it.
+8. The day doesn't end by itself while a working route has the room and the time to give a short car more, and the reason given for a short car is true.
 
 ## Other rules
 - Scales are exact, and read whole kilograms. Each gate, conveyor, car and flush bin has one.
@@ -20,7 +21,7 @@
 - `last_crop` is dust that weighs nothing. It calls for a flush, but adds nothing to the books.
 - Residue counts against a car's limit, since a conveyor's scale can't tell it from moving grain.
 - A car that settles light is topped up. The smallest pour is one second plus the gate's closing time, so a car may end above its target, but never its limit.
-- If no working route has a gate that's fine enough for the room under a car's limit, less that route's residue, the car is left short.
+- If no working route has a gate that's fine enough for the room under a car's limit, less all the residue that the route can hold, the car is left short. A bin may be tried once before that's found out.
 - Part-loaded cars go first, and then whichever would be done soonest, so one crop tends to be finished before the next. That gives way if another plan would run more routes at once. A running job is never interrupted for a better plan.
 - A conveyor that stops, or isn't running within its `start_seconds`, is out for the day. Grain that's stranded behind it is flushed by the next route to use those conveyors, even if it's the right crop.
 - Once a spout's route can't deliver by the deadline, that spout only gets routes that could still be set up and deliver, with each step at its rated time. It gets the one with the finest pour, which may not be the fastest.

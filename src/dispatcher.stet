@@ -32,7 +32,7 @@ pub type Dispatcher {
   soils: List<Soil>,      // by conveyor
   // Equipment that the planner gets no more today, such as a dry bin.
   retired: Set<Piece> = Set(),
-  // The room that's left in each car that some gate was too coarse to finish.
+  // The least room that has been seen in each car that some gate was too coarse to finish.
   tight_room_kg: Map<CarId, Int> = Map(),
   // Whether anything has changed since the last plan.
   has_news: Bool = true,
@@ -124,7 +124,7 @@ fn Dispatcher.finest_route(
   unavailable: Set<Piece>,
   seconds_left: Int,
 ) -> Finest? {
-  last_resort.finest_route(@site, @soils, @ledger.held_kg, crop, unavailable, seconds_left)
+  last_resort.finest_route(@site, @soils, crop, unavailable, seconds_left)
 }
 
 fn Dispatcher.has_room(self, car: CarId, finest: Finest) -> Bool {
@@ -188,7 +188,11 @@ pub fn Dispatcher.finish(
   match outcome {
     :full | :called_off => {}
     :bin_dry => @retired.add(:bin(job.route.bin))
-    :no_room => @tight_room_kg[job.car] = cutoff.room_kg(@site.cars[job.car], last)
+    :no_room => {
+      room_kg = cutoff.room_kg(@site.cars[job.car], last)
+      edit least_kg = @tight_room_kg.get_or_insert(job.car, room_kg)
+      least_kg = min(least_kg, room_kg)
+    }
     :out_of_time => @retired.add(:spout(job.route.spout))
     :broken(conveyor) => @retired.add(:conveyor(conveyor))
   }

@@ -7,18 +7,17 @@ import ./cutoff
 import ./planner { Piece }
 import ./site { BinId, ConveyorId, CropId, Inlet, Route, Site, Soil }
 
-// A route, and the room that a car needs for the smallest pour along it.
+// A route, and the room that a car needs to be sure of getting any grain along it.
 pub data Finest { route: Route, room_kg: Int }
 
 // A route that hasn't reached a spout yet.
 data Stretch { bin: BinId, conveyors: List<ConveyorId>, room_kg: Int, seconds: Int }
 
 // Returns the route for this crop that needs the least room, of those that could be set up and
-// deliver in the time that's left. `soils` and `held_kg` have an entry for each conveyor.
+// deliver in the time that's left. `soils` has an entry for each conveyor.
 pub fn finest_route(
   site: Site,
   soils: [Soil],
-  held_kg: [Int],
   crop: CropId,
   unavailable: Set<Piece>,
   seconds_left: Int,
@@ -51,7 +50,7 @@ pub fn finest_route(
         }
         :conveyor(id) => {
           if unavailable.has(:conveyor(id)) { continue }
-          longer = stretch.over(site, id, soils[Int(id)].is_clean_for(crop), held_kg[Int(id)])
+          longer = stretch.over(site, id, soils[Int(id)].is_clean_for(crop))
           if longer.seconds <= seconds_left { queue.push(longer, needs_less_room) }
         }
       }
@@ -69,14 +68,15 @@ fn Stretch.feeds(self, site: Site) -> [Inlet] {
   if @conveyors.last() is some(end) { site.conveyors[end].feeds } else { site.bins[@bin].feeds }
 }
 
-// A flush takes time and leaves nothing. Otherwise stranded grain runs off, and the residue stays.
-fn Stretch.over(self, site: Site, id: ConveyorId, is_clean: Bool, held_kg: Int) -> Stretch {
+// Even an empty conveyor needs room for its residue, since it keeps that much before it lets any
+// by.
+fn Stretch.over(self, site: Site, id: ConveyorId, is_clean: Bool) -> Stretch {
   conveyor = site.conveyors[id]
   flush_seconds = if is_clean { 0 } else { conveyor.flush_seconds }
   Stretch {
     bin: @bin,
     conveyors: @conveyors + [id],
-    room_kg: @room_kg + if is_clean { min(held_kg, conveyor.residue_kg) } else { 0 },
+    room_kg: @room_kg + conveyor.residue_kg,
     seconds: @seconds + conveyor.start_seconds + flush_seconds + conveyor.transit_seconds,
   }
 }

@@ -24,11 +24,11 @@ test "the search finds a route as fine as any that has time" (seed: Int) {
   needs = routes.first_items(10).map(route => evening.seconds_to_deliver(route, crop))
   for seconds_left in needs.flat_map(seconds => [seconds - 1, seconds]) + [86_400] {
     in_time = routes.filter(route => evening.seconds_to_deliver(route, crop) <= seconds_left)
-    found = finest_route(yard, soils, evening.held_kg, crop, Set(), seconds_left)
-    expect found?.room_kg == in_time.map(route => evening.smallest_pour_kg(route, crop)).min()
+    found = finest_route(yard, soils, crop, Set(), seconds_left)
+    expect found?.room_kg == in_time.map(route => evening.smallest_pour_kg(route)).min()
     if found is some(finest) {
       expect in_time.has(finest.route)
-      expect finest.room_kg == evening.smallest_pour_kg(finest.route, crop)
+      expect finest.room_kg == evening.smallest_pour_kg(finest.route)
     }
   }
 }

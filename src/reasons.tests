@@ -27,7 +27,7 @@ pub fn Evening.reason(self, car_at: Int) -> Text {
 
   var routes = @working_routes(car.crop)
   if routes.is_empty() { return "no working route" }
-  routes.retain(route => @cars_kg[car_at] + @smallest_pour_kg(route, car.crop) <= car.limit_kg)
+  routes.retain(route => @cars_kg[car_at] + @smallest_pour_kg(route) <= car.limit_kg)
   if routes.is_empty() { return "another pour could pass its limit" }
   if @today.stop_at is some(second) and second <= @second { return "loading was stopped" }
   if routes.any(route => @second + @seconds_to_deliver(route, car.crop) <= @today.deadline) {
@@ -69,12 +69,10 @@ fn Evening.needs_flush(self, id: ConveyorId, crop: CropId) -> Bool {
   @crops_on[Int(id)].any(other => other != crop)
 }
 
-// A second of flow, the run-on, and the residue that wouldn't be flushed first.
-pub fn Evening.smallest_pour_kg(self, route: Route, crop: CropId) -> Int {
+// A second of flow, the run-on, and all that the conveyors may keep.
+pub fn Evening.smallest_pour_kg(self, route: Route) -> Int {
   gate = @today.yard.bins[route.bin].gate
-  residue_kg = route.conveyors
-    .filter(id => not @needs_flush(id, crop))
-    .sum(id => min(@held_kg[Int(id)], @today.yard.conveyors[id].residue_kg))
+  residue_kg = route.conveyors.sum(id => Int(@today.yard.conveyors[id].residue_kg))
   gate.kg_per_second + gate.kg_per_second * gate.close_seconds + residue_kg
 }
 
