@@ -166,6 +166,16 @@ test "one route's residue doesn't keep a car from another route that has none" {
   expect summary.ledger.loads[1].keys() == [BinId(1)]
 }
 
+test "a bin that had no room for a car isn't tried again after a coarser gate" (seed: Int) {
+  text = fast_and_fine
+    .replace(`10001, "limit_kg": 12000`, `800, "limit_kg": 800`)
+    .replace(`"c1", "crop": "rye"`, `"c1", "crop": "oats"`)
+    .replace(`second": 100,`, `second": 50, "gate_close_seconds": 0,`)
+    .replace(`second": 10,`, `second": 1, "gate_close_seconds": 499,`)
+  expect load(text, seed).ledger.loads[1].keys() == [BinId(1)]
+  expect Plant.line_up.calls.map(call => Int(call.args.route.bin)) == [0, 1]
+}
+
 test "a route that's too long for the deadline doesn't keep a shorter one from its spout" {
   long_leg = fast_and_fine.replace(`"transit_seconds": 10`, `"transit_seconds": 600`)
   summary = load(long_leg, deadline: 600)
