@@ -182,6 +182,21 @@ test "a route that's too long for the deadline doesn't keep a shorter one from i
   expect summary.weights()[0] > 3500 and summary.seconds >= 597
 }
 
+test "a flush that's too long for the deadline doesn't keep a clean route from its spout" {
+  dusty_leg =
+    fast_and_fine.replace(`"residue_kg": 900`, `"last_crop": "oats", "flush_seconds": 600`)
+  summary = load(dusty_leg, deadline: 600)
+  expect summary.weights()[0] > 3500 and summary.seconds >= 597
+}
+
+test "a car that's under its spout isn't given up on for the time that it took to get there" {
+  long_leg = fast_and_fine.replace(`"transit_seconds": 10`, `"transit_seconds": 600`)
+  summary = load(long_leg, deadline: 180)
+
+  // The car is in place at 91 s.
+  expect summary.weights()[0] > 600 and summary.seconds >= 177
+}
+
 test "a car isn't said to be too near its limit once its crop has run out" {
   tight = fast_and_fine
     .replace("12000", "10001")
