@@ -4,14 +4,15 @@ import random
 import ./day
 import ./plant/hidden { Hidden }
 import ./plant/simulator { Plant, Simulator }
-import ./random_days { Day, quiet_day, random_day }
+import ./random_days { Day, quiet_day, random_day, rushed_day }
 import ./readings { Aim, Reading }
 import ./reasons { Evening }
+import ./rehearsal
 import ./report
 import ./site { BinId, CarId, ConveyorId, CropId, Route, Site, SpoutId }
 
 // One job, as the scales saw it.
-pub data Stint { route: Route, car: CarId, drawn_kg: Int = 0, loaded_kg: Int = 0 }
+pub data Stint { route: Route, car: CarId, room_kg: Int, drawn_kg: Int = 0, loaded_kg: Int = 0 }
 
 shared type Inspector {
   yard: Site,
@@ -73,7 +74,8 @@ Inspector is Plant {
     }
 
     lined_up = @routes.first_where(route => route.spout == spout) else panic("not lined up")
-    @stints.push(Stint { route: lined_up, car })
+    room_kg = @yard.cars[car].limit_kg - @cars_kg[Int(car)]
+    @stints.push(Stint { route: lined_up, car, room_kg })
     @plant.spot_car(spout, car)
   }
 
@@ -296,8 +298,17 @@ pub fn audit(today: Day) -> Audited {
     }
   }
 
+  evening = inspector.evening(today, log)
+  for id: CarId, car in yard.cars {
+    if summary.shortfalls[Int(id)] is not some(:out_of_time) { continue }
+    for route in evening.working_routes(car.crop) {
+      has_room = inspector.cars_kg[Int(id)] + evening.smallest_pour_kg(route) <= car.limit_kg
+      expect not (has_room and rehearsal.delivers(inspector.plant, today, route, id))
+    }
+  }
+
   text = report.text(yard, summary)
-  expect text.lines().map(cells) == inspector.report_cells(inspector.evening(today, log))
+  expect text.lines().map(cells) == inspector.report_cells(evening)
   Audited { report: text, short_count: inspector.short_count(), stints: inspector.stints }
 }
 
@@ -315,5 +326,25 @@ test "grain isn't drawn twice from a bin for a car that gets none of it" (seed: 
     stints = audit(quiet_day(edit rng, seed)).stints
     wasted = stints.filter(stint => stint.drawn_kg > 0 and stint.loaded_kg == 0)
     expect Set.of(wasted.map(stint => (stint.car, stint.route.bin))).size == wasted.size
+  }
+}
+
+test "a short day doesn't end while a route could still deliver" (seed: Int) {
+  set_time_limit(120s)
+  var rng = random.new(seed)
+  for _ in 0..20 { _ = audit(rushed_day(edit rng, seed)) }
+}
+
+test "no crew is sent on a job whose gate can't open in time" (seed: Int) {
+  set_time_limit(120s)
+  var rng = random.new(seed)
+  for _ in 0..20 {
+    today = rushed_day(edit rng, seed)
+    for stint in audit(today).stints {
+      gate = today.yard.bins[stint.route.bin].gate
+      residue_kg = stint.route.conveyors.sum(id => Int(today.yard.conveyors[id].residue_kg))
+      has_room = gate.kg_per_second * (1 + gate.close_seconds) + residue_kg <= stint.room_kg
+      if has_room { expect stint.drawn_kg > 0 }
+    }
   }
 }

@@ -41,6 +41,18 @@ pub fn quiet_day(edit rng: random.Rng, seed: Int) -> Day {
   }
 }
 
+// A quiet day that's short, where bringing a car or a flush may take much of it.
+pub fn rushed_day(edit rng: random.Rng, seed: Int) -> Day {
+  var today = quiet_day(edit rng, seed)
+  today.deadline = rng.between(0, 300)
+  for edit spout in today.yard.spouts { spout.spot_seconds = rng.between(0, 150) }
+  for edit conveyor in today.yard.conveyors {
+    if rng.chance(0.3) { conveyor.flush_seconds = rng.between(1, 150) }
+  }
+
+  today
+}
+
 // A small, crowded elevator, with loops, dead ends and tight limits.
 fn random_site(edit rng: random.Rng) -> Site {
   conveyor_count = rng.between(0, 7)
