@@ -24,8 +24,8 @@
 - If no working route has a gate that's fine enough for the room under a car's limit, less all the residue that the route can hold, the car is left short. A bin may be tried once before that's found out.
 - Part-loaded cars go first, and then whichever would be done soonest, so one crop tends to be finished before the next. That gives way if another plan would run more routes at once. A running job is never interrupted for a better plan.
 - A conveyor that stops, or isn't running within its `start_seconds`, is out for the day. Grain that's stranded behind it is flushed by the next route to use those conveyors, even if it's the right crop.
-- Once a spout's route can't deliver by the deadline, that spout only gets routes that could still be set up and deliver, with each step at its rated time. It gets the one with the finest pour, which may not be the fastest.
+- A job is only started if its gate could open in time for the grain to land, with each motor and gate at its rated time. Clearing stranded grain isn't allowed for. A car whose quickest route has no time waits behind the other cars, and then gets the route with the finest pour that does, which may not be the fastest.
 - A short car's reason is the first of these that's true when the day ends: no bin holds its crop, every bin of it was found dry, no working route reaches a spout, no such route leaves room, loading was stopped, time ran out.
-- The day ends as soon as no more can be loaded, so small top-ups of short cars can keep it going until the deadline. Its deadline is 24 hours unless a shorter one is given, and a fraction of a second is dropped.
+- The day ends as soon as no more can be loaded, which may be at 00:00:00. Its deadline is 24 hours unless a shorter one is given, and a fraction of a second is dropped.
 - What a route has taught is forgotten at the end of the run.
 - Names are compared exactly, so "Wheat" and "wheat" are two crops. Bins, conveyors and spouts share one set of names.

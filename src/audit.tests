@@ -26,6 +26,7 @@ shared type Inspector {
   drawn_kg: List<Int>,             // by bin
   held_kg: List<Int>,              // by conveyor
   flushed_kg: List<Int>,           // by spout
+  cars_at: List<CarId?>,           // by spout
   stints: List<Stint> = [],
 }
 
@@ -42,6 +43,7 @@ fn Inspector.new(yard: Site, hidden: Hidden, seed: Int, deadline: Int) -> Inspec
     drawn_kg: yard.bins.map(_ => 0),
     held_kg: yard.conveyors.map(_ => 0),
     flushed_kg: yard.spouts.map(_ => 0),
+    cars_at: yard.spouts.map(_ => none),
   }
 }
 
@@ -76,6 +78,8 @@ Inspector is Plant {
     lined_up = @routes.first_where(route => route.spout == spout) else panic("not lined up")
     room_kg = @yard.cars[car].limit_kg - @cars_kg[Int(car)]
     @stints.push(Stint { route: lined_up, car, room_kg })
+    if @cars_at.find(car) is some(from) { @cars_at[from] = none }
+    @cars_at[Int(spout)] = car
     @plant.spot_car(spout, car)
   }
 
@@ -226,7 +230,15 @@ fn Inspector.report_cells(self, evening: Evening) -> List<List<Text>> {
 }
 
 fn Inspector.evening(self, today: Day, log: [Text]) -> Evening {
-  Evening { today, second: @second, log, cars_kg: @cars_kg, held_kg: @held_kg, crops_on: @crops_on }
+  Evening {
+    today,
+    second: @second,
+    log,
+    cars_kg: @cars_kg,
+    held_kg: @held_kg,
+    crops_on: @crops_on,
+    cars_at: @cars_at,
+  }
 }
 
 fn Inspector.is_short(self, at: Int) -> Bool {

@@ -1,6 +1,7 @@
 // Hands out jobs, and remembers what came of them. This is the state that the crews share.
 import ./cutoff { Afterflow }
 import ./last_resort { Finest }
+import ./lead_time { Outset }
 import ./ledger { Ledger }
 import ./planner { Job, Piece, Want }
 import ./readings { Reading }
@@ -30,7 +31,7 @@ pub type Dispatcher {
   afterflows: Map<Route, Afterflow> = Map(),
   cars_at: List<CarId?>,  // by spout
   soils: List<Soil>,      // by conveyor
-  // Equipment that the planner gets no more today, such as a dry bin.
+  // The dry bins and failed conveyors.
   retired: Set<Piece> = Set(),
   // The least room that has been seen in each car that some gate was too coarse to finish.
   tight_room_kg: Map<CarId, Int> = Map(),
@@ -85,47 +86,59 @@ pub fn Dispatcher.afterflow_on(self, route: Route) -> Afterflow {
   @afterflows.get(route) else Afterflow.new(@site.bins[route.bin].gate)
 }
 
-// Starts as many jobs as fit beside those that are running.
+// Starts as many jobs as fit beside those that are running, and have time to land some grain.
 pub fn Dispatcher.hand_out_jobs(edit self, seconds_left: Int) {
   if @was_called_off or not replace(edit @has_news, false) { return }
-  var unavailable = copy @retired
-  for job in @jobs { unavailable.extend(job.pieces()) }
-  for job in planner.plan(@site, @soils, @wants(), unavailable) { @assign(job) }
+  planned = planner.plan(@site, @soils, @wants(), @unavailable(), job => {
+    @outset(job.car, seconds_left).has_time_for(job.route)
+  })
 
-  // Unless a spout or a gate was held back from the planner, it has found all that there is.
-  if @tight_room_kg.is_empty() and not @retired.any(piece => piece is :spout(_)) { return }
-  loop {
-    offers = List.filled_by(@site.crops.size, at => @last_resort_job(CropId(at), seconds_left))
-    jobs = offers.filter_map(offer => offer)
-    @assign(jobs.min_by(job => (@ledger.loaded_kg(job.car) == 0, Int(job.car))) else return)
-  }
+  for job in planned { @assign(job) }
+  while @jobs.size < @site.spouts.size { @assign(@last_resort_job(seconds_left) else return) }
 }
 
 // A job that the planner passed over, for a part-loaded car if one has room.
-fn Dispatcher.last_resort_job(self, crop: CropId, seconds_left: Int) -> Job? {
-  var unavailable = @out_of_order()
-  for job in @jobs { unavailable.extend(job.pieces()) }
-  finest = try @finest_route(crop, unavailable, seconds_left)
+fn Dispatcher.last_resort_job(self, seconds_left: Int) -> Job? {
+  unavailable = @unavailable()
   var cars = List<CarId>()
   for id: CarId, car in @site.cars {
-    if car.crop != crop or car.is_full(@ledger.loaded_kg(id)) { continue }
-    if @has_room(id, finest) and not unavailable.has(:car(id)) { cars.push(id) }
+    if not car.is_full(@ledger.loaded_kg(id)) and not unavailable.has(:car(id)) { cars.push(id) }
   }
 
-  Job { car: try cars.min_by(id => @ledger.loaded_kg(id) == 0), route: finest.route }
+  // Most cars can share one search.
+  var searches = Map<(CropId, SpoutId?), Finest?>()
+  for id in cars.sorted_by(id => @ledger.loaded_kg(id) == 0) {
+    outset = @outset(id, seconds_left)
+    found = searches.get_or_insert_by((outset.crop, outset.spout), () => {
+      last_resort.finest_route_in_time(outset, unavailable)
+    })
+
+    if found is some(finest) and @has_room(id, finest) {
+      return Job { car: id, route: finest.route }
+    }
+  }
+
+  none
 }
 
-// The dry bins and failed conveyors. A spout is only ever retired for lack of time.
-fn Dispatcher.out_of_order(self) -> Set<Piece> { @retired.filter(piece => piece is not :spout(_)) }
-
-fn Dispatcher.finest_route(
-  self,
-  crop: CropId,
-  unavailable: Set<Piece>,
-  seconds_left: Int,
-) -> Finest? {
-  last_resort.finest_route(@site, @soils, crop, unavailable, seconds_left)
+fn Dispatcher.unavailable(self) -> Set<Piece> {
+  var pieces = copy @retired
+  for job in @jobs { pieces.extend(job.pieces()) }
+  pieces
 }
+
+fn Dispatcher.outset(self, car: CarId, seconds_left: Int) -> Outset {
+  Outset {
+    site: @site,
+    soils: @soils,
+    held_kg: @ledger.held_kg,
+    crop: @site.cars[car].crop,
+    spout: @spout_over(car),
+    seconds_left,
+  }
+}
+
+fn Dispatcher.spout_over(self, car: CarId) -> SpoutId? { @cars_at.find(car).map(at => SpoutId(at)) }
 
 fn Dispatcher.has_room(self, car: CarId, finest: Finest) -> Bool {
   @ledger.loaded_kg(car) + finest.room_kg <= @site.cars[car].limit_kg
@@ -148,7 +161,7 @@ fn Dispatcher.wants(self) -> List<Want> {
   for id: CarId, car in @site.cars {
     loaded_kg = @ledger.loaded_kg(id)
     if car.is_full(loaded_kg) or @jobs.any(job => job.car == id) { continue }
-    spout = @cars_at.find(id).map(at => SpoutId(at))
+    spout = @spout_over(id)
     if loaded_kg == 0 and spout is none and not @tight_room_kg.has(id) {
       queued[Int(car.crop)] += 1
       if queued[Int(car.crop)] > @site.spouts.size - @jobs.size { continue }
@@ -186,14 +199,13 @@ pub fn Dispatcher.finish(
   @afterflows[job.route] = afterflow
   for at, conveyor in job.route.conveyors { @soils[Int(conveyor)] = last.belts[at].soil }
   match outcome {
-    :full | :called_off => {}
+    :full | :out_of_time | :called_off => {}
     :bin_dry => @retired.add(:bin(job.route.bin))
     :no_room => {
       room_kg = cutoff.room_kg(@site.cars[job.car], last)
       edit least_kg = @tight_room_kg.get_or_insert(job.car, room_kg)
       least_kg = min(least_kg, room_kg)
     }
-    :out_of_time => @retired.add(:spout(job.route.spout))
     :broken(conveyor) => @retired.add(:conveyor(conveyor))
   }
 
@@ -211,7 +223,7 @@ pub fn Dispatcher.shortfall(self, id: CarId) -> Shortfall? {
   if car.is_full(@ledger.loaded_kg(id)) { return none }
   if not @site.bins.any(bin => bin.crop == car.crop) { return :no_bin }
   if @has_run_out(car.crop) { return :bins_dry }
-  finest = @finest_route(car.crop, @out_of_order(), Int.max_value()) else return :no_route
+  finest = last_resort.finest_route(@outset(id, seconds_left: 0), @retired) else return :no_route
   if not @has_room(id, finest) { return :no_room }
   if @was_called_off { :called_off } else { :out_of_time }
 }

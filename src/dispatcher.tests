@@ -17,7 +17,12 @@ const one_spout = `
   `
 
 // Ends the running job once its car holds `car_kg`, and names the car and the bin of the next one.
-fn Dispatcher.next_after(edit self, outcome: Outcome, car_kg: Int) -> Text {
+fn Dispatcher.next_after(
+  edit self,
+  outcome: Outcome,
+  car_kg: Int,
+  seconds_left: Int = 3600,
+) -> Text {
   job = @job_for(SpoutId(0)) else panic("a job is running")
   drawn_kg = @ledger.drawn_kg[Int(job.route.bin)] + car_kg - @ledger.loaded_kg(job.car)
   last = Reading {
@@ -32,7 +37,7 @@ fn Dispatcher.next_after(edit self, outcome: Outcome, car_kg: Int) -> Text {
   }
 
   @finish(job, outcome, last, @afterflow_on(job.route))
-  @hand_out_jobs(seconds_left: 3600)
+  @hand_out_jobs(seconds_left)
   next = @job_for(SpoutId(0)) else return "idle"
   "{@site.cars[next.car].name} from {@site.bins[next.route.bin].name}"
 }
@@ -73,18 +78,31 @@ test "a car is finished by the fastest gate that fits, to the kilogram" {
   expect dispatcher.next_after(:no_room, 9000 - room_kg) == next
 }
 
-test "a spout that ran out of time still takes a part-loaded car, if the finest pour fits" {
-  text = one_spout.replace(`"limit_kg": 9000`, `"limit_kg": 9000, "tolerance_kg": 0`)
-  (room_kg, next) = each((50, "c1 from W2"), (49, "c2 from W2"))
-  var dispatcher = started(text)
-  expect dispatcher.next_after(:out_of_time, 9000 - room_kg) == next
+// With 1,000 seconds left, there's no time for W1's gate to close.
+fn slow_to_close(text: Str) -> Text {
+  text.replace(`second": 100,`, `second": 100, "gate_close_seconds": 2000,`)
 }
 
-test "a part-loaded car keeps such a spout, whichever crop is listed first" {
-  oats = `{"name": "O", "crop": "oats", "kg": 1, "gate_kg_per_second": 1, "feeds": ["east"]}`
+test "a part-loaded car whose quickest route has no time gets the finest, if that fits" {
+  text = one_spout.replace(`"limit_kg": 9000`, `"limit_kg": 9000, "tolerance_kg": 0`)
+  (room_kg, next) = each((50, "c1 from W2"), (49, "c2 from W2"))
+  var dispatcher = started(slow_to_close(text))
+  expect dispatcher.next_after(:out_of_time, 9000 - room_kg, seconds_left: 1000) == next
+}
+
+test "a part-loaded car gets such a route first, whichever crop is listed first" {
+  oats = `
+    {"name": "O1", "crop": "oats", "kg": 1, "gate_kg_per_second": 100, "feeds": ["east"]},
+    {"name": "O2", "crop": "oats", "kg": 1, "gate_kg_per_second": 1, "feeds": ["east"]},
+    `
   text = one_spout
-    .replace(`"bins": [`, `"bins": [` + oats + ",")
+    .replace(`"bins": [`, `"bins": [` + oats)
     .replace(`"c2", "crop": "wheat"`, `"c2", "crop": "oats"`)
-  var dispatcher = started(text)
-  expect dispatcher.next_after(:out_of_time, 100) == "c1 from W2"
+  var dispatcher = started(slow_to_close(text))
+  expect dispatcher.next_after(:out_of_time, 100, seconds_left: 1000) == "c1 from W2"
+}
+
+test "a spout whose job ran out of time still gets the quickest route that has time" {
+  var dispatcher = started()
+  expect dispatcher.next_after(:out_of_time, 100) == "c1 from W1"
 }

@@ -1,57 +1,65 @@
 // Looks for any route that could still give a car some grain.
 //
-// The planner goes for speed, and the dispatcher stops offering it a spout that has run out of time
-// or a gate that was too coarse for a car. But a shorter route may still have time, and one with
-// less residue may have room. This search misses neither, so it also settles why a car is short.
+// The planner only offers a car its quickest way to be filled, and no gate that was too coarse for
+// it. If that way has no time, a shorter one may, and one with less residue may have room. This
+// search misses neither, so it also settles why a car is short.
 import ./cutoff
+import ./lead_time { LeadTime, Outset }
 import ./planner { Piece }
-import ./site { BinId, ConveyorId, CropId, Inlet, Route, Site, Soil }
+import ./site { BinId, ConveyorId, Inlet, Route, Site }
 
 // A route, and the room that a car needs to be sure of getting any grain along it.
 pub data Finest { route: Route, room_kg: Int }
 
 // A route that hasn't reached a spout yet.
-data Stretch { bin: BinId, conveyors: List<ConveyorId>, room_kg: Int, seconds: Int }
+data Stretch { bin: BinId, conveyors: List<ConveyorId>, room_kg: Int, lead: LeadTime }
 
-// Returns the route for this crop that needs the least room, of those that could be set up and
-// deliver in the time that's left. `soils` has an entry for each conveyor.
-pub fn finest_route(
-  site: Site,
-  soils: [Soil],
-  crop: CropId,
-  unavailable: Set<Piece>,
-  seconds_left: Int,
-) -> Finest? {
+// Returns the route that needs the least room, however long it takes.
+pub fn finest_route(outset: Outset, unavailable: Set<Piece>) -> Finest? {
+  search(outset, unavailable, is_timed: false)
+}
+
+// Returns the route that needs the least room, of those that have time.
+pub fn finest_route_in_time(outset: Outset, unavailable: Set<Piece>) -> Finest? {
+  // Weighing time against room can be far more work, so it's only done if it has to be.
+  finest = try finest_route(outset, unavailable)
+  if outset.has_time_for(finest.route) { return finest }
+  search(outset, unavailable, is_timed: true)
+}
+
+fn search(outset: Outset, unavailable: Set<Piece>, is_timed: Bool) -> Finest? {
+  site = outset.site
   var queue = Heap<Stretch>()
   for id: BinId, bin in site.bins {
-    if bin.crop != crop or unavailable.has(:bin(id)) { continue }
-
-    // A crew takes a second to get its job, and another to pour.
-    seconds = 2 + bin.gate.close_seconds
+    if bin.crop != outset.crop or unavailable.has(:bin(id)) { continue }
     room_kg = cutoff.worst_case_kg(bin.gate)
-    queue.push(Stretch { bin: id, conveyors: [], room_kg, seconds }, needs_less_room)
+    lead = LeadTime.new(bin.gate)
+    queue.push(Stretch { bin: id, conveyors: [], room_kg, lead }, needs_less_room)
   }
 
-  var quickest = Map<ConveyorId, Int>()
+  var leads = Map<ConveyorId, List<LeadTime>>()
   while queue.pop(needs_less_room) is some(stretch) {
+    if is_timed and stretch.lead.seconds() > outset.seconds_left { continue }
+
     // Whatever came this way before needed no more room, so this is only of use if it's quicker.
     if stretch.conveyors.last() is some(end) {
-      if quickest.get(end) is some(seconds) and seconds <= stretch.seconds { continue }
-      quickest[end] = stretch.seconds
+      edit earlier = leads.get_or_insert(end, [])
+      if earlier.any(lead => not is_timed or lead.is_as_quick_as(stretch.lead)) { continue }
+      earlier.retain(lead => not stretch.lead.is_as_quick_as(lead))
+      earlier.push(stretch.lead)
     }
 
     for inlet in stretch.feeds(site) {
       match inlet {
         :spout(id) => {
           if unavailable.has(:spout(id)) { continue }
-          if stretch.seconds + site.spouts[id].spot_seconds > seconds_left { continue }
+          if is_timed and not outset.has_time_to_end_at(stretch.lead, id) { continue }
           route = Route { bin: stretch.bin, conveyors: stretch.conveyors, spout: id }
           return Finest { route, room_kg: stretch.room_kg }
         }
         :conveyor(id) => {
           if unavailable.has(:conveyor(id)) { continue }
-          longer = stretch.over(site, id, soils[Int(id)].is_clean_for(crop))
-          if longer.seconds <= seconds_left { queue.push(longer, needs_less_room) }
+          queue.push(stretch.over(outset, id), needs_less_room)
         }
       }
     }
@@ -61,7 +69,7 @@ pub fn finest_route(
 }
 
 fn needs_less_room(a: Stretch, b: Stretch) -> Bool {
-  (a.room_kg, a.seconds) < (b.room_kg, b.seconds)
+  (a.room_kg, a.lead.seconds()) < (b.room_kg, b.lead.seconds())
 }
 
 fn Stretch.feeds(self, site: Site) -> [Inlet] {
@@ -70,13 +78,11 @@ fn Stretch.feeds(self, site: Site) -> [Inlet] {
 
 // Even an empty conveyor needs room for its residue, since it keeps that much before it lets any
 // by.
-fn Stretch.over(self, site: Site, id: ConveyorId, is_clean: Bool) -> Stretch {
-  conveyor = site.conveyors[id]
-  flush_seconds = if is_clean { 0 } else { conveyor.flush_seconds }
+fn Stretch.over(self, outset: Outset, id: ConveyorId) -> Stretch {
   Stretch {
     bin: @bin,
     conveyors: @conveyors + [id],
-    room_kg: @room_kg + conveyor.residue_kg,
-    seconds: @seconds + conveyor.start_seconds + flush_seconds + conveyor.transit_seconds,
+    room_kg: @room_kg + outset.site.conveyors[id].residue_kg,
+    lead: outset.over(@lead, id),
   }
 }

@@ -1,11 +1,16 @@
 import random
 import ./random_days { random_day }
 import ./reasons { Evening }
+import ./site { CarId, CropId, SpoutId }
 
 test "the search finds a route as fine as any that has time" (seed: Int) {
   set_time_limit(120s)
   var rng = random.new(seed)
-  today = random_day(edit rng, seed)
+  var today = random_day(edit rng, seed)
+  crop = today.yard.bins[0].crop
+  today.yard.cars[0].crop = crop
+  car = CarId(0)
+  spout = if rng.chance(0.5) { SpoutId(0) } else { none }
   yard = today.yard
   soils = yard.conveyors.map(conveyor => conveyor.soil)
   evening = Evening {
@@ -14,17 +19,19 @@ test "the search finds a route as fine as any that has time" (seed: Int) {
     log: [],
     cars_kg: [],
     held_kg: yard.conveyors.map(_ => rng.between(0, 200)),
-    crops_on: soils.map(soil => if soil is :only(crop) { Set.of([crop]) } else { Set<CropId>() }),
+    crops_on: soils.map(soil => if soil is :only(dust) { Set.of([dust]) } else { Set<CropId>() }),
+    cars_at: List.filled_by(yard.spouts.size, at => if spout == SpoutId(at) { car } else { none }),
   }
 
-  crop = yard.bins[0].crop
   routes = evening.working_routes(crop)
 
   // The answer can only change at the second that some route needs.
-  needs = routes.first_items(10).map(route => evening.seconds_to_deliver(route, crop))
+  needs = routes.first_items(10).map(route => evening.seconds_to_deliver(route, car))
   for seconds_left in needs.flat_map(seconds => [seconds - 1, seconds]) + [86_400] {
-    in_time = routes.filter(route => evening.seconds_to_deliver(route, crop) <= seconds_left)
-    found = finest_route(yard, soils, crop, Set(), seconds_left)
+    in_time = routes.filter(route => evening.seconds_to_deliver(route, car) <= seconds_left)
+    outset = Outset { site: yard, soils, held_kg: evening.held_kg, crop, spout, seconds_left }
+    expect routes.filter(route => outset.has_time_for(route)) == in_time
+    found = finest_route_in_time(outset, Set())
     expect found?.room_kg == in_time.map(route => evening.smallest_pour_kg(route)).min()
     if found is some(finest) {
       expect in_time.has(finest.route)

@@ -114,7 +114,14 @@ test "a car that's short at the deadline is reported" with scenarios {
   with_site(one_car, () => {
     run = run_command("site.json --deadline 1m")
     expect run.exit_code == 1 and run.stdout.contains("SHORT 5,000 kg: time ran out")
-    expect run.stdout.ends_with("0 of 1 car full after 00:01:00.\n")
+
+    // The car would take 90 s to come, so it isn't sent for.
+    expect run.stdout.ends_with("0 of 1 car full after 00:00:00.\n")
+    later = run_command("site.json --deadline 2m")
+    expect later.exit_code == 1 and later.stdout.contains("kg: time ran out")
+
+    // The gate closes two seconds sooner than it's rated to.
+    expect later.stdout.ends_with("0 of 1 car full after 00:01:58.\n")
     expect run_command("site.json --deadline 25h").exit_code == 2
   })
 }

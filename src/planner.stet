@@ -21,11 +21,18 @@ pub fn Job.pieces(self) -> List<Piece> {
     + @route.conveyors.map(conveyor => Piece.conveyor(conveyor))
 }
 
-// Returns as many jobs as can run together. `soils` has an entry for each conveyor.
-pub fn plan(site: Site, soils: [Soil], wants: [Want], unavailable: Set<Piece>) -> List<Job> {
+// Returns as many jobs as can run together, less any that has no time. `soils` has an entry for
+// each conveyor.
+pub fn plan(
+  site: Site,
+  soils: [Soil],
+  wants: [Want],
+  unavailable: Set<Piece>,
+  has_time: fn(Job) -> Bool,
+) -> List<Job> {
   // A quick route may cut across two others, so taking the best each time can leave a spout idle.
-  preferred = one_at_a_time(site, soils, wants, copy unavailable)
-  most = Web.new(site, wants, unavailable).most_jobs(site, wants)
+  preferred = one_at_a_time(site, soils, wants, copy unavailable, has_time)
+  most = Web.new(site, wants, unavailable).most_jobs(site, wants).filter(has_time)
   if most.size > preferred.size { most } else { preferred }
 }
 
@@ -36,11 +43,13 @@ fn one_at_a_time(
   soils: [Soil],
   wants: [Want],
   take unavailable: Set<Piece>,
+  has_time: fn(Job) -> Bool,
 ) -> List<Job> {
   var jobs = List<Job>()
   loop {
     web = Web.new(site, wants, unavailable)
-    offers = wants.filter_map(want => web.quickest(site, soils, want))
+    offers =
+      wants.filter_map(want => web.quickest(site, soils, want)).filter(offer => has_time(offer.job))
     best = offers.min_by(offer => (offer.is_new_car, offer.seconds)) else return jobs
     unavailable.extend(best.job.pieces())
     jobs.push(best.job)

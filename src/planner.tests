@@ -27,7 +27,7 @@ fn want(car: Int) -> Want { Want { car: CarId(car), bins: [BinId(0), BinId(1)] }
 fn planned(text: Str, wants: [Want], unavailable: [Piece] = []) -> List<Text> {
   (yard, _) = site_file.parse(text)
   soils = yard.conveyors.map(conveyor => conveyor.soil)
-  plan(yard, soils, wants, Set.of(unavailable))
+  plan(yard, soils, wants, Set.of(unavailable), _ => true)
     .map(job => { "{yard.cars[job.car].name}: {yard.route_name(job.route)}" })
 }
 
@@ -134,7 +134,7 @@ test "a plan has real routes that share nothing, and as many as a full search fi
   })
 
   yard = web.site()
-  jobs = plan(yard, List.filled(4, Soil.clean), wants, Set())
+  jobs = plan(yard, List.filled(4, Soil.clean), wants, Set(), _ => true)
   expect jobs.size == web.most(0, [])
   pieces = jobs.flat_map(job => job.pieces())
   expect Set.of(pieces).size == pieces.size

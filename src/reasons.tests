@@ -1,7 +1,7 @@
 // Works out why a car is short at the end of a generated day, by trying every route. Like the
 // inspector, it calls none of the controller's rules.
 import ./random_days { Day }
-import ./site { BinId, ConveyorId, CropId, Inlet, Route }
+import ./site { BinId, CarId, ConveyorId, CropId, Inlet, Route }
 
 // How things stand when the day ends.
 pub data Evening {
@@ -11,6 +11,7 @@ pub data Evening {
   cars_kg: List<Int>,
   held_kg: List<Int>,           // by conveyor
   crops_on: List<Set<CropId>>,  // by conveyor
+  cars_at: List<CarId?>,        // by spout
 }
 
 // The reason that the report has to give for this car. It goes by what the log has told the user,
@@ -30,7 +31,7 @@ pub fn Evening.reason(self, car_at: Int) -> Text {
   routes.retain(route => @cars_kg[car_at] + @smallest_pour_kg(route) <= car.limit_kg)
   if routes.is_empty() { return "another pour could pass its limit" }
   if @today.stop_at is some(second) and second <= @second { return "loading was stopped" }
-  if routes.any(route => @second + @seconds_to_deliver(route, car.crop) <= @today.deadline) {
+  if routes.any(route => @second + @seconds_to_deliver(route, CarId(car_at)) <= @today.deadline) {
     return "none, since a working route has room and time"
   }
 
@@ -76,15 +77,30 @@ pub fn Evening.smallest_pour_kg(self, route: Route) -> Int {
   gate.kg_per_second + gate.kg_per_second * gate.close_seconds + residue_kg
 }
 
-// Each step at its rated time, one after another. The crew takes a second to get the job, and
-// another to pour.
-pub fn Evening.seconds_to_deliver(self, route: Route, crop: CropId) -> Int {
+// The crew takes a second to get the job, and sets the route up while the car comes. Then it pours
+// for a second.
+pub fn Evening.seconds_to_deliver(self, route: Route, car: CarId) -> Int {
   yard = @today.yard
-  var seconds = 2 + yard.spouts[route.spout].spot_seconds + yard.bins[route.bin].gate.close_seconds
+  start_seconds = route.conveyors.sum(id => Int(yard.conveyors[id].start_seconds))
+  setup_seconds = start_seconds + @seconds_to_flush(route, yard.cars[car].crop)
+  is_in_place = @cars_at[Int(route.spout)] == car
+  spot_seconds = if is_in_place { 0 } else { yard.spouts[route.spout].spot_seconds }
+  transit_seconds = route.conveyors.sum(id => Int(yard.conveyors[id].transit_seconds))
+  close_seconds = yard.bins[route.bin].gate.close_seconds
+  1 + max(setup_seconds, spot_seconds) + 1 + close_seconds + transit_seconds
+}
+
+// Follows each heap that a flush sweeps out, by the second that it falls on the next conveyor.
+fn Evening.seconds_to_flush(self, route: Route, crop: CropId) -> Int {
+  var second = 0, heaps = List<Int>()
   for id in route.conveyors {
-    seconds += yard.conveyors[id].start_seconds + yard.conveyors[id].transit_seconds
-    if @needs_flush(id, crop) { seconds += yard.conveyors[id].flush_seconds }
+    conveyor = @today.yard.conveyors[id]
+    if heaps.is_empty() and not @needs_flush(id, crop) { continue }
+    heaps = heaps.map(fell_at => fell_at + conveyor.transit_seconds)
+    for fell_at in heaps { second = max(second, fell_at) }
+    second += conveyor.flush_seconds
+    if min(conveyor.residue_kg, @held_kg[Int(id)] + heaps.size) > 0 { heaps.push(second) }
   }
 
-  seconds
+  second
 }

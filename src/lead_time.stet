@@ -1,0 +1,64 @@
+// Whether a job has time to land any grain, if its motors and its gate take as long as they're
+// rated to. Grain that a breakdown stranded may take longer to clear than this allows for.
+import ./site { ConveyorId, CropId, GateRating, Route, Site, Soil, SpoutId }
+
+// How things stand for a car that's about to be given a job.
+pub data Outset {
+  site: read Site,
+  soils: [Soil],   // by conveyor
+  held_kg: [Int],  // by conveyor
+  crop: CropId,
+  spout: SpoutId?,  // Where the car is standing now.
+  seconds_left: Int,
+}
+
+// The time that a route takes, as far as some conveyor.
+pub type LeadTime {
+  setup_seconds: Int = 0,      // Until its conveyors are running and clean.
+  swept_seconds: Int? = none,  // Until the last of what's swept out of them has fallen off its end.
+  pour_seconds: Int,           // The rest, which can't begin until the car is in place too.
+}
+
+// A crew takes a second to get its job, and another to pour.
+pub fn LeadTime.new(gate: GateRating) -> LeadTime {
+  LeadTime { pour_seconds: 2 + gate.close_seconds }
+}
+
+pub fn LeadTime.seconds(self) -> Int { @setup_seconds + @pour_seconds }
+
+// Whether this is as quick as the other, however the route goes on.
+pub fn LeadTime.is_as_quick_as(self, other: LeadTime) -> Bool {
+  @setup_seconds <= other.setup_seconds
+    and @pour_seconds <= other.pour_seconds
+    and (@swept_seconds else 0) <= (other.swept_seconds else 0)
+}
+
+// Adds a conveyor. What's swept out of the earlier ones has to ride over it, and soils it.
+pub fn Outset.over(self, lead: LeadTime, id: ConveyorId) -> LeadTime {
+  conveyor = @site.conveyors[id]
+  var setup_seconds = lead.setup_seconds + conveyor.start_seconds
+  var swept_seconds = lead.swept_seconds.map(seconds => {
+    seconds + conveyor.start_seconds + conveyor.transit_seconds
+  })
+
+  if swept_seconds is not none or not @soils[Int(id)].is_clean_for(@crop) {
+    setup_seconds = max(setup_seconds, swept_seconds else 0) + conveyor.flush_seconds
+    gets_grain = swept_seconds is not none or @held_kg[Int(id)] > 0
+    if gets_grain and conveyor.residue_kg > 0 { swept_seconds = setup_seconds }
+  }
+
+  pour_seconds = lead.pour_seconds + conveyor.transit_seconds
+  LeadTime { setup_seconds, swept_seconds, pour_seconds }
+}
+
+// The car is brought while the conveyors are set up.
+pub fn Outset.has_time_to_end_at(self, lead: LeadTime, spout: SpoutId) -> Bool {
+  spot_seconds = if @spout == spout { 0 } else { @site.spouts[spout].spot_seconds }
+  max(lead.setup_seconds, spot_seconds) + lead.pour_seconds <= @seconds_left
+}
+
+pub fn Outset.has_time_for(self, route: Route) -> Bool {
+  var lead = LeadTime.new(@site.bins[route.bin].gate)
+  for id in route.conveyors { lead = @over(lead, id) }
+  @has_time_to_end_at(lead, route.spout)
+}
