@@ -5,6 +5,8 @@ import cli
 import io
 import sockets
 import system
+import tasks
+import unix
 import ./crew
 import ./day
 import ./pace { Pace }
@@ -20,6 +22,11 @@ claim never uses Plant.open_gate except [crew.Crew.fill]
 // The plant gets no command but from a job, or from the loop that moves time on.
 claim never uses Plant except [crew.do_job, Plant.tick]
 claim never uses Plant.tick except [day.oversee]
+
+const stop_signals: List<unix.SignalKind> = [:int, :term]
+
+// How long the program has to wind the day up and report, once it's told to stop.
+const grace = 5s
 
 // Loads a train from a simulated grain elevator.
 data Options {
@@ -48,13 +55,12 @@ fn load_train(site: Site, hidden: Hidden, options: Options, signals: sockets.Sig
       }
 
       clock.wait_out(second, signals)
-      if clock.signal is none { :carry_on } else { :call_off }
+      if clock.was_signaled { :call_off } else { :carry_on }
     })
   }
 
   if options.log { io.write_stdout("\n") }
   io.write_stdout(report.text(site, summary))
-  if clock.signal is some(signal) { Signals.exit_with_signal(signal) }
   summary.shortfalls.all(shortfall => shortfall is none)
 }
 
@@ -62,11 +68,16 @@ fn main() -> u8 {
   options = cli.read<Options>("graintrain") catch e { return cli.report(e) }
   source = io.read(options.site.path()) catch e { return report_error(2, "{e}") }
   (site, hidden) = site_file.parse(source) catch e { return report_error(2, e.reason) }
-  is_full = sockets.receive_signals([:int, :term], signals => {
-    load_train(site, hidden, options, signals)
+
+  // A signal calls the day off. It mustn't cancel the crews, who still have belts to run empty.
+  (is_full, received) = sockets.until_signal(stop_signals, grace, () => {
+    tasks.uncanceled(forever, () => {
+      sockets.receive_signals(stop_signals, signals => load_train(site, hidden, options, signals))
+    })
   }) catch io.Error(e) {
     return report_error(3, "the output is incomplete: {e}")
   }
 
+  if received is some(signal) { Signals.exit_with_signal(signal) }
   if is_full { 0 } else { 1 }
 }
