@@ -30,10 +30,19 @@ fn do_job(site: Site, job: Job, deadline: Int) {
       and interlock.is_confirmed(job, bin.crop, reading)
   }
 
-  // No second passes with the gate open, unless that second's own reading has room.
+  // No second passes with the gate open, unless that second's own reading has room, and shows every
+  // conveyor running.
   claim before metronome.wait_a_second() {
-    is_gate_closed() or has_fresh_room(job.route, car, bin.gate)
+    is_gate_closed() or has_fresh_room(job.route, car, bin.gate) and is_seen_running()
   }
+
+  // The route is left as that reading showed it, until the gate has been told to close.
+  claim before Plant.open_gate(_) { is_undisturbed() }
+  claim before Plant.line_up(_) { is_gate_closed() }
+  claim before Plant.spot_car(_, _) { is_gate_closed() }
+  claim before Plant.aim(_, _) { is_gate_closed() }
+  claim before Plant.stop(_) { is_gate_closed() }
+  claim before Plant.flush(_) { is_gate_closed() }
 
   // However the job ends, even by a failure, its gate is closed. That comes before it's handed
   // back.
@@ -74,6 +83,19 @@ spec fn is_aimed_at_flush_bin() -> Bool { last Plant.aim(_, aim) returned _ and 
 // No wait has come after the latest reading.
 spec fn is_fresh() -> Bool {
   after metronome.wait_a_second() returned _ { Plant.read called }
+}
+
+// No command that could make the route unready has come after the latest reading.
+spec fn is_undisturbed() -> Bool {
+  (after Plant.line_up(_) returned _ { Plant.read called })
+    and (after Plant.spot_car(_, _) returned _ { Plant.read called })
+    and (after Plant.aim(_, _) returned _ { Plant.read called })
+    and (after Plant.stop(_) returned _ { Plant.read called })
+    and (after Plant.flush(_) returned _ { Plant.read called })
+}
+
+spec fn is_seen_running() -> Bool {
+  last Plant.read(_) returned reading and every belt in reading.belts { belt.is_running }
 }
 
 // The latest reading is fresh, is of this route, and leaves room.
@@ -117,6 +139,8 @@ fn Crew.new(site: Site, job: Job, deadline: Int) -> Crew {
 }
 
 fn Crew.work(take self) {
+  proved require @confirmed_from == @job.route.conveyors.size
+
   @note("{@car.name} by {@site.route_name(@job.route)}")
   outcome = @load() catch Setback(setback) { setback.outcome }
   @note(@describe(outcome))
@@ -125,6 +149,8 @@ fn Crew.work(take self) {
 }
 
 fn Crew.load(edit self) -> Outcome {
+  proved require @confirmed_from == @job.route.conveyors.size
+
   route = @job.route
   Plant.line_up(route)
   Plant.aim(route.spout, :flush_bin)
@@ -174,6 +200,9 @@ fn Crew.watch_until(self, is_done: fn(Reading) -> Bool) -> Reading {
 
 // Works from the railcar backward, so that no conveyor ever feeds one that's standing still.
 fn Crew.start_conveyors(edit self) {
+  proved require @confirmed_from == @job.route.conveyors.size
+  claim if succeeds { @confirmed_from == 0 }
+
   for at, conveyor in reverse @job.route.conveyors {
     Plant.start(conveyor)
     due = Metronome.count() + @site.conveyors[conveyor].start_seconds
@@ -197,6 +226,8 @@ fn Crew.flush_conveyors(self) {
 
 // Pours, and tops the car up for as long as it settles light.
 fn Crew.fill(edit self) -> Outcome {
+  proved require @confirmed_from == 0
+
   // A gate opens only if the latest reading of its route confirms that it's ready, and has room.
   claim before Plant.open_gate(bin) {
     last Plant.read(route) returned reading
@@ -212,7 +243,7 @@ fn Crew.fill(edit self) -> Outcome {
     if not cutoff.has_room(@car, @gate, ready) { return :no_room }
     if ready.second > @last_call { return :out_of_time }
 
-    prove has_fresh_room(@job.route, @car, @gate)
+    prove has_fresh_room(@job.route, @car, @gate) and is_seen_running()
     Plant.open_gate(@job.route.bin)
     @note("{@bin_name()} opens")
     end = @watch_pour(ready) catch problem {
@@ -240,11 +271,12 @@ data PourEnd { reading: Reading, is_dry: Bool }
 
 // Watches the scales while the gate is open, and returns as soon as it has to close.
 fn Crew.watch_pour(self, at_open: Reading) -> PourEnd {
-  // The gate is left open for another second only if the latest reading leaves room for that.
+  // The gate is left open for another second only if the latest reading allows that.
   proved require cutoff.cannot_overfill(@car, @gate, at_open)
+  proved require @confirmed_from == 0
   claim before metronome.wait_a_second() {
     (Plant.read never called and metronome.wait_a_second never called)
-      or has_fresh_room(@job.route, @car, @gate)
+      or has_fresh_room(@job.route, @car, @gate) and is_seen_running()
   }
 
   var drawn_kg = at_open.drawn_kg
