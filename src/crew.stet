@@ -49,6 +49,15 @@ fn do_job(site: Site, job: Job, deadline: Int) {
   claim is_gate_closed()
   claim before Dispatch.finish(_, _, _, _) { is_gate_closed() }
 
+  // The books get what the job's own scales show as it ends.
+  claim before Dispatch.finish(finished, _, entered, _) {
+    finished == job
+      and is_fresh()
+      and last Plant.read(route) returned reading
+      and route == job.route
+      and entered == reading
+  }
+
   // What's left on the conveyors goes to the flush bin. They're only started or swept with the
   // spout aimed there, and it's only turned to the car on a fresh reading that shows no other crop.
   claim before Plant.start(_) { is_aimed_at_flush_bin() }
