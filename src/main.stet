@@ -9,6 +9,7 @@ import tasks
 import unix
 import ./crew
 import ./day
+import ./metronome { Metronome }
 import ./pace { Pace }
 import ./plant/hidden { Hidden }
 import ./plant/simulator { Plant, Simulator }
@@ -22,6 +23,10 @@ claim never uses Plant.open_gate except [crew.Crew.fill]
 // The plant gets no command but from a job, or from the loop that moves time on.
 claim never uses Plant except [crew.do_job, Plant.tick]
 claim never uses Plant.tick except [day.oversee]
+
+// A crew can only let a second pass by the wait that its claims are about.
+claim never uses Metronome.join_waiting except [metronome.wait_a_second]
+claim never uses Metronome.beat except [day.oversee]
 
 const stop_signals: List<unix.SignalKind> = [:int, :term]
 

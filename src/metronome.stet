@@ -31,6 +31,9 @@ fn Beats.count(self) -> Int { @beat_count }
 
 // A crew calls this when it has done all that it can in this second.
 pub fn wait_a_second() {
+  // It consents to one second passing, and no more.
+  claim Metronome.join_waiting.calls.size <= 1
+
   seen = Metronome.count()
   Metronome.join_waiting()
   if not second_passed.wait_until(() => Metronome.count() > seen) { fail Canceled {} }
@@ -38,5 +41,7 @@ pub fn wait_a_second() {
 
 // Once this returns, no crew runs until the next `Metronome.beat`.
 pub fn wait_for_crews() {
+  claim if succeeds { last Metronome.is_everyone_waiting() returned true }
+
   if not everyone_waiting.wait_until(() => Metronome.is_everyone_waiting()) { fail Canceled {} }
 }
