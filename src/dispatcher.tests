@@ -106,3 +106,16 @@ test "a spout whose job ran out of time still gets the quickest route that has t
   var dispatcher = started()
   expect dispatcher.next_after(:out_of_time, 100) == "c1 from W1"
 }
+
+test "a car that has moved on isn't taken to be under its first spout" {
+  var dispatcher =
+    started(one_spout.replace(`{"name": "east"}`, `{"name": "east"}, {"name": "west"}`))
+  expect dispatcher.spout_over(CarId(0)) == SpoutId(0)
+  dispatcher.jobs.clear()
+  dispatcher.assign(Job {
+    car: CarId(0),
+    route: Route { bin: BinId(0), conveyors: [], spout: SpoutId(1) },
+  })
+
+  expect dispatcher.spout_over(CarId(0)) == SpoutId(1)
+}

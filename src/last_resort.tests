@@ -2,6 +2,7 @@ import random
 import ./random_days { random_day }
 import ./reasons { Evening }
 import ./site { CarId, CropId, SpoutId }
+import ./site_file
 
 test "the search finds a route as fine as any that has time" (seed: Int) {
   set_time_limit(120s)
@@ -38,4 +39,29 @@ test "the search finds a route as fine as any that has time" (seed: Int) {
       expect finest.room_kg == evening.smallest_pour_kg(finest.route)
     }
   }
+}
+
+// As far as the leg, the dusty way is finer and quicker. But its oats would then soil the boom.
+test "a clean way isn't passed over for one whose sweepings cost time further on" {
+  (yard, _) = site_file.parse(`
+    {
+      "bins": [
+        {"name": "R", "crop": "rye", "kg": 1, "gate_kg_per_second": 1, "feeds": ["dusty", "clean"]}
+      ],
+      "conveyors": [
+        {"name": "dusty", "transit_seconds": 1, "start_seconds": 1, "flush_seconds": 1,
+         "residue_kg": 1, "last_crop": "oats", "feeds": ["leg"]},
+        {"name": "clean", "transit_seconds": 1, "residue_kg": 2, "feeds": ["leg"]},
+        {"name": "leg", "transit_seconds": 1, "flush_seconds": 1, "feeds": ["boom"]},
+        {"name": "boom", "transit_seconds": 1, "flush_seconds": 600, "feeds": ["east"]}
+      ],
+      "spouts": [{"name": "east"}],
+      "cars": []
+    }
+    `)
+  soils = yard.conveyors.map(conveyor => conveyor.soil)
+  held_kg = [1, 0, 0, 0]
+  outset = Outset { site: yard, soils, held_kg, crop: CropId(0), spout: none, seconds_left: 300 }
+  expect finest_route_in_time(outset, Set()) is some(finest)
+    and yard.route_name(finest.route) == "R > clean > leg > boom > east"
 }
