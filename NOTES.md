@@ -4,6 +4,8 @@
 - **Does a flush use grain?** The spec says that a gate opens only onto clean equipment, and also that drawn grain may be flushed. Washing a dirty belt with the next crop would break the first rule. So a flush opens no gate: the conveyors sweep out what earlier pours left in them, and that is the flushed grain.
 - **Can cars be loaded in any order?** The spec doesn't say how cars reach the spouts. Here a car mover can bring any car to any spout, and bring a part-loaded car back later.
 - **May grain still be falling at the deadline?** Here it may not. Gates close early enough for the belts to run empty by then.
+- **May a car be taken off a slow route?** The spec doesn't say how good the schedule has to be. Here an idle spout takes any route that can land some grain, and keeps the car. With gates of 100 and 1 kg a second at two spouts, the second of two 100-tonne cars ends the day 14 tonnes short, though the fast route is free after 22 minutes. Moving it would mean stopping running jobs, and bringing cars twice.
+- **Should residue count against a car's limit?** It does here, to be safe, though it never reaches the car. So a car whose limit equals its target can't be filled over a route that keeps more than its tolerance. The alternative is to trust each conveyor's `residue_kg`.
 
 ## Rules that must always hold
 1. A gate opens only when everything downstream is confirmed running and clean for that crop.
