@@ -1,11 +1,7 @@
 # Notes
 
 ## Open questions about the spec
-- **Does a flush use grain?** The spec says that a gate opens only onto clean equipment, and also that drawn grain may be flushed. Washing a dirty belt with the next crop would break the first rule. So a flush opens no gate: the conveyors sweep out what earlier pours left in them, and that is the flushed grain.
-- **Can cars be loaded in any order?** The spec doesn't say how cars reach the spouts. Here a car mover can bring any car to any spout, and bring a part-loaded car back later.
-- **May grain still be falling at the deadline?** Here it may not. Gates close early enough for the belts to run empty by then.
 - **May a car be taken off a slow route?** The spec doesn't say how good the schedule has to be. Here an idle spout takes any route that can land some grain, and keeps the car. With gates of 100 and 1 kg a second at two spouts, the second of two 100-tonne cars ends the day 14 tonnes short, though the fast route is free after 22 minutes. Moving it would mean stopping running jobs, and bringing cars twice.
-- **Should residue count against a car's limit?** It does here, to be safe, though it never reaches the car. So a car whose limit equals its target can't be filled over a route that keeps more than its tolerance. The alternative is to trust each conveyor's `residue_kg`.
 
 ## Rules that must always hold
 1. A gate opens only when everything downstream is confirmed running and clean for that crop.
@@ -21,7 +17,10 @@
 - Scales are exact, and read whole kilograms. Each gate, conveyor, car and flush bin has one.
 - A conveyor carries whatever a gate gives it. A spout is a bare chute that keeps nothing, so it needs no flush.
 - `last_crop` is dust that weighs nothing. It calls for a flush, but adds nothing to the books.
-- Residue counts against a car's limit, since a conveyor's scale can't tell it from moving grain.
+- A flush uses no grain. It opens no gate: the conveyors sweep out what earlier pours left in them, and that is the flushed grain.
+- No grain falls after the deadline. Gates close early enough for the belts to run empty by then.
+- The car mover can bring any car to any spout, and bring a part-loaded car back later.
+- Residue counts against a car's limit, since a conveyor's scale can't tell it from moving grain. So a car whose limit equals its target can't be filled over a route that keeps more than its tolerance.
 - A car that settles light is topped up. The smallest pour is one second plus the gate's closing time, so a car may end above its target, but never its limit.
 - If no working route has a gate that's fine enough for the room under a car's limit, less all the residue that the route can hold, the car is left short. A bin may be tried once before that's found out.
 - Part-loaded cars go first, and then whichever would be done soonest, so one crop tends to be finished before the next. That gives way if another plan would run more routes at once. A running job is never interrupted for a better plan.
