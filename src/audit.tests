@@ -1,10 +1,11 @@
 // Runs generated days past an inspector, who stands between the crews and the plant and checks
 // every command. The inspector keeps its own books, and calls none of the controller's rules.
 import random
+import ./choices
 import ./day
 import ./plant/hidden { Hidden }
 import ./plant/simulator { Plant, Simulator }
-import ./random_days { Day, quiet_day, random_day, rushed_day }
+import ./random_days { Day, quiet_day, random_day, rushed_day, uneven_day }
 import ./readings { Aim, Reading }
 import ./reasons { Evening }
 import ./rehearsal
@@ -12,7 +13,26 @@ import ./report
 import ./site { BinId, CarId, ConveyorId, CropId, Route, Site, SpoutId }
 
 // One job, as the scales saw it.
-pub data Stint { route: Route, car: CarId, room_kg: Int, drawn_kg: Int = 0, loaded_kg: Int = 0 }
+pub data Stint {
+  route: Route,
+  car: CarId,
+  room_kg: Int,
+  handed_out_at: Int,
+  ended_at: Int,  // The last second in which its crew read the scales.
+  drawn_kg: Int = 0,
+  loaded_kg: Int = 0,
+}
+
+// How things stood at the end of some second.
+data Scene {
+  second: Int,
+  cars_kg: List<Int>,
+  held_kg: List<Int>,
+  crops_on: List<Set<CropId>>,
+  cars_at: List<CarId?>,
+}
+
+data Logged { second: Int, text: Text }
 
 shared type Inspector {
   yard: Site,
@@ -28,6 +48,7 @@ shared type Inspector {
   flushed_kg: List<Int>,           // by spout
   cars_at: List<CarId?>,           // by spout
   stints: List<Stint> = [],
+  scenes: List<Scene> = [],  // One for each second in which a job may have ended.
 }
 
 fn Inspector.new(yard: Site, hidden: Hidden, seed: Int, deadline: Int) -> Inspector {
@@ -77,7 +98,14 @@ Inspector is Plant {
 
     lined_up = @routes.first_where(route => route.spout == spout) else panic("not lined up")
     room_kg = @yard.cars[car].limit_kg - @cars_kg[Int(car)]
-    @stints.push(Stint { route: lined_up, car, room_kg })
+    @stints.push(Stint {
+      route: lined_up,
+      car,
+      room_kg,
+      handed_out_at: @second - 1,
+      ended_at: @second,
+    })
+
     if @cars_at.find(car) is some(from) { @cars_at[from] = none }
     @cars_at[Int(spout)] = car
     @plant.spot_car(spout, car)
@@ -116,6 +144,7 @@ Inspector is Plant {
   fn tick(edit self) {
     before = @routes.map(route => @plant.read(route))
     for at, route in @routes { @check_conditions(route, before[at]) }
+    if @second == 0 or @stints.any(stint => @may_have_just_ended(stint)) { @scenes.push(@scene()) }
     @plant.tick()
     @second += 1
     for at, route in copy @routes { @follow_grain(route, before[at]) }
@@ -125,10 +154,23 @@ Inspector is Plant {
   fn flush(edit self, conveyor: ConveyorId) { @plant.flush(conveyor) }
   fn aim(edit self, spout: SpoutId, aim: Aim) { @plant.aim(spout, aim) }
   fn close_gate(edit self, bin: BinId) { @plant.close_gate(bin) }
-  fn read(self, route: Route) -> Reading { @plant.read(route) }
+
+  fn read(edit self, route: Route) -> Reading {
+    edit stint = @stints.last_where(stint => stint.route == route) else panic("it has no car")
+    stint.ended_at = @second
+    @plant.read(route)
+  }
 }
 
-fn overlap(a: Route, b: Route) -> Bool {
+fn Inspector.may_have_just_ended(self, stint: Stint) -> Bool {
+  stint.ended_at == @second and is_at_standstill(@plant.read(stint.route))
+}
+
+fn is_at_standstill(seen: Reading) -> Bool {
+  seen.gate is :shut and not seen.belts.any(belt => belt.is_running)
+}
+
+pub fn overlap(a: Route, b: Route) -> Bool {
   a.bin == b.bin or a.spout == b.spout or a.conveyors.any(conveyor => b.conveyors.has(conveyor))
 }
 
@@ -229,11 +271,21 @@ fn Inspector.report_cells(self, evening: Evening) -> List<List<Text>> {
   rows + [[], ["{@yard.cars.size - @short_count()} of {train} full after {clock.join(":")}."]]
 }
 
-fn Inspector.evening(self, today: Day, log: [Text]) -> Evening {
+fn Inspector.scene(self) -> Scene {
+  Scene {
+    second: @second,
+    cars_kg: @cars_kg,
+    held_kg: @held_kg,
+    crops_on: @crops_on,
+    cars_at: @cars_at,
+  }
+}
+
+fn Scene.evening(self, today: Day, log: [Logged]) -> Evening {
   Evening {
     today,
     second: @second,
-    log,
+    log: log.filter(line => line.second <= @second).map(line => line.text),
     cars_kg: @cars_kg,
     held_kg: @held_kg,
     crops_on: @crops_on,
@@ -264,10 +316,10 @@ pub data Audited { report: Text, short_count: Int, stints: List<Stint> }
 pub fn audit(today: Day) -> Audited {
   Day { yard, bins_kg, breaks_at_seconds, seed, deadline, stop_at } = today
   var inspector = Inspector.new(yard, Hidden.new(bins_kg, breaks_at_seconds), seed, deadline)
-  var log = List<Text>()
+  var log = List<Logged>()
   summary = with Plant = edit inspector {
     day.run(yard, deadline, (second, entries) => {
-      log += entries.map(entry => entry.text)
+      log += entries.map(entry => Logged { second, text: entry.text })
       if second == stop_at { :call_off } else { :carry_on }
     })
   }
@@ -299,18 +351,24 @@ pub fn audit(today: Day) -> Audited {
     if seen.aim is :car and not can_break { expect not seen.belts.any(belt => belt.is_carrying) }
   }
 
+  for scene in inspector.scenes {
+    if scene.second == 0 or inspector.stints.any(stint => stint.ended_at == scene.second) {
+      choices.check_hand_out(scene.evening(today, log), inspector.stints)
+    }
+  }
+
   // The reasons for short cars rest on these lines of the log.
+  evening = inspector.scene().evening(today, log)
   for at, bin in yard.bins {
-    if log.has("{bin.name} is dry") { expect inspector.drawn_kg[at] == bins_kg[at] }
+    if evening.log.has("{bin.name} is dry") { expect inspector.drawn_kg[at] == bins_kg[at] }
   }
 
   for at, conveyor in yard.conveyors {
-    if log.has("{conveyor.name} has failed") {
+    if evening.log.has("{conveyor.name} has failed") {
       expect breaks_at_seconds[at] is some(second) and second < inspector.second
     }
   }
 
-  evening = inspector.evening(today, log)
   for id: CarId, car in yard.cars {
     if summary.shortfalls[Int(id)] is not some(:out_of_time) { continue }
     for route in evening.working_routes(car.crop) {
@@ -345,6 +403,12 @@ test "a short day doesn't end while a route could still deliver" (seed: Int) {
   set_time_limit(120s)
   var rng = random.new(seed)
   for _ in 0..20 { _ = audit(rushed_day(edit rng, seed)) }
+}
+
+test "where gates differ widely, no car is left on a worse route than it could have" (seed: Int) {
+  set_time_limit(120s)
+  var rng = random.new(seed)
+  for _ in 0..20 { _ = audit(uneven_day(edit rng, seed)) }
 }
 
 test "no crew is sent on a job whose gate can't open in time" (seed: Int) {

@@ -53,6 +53,23 @@ pub fn rushed_day(edit rng: random.Rng, seed: Int) -> Day {
   today
 }
 
+// One crop, many ways to load it, and gates that differ widely. The day may be too short.
+pub fn uneven_day(edit rng: random.Rng, seed: Int) -> Day {
+  var today = if rng.chance(0.3) { random_day(edit rng, seed) } else { quiet_day(edit rng, seed) }
+  today.deadline = if rng.chance(0.7) { rng.between(20, 400) } else { 86_400 }
+  edit yard = today.yard
+  yard.spouts.push(Spout { name: "spout-extra", spot_seconds: rng.between(0, 60) })
+  yard.cars.truncate(rng.between(1, 5))
+  for edit car in yard.cars { car.crop = CropId(0) }
+  for edit bin in yard.bins {
+    bin.crop = CropId(0)
+    bin.gate.kg_per_second = rng.between(1, 5) * rng.between(1, 12)
+    bin.feeds = random_inlets(edit rng, yard.conveyors.size, yard.spouts.size, spout_chance: 0.25)
+  }
+
+  today
+}
+
 // A small, crowded elevator, with loops, dead ends and tight limits.
 fn random_site(edit rng: random.Rng) -> Site {
   conveyor_count = rng.between(0, 7)

@@ -3,7 +3,7 @@
 import ./random_days { Day }
 import ./site { BinId, CarId, ConveyorId, CropId, Inlet, Route }
 
-// How things stand when the day ends.
+// How things stand when the day ends, or when jobs are handed out.
 pub data Evening {
   today: Day,
   second: Int,
@@ -68,6 +68,21 @@ fn Evening.routes_from(self, bin: BinId, so_far: List<ConveyorId>, feeds: [Inlet
 
 fn Evening.needs_flush(self, id: ConveyorId, crop: CropId) -> Bool {
   @crops_on[Int(id)].any(other => other != crop)
+}
+
+// What the conveyors would keep of a pour. A flush empties one, and what it sweeps out soils the
+// rest.
+pub fn Evening.kg_kept_from_pour(self, route: Route, crop: CropId) -> Int {
+  var kept_kg = 0, is_swept_onto = false
+  for id in route.conveyors {
+    residue_kg = @today.yard.conveyors[id].residue_kg
+    held_kg = min(@held_kg[Int(id)], residue_kg)
+    is_flushed = is_swept_onto or @needs_flush(id, crop)
+    kept_kg += if is_flushed { residue_kg } else { residue_kg - held_kg }
+    if is_flushed and held_kg > 0 { is_swept_onto = true }
+  }
+
+  kept_kg
 }
 
 // A second of flow, the run-on, and all that the conveyors may keep.
