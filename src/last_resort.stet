@@ -3,16 +3,13 @@
 // The planner only offers a car its quickest way to be filled, and no gate that was too coarse for
 // it. If that way has no time, a shorter one may, and one with less residue may have room. This
 // search misses neither, so it also settles why a car is short.
-import ./cutoff
 import ./lead_time { LeadTime, Outset }
 import ./planner { Piece }
-import ./site { BinId, ConveyorId, Inlet, Route, Site }
+import ./site { BinId, ConveyorId, Route }
+import ./stretch { Stretch }
 
 // A route, and the room that a car needs to be sure of getting any grain along it.
 pub data Finest { route: Route, room_kg: Int }
-
-// A route that hasn't reached a spout yet.
-data Stretch { bin: BinId, conveyors: List<ConveyorId>, room_kg: Int, lead: LeadTime }
 
 // Returns the route that needs the least room, however long it takes.
 pub fn finest_route(outset: Outset, unavailable: Set<Piece>) -> Finest? {
@@ -32,9 +29,7 @@ fn search(outset: Outset, unavailable: Set<Piece>, is_timed: Bool) -> Finest? {
   var queue = Heap<Stretch>()
   for id: BinId, bin in site.bins {
     if bin.crop != outset.crop or unavailable.has(:bin(id)) { continue }
-    room_kg = cutoff.worst_case_kg(bin.gate)
-    lead = LeadTime.new(bin.gate)
-    queue.push(Stretch { bin: id, conveyors: [], room_kg, lead }, needs_less_room)
+    queue.push(Stretch.new(site, id), needs_less_room)
   }
 
   var leads = Map<ConveyorId, List<LeadTime>>()
@@ -54,8 +49,7 @@ fn search(outset: Outset, unavailable: Set<Piece>, is_timed: Bool) -> Finest? {
         :spout(id) => {
           if unavailable.has(:spout(id)) { continue }
           if is_timed and not outset.has_time_to_end_at(stretch.lead, id) { continue }
-          route = Route { bin: stretch.bin, conveyors: stretch.conveyors, spout: id }
-          return Finest { route, room_kg: stretch.room_kg }
+          return Finest { route: stretch.ending_at(id), room_kg: stretch.room_kg }
         }
         :conveyor(id) => {
           if unavailable.has(:conveyor(id)) { continue }
@@ -70,19 +64,4 @@ fn search(outset: Outset, unavailable: Set<Piece>, is_timed: Bool) -> Finest? {
 
 fn needs_less_room(a: Stretch, b: Stretch) -> Bool {
   (a.room_kg, a.lead.seconds()) < (b.room_kg, b.lead.seconds())
-}
-
-fn Stretch.feeds(self, site: Site) -> [Inlet] {
-  if @conveyors.last() is some(end) { site.conveyors[end].feeds } else { site.bins[@bin].feeds }
-}
-
-// Even an empty conveyor needs room for its residue, since it keeps that much before it lets any
-// by.
-fn Stretch.over(self, outset: Outset, id: ConveyorId) -> Stretch {
-  Stretch {
-    bin: @bin,
-    conveyors: @conveyors + [id],
-    room_kg: @room_kg + outset.site.conveyors[id].residue_kg,
-    lead: outset.over(@lead, id),
-  }
 }

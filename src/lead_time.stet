@@ -33,7 +33,12 @@ pub fn LeadTime.is_as_quick_as(self, other: LeadTime) -> Bool {
     and (@swept_seconds else 0) <= (other.swept_seconds else 0)
 }
 
-// Adds a conveyor. What's swept out of the earlier ones has to ride over it, and soils it.
+// What's swept out of the earlier conveyors has to ride over this one, and soils it.
+pub fn Outset.must_flush(self, lead: LeadTime, id: ConveyorId) -> Bool {
+  lead.swept_seconds is not none or not @soils[Int(id)].is_clean_for(@crop)
+}
+
+// Adds a conveyor.
 pub fn Outset.over(self, lead: LeadTime, id: ConveyorId) -> LeadTime {
   conveyor = @site.conveyors[id]
   var setup_seconds = lead.setup_seconds + conveyor.start_seconds
@@ -41,7 +46,7 @@ pub fn Outset.over(self, lead: LeadTime, id: ConveyorId) -> LeadTime {
     seconds + conveyor.start_seconds + conveyor.transit_seconds
   })
 
-  if swept_seconds is not none or not @soils[Int(id)].is_clean_for(@crop) {
+  if @must_flush(lead, id) {
     setup_seconds = max(setup_seconds, swept_seconds else 0) + conveyor.flush_seconds
     gets_grain = swept_seconds is not none or @held_kg[Int(id)] > 0
     if gets_grain and conveyor.residue_kg > 0 { swept_seconds = setup_seconds }
@@ -51,10 +56,18 @@ pub fn Outset.over(self, lead: LeadTime, id: ConveyorId) -> LeadTime {
   LeadTime { setup_seconds, swept_seconds, pour_seconds }
 }
 
-// The car is brought while the conveyors are set up.
+pub fn Outset.spot_seconds(self, spout: SpoutId) -> Int {
+  if @spout == spout { 0 } else { @site.spouts[spout].spot_seconds }
+}
+
+// The time that's left once the smallest pour has landed. The car is brought while the conveyors
+// are set up.
+pub fn Outset.slack_seconds(self, lead: LeadTime, spot_seconds: Int) -> Int {
+  @seconds_left - max(lead.setup_seconds, spot_seconds) - lead.pour_seconds
+}
+
 pub fn Outset.has_time_to_end_at(self, lead: LeadTime, spout: SpoutId) -> Bool {
-  spot_seconds = if @spout == spout { 0 } else { @site.spouts[spout].spot_seconds }
-  max(lead.setup_seconds, spot_seconds) + lead.pour_seconds <= @seconds_left
+  @slack_seconds(lead, @spot_seconds(spout)) >= 0
 }
 
 pub fn Outset.has_time_for(self, route: Route) -> Bool {

@@ -1,0 +1,109 @@
+// Finds the route that would give a car the most by the deadline, or else fill it soonest.
+import ./cutoff
+import ./last_resort
+import ./lead_time { Outset }
+import ./outlook { Flow, Outlook }
+import ./planner { Piece }
+import ./site { BinId, Car, ConveyorId, GateRating, Route, SpoutId }
+import ./stretch { Stretch }
+
+// A car that isn't full, as it's about to be given a job.
+pub data Errand { outset: Outset, car: Car, car_kg: Int }
+
+// What would come of a route, and the room that a car needs for its smallest pour.
+pub data Score { outlook: Outlook, room_kg: Int }
+
+pub data Choice { route: Route, score: Score }
+
+// The heavier car wins, then the sooner, and then the finer pour.
+pub fn Score.beats(self, other: Score) -> Bool {
+  (@outlook.kg, @outlook.spare_seconds, -@room_kg)
+    > (other.outlook.kg, other.outlook.spare_seconds, -other.room_kg)
+}
+
+pub fn Errand.has_room(self, score: Score) -> Bool { @car_kg + score.room_kg <= @car.limit_kg }
+
+// The score of a route that has time.
+pub fn Errand.score(self, route: Route) -> Score {
+  @score_at(Stretch.along(@outset, route), @outset.spot_seconds(route.spout))
+    else panic("the route has time")
+}
+
+// The score if the stretch ended here, at a spout that takes this long to bring the car to. It's
+// none if that has no time. No way on from here scores better.
+fn Errand.score_at(self, stretch: Stretch, spot_seconds: Int) -> Score? {
+  gate = @outset.site.bins[stretch.bin].gate
+  slack_seconds = @outset.slack_seconds(stretch.lead, spot_seconds)
+  if slack_seconds < 0 { return none }
+
+  // With no slack there's still the smallest pour: one second, and the gate's time to close.
+  flow = Flow {
+    kg_per_second: gate.kg_per_second,
+    seconds: slack_seconds + 1 + gate.close_seconds,
+    kept_kg: stretch.kept_kg,
+    residue_kg: stretch.room_kg - cutoff.worst_case_kg(gate),
+  }
+
+  Score { outlook: Outlook.new(@car, @car_kg, flow), room_kg: stretch.room_kg }
+}
+
+// A stretch, and the best that it could come to.
+data Prospect { stretch: Stretch, hope: Score }
+
+// The best of the routes that have time, and that the car has room for.
+pub fn Errand.best_route(self, unavailable: Set<Piece>) -> Choice? {
+  // If any route will do then the finest will, so that's the one to beat.
+  finest = try last_resort.finest_route_in_time(@outset, unavailable)
+  var best = Choice { route: finest.route, score: @score(finest.route) }
+  if not @has_room(best.score) { return none }
+
+  site = @outset.site
+  var least_spot_seconds = @outset.spot_seconds(finest.route.spout)
+  for id: SpoutId, _ in site.spouts {
+    if unavailable.has(:spout(id)) { continue }
+    least_spot_seconds = min(least_spot_seconds, @outset.spot_seconds(id))
+  }
+
+  var queue = Heap<Prospect>()
+  for id: BinId, bin in site.bins {
+    if bin.crop != @outset.crop or unavailable.has(:bin(id)) { continue }
+    @enqueue(edit queue, Stretch.new(site, id), least_spot_seconds)
+  }
+
+  var passed = Map<(GateRating, ConveyorId), List<Stretch>>()
+  while queue.pop(is_more_hopeful) is some(Prospect { stretch, hope }) and hope.beats(best.score) {
+    if stretch.conveyors.last() is some(end) {
+      edit earlier = passed.get_or_insert((site.bins[stretch.bin].gate, end), [])
+      if earlier.any(other => is_as_good(other, stretch)) { continue }
+      earlier.push(stretch)
+    }
+
+    for inlet in stretch.feeds(site) {
+      match inlet {
+        :spout(id) => {
+          if unavailable.has(:spout(id)) { continue }
+          score = @score_at(stretch, @outset.spot_seconds(id)) else continue
+          if score.beats(best.score) { best = Choice { route: stretch.ending_at(id), score } }
+        }
+        :conveyor(id) => {
+          if unavailable.has(:conveyor(id)) { continue }
+          @enqueue(edit queue, stretch.over(@outset, id), least_spot_seconds)
+        }
+      }
+    }
+  }
+
+  best
+}
+
+fn Errand.enqueue(self, edit queue: Heap<Prospect>, take stretch: Stretch, spot_seconds: Int) {
+  hope = @score_at(stretch, spot_seconds) else return
+  if @has_room(hope) { queue.push(Prospect { stretch, hope }, is_more_hopeful) }
+}
+
+fn is_more_hopeful(a: Prospect, b: Prospect) -> Bool { a.hope.beats(b.hope) }
+
+// Whether `a` does as well as `b` however they go on, given that their gates are rated alike.
+fn is_as_good(a: Stretch, b: Stretch) -> Bool {
+  a.room_kg <= b.room_kg and a.kept_kg <= b.kept_kg and a.lead.is_as_quick_as(b.lead)
+}
