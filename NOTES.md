@@ -25,7 +25,9 @@
 - If no working route has a gate that's fine enough for the room under a car's limit, less all the residue that the route can hold, the car is left short. A bin may be tried once before that's found out.
 - Part-loaded cars go first, and then whichever would be done soonest, so one crop tends to be finished before the next. That gives way if another plan would run more routes at once. A running job is never interrupted for a better plan.
 - A conveyor that stops, or isn't running within its `start_seconds`, is out for the day. Grain that's stranded behind it is flushed by the next route to use those conveyors, even if it's the right crop.
-- A job is only started if its gate could open in time for the grain to land, with each motor and gate at its rated time. Clearing stranded grain isn't allowed for. A car whose quickest route has no time waits behind the other cars, and then gets the route with the finest pour that does, which may not be the fastest.
+- A job is only started if its gate could open in time for the grain to land, with each motor and gate at its rated time. Clearing stranded grain isn't allowed for. A car whose quickest route has no time waits behind the other cars, and is then offered the route with the finest pour that does.
+- Where no free route could fill a car by the deadline, it gets the one that would give it the most by then, of those that it has room for. A tie goes to the finer pour. If only the route that it was offered is too slow, it gets the one that would fill it soonest. Neither changes which car goes first, and both give way if fewer routes would run at once.
+- Those forecasts go by the ratings. They count a gate's flow as it closes, and take off what the conveyors will keep. A car is full from its target less its tolerance. An offered route that has time to give all that its residue leaves room for is kept, since a finer one can top the car up.
 - A short car's reason is the first of these that's true when the day ends: no bin holds its crop, every bin of it was found dry, no working route reaches a spout, no such route leaves room, loading was stopped, time ran out.
 - The day ends as soon as no more can be loaded, which may be at 00:00:00. Its deadline is 24 hours unless a shorter one is given, and a fraction of a second is dropped.
 - What a route has taught is forgotten at the end of the run.

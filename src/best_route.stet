@@ -47,6 +47,22 @@ fn Errand.score_at(self, stretch: Stretch, spot_seconds: Int) -> Score? {
   Score { outlook: Outlook.new(@car, @car_kg, flow), room_kg: stretch.room_kg }
 }
 
+// A route to take in place of the planned one, if the deadline decides what the car gets. A planned
+// route with no room is still tried while there's time to spare, since its belts may be empty.
+pub fn Errand.better_route(self, planned: Route, unavailable: Set<Piece>) -> Route? {
+  score = @score(planned)
+  has_time_to_spare = not score.outlook.is_cut_short()
+  if has_time_to_spare and @has_room(score) { return none }
+  best = try @best_route(unavailable)
+  is_better = if @has_room(score) {
+    best.score.beats(score)
+  } else {
+    not has_time_to_spare or best.score.outlook.is_cut_short()
+  }
+
+  if is_better { best.route } else { none }
+}
+
 // A stretch, and the best that it could come to.
 data Prospect { stretch: Stretch, hope: Score }
 

@@ -1,4 +1,5 @@
 // Hands out jobs, and remembers what came of them. This is the state that the crews share.
+import ./best_route { Errand }
 import ./cutoff { Afterflow }
 import ./last_resort { Finest }
 import ./lead_time { Outset }
@@ -89,17 +90,70 @@ pub fn Dispatcher.afterflow_on(self, route: Route) -> Afterflow {
 // Starts as many jobs as fit beside those that are running, and have time to land some grain.
 pub fn Dispatcher.hand_out_jobs(edit self, seconds_left: Int) {
   if @was_called_off or not replace(edit @has_news, false) { return }
-  planned = planner.plan(@site, @soils, @wants(), @unavailable(), job => {
-    @outset(job.car, seconds_left).has_time_for(job.route)
-  })
+  for job in @plan(seconds_left) { @assign(job) }
+}
 
-  for job in planned { @assign(job) }
-  while @jobs.size < @site.spouts.size { @assign(@last_resort_job(seconds_left) else return) }
+// The planner's choices take no account of the deadline, beyond having time to land some grain. So
+// each car then gets a better route if there's one, as long as no fewer routes run at once.
+fn Dispatcher.plan(self, seconds_left: Int) -> List<Job> {
+  wants = @wants()
+  unavailable = @unavailable_beside([])
+  var jobs = planner.plan(@site, @soils, wants, unavailable, job => @has_time(job, seconds_left))
+  while @last_resort_job(jobs, seconds_left) is some(job) { jobs.push(job) }
+
+  // A car that goes first may need equipment that was planned for a later one.
+  if jobs.any(job => @rerouted(job, unavailable, seconds_left) != job) {
+    in_turn = @plan_rerouting_in_turn(wants, seconds_left)
+    if in_turn.size >= jobs.size { return in_turn }
+  }
+
+  @reroute_around_each_other(edit jobs, seconds_left)
+  jobs
+}
+
+fn Dispatcher.plan_rerouting_in_turn(self, wants: [Want], seconds_left: Int) -> List<Job> {
+  var jobs = planner.one_at_a_time(
+    @site,
+    @soils,
+    wants,
+    @unavailable_beside([]),
+    job => @has_time(job, seconds_left),
+    (job, unavailable) => @rerouted(job, unavailable, seconds_left),
+  )
+
+  while @last_resort_job(jobs, seconds_left) is some(job) {
+    jobs.push(@rerouted(job, @unavailable_beside(jobs), seconds_left))
+  }
+
+  jobs
+}
+
+// What one job gives up may suit another. This ends, since each change is for the better.
+fn Dispatcher.reroute_around_each_other(self, edit jobs: List<Job>, seconds_left: Int) {
+  loop {
+    before = copy jobs
+    for at, job in before {
+      others = jobs.filter(other => other.car != job.car)
+      jobs[at] = @rerouted(job, @unavailable_beside(others), seconds_left)
+    }
+
+    if jobs == before { return }
+  }
+}
+
+fn Dispatcher.has_time(self, job: Job, seconds_left: Int) -> Bool {
+  @outset(job.car, seconds_left).has_time_for(job.route)
+}
+
+fn Dispatcher.rerouted(self, job: Job, unavailable: Set<Piece>, seconds_left: Int) -> Job {
+  route = @errand(job.car, seconds_left).better_route(job.route, unavailable) else return job
+  Job { car: job.car, route }
 }
 
 // A job that the planner passed over, for a part-loaded car if one has room.
-fn Dispatcher.last_resort_job(self, seconds_left: Int) -> Job? {
-  unavailable = @unavailable()
+fn Dispatcher.last_resort_job(self, planned: [Job], seconds_left: Int) -> Job? {
+  if @jobs.size + planned.size == @site.spouts.size { return none }
+  unavailable = @unavailable_beside(planned)
   var cars = List<CarId>()
   for id: CarId, car in @site.cars {
     if not car.is_full(@ledger.loaded_kg(id)) and not unavailable.has(:car(id)) { cars.push(id) }
@@ -121,9 +175,9 @@ fn Dispatcher.last_resort_job(self, seconds_left: Int) -> Job? {
   none
 }
 
-fn Dispatcher.unavailable(self) -> Set<Piece> {
+fn Dispatcher.unavailable_beside(self, planned: [Job]) -> Set<Piece> {
   var pieces = copy @retired
-  for job in @jobs { pieces.extend(job.pieces()) }
+  for job in @jobs + planned { pieces.extend(job.pieces()) }
   pieces
 }
 
@@ -135,6 +189,14 @@ fn Dispatcher.outset(self, car: CarId, seconds_left: Int) -> Outset {
     crop: @site.cars[car].crop,
     spout: @spout_over(car),
     seconds_left,
+  }
+}
+
+fn Dispatcher.errand(self, car: CarId, seconds_left: Int) -> Errand {
+  Errand {
+    outset: @outset(car, seconds_left),
+    car: @site.cars[car],
+    car_kg: @ledger.loaded_kg(car),
   }
 }
 

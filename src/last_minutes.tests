@@ -1,7 +1,9 @@
 // Which route a car gets when there's no time to fill it.
 import ./day
+import ./dispatcher { Dispatcher }
 import ./plant/simulator { Plant, Simulator }
 import ./report
+import ./site { SpoutId }
 import ./site_file
 
 // The report of a day on this site.
@@ -69,4 +71,55 @@ test "a car doesn't wait for a flush that leaves only seconds to pour" {
     0 of 1 car full after 00:05:30.
 
     """
+}
+
+// The first jobs of the day, by spout.
+fn first_jobs(text: Str, deadline: Int) -> List<Text> {
+  (yard, _) = site_file.parse(text)
+  var office = Dispatcher.new(yard)
+  office.hand_out_jobs(deadline)
+  jobs = List.filled_by(yard.spouts.size, at => office.job_for(SpoutId(at))).filter_map(job => job)
+  jobs.map(job => "{yard.cars[job.car].name}: {yard.route_name(job.route)}")
+}
+
+test "a tie goes to the finer pour" {
+  // A's grain is landing from 321 s on, and C's from 91 s.
+  expect first_jobs(three_bins, deadline: 551) == ["c1: C > east"]
+  expect first_jobs(three_bins, deadline: 552) == ["c1: A > leg > east"]
+}
+
+test "a route that the car has no room for isn't counted" {
+  coarse = three_bins.replace(`second": 100,`, `second": 100, "gate_close_seconds": 199,`)
+  small = coarse.replace(`100000, "limit_kg": 102000`, `19000, "limit_kg": 20000`)
+  expect first_jobs(small, deadline: 300) == ["c1: C > east"]
+  expect first_jobs(small.replace("20000", "19999"), deadline: 300) == ["c1: B > east"]
+}
+
+test "a car that only one route could fill gets that route" {
+  // The car's 90 s to come are hidden in A's flush, which the planner's rough sum overlooks.
+  text = three_bins.replace(`100000, "limit_kg"`, `50000, "limit_kg"`)
+  expect first_jobs(text, deadline: 600) == ["c1: C > east"]
+  expect first_jobs(text, deadline: 580) == ["c1: A > leg > east"]
+}
+
+// C reaches both spouts, and B only the east one.
+fn with_two_cars(text: Str) -> Text {
+  text
+    .replace(`100, "feeds": ["east"]`, `100, "feeds": ["east", "west"]`)
+    .replace(`{"name": "east"}`, `{"name": "east"}, {"name": "west", "spot_seconds": 91}`)
+    .replace(
+      `102000}`,
+      `102000}, {"name": "c2", "crop": "wheat", "target_kg": 100001, "limit_kg": 102000}`,
+    )
+}
+
+test "the car that goes first takes the best route, though it was planned for the next" {
+  text = with_two_cars(three_bins).replace(`5, "feeds": ["east"]`, `5, "feeds": ["east", "west"]`)
+  expect first_jobs(text, deadline: 330) == ["c1: C > east", "c2: B > west"]
+}
+
+test "the best route gives way if it would leave a spout idle" {
+  text = with_two_cars(three_bins)
+  expect first_jobs(text, deadline: 330) == ["c1: A > leg > east", "c2: C > west"]
+  expect first_jobs(text, deadline: 300).map(job => job[4..]) == ["B > east", "C > west"]
 }

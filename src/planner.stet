@@ -31,19 +31,21 @@ pub fn plan(
   has_time: fn(Job) -> Bool,
 ) -> List<Job> {
   // A quick route may cut across two others, so taking the best each time can leave a spout idle.
-  preferred = one_at_a_time(site, soils, wants, copy unavailable, has_time)
+  preferred = one_at_a_time(site, soils, wants, copy unavailable, has_time, (job, _) => job)
   most = Web.new(site, wants, unavailable).most_jobs(site, wants).filter(has_time)
   if most.size > preferred.size { most } else { preferred }
 }
 
 // Gives out one job after another, until no more fit. Part-loaded cars come first, and then
-// whichever would be done soonest. A tie goes to the earlier of `wants`.
-fn one_at_a_time(
+// whichever would be done soonest. A tie goes to the earlier of `wants`. Once it's a car's turn,
+// `reroute` may give it another route, of the pieces that aren't in the set.
+pub fn one_at_a_time(
   site: Site,
   soils: [Soil],
   wants: [Want],
   take unavailable: Set<Piece>,
   has_time: fn(Job) -> Bool,
+  reroute: fn(Job, Set<Piece>) -> Job,
 ) -> List<Job> {
   var jobs = List<Job>()
   loop {
@@ -51,8 +53,9 @@ fn one_at_a_time(
     offers =
       wants.filter_map(want => web.quickest(site, soils, want)).filter(offer => has_time(offer.job))
     best = offers.min_by(offer => (offer.is_new_car, offer.seconds)) else return jobs
-    unavailable.extend(best.job.pieces())
-    jobs.push(best.job)
+    job = reroute(best.job, unavailable)
+    unavailable.extend(job.pieces())
+    jobs.push(job)
   }
 }
 

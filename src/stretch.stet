@@ -33,7 +33,7 @@ pub fn Stretch.over(self, outset: Outset, id: ConveyorId) -> Stretch {
   held_kg = if outset.must_flush(@lead, id) { 0 } else { outset.held_kg[Int(id)] }
   Stretch {
     bin: @bin,
-    conveyors: @conveyors + [id],
+    conveyors: (copy @conveyors) + [id],
     room_kg: @room_kg + residue_kg,
     kept_kg: @kept_kg + max(residue_kg - held_kg, 0),
     lead: outset.over(@lead, id),
