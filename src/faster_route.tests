@@ -1,0 +1,197 @@
+// When a car is taken off a slow route.
+import ./day
+import ./plant/simulator { Plant, Simulator }
+import ./report
+import ./site_file
+
+data Output { log: Text, report: Text }
+
+fn load(text: Str, deadline: Int = 86_400) -> Output {
+  (yard, hidden) = site_file.parse(text)
+  var log = ""
+  summary = with Plant = Simulator.new(yard, hidden, 1) {
+    day.run(yard, deadline, (second, entries) => {
+      log += report.log_lines(yard, second, entries)
+      :carry_on
+    })
+  }
+
+  Output { log, report: report.text(yard, summary) }
+}
+
+const two_legs = `
+  {
+    "bins": [
+      {"name": "A", "crop": "wheat", "kg": 1000000, "gate_kg_per_second": 100, "feeds": ["new-leg"]},
+      {"name": "B", "crop": "wheat", "kg": 1000000, "gate_kg_per_second": 30, "feeds": ["old-leg"]}
+    ],
+    "conveyors": [
+      {"name": "new-leg", "transit_seconds": 20, "residue_kg": 50, "feeds": ["east"]},
+      {"name": "old-leg", "transit_seconds": 40, "residue_kg": 20, "feeds": ["west"]}
+    ],
+    "spouts": [{"name": "east"}, {"name": "west"}],
+    "cars": [
+      {"name": "c1", "crop": "wheat", "target_kg": 100000, "limit_kg": 101000},
+      {"name": "c2", "crop": "wheat", "target_kg": 100000, "limit_kg": 101000}
+    ]
+  }
+  `
+
+test "a car isn't left short on a slow route while a fast one stands idle" {
+  expect load(two_legs, deadline: 3000).report == """
+    Car  Crop   Target kg  Limit kg  Loaded kg  Sources              Result
+    c1   wheat    100,000   101,000     99,997  A 99,997             full
+    c2   wheat    100,000   101,000    100,003  B 35,831 + A 64,172  full
+
+    Bin  Crop   Drawn kg
+    A    wheat   164,219
+    B    wheat    35,851
+
+    Drawn                   200,070 kg
+    Loaded                  200,000 kg
+    Flushed                       0 kg
+    Still in the equipment       70 kg
+      new-leg                    50 kg
+      old-leg                    20 kg
+
+    2 of 2 cars full after 00:39:53.
+
+    """
+}
+
+// Gates this small pour just what they're rated to.
+const two_chutes = `
+  {
+    "bins": [
+      {"name": "A", "crop": "wheat", "kg": 1000000, "gate_kg_per_second": 3,
+       "gate_close_seconds": 0, "feeds": ["east"]},
+      {"name": "B", "crop": "wheat", "kg": 1000000, "gate_kg_per_second": 1,
+       "gate_close_seconds": 0, "feeds": ["west"]}
+    ],
+    "conveyors": [],
+    "spouts": [{"name": "east", "spot_seconds": 10}, {"name": "west", "spot_seconds": 10}],
+    "cars": [
+      {"name": "c1", "crop": "wheat", "target_kg": 600, "limit_kg": 700, "tolerance_kg": 5},
+      {"name": "c2", "crop": "wheat", "target_kg": 600, "limit_kg": 700, "tolerance_kg": 5}
+    ]
+  }
+  `
+
+test "the old job stops when the idle spout would have begun, and the new one follows it" {
+  output = load(two_chutes, deadline: 420)
+  expect output.log == """
+    00:00:01 east: c1 by A > east
+    00:00:01 west: c2 by B > west
+    00:00:11 east: A opens
+    00:00:11 west: B opens
+    00:03:31 east: A closes at 600 kg, expecting 0 more
+    00:03:31 east: c1 settles at 600 kg, after 0 more
+    00:03:31 east: c1 is full
+    00:03:32 west: c2 is moving to a faster route
+    00:03:33 east: c2 by A > east
+    00:03:43 east: A opens
+    00:05:56 east: A closes at 600 kg, expecting 0 more
+    00:05:56 east: c2 settles at 600 kg, after 0 more
+    00:05:56 east: c2 is full
+
+    """
+  expect output.report == """
+    Car  Crop   Target kg  Limit kg  Loaded kg  Sources        Result
+    c1   wheat        600       700        600  A 600          full
+    c2   wheat        600       700        600  B 201 + A 399  full
+
+    Bin  Crop   Drawn kg
+    A    wheat       999
+    B    wheat       201
+
+    Drawn                   1,200 kg
+    Loaded                  1,200 kg
+    Flushed                     0 kg
+    Still in the equipment      0 kg
+
+    2 of 2 cars full after 00:05:56.
+
+    """
+}
+
+test "a car is moved to a gate that's just twice as fast, though it won't be full" {
+  expect load(two_chutes.replace(`second": 3`, `second": 2`), deadline: 400).report == """
+    Car  Crop   Target kg  Limit kg  Loaded kg  Sources        Result
+    c1   wheat        600       700        600  A 600          full
+    c2   wheat        600       700        455  B 301 + A 154  SHORT 145 kg: time ran out
+
+    Bin  Crop   Drawn kg
+    A    wheat       754
+    B    wheat       301
+
+    Drawn                   1,055 kg
+    Loaded                  1,055 kg
+    Flushed                     0 kg
+    Still in the equipment      0 kg
+
+    1 of 2 cars full after 00:06:40.
+
+    """
+}
+
+test "a car isn't moved to a gate that's less than twice as fast" {
+  expect load(two_chutes.replace(`second": 1`, `second": 2`)).report == """
+    Car  Crop   Target kg  Limit kg  Loaded kg  Sources  Result
+    c1   wheat        600       700        600  A 600    full
+    c2   wheat        600       700        600  B 600    full
+
+    Bin  Crop   Drawn kg
+    A    wheat       600
+    B    wheat       600
+
+    Drawn                   1,200 kg
+    Loaded                  1,200 kg
+    Flushed                     0 kg
+    Still in the equipment      0 kg
+
+    2 of 2 cars full after 00:05:11.
+
+    """
+}
+
+test "a car isn't moved if bringing it would cost more than it gains" {
+  far = two_chutes.replace(`"east", "spot_seconds": 10`, `"east", "spot_seconds": 150`)
+  expect load(far, deadline: 540).report == """
+    Car  Crop   Target kg  Limit kg  Loaded kg  Sources  Result
+    c1   wheat        600       700        600  A 600    full
+    c2   wheat        600       700        529  B 529    SHORT 71 kg: time ran out
+
+    Bin  Crop   Drawn kg
+    A    wheat       600
+    B    wheat       529
+
+    Drawn                   1,129 kg
+    Loaded                  1,129 kg
+    Flushed                     0 kg
+    Still in the equipment      0 kg
+
+    1 of 2 cars full after 00:09:00.
+
+    """
+}
+
+test "the slow route finishes a moved car whose new bin runs dry" {
+  low = two_chutes.replace(`1000000, "gate_kg_per_second": 3`, `750, "gate_kg_per_second": 3`)
+  expect load(low).report == """
+    Car  Crop   Target kg  Limit kg  Loaded kg  Sources        Result
+    c1   wheat        600       700        600  A 600          full
+    c2   wheat        600       700        600  B 450 + A 150  full
+
+    Bin  Crop   Drawn kg
+    A    wheat       750
+    B    wheat       450
+
+    Drawn                   1,200 kg
+    Loaded                  1,200 kg
+    Flushed                     0 kg
+    Still in the equipment      0 kg
+
+    2 of 2 cars full after 00:08:54.
+
+    """
+}
