@@ -1,7 +1,7 @@
 // Runs generated days past an inspector, who stands between the crews and the plant and checks
 // every command. The inspector keeps its own books, and calls none of the controller's rules.
 import random
-import ./choices
+import ./choices { HandOut }
 import ./day
 import ./plant/hidden { Hidden }
 import ./plant/simulator { Plant, Simulator }
@@ -19,8 +19,18 @@ pub data Stint {
   room_kg: Int,
   handed_out_at: Int,
   ended_at: Int,  // The last second in which its crew read the scales.
+  opened_at: Int? = none,
+  stopped_at: Int = 0,  // The second of its last line in the log.
+  is_moved: Bool = false,
   drawn_kg: Int = 0,
   loaded_kg: Int = 0,
+}
+
+fn Stint.with_ending(self, yard: Site, log: [Logged]) -> Stint {
+  line = log.last_where(line => line.spout == @route.spout and line.second <= @ended_at)
+    else panic("a job is logged")
+  is_moved = line.text == "{yard.cars[@car].name} is moving to a faster route"
+  Stint { ..self, stopped_at: line.second, is_moved }
 }
 
 // How things stood at the end of some second.
@@ -30,9 +40,10 @@ data Scene {
   held_kg: List<Int>,
   crops_on: List<Set<CropId>>,
   cars_at: List<CarId?>,
+  readings: Map<Route, Reading>,
 }
 
-data Logged { second: Int, text: Text }
+data Logged { second: Int, spout: SpoutId, text: Text }
 
 shared type Inspector {
   yard: Site,
@@ -88,6 +99,7 @@ Inspector is Plant {
     @plant.line_up(route)
   }
 
+  // A car only leaves a route that's at a standstill. `stop` has checked that its belts ran empty.
   fn spot_car(edit self, spout: SpoutId, car: CarId) {
     for route in @routes {
       seen = @plant.read(route)
@@ -95,6 +107,8 @@ Inspector is Plant {
         expect seen.gate is :shut and not seen.belts.any(belt => belt.is_running)
       }
     }
+
+    expect @stints.all(stint => stint.car != car or stint.ended_at < @second)
 
     lined_up = @routes.first_where(route => route.spout == spout) else panic("not lined up")
     room_kg = @yard.cars[car].limit_kg - @cars_kg[Int(car)]
@@ -138,6 +152,8 @@ Inspector is Plant {
     expect seen.belts.all(belt => belt.is_running) and seen.aim is :car
     expect seen.car is some(car) and @yard.cars[car].crop == crop
     for conveyor in route.conveyors { expect @crops_on[Int(conveyor)].all(other => other == crop) }
+    edit stint = @stints.last_where(stint => stint.route == route) else panic("it has no car")
+    stint.opened_at = stint.opened_at else @second
     @plant.open_gate(bin)
   }
 
@@ -278,6 +294,7 @@ fn Inspector.scene(self) -> Scene {
     held_kg: @held_kg,
     crops_on: @crops_on,
     cars_at: @cars_at,
+    readings: Map.of(@routes, route => (copy route, @plant.read(route))),
   }
 }
 
@@ -319,7 +336,7 @@ pub fn audit(today: Day) -> Audited {
   var log = List<Logged>()
   summary = with Plant = edit inspector {
     day.run(yard, deadline, (second, entries) => {
-      log += entries.map(entry => Logged { second, text: entry.text })
+      log += entries.map(entry => Logged { second, spout: entry.spout, text: entry.text })
       if second == stop_at { :call_off } else { :carry_on }
     })
   }
@@ -351,11 +368,12 @@ pub fn audit(today: Day) -> Audited {
     if seen.aim is :car and not can_break { expect not seen.belts.any(belt => belt.is_carrying) }
   }
 
-  for scene in inspector.scenes {
-    if scene.second == 0 or inspector.stints.any(stint => stint.ended_at == scene.second) {
-      choices.check_hand_out(scene.evening(today, log), inspector.stints)
-    }
-  }
+  stints = inspector.stints.map(stint => stint.with_ending(yard, log))
+  hand_outs = inspector.scenes
+    .filter(scene => scene.second == 0 or stints.any(stint => stint.ended_at == scene.second))
+    .filter(scene => scene.second < (stop_at else deadline))
+    .map(scene => HandOut { now: scene.evening(today, log), readings: scene.readings })
+  choices.check(yard, hand_outs, stints, stop_at)
 
   // The reasons for short cars rest on these lines of the log.
   evening = inspector.scene().evening(today, log)
@@ -379,7 +397,7 @@ pub fn audit(today: Day) -> Audited {
 
   text = report.text(yard, summary)
   expect text.lines().map(cells) == inspector.report_cells(evening)
-  Audited { report: text, short_count: inspector.short_count(), stints: inspector.stints }
+  Audited { report: text, short_count: inspector.short_count(), stints }
 }
 
 test "no command breaks a rule, and the books and the report match the inspector's" (seed: Int) {

@@ -2,16 +2,89 @@
 // other that was free.
 import ./audit { Stint, overlap }
 import ./forecasts
+import ./readings { Reading }
 import ./reasons { Evening }
-import ./site { Route }
+import ./site { Route, Site }
 
-// Checks the jobs that were handed out in this second.
-pub fn check_hand_out(now: Evening, stints: [Stint]) {
-  running = stints.filter(stint => stint.handed_out_at <= now.second < stint.ended_at)
-  for job in running.filter(stint => stint.handed_out_at == now.second) {
-    taken = running.filter(other => other.car != job.car).map(other => other.route)
-    check_choice(now, job, taken)
+// A second in which jobs were handed out, and what the scales showed of the routes that were lined up.
+pub data HandOut { now: Evening, readings: Map<Route, Reading> }
+
+pub fn check(yard: Site, hand_outs: [HandOut], stints: [Stint], stop_at: Int?) {
+  for old_job in stints.filter(stint => stint.is_moved) {
+    expect stints.count(stint => stint.is_moved and stint.car == old_job.car) == 1
+    expect hand_outs.any(hand_out => hand_out.now.second + 1 == old_job.stopped_at)
+
+    // Only Ctrl-C keeps the new job from following the old one, so then its route isn't known.
+    if stop_at is some(second) and second <= old_job.ended_at { continue }
+    new_job = sequel(old_job, stints) else panic("a moved car got no new job")
+    expect rate(yard, new_job.route) >= 2 * rate(yard, old_job.route)
   }
+
+  for hand_out in hand_outs { check_hand_out(hand_out, hand_outs, stints) }
+}
+
+fn rate(yard: Site, route: Route) -> Int { yard.bins[route.bin].gate.kg_per_second }
+
+fn sequel(old_job: Stint, stints: [Stint]) -> Stint? {
+  stints.first_where(stint => stint.car == old_job.car and stint.handed_out_at == old_job.ended_at)
+}
+
+fn check_hand_out(hand_out: HandOut, hand_outs: [HandOut], stints: [Stint]) {
+  now = hand_out.now
+  running = stints.filter(stint => stint.handed_out_at <= now.second < stint.ended_at)
+  moved = stints.filter(stint => stint.is_moved and stint.stopped_at <= now.second)
+  var taken = running.map(stint => stint.route)
+  for old_job in moved.filter(stint => now.second < stint.ended_at) {
+    taken.push(sequel(old_job, stints)?.route else return)
+  }
+
+  for job in running.filter(stint => stint.handed_out_at == now.second) {
+    if moved.any(old_job => sequel(old_job, stints) == job) { continue }
+    check_choice(now, job, taken.filter(route => route != job.route))
+  }
+
+  for job in running.sorted_by(stint => (rate(now.today.yard, stint.route), Int(stint.car))) {
+    if job.stopped_at <= now.second or moved.any(old_job => old_job.car == job.car) { continue }
+    began = hand_outs.first_where(earlier => earlier.now.second == job.handed_out_at) else panic("it was handed out")
+    seen = if job.handed_out_at < now.second { hand_out.readings[job.route] } else { none }
+    (then, gains) = moves_that_gain(now, began.now, job, seen, taken)
+    expect (job.is_moved and job.stopped_at == now.second + 1) == not gains.is_empty()
+    if gains.is_empty() { continue }
+    route = sequel(job, stints)?.route else return
+    expect gains.has(route)
+    expect forecasts.rank(then, route, job.car)
+      == gains.map(other => forecasts.rank(then, other, job.car)).min()
+    taken.push(route)
+  }
+}
+
+// How things would stand once the job had stopped, and each route that its car may be moved to.
+fn moves_that_gain(
+  now: Evening,
+  began: Evening,
+  job: Stint,
+  seen: Reading?,
+  taken: [Route],
+) -> (Evening, List<Route>) {
+  yard = now.today.yard
+  car = yard.cars[job.car]
+  then = forecasts.once_stopped(now, job.route, job.car, seen)
+  if then.cars_kg[Int(job.car)] + car.tolerance_kg >= car.target_kg { return (then, []) }
+  staying = if seen is some(reading) and job.opened_at is some(second) and second <= now.second {
+    forecasts.of_pour(now, job.route, job.car, reading)
+  } else {
+    forecasts.of_new_job(began, job.route, job.car)
+  }
+
+  gains = forecasts.open_routes(then, job.car).filter(route => {
+    moving = forecasts.of_new_job(then, route, job.car)
+    are_both_full = min(moving.kg, staying.kg) + car.tolerance_kg >= car.target_kg
+    is_free(route, taken)
+      and rate(yard, route) >= 2 * rate(yard, job.route)
+      and (moving.kg > staying.kg or are_both_full and moving.second < staying.second)
+  })
+
+  (then, gains)
 }
 
 // If the deadline cuts a job short, or would cut short every one that the car has room for, then no
