@@ -438,7 +438,7 @@ test "no crew is sent on a job whose gate can't open in time" (seed: Int) {
       gate = today.yard.bins[stint.route.bin].gate
       residue_kg = stint.route.conveyors.sum(id => Int(today.yard.conveyors[id].residue_kg))
       has_room = gate.kg_per_second * (1 + gate.close_seconds) + residue_kg <= stint.room_kg
-      if has_room { expect stint.drawn_kg > 0 }
+      if has_room and not stint.is_moved { expect stint.drawn_kg > 0 }
     }
   }
 }

@@ -82,7 +82,7 @@ pub fn Errand.best_route(self, unavailable: Set<Piece>) -> Choice? {
 
   var queue = Heap<Prospect>()
   for id: BinId, bin in site.bins {
-    if bin.crop != @outset.crop or unavailable.has(:bin(id)) { continue }
+    if not @outset.can_draw_on(bin) or unavailable.has(:bin(id)) { continue }
     @enqueue(edit queue, Stretch.new(site, id), least_spot_seconds)
   }
 

@@ -6,7 +6,8 @@ import ./readings { Reading }
 import ./reasons { Evening }
 import ./site { Route, Site }
 
-// A second in which jobs were handed out, and what the scales showed of the routes that were lined up.
+// A second in which jobs were handed out, and what the scales showed of the routes that were lined
+// up.
 pub data HandOut { now: Evening, readings: Map<Route, Reading> }
 
 pub fn check(yard: Site, hand_outs: [HandOut], stints: [Stint], stop_at: Int?) {
@@ -45,7 +46,8 @@ fn check_hand_out(hand_out: HandOut, hand_outs: [HandOut], stints: [Stint]) {
 
   for job in running.sorted_by(stint => (rate(now.today.yard, stint.route), Int(stint.car))) {
     if job.stopped_at <= now.second or moved.any(old_job => old_job.car == job.car) { continue }
-    began = hand_outs.first_where(earlier => earlier.now.second == job.handed_out_at) else panic("it was handed out")
+    began = hand_outs.first_where(earlier => earlier.now.second == job.handed_out_at)
+      else panic("it was handed out")
     seen = if job.handed_out_at < now.second { hand_out.readings[job.route] } else { none }
     (then, gains) = moves_that_gain(now, began.now, job, seen, taken)
     expect (job.is_moved and job.stopped_at == now.second + 1) == not gains.is_empty()

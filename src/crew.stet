@@ -141,7 +141,7 @@ fn Crew.new(site: Site, job: Job, deadline: Int) -> Crew {
     car: site.cars[job.car],
     gate,
     deadline,
-    last_call: cutoff.last_call(deadline, gate, site.transit_seconds(job.route)),
+    last_call: cutoff.last_call(deadline, gate, site.transit_seconds(job.route.conveyors)),
     afterflow: Dispatch.afterflow_on(job.route),
     confirmed_from: job.route.conveyors.size,
   }
@@ -153,6 +153,7 @@ fn Crew.work(take self) {
   @note("{@car.name} by {@site.route_name(@job.route)}")
   outcome = @load() catch Setback(setback) { setback.outcome }
   @note(@describe(outcome))
+  Dispatch.wind_down(@job.route.spout)
   @shut_down()
   Dispatch.finish(@job, outcome, @read(), @afterflow)
 }
@@ -164,6 +165,7 @@ fn Crew.load(edit self) -> Outcome {
   Plant.line_up(route)
   Plant.aim(route.spout, :flush_bin)
   Plant.spot_car(route.spout, @job.car)
+  if Dispatch.is_moving(@job.car) { return :moving }
   @start_conveyors()
   @flush_conveyors()
   _ = @watch_until(reading => interlock.is_swept(@car.crop, reading))
@@ -178,6 +180,7 @@ fn Crew.describe(self, outcome: Outcome) -> Text {
     :no_room => "{@car.name} is too near its limit for more from {@bin_name()}"
     :out_of_time => "out of time"
     :called_off => "told to stop"
+    :moving => "{@car.name} is moving to a faster route"
     :broken(conveyor) => "{@site.conveyors[conveyor].name} has failed"
   }
 }
@@ -186,11 +189,14 @@ fn Crew.bin_name(self) -> Str { @site.bins[@job.route.bin].name }
 fn Crew.note(self, text: Str) { Journal.note(@job.route.spout, text) }
 fn Crew.read(self) -> Reading { Plant.read(@job.route) }
 
-// Waits a second, and takes a new reading. It fails if the day is over or a conveyor has stopped.
-fn Crew.watch(self) -> Reading {
+// Tells the dispatcher how things stand, waits a second, and takes a new reading. It fails if the
+// day is over, the car is to be moved or a conveyor has stopped.
+fn Crew.watch(self, take latest: Reading) -> Reading {
   if Metronome.count() >= @deadline { fail Setback { outcome: :out_of_time } }
+  Dispatch.report(@job.route.spout, latest)
   metronome.wait_a_second()
   if Dispatch.is_called_off() { fail Setback { outcome: :called_off } }
+  if Dispatch.is_moving(@job.car) { fail Setback { outcome: :moving } }
   reading = @read()
   for at in @confirmed_from..reading.belts.size {
     if not reading.belts[at].is_running {
@@ -203,7 +209,7 @@ fn Crew.watch(self) -> Reading {
 
 fn Crew.watch_until(self, is_done: fn(Reading) -> Bool) -> Reading {
   var reading = @read()
-  while not is_done(reading) { reading = @watch() }
+  while not is_done(reading) { reading = @watch(reading) }
   reading
 }
 
@@ -288,10 +294,12 @@ fn Crew.watch_pour(self, at_open: Reading) -> PourEnd {
       or has_fresh_room(@job.route, @car, @gate) and is_seen_running()
   }
 
-  var drawn_kg = at_open.drawn_kg
+  // That reading was taken just before the gate was opened.
+  var reading = Reading { ..at_open, gate: :open }
   loop {
-    reading = @watch()
-    flow_kg = reading.drawn_kg - replace(edit drawn_kg, reading.drawn_kg)
+    drawn_kg = reading.drawn_kg
+    reading = @watch(reading)
+    flow_kg = reading.drawn_kg - drawn_kg
     if flow_kg == 0
         or reading.second > @last_call
         or not cutoff.has_room(@car, @gate, reading)

@@ -4,7 +4,9 @@ import ./cutoff { Afterflow }
 import ./last_resort { Finest }
 import ./lead_time { Outset }
 import ./ledger { Ledger }
+import ./moves { Moves }
 import ./planner { Job, Piece, Want }
+import ./progress { Progress }
 import ./readings { Reading }
 import ./site { BinId, CarId, ConveyorId, CropId, Route, Site, Soil, SpoutId }
 
@@ -15,12 +17,15 @@ pub shared port Dispatch = Dispatcher {
   is_idle,
   job_for,
   afterflow_on,
+  report,
+  is_moving,
+  wind_down,
   finish,
   snapshot,
 }
 
 // Why a job ended.
-pub type Outcome = full | bin_dry | no_room | out_of_time | called_off | broken(ConveyorId)
+pub type Outcome = full | bin_dry | no_room | out_of_time | called_off | moving | broken(ConveyorId)
 
 // Why a car isn't full.
 pub type Shortfall = no_bin | bins_dry | no_room | no_route | out_of_time | called_off
@@ -29,6 +34,9 @@ pub type Dispatcher {
   site: Site,
   pub readonly ledger: Ledger,
   jobs: List<Job> = [],
+  moves: Moves = Moves.new(),
+  // By spout. There's none for a job that's winding down, or that a car was moved to.
+  progress: List<Progress?>,
   afterflows: Map<Route, Afterflow> = Map(),
   cars_at: List<CarId?>,  // by spout
   soils: List<Soil>,      // by conveyor
@@ -67,6 +75,7 @@ pub fn Dispatcher.new(site: Site) -> Dispatcher {
   Dispatcher {
     site,
     ledger: Ledger.new(site),
+    progress: site.spouts.map(_ => none),
     cars_at: site.spouts.map(_ => none),
     soils: site.conveyors.map(conveyor => conveyor.soil),
   }
@@ -87,10 +96,59 @@ pub fn Dispatcher.afterflow_on(self, route: Route) -> Afterflow {
   @afterflows.get(route) else Afterflow.new(@site.bins[route.bin].gate)
 }
 
-// Starts as many jobs as fit beside those that are running, and have time to land some grain.
+pub fn Dispatcher.report(edit self, spout: SpoutId, take latest: Reading) {
+  if edit @progress[Int(spout)] is some(progress) { progress.update(latest) }
+}
+
+// Whether this car's job has to stop, for a faster one.
+pub fn Dispatcher.is_moving(self, car: CarId) -> Bool { @moves.is_moving(car) }
+
+// The job at this spout is over but for running its belts empty, so there's no need to stop it.
+pub fn Dispatcher.wind_down(edit self, spout: SpoutId) { @progress[Int(spout)] = none }
+
+// Starts as many jobs as fit beside those that are running, and have time to land some grain. Any
+// spout that's left may take a car off a slow route.
 pub fn Dispatcher.hand_out_jobs(edit self, seconds_left: Int) {
   if @was_called_off or not replace(edit @has_news, false) { return }
-  for job in @plan(seconds_left) { @assign(job) }
+  for job in @moves.take_ready(@jobs) { @assign(job) }
+  for job in @plan(seconds_left) {
+    outlook = @errand(job.car, seconds_left).score(job.route).outlook
+    @progress[Int(job.route.spout)] = Progress.new(job, outlook)
+    @assign(job)
+  }
+
+  @move_cars(seconds_left)
+}
+
+fn Dispatcher.idle_spout_count(self) -> Int { @site.spouts.size - @jobs.size - @moves.waiting.size }
+
+// The car on the slowest gate goes first, and then the earlier in the train.
+fn Dispatcher.move_cars(edit self, seconds_left: Int) {
+  var unavailable = @unavailable_beside([])
+  for job in @jobs.sorted_by(job => (@site.bins[job.route.bin].gate.kg_per_second, Int(job.car))) {
+    if @idle_spout_count() == 0 { return }
+    if @moves.has_moved(job.car) { continue }
+    route = @faster_route(job, unavailable, seconds_left) else continue
+    unavailable.extend(Job { car: job.car, route }.pieces())
+    @moves.add(@site, job, route)
+  }
+}
+
+// The best free route whose gate is twice as fast, if the car would gain by being moved to it.
+fn Dispatcher.faster_route(self, job: Job, unavailable: Set<Piece>, seconds_left: Int) -> Route? {
+  progress = try @progress[Int(job.route.spout)]
+  car = @site.cars[job.car]
+  stop = progress.if_stopped(@site, @ledger.loaded_kg(job.car))
+  if car.is_full(stop.car_kg) { return none }
+
+  var outset = @outset(job.car, seconds_left - stop.seconds)
+  outset.least_kg_per_second = 2 * @site.bins[job.route.bin].gate.kg_per_second
+  best = try Errand { outset, car, car_kg: stop.car_kg }.best_route(unavailable)
+  if best.score.outlook.gains_on(progress.if_left(@site, seconds_left), car) {
+    best.route
+  } else {
+    none
+  }
 }
 
 // The planner's choices take no account of the deadline, beyond having time to land some grain. So
@@ -152,7 +210,7 @@ fn Dispatcher.rerouted(self, job: Job, unavailable: Set<Piece>, seconds_left: In
 
 // A job that the planner passed over, for a part-loaded car if one has room.
 fn Dispatcher.last_resort_job(self, planned: [Job], seconds_left: Int) -> Job? {
-  if @jobs.size + planned.size == @site.spouts.size { return none }
+  if planned.size == @idle_spout_count() { return none }
   unavailable = @unavailable_beside(planned)
   var cars = List<CarId>()
   for id: CarId, car in @site.cars {
@@ -177,7 +235,7 @@ fn Dispatcher.last_resort_job(self, planned: [Job], seconds_left: Int) -> Job? {
 
 fn Dispatcher.unavailable_beside(self, planned: [Job]) -> Set<Piece> {
   var pieces = copy @retired
-  for job in @jobs + planned { pieces.extend(job.pieces()) }
+  for job in @jobs + @moves.waiting + planned { pieces.extend(job.pieces()) }
   pieces
 }
 
@@ -261,7 +319,7 @@ pub fn Dispatcher.finish(
   @afterflows[job.route] = afterflow
   for at, conveyor in job.route.conveyors { @soils[Int(conveyor)] = last.belts[at].soil }
   match outcome {
-    :full | :out_of_time | :called_off => {}
+    :full | :out_of_time | :called_off | :moving => {}
     :bin_dry => @retired.add(:bin(job.route.bin))
     :no_room => {
       room_kg = cutoff.room_kg(@site.cars[job.car], last)

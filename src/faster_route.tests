@@ -195,3 +195,77 @@ test "the slow route finishes a moved car whose new bin runs dry" {
 
     """
 }
+
+// The log's lines about moves, and about the jobs that begin after the first second.
+fn Output.changes(self) -> List<Text> {
+  lines = @log.lines().filter(line => line.contains(" moving ") or line.contains(" by "))
+  lines.filter(line => not line.starts_with("00:00:01")).map(line => "{line}")
+}
+
+// A third chute, with a gate of this rate, for a third car.
+fn three_chutes(kg_per_second: Int) -> Text {
+  bin = `{"name": "C", "crop": "wheat", "kg": 9000, "gate_close_seconds": 0, "feeds": ["north"], `
+  two_chutes
+    .replace(
+      `"feeds": ["west"]}`,
+      `"feeds": ["west"]}, ` + bin + "\"gate_kg_per_second\": {kg_per_second}}",
+    )
+    .replace(`"spouts": [`, `"spouts": [{"name": "north", "spot_seconds": 11}, `)
+    .replace(
+      `"cars": [`,
+      `"cars": [{"name": "c0", "crop": "wheat", "target_kg": 600, "limit_kg": 700},`,
+    )
+}
+
+test "the car on the slowest gate is moved first, and then the earlier in the train" {
+  fast = three_chutes(2).replace(`second": 3`, `second": 20`)
+  expect load(fast).log.contains("00:00:01 north: c1 by C > north\n00:00:01 east: c0")
+  expect load(fast).changes()[0].ends_with("west: c2 is moving to a faster route")
+  tied = load(three_chutes(1))
+  expect tied.log.contains("00:00:01 west: c1 by B > west")
+  expect tied.changes()[0] == "00:03:32 west: c1 is moving to a faster route"
+}
+
+test "a car isn't moved a second time, even to a gate that's faster again" {
+  // c0 is soon full on C, and c1 is full on A a little later.
+  text = three_chutes(2)
+    .replace(`second": 3`, `second": 20`)
+    .replace(`"c0", "crop": "wheat", "target_kg": 600`, `"c0", "crop": "oats", "target_kg": 101`)
+    .replace(`"east", "spot_seconds": 10`, `"east", "spot_seconds": 60`)
+    .replace(
+      `"bins": [`,
+      `"bins": [{"name": "O", "crop": "oats", "kg": 999, "gate_kg_per_second": 3, "feeds": ["north"]},`,
+    )
+  output = load(text)
+  expect output.changes().map(line => line[9..])
+    == ["west: c2 is moving to a faster route", "north: c2 by C > north"]
+  expect output.log.ends_with("north: c2 is full\n")
+}
+
+test "a car isn't moved to a gate whose smallest pour it has no room for" {
+  // c2 would hold 201 kg when A is free, and c1 takes its grain from another bin at that spout.
+  (close_seconds, move_count) = each((165, 1), (166, 0))
+  oats = `{"name": "O", "crop": "oats", "kg": 999, "gate_kg_per_second": 3, "gate_close_seconds": 0, "feeds": ["east"]},`
+  text = two_chutes
+    .replace(`0, "feeds": ["east"]`, "{close_seconds}" + `, "feeds": ["east"]`)
+    .replace(`"bins": [`, `"bins": [` + oats)
+    .replace(`"c1", "crop": "wheat"`, `"c1", "crop": "oats"`)
+  expect load(text).log.count("c2 is moving") == move_count
+}
+
+test "a moved car is finished on the slow route if its new conveyor fails" {
+  output =
+    load(two_legs.replace(`"name": "new-leg",`, `"name": "new-leg", "breaks_at_second": 1700,`))
+  expect output.changes().map(line => line[9..]) == [
+    "west: c2 is moving to a faster route",
+    "east: c2 by A > new-leg > east",
+    "west: c2 by B > old-leg > west",
+  ]
+  expect output.report.contains("2 of 2 cars full")
+}
+
+test "a car that would be full isn't moved to a route that keeps too much to fill it" {
+  tight = two_legs.replace("101000", "100000").replace(`"residue_kg": 50`, `"residue_kg": 900`)
+  expect not load(tight).log.contains("c2 is moving")
+  expect load(tight, deadline: 3000).log.contains("c2 is moving")
+}

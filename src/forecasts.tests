@@ -52,10 +52,16 @@ pub fn of_pour(now: Evening, route: Route, car: CarId, seen: Reading) -> Forecas
     if lands_from + 1 + yard.bins[route.bin].gate.close_seconds > deadline { lands_from = deadline }
   }
 
-  forecast(yard, route, Stream { car: yard.cars[car], car_kg: seen.car_kg, owed_kg, lands_from }, deadline)
+  forecast(
+    yard,
+    route,
+    Stream { car: yard.cars[car], car_kg: seen.car_kg, owed_kg, lands_from },
+    deadline,
+  )
 }
 
-// How things would stand for the car, if its job stopped in the next second and ran its belts empty.
+// How things would stand for the car, if its job stopped in the next second and ran its belts
+// empty.
 pub fn once_stopped(take now: Evening, route: Route, car: CarId, seen: Reading?) -> Evening {
   now.second += 1
   reading = seen else return now
@@ -82,10 +88,15 @@ fn run_on_kg(yard: Site, route: Route, seen: Reading) -> Int {
 fn seconds_to_empty(yard: Site, route: Route, seen: Reading) -> Int {
   bin = yard.bins[route.bin]
   var rides: List<Int> = [0]
-  if seen.gate is not :shut { rides.push(bin.gate.close_seconds + transit_seconds(yard, route.conveyors)) }
+  if seen.gate is not :shut {
+    rides.push(bin.gate.close_seconds + transit_seconds(yard, route.conveyors))
+  }
+
   for at, belt in seen.belts {
     if belt.is_carrying { rides.push(transit_seconds(yard, route.conveyors[at..])) }
-    if belt.held_kg > 0 and belt.soil != :only(bin.crop) { rides.push(transit_seconds(yard, route.conveyors[at + 1..])) }
+    if belt.held_kg > 0 and belt.soil != :only(bin.crop) {
+      rides.push(transit_seconds(yard, route.conveyors[at + 1..]))
+    }
   }
 
   rides.max() else 0

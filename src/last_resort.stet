@@ -28,7 +28,7 @@ fn search(outset: Outset, unavailable: Set<Piece>, is_timed: Bool) -> Finest? {
   site = outset.site
   var queue = Heap<Stretch>()
   for id: BinId, bin in site.bins {
-    if bin.crop != outset.crop or unavailable.has(:bin(id)) { continue }
+    if not outset.can_draw_on(bin) or unavailable.has(:bin(id)) { continue }
     queue.push(Stretch.new(site, id), needs_less_room)
   }
 

@@ -1,6 +1,6 @@
 // Whether a job has time to land any grain, if its motors and its gate take as long as they're
 // rated to. Grain that a breakdown stranded may take longer to clear than this allows for.
-import ./site { ConveyorId, CropId, GateRating, Route, Site, Soil, SpoutId }
+import ./site { Bin, ConveyorId, CropId, GateRating, Route, Site, Soil, SpoutId }
 
 // How things stand for a car that's about to be given a job.
 pub data Outset {
@@ -10,6 +10,11 @@ pub data Outset {
   crop: CropId,
   spout: SpoutId?,  // Where the car is standing now.
   seconds_left: Int,
+  least_kg_per_second: Int = 1,  // A gate that's rated slower than this is of no use.
+}
+
+pub fn Outset.can_draw_on(self, bin: Bin) -> Bool {
+  bin.crop == @crop and bin.gate.kg_per_second >= @least_kg_per_second
 }
 
 // The time that a route takes, as far as some conveyor.

@@ -31,3 +31,12 @@ pub fn Outlook.new(car: Car, car_kg: Int, flow: Flow) -> Outlook {
 
 // Whether it's the deadline that stops the car from getting more.
 pub fn Outlook.is_cut_short(self) -> Bool { @spare_seconds == 0 }
+
+// Whether the car would hold more, or would be full either way, but sooner.
+pub fn Outlook.gains_on(self, other: Outlook, car: Car) -> Bool {
+  if car.is_full(@kg) and car.is_full(other.kg) {
+    @spare_seconds > other.spare_seconds
+  } else {
+    @kg > other.kg
+  }
+}

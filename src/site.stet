@@ -74,7 +74,7 @@ pub fn Site.route_name(self, route: Route) -> Text {
   name + " > {@spouts[route.spout].name}"
 }
 
-// How long grain takes to get from the route's gate to its spout.
-pub fn Site.transit_seconds(self, route: Route) -> Int {
-  route.conveyors.sum(conveyor => Int(@conveyors[conveyor].transit_seconds))
+// How long grain takes to ride over these conveyors.
+pub fn Site.transit_seconds(self, conveyors: [ConveyorId]) -> Int {
+  conveyors.sum(conveyor => Int(@conveyors[conveyor].transit_seconds))
 }
