@@ -5,7 +5,7 @@ import ./choices { HandOut }
 import ./day
 import ./plant/hidden { Hidden }
 import ./plant/simulator { Plant, Simulator }
-import ./random_days { Day, quiet_day, random_day, rushed_day, uneven_day }
+import ./random_days { Day, exact_day, quiet_day, random_day, rushed_day, uneven_day }
 import ./readings { Aim, Reading }
 import ./reasons { Evening }
 import ./rehearsal
@@ -24,6 +24,8 @@ pub data Stint {
   is_moved: Bool = false,
   drawn_kg: Int = 0,
   loaded_kg: Int = 0,
+  // Each second in which grain landed, and the car's weight then.
+  weighings: List<(Int, Int)> = [],
 }
 
 fn Stint.with_ending(self, yard: Site, log: [Logged]) -> Stint {
@@ -235,6 +237,7 @@ fn Inspector.follow_grain(edit self, route: Route, before: Reading) {
 
   car = now.car else panic("grain left the spout and went nowhere")
   stint.loaded_kg += kg
+  stint.weighings.push((@second, now.car_kg))
   @cars_kg[Int(car)] += kg
   @sources[Int(car)].get_or_insert(route.bin, 0) += kg
   expect crops == Set.of([@yard.cars[car].crop])
@@ -441,4 +444,38 @@ test "no crew is sent on a job whose gate can't open in time" (seed: Int) {
       if has_room and not stint.is_moved { expect stint.drawn_kg > 0 }
     }
   }
+}
+
+// This goes by what happens, and not by any forecast.
+test "on a plant that keeps to its ratings, no move leaves a car lighter or later" (seed: Int) {
+  set_time_limit(120s)
+  var rng = random.new(seed)
+  for _ in 0..20 {
+    today = exact_day(edit rng, seed)
+    stints = audit(today).stints.filter(stint => stint.car == CarId(1))
+    [old_job, new_job] = stints else continue
+
+    // The same car, with the slow line and nothing else.
+    var alone = copy today
+    alone.yard.bins[0].feeds = []
+    alone.yard.cars.remove(0)
+    [stayed] = audit(alone).stints else panic("one job loads the car")
+
+    // A gate closes at the second that lands nearest the target, which may leave a kilogram to top
+    // up.
+    car = today.yard.cars[1]
+    nearly_kg = car.target_kg - 1
+    full_kg = car.target_kg - car.tolerance_kg
+    expect old_job.is_moved
+    if stayed.second_of(full_kg) is some(full_at) {
+      expect new_job.second_of(min(full_kg, nearly_kg)) is some(second) and second < full_at
+    } else {
+      expect new_job.second_of(min(stayed.loaded_kg + 1, nearly_kg)) is not none
+    }
+  }
+}
+
+// When the car first held this much.
+fn Stint.second_of(self, kg: Int) -> Int? {
+  @weighings.first_where(((_, car_kg)) => car_kg >= kg)?.0
 }

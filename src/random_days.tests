@@ -70,6 +70,49 @@ pub fn uneven_day(edit rng: random.Rng, seed: Int) -> Day {
   today
 }
 
+// Two wheat cars, and a fast line and a slow one that do just what they're rated to. The simulator
+// can't vary such small figures. The first car is the smaller, so it gets the fast line.
+pub fn exact_day(edit rng: random.Rng, seed: Int) -> Day {
+  yard = Site {
+    crops: ["wheat"],
+    bins: List.filled_by(2, at => Bin {
+      name: "bin-{at}",
+      crop: CropId(0),
+      gate: GateRating {
+        kg_per_second: if at == 0 { rng.between(2, 3) } else { 1 },
+        close_seconds: rng.between(0, 1),
+      },
+      feeds: [:conveyor(ConveyorId(at))],
+    }),
+    conveyors: List.filled_by(2, at => Conveyor {
+      name: "belt-{at}",
+      transit_seconds: rng.between(1, 20),
+      start_seconds: 1,
+      flush_seconds: 1,
+      residue_kg: 0,
+      soil: :clean,
+      feeds: [:spout(SpoutId(at))],
+    }),
+    spouts: List.filled_by(2, at => Spout { name: "spout-{at}", spot_seconds: rng.between(0, 20) }),
+    cars: List.filled_by(2, at => Car {
+      name: "car-{at}",
+      crop: CropId(0),
+      target_kg: if at == 0 { 78 } else { rng.between(79, 200) },
+      limit_kg: 300,
+      tolerance_kg: if at == 0 { 0 } else { rng.between(0, 5) },
+    }),
+  }
+
+  Day {
+    yard,
+    bins_kg: [999, 999],
+    breaks_at_seconds: [none, none],
+    seed,
+    deadline: rng.between(45, 200),
+    stop_at: none,
+  }
+}
+
 // A small, crowded elevator, with loops, dead ends and tight limits.
 fn random_site(edit rng: random.Rng) -> Site {
   conveyor_count = rng.between(0, 7)
