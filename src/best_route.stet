@@ -68,6 +68,8 @@ data Prospect { stretch: Stretch, hope: Score }
 
 // The best of the routes that have time, and that the car has room for.
 pub fn Errand.best_route(self, unavailable: Set<Piece>) -> Choice? {
+  claim if result is some(choice) { @outset.admits(choice.route.bin) }
+
   // If any route will do then the finest will, so that's the one to beat.
   finest = try last_resort.finest_route_in_time(@outset, unavailable)
   var best = Choice { route: finest.route, score: @score(finest.route) }
@@ -82,12 +84,17 @@ pub fn Errand.best_route(self, unavailable: Set<Piece>) -> Choice? {
 
   var queue = Heap<Prospect>()
   for id: BinId, bin in site.bins {
+    invariant every queued in queue.items() { @outset.admits(queued.stretch.bin) }
+
     if not @outset.can_draw_on(bin) or unavailable.has(:bin(id)) { continue }
     @enqueue(edit queue, Stretch.new(site, id), least_spot_seconds)
   }
 
   var passed = Map<(GateRating, ConveyorId), List<Stretch>>()
   while queue.pop(is_more_hopeful) is some(Prospect { stretch, hope }) and hope.beats(best.score) {
+    invariant every queued in queue.items() { @outset.admits(queued.stretch.bin) }
+    invariant @outset.admits(best.route.bin)
+
     if stretch.conveyors.last() is some(end) {
       edit earlier = passed.get_or_insert((site.bins[stretch.bin].gate, end), [])
       if earlier.any(other => is_as_good(other, stretch)) { continue }
@@ -95,6 +102,9 @@ pub fn Errand.best_route(self, unavailable: Set<Piece>) -> Choice? {
     }
 
     for inlet in stretch.feeds(site) {
+      invariant every queued in queue.items() { @outset.admits(queued.stretch.bin) }
+      invariant @outset.admits(best.route.bin)
+
       match inlet {
         :spout(id) => {
           if unavailable.has(:spout(id)) { continue }

@@ -70,6 +70,11 @@ fn do_job(site: Site, job: Job, deadline: Int) {
         and interlock.holds_only(car.crop, reading)
   }
 
+  // A job is only stopped for a move that the dispatcher has made for its car.
+  claim before Dispatch.finish(_, outcome, _, _) {
+    outcome is not :moving or last Dispatch.is_moving(moved) returned true and moved == job.car
+  }
+
   // A crew only commands its own job's equipment.
   claim before Plant.line_up(route) { route == job.route }
   claim before Plant.spot_car(spout, id) { spout == job.route.spout and id == job.car }

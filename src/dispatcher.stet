@@ -52,6 +52,12 @@ pub type Dispatcher {
   claim every i in 0..@jobs.size {
     every j in 0..@jobs.size { i == j or share_nothing(@jobs[i], @jobs[j]) }
   }
+  // A car that has been moved stays on record.
+  claim every method {
+    every car: CarId {
+      if (old @moves).has_moved(car) { @moves.has_moved(car) }
+    }
+  }
 
 spec fn share_nothing(a: Job, b: Job) -> Bool {
   a.car != b.car
@@ -126,6 +132,10 @@ fn Dispatcher.idle_spout_count(self) -> Int { @site.spouts.size - @jobs.size - @
 fn Dispatcher.move_cars(edit self, seconds_left: Int) {
   var unavailable = @unavailable_beside([])
   for job in @jobs.sorted_by(job => (@site.bins[job.route.bin].gate.kg_per_second, Int(job.car))) {
+    invariant every car: CarId {
+      if (old @moves).has_moved(car) { @moves.has_moved(car) }
+    }
+
     if @idle_spout_count() == 0 { return }
     if @moves.has_moved(job.car) { continue }
     route = @faster_route(job, unavailable, seconds_left) else continue
@@ -136,6 +146,10 @@ fn Dispatcher.move_cars(edit self, seconds_left: Int) {
 
 // The best free route whose gate is twice as fast, if the car would gain by being moved to it.
 fn Dispatcher.faster_route(self, job: Job, unavailable: Set<Piece>, seconds_left: Int) -> Route? {
+  claim if result is some(route) {
+    @site.bins[route.bin].gate.kg_per_second >= 2 * @site.bins[job.route.bin].gate.kg_per_second
+  }
+
   progress = try @progress[Int(job.route.spout)]
   car = @site.cars[job.car]
   stop = progress.if_stopped(@site, @ledger.loaded_kg(job.car))

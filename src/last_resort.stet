@@ -25,15 +25,21 @@ pub fn finest_route_in_time(outset: Outset, unavailable: Set<Piece>) -> Finest? 
 }
 
 fn search(outset: Outset, unavailable: Set<Piece>, is_timed: Bool) -> Finest? {
+  claim if result is some(finest) { outset.admits(finest.route.bin) }
+
   site = outset.site
   var queue = Heap<Stretch>()
   for id: BinId, bin in site.bins {
+    invariant every queued in queue.items() { outset.admits(queued.bin) }
+
     if not outset.can_draw_on(bin) or unavailable.has(:bin(id)) { continue }
     queue.push(Stretch.new(site, id), needs_less_room)
   }
 
   var leads = Map<ConveyorId, List<LeadTime>>()
   while queue.pop(needs_less_room) is some(stretch) {
+    invariant every queued in queue.items() { outset.admits(queued.bin) }
+
     if is_timed and stretch.lead.seconds() > outset.seconds_left { continue }
 
     // Whatever came this way before needed no more room, so this is only of use if it's quicker.
@@ -45,6 +51,8 @@ fn search(outset: Outset, unavailable: Set<Piece>, is_timed: Bool) -> Finest? {
     }
 
     for inlet in stretch.feeds(site) {
+      invariant every queued in queue.items() { outset.admits(queued.bin) }
+
       match inlet {
         :spout(id) => {
           if unavailable.has(:spout(id)) { continue }

@@ -1,6 +1,6 @@
 // Whether a job has time to land any grain, if its motors and its gate take as long as they're
 // rated to. Grain that a breakdown stranded may take longer to clear than this allows for.
-import ./site { Bin, ConveyorId, CropId, GateRating, Route, Site, Soil, SpoutId }
+import ./site { Bin, BinId, ConveyorId, CropId, GateRating, Route, Site, Soil, SpoutId }
 
 // How things stand for a car that's about to be given a job.
 pub data Outset {
@@ -15,6 +15,11 @@ pub data Outset {
 
 pub fn Outset.can_draw_on(self, bin: Bin) -> Bool {
   bin.crop == @crop and bin.gate.kg_per_second >= @least_kg_per_second
+}
+
+// The bin is one of the site's, and can be drawn on.
+pub spec fn Outset.admits(self, id: BinId) -> Bool {
+  Int(id) < @site.bins.size and @can_draw_on(@site.bins[id])
 }
 
 // The time that a route takes, as far as some conveyor.
