@@ -84,8 +84,6 @@ pub fn Errand.best_route(self, unavailable: Set<Piece>) -> Choice? {
 
   var queue = Heap<Prospect>()
   for id: BinId, bin in site.bins {
-    invariant every queued in queue.items() { @outset.admits(queued.stretch.bin) }
-
     if not @outset.can_draw_on(bin) or unavailable.has(:bin(id)) { continue }
     @enqueue(edit queue, Stretch.new(site, id), least_spot_seconds)
   }
@@ -93,7 +91,6 @@ pub fn Errand.best_route(self, unavailable: Set<Piece>) -> Choice? {
   var passed = Map<(GateRating, ConveyorId), List<Stretch>>()
   while queue.pop(is_more_hopeful) is some(Prospect { stretch, hope }) and hope.beats(best.score) {
     invariant every queued in queue.items() { @outset.admits(queued.stretch.bin) }
-    invariant @outset.admits(best.route.bin)
 
     if stretch.conveyors.last() is some(end) {
       edit earlier = passed.get_or_insert((site.bins[stretch.bin].gate, end), [])

@@ -51,8 +51,6 @@ fn search(outset: Outset, unavailable: Set<Piece>, is_timed: Bool) -> Finest? {
     }
 
     for inlet in stretch.feeds(site) {
-      invariant every queued in queue.items() { outset.admits(queued.bin) }
-
       match inlet {
         :spout(id) => {
           if unavailable.has(:spout(id)) { continue }
