@@ -432,6 +432,12 @@ test "where gates differ widely, no car is left on a worse route than it could h
   for _ in 0..20 { _ = audit(uneven_day(edit rng, seed)) }
 }
 
+// On one of these days, a later car takes the only route that could have filled an earlier one.
+test "a car isn't left to try a route with no room once the deadline decides what it gets" {
+  var rng = random.new(-16_153)
+  for _ in 0..20 { _ = audit(uneven_day(edit rng, -16_153)) }
+}
+
 test "no crew is sent on a job whose gate can't open in time" (seed: Int) {
   set_time_limit(120s)
   var rng = random.new(seed)

@@ -176,7 +176,7 @@ fn Dispatcher.plan(self, seconds_left: Int) -> List<Job> {
   // A car that goes first may need equipment that was planned for a later one.
   if jobs.any(job => @rerouted(job, unavailable, seconds_left) != job) {
     in_turn = @plan_rerouting_in_turn(wants, seconds_left)
-    if in_turn.size >= jobs.size { return in_turn }
+    if in_turn.size >= jobs.size { jobs = in_turn }
   }
 
   @reroute_around_each_other(edit jobs, seconds_left)
