@@ -438,6 +438,12 @@ test "a car isn't left to try a route with no room once the deadline decides wha
   for _ in 0..20 { _ = audit(uneven_day(edit rng, -16_153)) }
 }
 
+// On one of these days, a car's new job takes it away from the spout that a faster route ends at.
+test "a move back to the spout that a car has just left counts the time to bring it" {
+  var rng = random.new(257_698_037_860)
+  for _ in 0..20 { _ = audit(rushed_day(edit rng, 257_698_037_860)) }
+}
+
 test "no crew is sent on a job whose gate can't open in time" (seed: Int) {
   set_time_limit(120s)
   var rng = random.new(seed)

@@ -63,6 +63,9 @@ pub fn of_pour(now: Evening, route: Route, car: CarId, seen: Reading) -> Forecas
 // How things would stand for the car, if its job stopped in the next second and ran its belts
 // empty.
 pub fn once_stopped(take now: Evening, route: Route, car: CarId, seen: Reading?) -> Evening {
+  // Even a job that stops in its first second has sent for the car.
+  if now.cars_at.find(car) is some(from) { now.cars_at[from] = none }
+  now.cars_at[Int(route.spout)] = car
   now.second += 1
   reading = seen else return now
   yard = copy now.today.yard
