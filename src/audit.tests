@@ -409,12 +409,13 @@ test "no command breaks a rule, and the books and the report match the inspector
   for _ in 0..10 { _ = audit(random_day(edit rng, seed)) }
 }
 
-// One try may be needed to find out that the belts keep all that a car has room for.
+// One try may be needed to find out that the belts keep all that a car has room for. A car's one
+// move may also stop a job before its belts have let any by.
 test "grain isn't drawn twice from a bin for a car that gets none of it" (seed: Int) {
   set_time_limit(120s)
   var rng = random.new(seed)
   for _ in 0..20 {
-    stints = audit(quiet_day(edit rng, seed)).stints
+    stints = audit(quiet_day(edit rng, seed)).stints.filter(stint => not stint.is_moved)
     wasted = stints.filter(stint => stint.drawn_kg > 0 and stint.loaded_kg == 0)
     expect Set.of(wasted.map(stint => (stint.car, stint.route.bin))).size == wasted.size
   }
