@@ -34,10 +34,15 @@ def make_site(bin_count, width, car_count):
     }
 
 
-def check(site):
+def load(site, *options):
     with open("site.json", "w") as file:
         json.dump(site, file)
-    run = subprocess.run([os.environ["PROGRAM"], "site.json"], capture_output=True, text=True)
+    command = [os.environ["PROGRAM"], "site.json", *options]
+    return subprocess.run(command, capture_output=True, text=True)
+
+
+def check(site):
+    run = load(site)
     assert run.returncode == 0, run.stdout + run.stderr
 
     rows = [line.replace(",", "").split() for line in run.stdout.splitlines() if line]
@@ -52,5 +57,22 @@ def check(site):
     print(run.stdout.splitlines()[-1])
 
 
+# With gates that differ widely, many cars are moved, or else get their route by the deadline.
+def check_uneven(site):
+    rng = random.Random(2)
+    for grain_bin in site["bins"]:
+        grain_bin.update(kg=10_000_000, gate_kg_per_second=rng.randint(5, 280))
+
+    run = load(site, "--log")
+    assert run.returncode == 0, run.stdout + run.stderr
+    moved = [line.split()[2] for line in run.stdout.splitlines() if line.endswith("faster route")]
+    assert moved and len(set(moved)) == len(moved), moved
+
+    run = load(site, "--deadline", "20m")
+    assert run.returncode == 1 and run.stderr == "", run.stderr
+    print(run.stdout.splitlines()[-1])
+
+
 check(make_site(bin_count=20, width=3, car_count=150))
 check(make_site(bin_count=300, width=40, car_count=2000))
+check_uneven(make_site(bin_count=300, width=40, car_count=1000))
