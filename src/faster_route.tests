@@ -1,4 +1,5 @@
 // When a car is taken off a slow route.
+import sim
 import ./day
 import ./plant/simulator { Plant, Simulator }
 import ./report
@@ -268,4 +269,16 @@ test "a car that would be full isn't moved to a route that keeps too much to fil
   tight = two_legs.replace("101000", "100000").replace(`"residue_kg": 50`, `"residue_kg": 900`)
   expect not load(tight).log.contains("c2 is moving")
   expect load(tight, deadline: 3000).log.contains("c2 is moving")
+}
+
+// This day is short, so that many orders can be tried.
+test "the order in which the two crews run doesn't change a move" {
+  text = two_chutes
+    .replace(`"spot_seconds": 10`, `"spot_seconds": 0`)
+    .replace(`"c1", "crop": "wheat", "target_kg": 600`, `"c1", "crop": "wheat", "target_kg": 6`)
+    .replace("600", "15")
+  output = simulate(only: [], () => load(text))
+  expect output == load(text)
+  expect output.changes()
+    == ["00:00:04 west: c2 is moving to a faster route", "00:00:05 east: c2 by A > east"]
 }
