@@ -58,7 +58,12 @@ pub data Conveyor {
 }
 
 // A loading point, with a track scale under it.
-pub data Spout { name: Text, spot_seconds: Seconds }
+pub data Spout {
+  name: Text,
+  spot_seconds: Seconds,
+  // The string of coupled cars that it loads, front first. With none, it loads the loose cars.
+  track: List<CarId>? = none,
+}
 
 pub data Car { name: Text, crop: CropId, target_kg: PositiveKg, limit_kg: Kg, tolerance_kg: Kg }
 

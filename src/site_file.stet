@@ -2,7 +2,7 @@
 import json { Json }
 import ./plant/hidden { Hidden }
 import ./site {
-  Bin, Car, Conveyor, ConveyorId, CropId, GateRating, Inlet, Kg, PositiveKg, PositiveSeconds,
+  Bin, Car, CarId, Conveyor, ConveyorId, CropId, GateRating, Inlet, Kg, PositiveKg, PositiveSeconds,
   Seconds, Site, Spout, SpoutId,
 }
 
@@ -41,7 +41,7 @@ data ConveyorEntry {
   feeds: List<Name>,
 }
 
-data SpoutEntry { name: Name, spot_seconds: Seconds = 90 }
+data SpoutEntry { name: Name, spot_seconds: Seconds = 90, track: List<Name>? }
 
 data CarEntry {
   name: Name,
@@ -86,7 +86,7 @@ pub fn parse(source: [u8]) -> (Site, Hidden) fails Invalid {
     feeds: find_inlets(inlets, conveyor.name, conveyor.feeds),
   })
 
-  spouts = file.spouts.map(spout => Spout { name: spout.name, spot_seconds: spout.spot_seconds })
+  spouts = read_spouts(file)
   cars = file.cars.map(car => Car {
     name: car.name,
     crop: crop_id(edit crops, car.crop),
@@ -101,6 +101,24 @@ pub fn parse(source: [u8]) -> (Site, Hidden) fails Invalid {
   )
 
   (Site { crops, bins, conveyors, spouts, cars }, hidden)
+}
+
+fn read_spouts(file: SiteFile) -> List<Spout> {
+  var ids = Map<Text, CarId>(), coupled = Set<CarId>()
+  for at, car in file.cars { ids[car.name] = CarId(at) }
+  file.spouts.map(spout => Spout {
+    name: spout.name,
+    spot_seconds: spout.spot_seconds,
+    track: spout.track.map(names => names.map(name => {
+      id = ids.get(name)
+        else fail Invalid { reason: "{spout.name}'s track has {name}, which isn't a car" }
+      if not coupled.add(id) {
+        fail Invalid { reason: "the car {name} is on a track twice" }
+      }
+
+      id
+    })),
+  })
 }
 
 fn check_unique(names: [Name]) {

@@ -63,3 +63,31 @@ test refusal {
   `"east"}`, `"east", "spot_second": 1}` =>
     `"spouts[0]": line 4: spot_second isn't allowed here. Did you mean spot_seconds?`
 }
+
+// The sample, with these tracks at its spout and at a second one.
+fn with_tracks(east: Str, west: Str) -> Text {
+  sample.replace(
+    `{"name": "east"}`,
+    `{"name": "east", "track": ` + east + `}, {"name": "west", "track": ` + west + "}",
+  )
+}
+
+test "a track keeps its own order, and an empty one is still a track" {
+  (parsed, _) = parse(with_tracks(`["c2", "c1"]`, "[]"))
+  expect parsed.spouts[0].track is some(cars) and cars == [CarId(1), CarId(0)]
+  expect parsed.spouts[1].track is some([])
+  expect parse(sample).0.spouts[0].track is none
+}
+
+fn track_refusal(east: Str, west: Str) -> Text {
+  _ = parse(with_tracks(east, west)) catch e { return e.reason }
+  "accepted"
+}
+
+test track_refusal {
+  `["c1"]`, `["c2"]`         => "accepted"
+  `["c1"]`, `["c3"]`         => "west's track has c3, which isn't a car"
+  `["leg"]`, "[]"            => "east's track has leg, which isn't a car"
+  `["c1", "c2", "c1"]`, "[]" => "the car c1 is on a track twice"
+  `["c1", "c2"]`, `["c2"]`   => "the car c2 is on a track twice"
+}
