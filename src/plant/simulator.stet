@@ -26,6 +26,7 @@ pub shared port Plant = Simulator {
 
 type Bay {
   spot_seconds: Int,
+  track: List<CarId>?,
   aim: Aim = :flush_bin,
   car: CarId? = none,
   arrives_at: Int = 0,  // When the car is, or was, in place.
@@ -89,7 +90,7 @@ pub fn Simulator.new(site: Site, hidden: Hidden, seed: Int) -> Simulator {
     belts: List.filled_by(site.conveyors.size, at => {
       Belt.new(site.conveyors[at], hidden.breaks_at_seconds[at], edit rng)
     }),
-    bays: site.spouts.map(spout => Bay { spot_seconds: spout.spot_seconds }),
+    bays: site.spouts.map(spout => Bay { spot_seconds: spout.spot_seconds, track: spout.track }),
     cars_kg: List.filled(site.cars.size, 0),
     car_soils: List.filled(site.cars.size, Soil.clean),
     gate_outlets: site.bins.map(_ => none),
@@ -115,8 +116,17 @@ pub fn Simulator.spot_car(edit self, spout: SpoutId, car: CarId) {
   if @bays[Int(spout)].car == car { return }
   if @bays.find_where(bay => bay.car == car) is some(from) { @bays[from].car = none }
   edit bay = @bays[Int(spout)]
+  bay.arrives_at = @second + bay.spot_seconds * bay.places_to(car)
   bay.car = car
-  bay.arrives_at = @second + bay.spot_seconds
+}
+
+// How far this car is from the one that was last sent for. A loose car is always one place away.
+fn Bay.places_to(self, car: CarId) -> Int {
+  track = @track else return 1
+  to = track.find(car) else panic("a spout with a track only sends for that track's cars")
+  from = track.find_where(other => other == @car) else -1
+  if to < from { panic("a string can't back up") }
+  to - from
 }
 
 pub fn Simulator.start(edit self, conveyor: ConveyorId) { @belts[Int(conveyor)].start() }

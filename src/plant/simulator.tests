@@ -101,3 +101,36 @@ test "a route isn't sealed while another can feed it" {
   plant.spot_car(SpoutId(1), CarId(0))
   expect not plant.check_sealed(route, CarId(0))
 }
+
+const string_of_four = `
+  {
+    "bins": [{"name": "W", "crop": "wheat", "kg": 900, "gate_kg_per_second": 50, "feeds": ["east"]}],
+    "conveyors": [],
+    "spouts": [{"name": "east", "spot_seconds": 20, "track": ["c4", "c3", "c2", "c1"]}],
+    "cars": [
+      {"name": "c1", "crop": "wheat", "target_kg": 500, "limit_kg": 500},
+      {"name": "c2", "crop": "wheat", "target_kg": 500, "limit_kg": 500},
+      {"name": "c3", "crop": "wheat", "target_kg": 500, "limit_kg": 500},
+      {"name": "c4", "crop": "wheat", "target_kg": 500, "limit_kg": 500}
+    ]
+  }
+  `
+
+// Sends for each of these cars once the one before has come, and returns the seconds that each
+// took.
+fn seconds_to_bring(cars: [Int]) -> List<Int> {
+  (yard, hidden) = site_file.parse(string_of_four)
+  var plant = Simulator.new(yard, hidden, 1)
+  chute = Route { ..route, conveyors: [] }
+  cars.map(at => {
+    sent_at = copy plant.second
+    plant.spot_car(chute.spout, CarId(at))
+    while plant.read(chute).car != CarId(at) { plant.tick() }
+    plant.second - sent_at
+  })
+}
+
+test "a coupled car takes the spout's time for each place that its string moves on" {
+  expect seconds_to_bring([3, 3, 2, 0]) == [20, 0, 20, 40]
+  expect seconds_to_bring([1, 0]) == [60, 20]
+}
