@@ -78,7 +78,7 @@ pub fn Errand.best_route(self, unavailable: Set<Piece>) -> Choice? {
   site = @outset.site
   var least_spot_seconds = @outset.spot_seconds(finest.route.spout)
   for id: SpoutId, _ in site.spouts {
-    if unavailable.has(:spout(id)) { continue }
+    if unavailable.has(:spout(id)) or not @outset.may_use(id) { continue }
     least_spot_seconds = min(least_spot_seconds, @outset.spot_seconds(id))
   }
 
@@ -104,7 +104,7 @@ pub fn Errand.best_route(self, unavailable: Set<Piece>) -> Choice? {
 
       match inlet {
         :spout(id) => {
-          if unavailable.has(:spout(id)) { continue }
+          if unavailable.has(:spout(id)) or not @outset.may_use(id) { continue }
           score = @score_at(stretch, @outset.spot_seconds(id)) else continue
           if score.beats(best.score) { best = Choice { route: stretch.ending_at(id), score } }
         }

@@ -30,7 +30,15 @@ test "the search finds a route as good as any, and scores each as the model does
     }
 
     seconds_left = today.deadline
-    outset = Outset { site: yard, soils, held_kg: now.held_kg, crop: car.crop, spout, seconds_left }
+    outset = Outset {
+      site: yard,
+      soils,
+      held_kg: now.held_kg,
+      crop: car.crop,
+      whereabouts: :loose(spout),
+      seconds_left,
+    }
+
     errand = Errand { outset, car, car_kg }
     routes = forecasts.open_routes(now, CarId(0))
     ranks = routes.map(route => forecasts.rank(now, route, CarId(0)))

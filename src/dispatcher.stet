@@ -9,6 +9,7 @@ import ./planner { Job, Piece, Want }
 import ./progress { Progress }
 import ./readings { Reading }
 import ./site { BinId, CarId, ConveyorId, CropId, Route, Site, Soil, SpoutId }
+import ./whereabouts { Whereabouts }
 
 pub shared port Dispatch = Dispatcher {
   hand_out_jobs,
@@ -232,10 +233,10 @@ fn Dispatcher.last_resort_job(self, planned: [Job], seconds_left: Int) -> Job? {
   }
 
   // Most cars can share one search.
-  var searches = Map<(CropId, SpoutId?), Finest?>()
+  var searches = Map<(CropId, Whereabouts), Finest?>()
   for id in cars.sorted_by(id => @ledger.loaded_kg(id) == 0) {
     outset = @outset(id, seconds_left)
-    found = searches.get_or_insert_by((outset.crop, outset.spout), () => {
+    found = searches.get_or_insert_by((outset.crop, outset.whereabouts), () => {
       last_resort.finest_route_in_time(outset, unavailable)
     })
 
@@ -259,7 +260,7 @@ fn Dispatcher.outset(self, car: CarId, seconds_left: Int) -> Outset {
     soils: @soils,
     held_kg: @ledger.held_kg,
     crop: @site.cars[car].crop,
-    spout: @spout_over(car),
+    whereabouts: :loose(@spout_over(car)),
     seconds_left,
   }
 }
@@ -302,7 +303,9 @@ fn Dispatcher.wants(self) -> List<Want> {
     }
 
     bins = @bins_for(id)
-    if not bins.is_empty() { wants.push(Want { car: id, loaded_kg, spout, bins }) }
+    if not bins.is_empty() {
+      wants.push(Want { car: id, loaded_kg, whereabouts: :loose(spout), bins })
+    }
   }
 
   wants

@@ -53,7 +53,7 @@ fn search(outset: Outset, unavailable: Set<Piece>, is_timed: Bool) -> Finest? {
     for inlet in stretch.feeds(site) {
       match inlet {
         :spout(id) => {
-          if unavailable.has(:spout(id)) { continue }
+          if unavailable.has(:spout(id)) or not outset.may_use(id) { continue }
           if is_timed and not outset.has_time_to_end_at(stretch.lead, id) { continue }
           return Finest { route: stretch.ending_at(id), room_kg: stretch.room_kg }
         }

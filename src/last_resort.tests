@@ -30,7 +30,15 @@ test "the search finds a route as fine as any that has time" (seed: Int) {
   needs = routes.first_items(10).map(route => evening.seconds_to_deliver(route, car))
   for seconds_left in needs.flat_map(seconds => [seconds - 1, seconds]) + [86_400] {
     in_time = routes.filter(route => evening.seconds_to_deliver(route, car) <= seconds_left)
-    outset = Outset { site: yard, soils, held_kg: evening.held_kg, crop, spout, seconds_left }
+    outset = Outset {
+      site: yard,
+      soils,
+      held_kg: evening.held_kg,
+      crop,
+      whereabouts: :loose(spout),
+      seconds_left,
+    }
+
     expect routes.filter(route => outset.has_time_for(route)) == in_time
     found = finest_route_in_time(outset, Set())
     expect found?.room_kg == in_time.map(route => evening.smallest_pour_kg(route)).min()
@@ -61,7 +69,15 @@ test "a clean way isn't passed over for one whose sweepings cost time further on
     `)
   soils = yard.conveyors.map(conveyor => conveyor.soil)
   held_kg = [1, 0, 0, 0]
-  outset = Outset { site: yard, soils, held_kg, crop: CropId(0), spout: none, seconds_left: 300 }
+  outset = Outset {
+    site: yard,
+    soils,
+    held_kg,
+    crop: CropId(0),
+    whereabouts: :loose(none),
+    seconds_left: 300,
+  }
+
   expect finest_route_in_time(outset, Set()) is some(finest)
     and yard.route_name(finest.route) == "R > clean > leg > boom > east"
 }

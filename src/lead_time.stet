@@ -1,6 +1,7 @@
 // Whether a job has time to land any grain, if its motors and its gate take as long as they're
 // rated to. Grain that a breakdown stranded may take longer to clear than this allows for.
 import ./site { Bin, BinId, ConveyorId, CropId, GateRating, Route, Site, Soil, SpoutId }
+import ./whereabouts { Whereabouts }
 
 // How things stand for a car that's about to be given a job.
 pub data Outset {
@@ -8,7 +9,7 @@ pub data Outset {
   soils: [Soil],   // by conveyor
   held_kg: [Int],  // by conveyor
   crop: CropId,
-  spout: SpoutId?,  // Where the car is standing now.
+  whereabouts: Whereabouts,
   seconds_left: Int,
   least_kg_per_second: Int = 1,  // A gate that's rated slower than this is of no use.
 }
@@ -66,9 +67,9 @@ pub fn Outset.over(self, lead: LeadTime, id: ConveyorId) -> LeadTime {
   LeadTime { setup_seconds, swept_seconds, pour_seconds }
 }
 
-pub fn Outset.spot_seconds(self, spout: SpoutId) -> Int {
-  if @spout == spout { 0 } else { @site.spouts[spout].spot_seconds }
-}
+pub fn Outset.may_use(self, spout: SpoutId) -> Bool { @whereabouts.may_use(@site, spout) }
+
+pub fn Outset.spot_seconds(self, spout: SpoutId) -> Int { @whereabouts.spot_seconds(@site, spout) }
 
 // The time that's left once the smallest pour has landed. The car is brought while the conveyors
 // are set up.

@@ -1,6 +1,7 @@
 // Chooses routes that can run together, from the equipment that's free.
 import graph
 import ./site { BinId, CarId, ConveyorId, Inlet, Route, Site, Soil, SpoutId, seconds_per_day }
+import ./whereabouts { Whereabouts }
 
 // A car, and the route that's to fill it.
 pub data Job { car: CarId, route: Route }
@@ -9,8 +10,8 @@ pub data Job { car: CarId, route: Route }
 pub data Want {
   car: CarId,
   loaded_kg: Int = 0,
-  spout: SpoutId? = none,  // Where it's standing now.
-  bins: List<BinId>,       // The bins that it may be filled from.
+  whereabouts: Whereabouts = :loose(none),
+  bins: List<BinId>,  // The bins that it may be filled from.
 }
 
 // Something that only one job can have at a time.
@@ -32,8 +33,18 @@ pub fn plan(
 ) -> List<Job> {
   // A quick route may cut across two others, so taking the best each time can leave a spout idle.
   preferred = one_at_a_time(site, soils, wants, copy unavailable, has_time, (job, _) => job)
-  most = Web.new(site, wants, unavailable).most_jobs(site, wants).filter(has_time)
+  most = Web
+    .new(site, wants, unavailable, id => wants.any(want => want.may_use(site, id)))
+    .most_jobs(site, wants)
+    .filter(job => is_allowed(site, wants, job) and has_time(job))
   if most.size > preferred.size { most } else { preferred }
+}
+
+fn Want.may_use(self, site: Site, spout: SpoutId) -> Bool { @whereabouts.may_use(site, spout) }
+
+// A flow doesn't tell one spout from another, so it may lead a car to one that it can't use.
+fn is_allowed(site: Site, wants: [Want], job: Job) -> Bool {
+  wants.any(want => want.car == job.car and want.may_use(site, job.route.spout))
 }
 
 // Gives out one job after another, until no more fit. Part-loaded cars come first, and then
@@ -49,7 +60,7 @@ pub fn one_at_a_time(
 ) -> List<Job> {
   var jobs = List<Job>()
   loop {
-    web = Web.new(site, wants, unavailable)
+    web = Web.new(site, wants, unavailable, id => site.spouts[id].track is none)
     offers =
       wants.filter_map(want => web.quickest(site, soils, want)).filter(offer => has_time(offer.job))
     best = offers.min_by(offer => (offer.is_new_car, offer.seconds)) else return jobs
@@ -72,7 +83,13 @@ const sink = 1
 fn entry(number: Int) -> Int { 2 * number + 2 }
 fn exit(number: Int) -> Int { 2 * number + 3 }
 
-fn Web.new(site: Site, wants: [Want], unavailable: Set<Piece>) -> Web {
+// `is_outlet` says which spouts lead on to the sink.
+fn Web.new(
+  site: Site,
+  wants: [Want],
+  unavailable: Set<Piece>,
+  is_outlet: fn(SpoutId) -> Bool,
+) -> Web {
   var links = Map<Piece, List<Piece>>()
   for want in wants { links[:car(want.car)] = want.bins.map(bin => Piece.bin(bin)) }
   for id: BinId, bin in site.bins { links[:bin(id)] = as_pieces(bin.feeds) }
@@ -91,7 +108,7 @@ fn Web.new(site: Site, wants: [Want], unavailable: Set<Piece>) -> Web {
 
   for number, piece in pieces {
     if piece is :car(_) { edges.push((source, entry(number))) }
-    if piece is :spout(_) { edges.push((exit(number), sink)) }
+    if piece is :spout(id) and is_outlet(id) { edges.push((exit(number), sink)) }
     for next in links[piece] {
       if numbers.get(next) is some(to) { edges.push((exit(number), entry(to))) }
     }
@@ -118,8 +135,13 @@ fn Web.costs(self, seconds: fn(Piece) -> Int) -> List<u32> {
 
 fn Web.quickest(self, site: Site, soils: [Soil], want: Want) -> Offer? {
   from = entry(try @numbers.get(:car(want.car)))
+  to = match want.whereabouts {
+    :loose(_) => sink
+    :coupled(spout, _) => exit(try @numbers.get(:spout(spout)))
+  }
+
   costs = @costs(piece => seconds_for(site, soils, want, piece))
-  path = try @network.shortest_path(from, sink, costs)
+  path = try @network.shortest_path(from, to, costs)
   Offer { job: @job_along(path.edges), is_new_car: want.loaded_kg == 0, seconds: path.cost }
 }
 
@@ -185,6 +207,6 @@ fn seconds_for(site: Site, soils: [Soil], want: Want, piece: Piece) -> Int {
       flush_seconds = if soils[Int(id)].is_clean_for(car.crop) { 0 } else { conveyor.flush_seconds }
       conveyor.start_seconds + flush_seconds + conveyor.transit_seconds
     }
-    :spout(id) => if want.spout == id { 0 } else { site.spouts[id].spot_seconds }
+    :spout(id) => want.whereabouts.spot_seconds(site, id)
   }
 }

@@ -43,7 +43,7 @@ test "equipment that's taken is routed around" {
 }
 
 test "a part-loaded car comes first, and stays under its spout" {
-  started = Want { ..want(2), loaded_kg: 1, spout: SpoutId(1) }
+  started = Want { ..want(2), loaded_kg: 1, whereabouts: :loose(SpoutId(1)) }
   expect planned(two_lines, [want(0), started], [:bin(BinId(1))]) == ["c3: W1 > a > b > west"]
 }
 
@@ -63,8 +63,32 @@ test "a slower route is chosen if it saves a longer flush" {
 }
 
 test "the quickest route gives way if it would block another" {
-  started = Want { ..want(2), loaded_kg: 1, spout: SpoutId(1), bins: [BinId(0)] }
+  started = Want { ..want(2), loaded_kg: 1, whereabouts: :loose(SpoutId(1)), bins: [BinId(0)] }
   expect planned(two_lines, [want(0), started]) == ["c1: W2 > b > west", "c3: W1 > a > east"]
+}
+
+fn coupled(car: Int, spout: Int, seconds: Int = 90) -> Want {
+  Want { ..want(car), whereabouts: :coupled(SpoutId(spout), seconds) }
+}
+
+// The site, with a track for this car at this spout.
+fn with_track(text: Str, spout: Str, car: Str) -> Text {
+  text.replace("\"name\": \"{spout}\"", "\"name\": \"{spout}\", \"track\": [\"{car}\"]")
+}
+
+test "a coupled car only goes to its own spout, and a loose one only to a spout with no track" {
+  west_track = with_track(two_lines, "west", "c1")
+  expect planned(west_track, [coupled(0, spout: 1)]) == ["c1: W1 > a > b > west"]
+  expect planned(west_track, [coupled(0, spout: 1)], [:spout(SpoutId(1))]).is_empty()
+  expect planned(west_track, [want(1), want(2)]) == ["c2: W1 > a > east"]
+  expect planned(west_track, [want(1)], [:spout(SpoutId(0))]).is_empty()
+}
+
+test "the time to bring a coupled car counts in which would be done soonest" {
+  // The loose car takes 90 s to bring, and its route is one belt shorter.
+  (seconds, job) = each((74, "c1: W1 > a > b > west"), (76, "c2: W1 > a > east"))
+  wants = [coupled(0, spout: 1, seconds: seconds), want(1)]
+  expect planned(with_track(two_lines, "west", "c1"), wants, [:bin(BinId(1))]) == [job]
 }
 
 // For each of 3 bins and then 4 conveyors, whether it feeds each of the conveyors and then 3
