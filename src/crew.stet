@@ -155,6 +155,7 @@ fn Crew.new(site: Site, job: Job, deadline: Int) -> Crew {
 fn Crew.work(take self) {
   proved require @confirmed_from == @job.route.conveyors.size
 
+  for car in Dispatch.passed_at(@job.route.spout) { @note("{@site.cars[car].name} is passed") }
   @note("{@car.name} by {@site.route_name(@job.route)}")
   outcome = @load() catch Setback(setback) { setback.outcome }
   @note(@describe(outcome))

@@ -9,6 +9,7 @@ import ./planner { Job, Piece, Want }
 import ./progress { Progress }
 import ./readings { Reading }
 import ./site { BinId, CarId, ConveyorId, CropId, Route, Site, Soil, SpoutId }
+import ./tracks { Tracks }
 import ./whereabouts { Whereabouts }
 
 pub shared port Dispatch = Dispatcher {
@@ -17,6 +18,7 @@ pub shared port Dispatch = Dispatcher {
   is_called_off,
   is_idle,
   job_for,
+  passed_at,
   afterflow_on,
   report,
   is_moving,
@@ -36,6 +38,9 @@ pub type Dispatcher {
   pub readonly ledger: Ledger,
   jobs: List<Job> = [],
   moves: Moves = Moves.new(),
+  tracks: Tracks,
+  // By spout, the short cars that its latest job left behind.
+  passed: List<List<CarId>>,
   // By spout. There's none for a job that's winding down, or that a car was moved to.
   progress: List<Progress?>,
   afterflows: Map<Route, Afterflow> = Map(),
@@ -82,6 +87,8 @@ pub fn Dispatcher.new(site: Site) -> Dispatcher {
   Dispatcher {
     site,
     ledger: Ledger.new(site),
+    tracks: Tracks.new(site),
+    passed: site.spouts.map(_ => List<CarId>()),
     progress: site.spouts.map(_ => none),
     cars_at: site.spouts.map(_ => none),
     soils: site.conveyors.map(conveyor => conveyor.soil),
@@ -98,6 +105,8 @@ pub fn Dispatcher.is_called_off(self) -> Bool { @was_called_off }
 pub fn Dispatcher.job_for(self, spout: SpoutId) -> Job? {
   @jobs.first_where(job => job.route.spout == spout)
 }
+
+pub fn Dispatcher.passed_at(self, spout: SpoutId) -> List<CarId> { @passed[Int(spout)] }
 
 pub fn Dispatcher.afterflow_on(self, route: Route) -> Afterflow {
   @afterflows.get(route) else Afterflow.new(@site.bins[route.bin].gate)
@@ -117,11 +126,11 @@ pub fn Dispatcher.wind_down(edit self, spout: SpoutId) { @progress[Int(spout)] =
 // spout that's left may take a car off a slow route.
 pub fn Dispatcher.hand_out_jobs(edit self, seconds_left: Int) {
   if @was_called_off or not replace(edit @has_news, false) { return }
-  for job in @moves.take_ready(@jobs) { @assign(job) }
+  for job in @moves.take_ready(@jobs) { @assign(job, seconds_left) }
   for job in @plan(seconds_left) {
     outlook = @errand(job.car, seconds_left).score(job.route).outlook
     @progress[Int(job.route.spout)] = Progress.new(job, outlook)
-    @assign(job)
+    @assign(job, seconds_left)
   }
 
   @move_cars(seconds_left)
@@ -169,14 +178,15 @@ fn Dispatcher.faster_route(self, job: Job, unavailable: Set<Piece>, seconds_left
 // The planner's choices take no account of the deadline, beyond having time to land some grain. So
 // each car then gets a better route if there's one, as long as no fewer routes run at once.
 fn Dispatcher.plan(self, seconds_left: Int) -> List<Job> {
-  wants = @wants()
+  cars = @cars_in_line(seconds_left)
+  wants = @wants(cars, seconds_left)
   unavailable = @unavailable_beside([])
   var jobs = planner.plan(@site, @soils, wants, unavailable, job => @has_time(job, seconds_left))
-  while @last_resort_job(jobs, seconds_left) is some(job) { jobs.push(job) }
+  while @last_resort_job(cars, jobs, seconds_left) is some(job) { jobs.push(job) }
 
   // A car that goes first may need equipment that was planned for a later one.
   if jobs.any(job => @rerouted(job, unavailable, seconds_left) != job) {
-    in_turn = @plan_rerouting_in_turn(wants, seconds_left)
+    in_turn = @plan_rerouting_in_turn(cars, wants, seconds_left)
     if in_turn.size >= jobs.size { jobs = in_turn }
   }
 
@@ -184,7 +194,12 @@ fn Dispatcher.plan(self, seconds_left: Int) -> List<Job> {
   jobs
 }
 
-fn Dispatcher.plan_rerouting_in_turn(self, wants: [Want], seconds_left: Int) -> List<Job> {
+fn Dispatcher.plan_rerouting_in_turn(
+  self,
+  cars: [CarId],
+  wants: [Want],
+  seconds_left: Int,
+) -> List<Job> {
   var jobs = planner.one_at_a_time(
     @site,
     @soils,
@@ -194,7 +209,7 @@ fn Dispatcher.plan_rerouting_in_turn(self, wants: [Want], seconds_left: Int) -> 
     (job, unavailable) => @rerouted(job, unavailable, seconds_left),
   )
 
-  while @last_resort_job(jobs, seconds_left) is some(job) {
+  while @last_resort_job(cars, jobs, seconds_left) is some(job) {
     jobs.push(@rerouted(job, @unavailable_beside(jobs), seconds_left))
   }
 
@@ -224,13 +239,10 @@ fn Dispatcher.rerouted(self, job: Job, unavailable: Set<Piece>, seconds_left: In
 }
 
 // A job that the planner passed over, for a part-loaded car if one has room.
-fn Dispatcher.last_resort_job(self, planned: [Job], seconds_left: Int) -> Job? {
+fn Dispatcher.last_resort_job(self, in_line: [CarId], planned: [Job], seconds_left: Int) -> Job? {
   if planned.size == @idle_spout_count() { return none }
   unavailable = @unavailable_beside(planned)
-  var cars = List<CarId>()
-  for id: CarId, car in @site.cars {
-    if not car.is_full(@ledger.loaded_kg(id)) and not unavailable.has(:car(id)) { cars.push(id) }
-  }
+  cars = in_line.filter(id => not unavailable.has(:car(id)))
 
   // Most cars can share one search.
   var searches = Map<(CropId, Whereabouts), Finest?>()
@@ -260,7 +272,7 @@ fn Dispatcher.outset(self, car: CarId, seconds_left: Int) -> Outset {
     soils: @soils,
     held_kg: @ledger.held_kg,
     crop: @site.cars[car].crop,
-    whereabouts: :loose(@spout_over(car)),
+    whereabouts: @whereabouts(car, seconds_left),
     seconds_left,
   }
 }
@@ -273,14 +285,23 @@ fn Dispatcher.errand(self, car: CarId, seconds_left: Int) -> Errand {
   }
 }
 
-fn Dispatcher.spout_over(self, car: CarId) -> SpoutId? { @cars_at.find(car).map(at => SpoutId(at)) }
-
-fn Dispatcher.has_room(self, car: CarId, finest: Finest) -> Bool {
-  @ledger.loaded_kg(car) + finest.room_kg <= @site.cars[car].limit_kg
+fn Dispatcher.whereabouts(self, car: CarId, seconds_left: Int) -> Whereabouts {
+  @tracks.whereabouts(@site, car, seconds_left) else :loose(@spout_over(car))
 }
 
-fn Dispatcher.assign(edit self, job: Job) {
+fn Dispatcher.spout_over(self, car: CarId) -> SpoutId? { @cars_at.find(car).map(at => SpoutId(at)) }
+
+fn Dispatcher.is_full(self, car: CarId) -> Bool { @site.cars[car].is_full(@ledger.loaded_kg(car)) }
+
+// Whether a search found a route, and the car has room for it.
+fn Dispatcher.has_room(self, car: CarId, found: Finest?) -> Bool {
+  found is some(finest) and @ledger.loaded_kg(car) + finest.room_kg <= @site.cars[car].limit_kg
+}
+
+fn Dispatcher.assign(edit self, job: Job, seconds_left: Int) {
   if not @jobs.all(other => are_apart(job, other)) { panic("the planner shared out a piece twice") }
+  left_behind = @tracks.send_for(@site, job.car, seconds_left)
+  @passed[Int(job.route.spout)] = left_behind.filter(car => not @is_full(car))
   @jobs.push(job)
   for edit car in @cars_at {
     if car == job.car { car = none }
@@ -289,23 +310,66 @@ fn Dispatcher.assign(edit self, job: Job) {
   @cars_at[Int(job.route.spout)] = job.car
 }
 
-// The cars that are worth planning for, in the train's order. Of the cars that no crew has touched,
-// only the first few of each crop could get a spout, so the rest are left out.
-fn Dispatcher.wants(self) -> List<Want> {
+// The short cars that may be given a job, in the train's order: each loose one that has none, and
+// the one that each idle track offers.
+fn Dispatcher.cars_in_line(self, seconds_left: Int) -> List<CarId> {
+  var cars = List<CarId>()
+  for id: CarId, _ in @site.cars {
+    if @tracks.is_coupled(id) or @is_full(id) or @jobs.any(job => job.car == id) { continue }
+    cars.push(id)
+  }
+
+  // There's no telling what a conveyor that's in use will hold once it's free.
+  var soils = copy @soils
+  for job in @jobs + @moves.waiting {
+    for id in job.route.conveyors { soils[Int(id)] = :clean }
+  }
+
+  for id: SpoutId, _ in @site.spouts {
+    if @job_for(id) is none and @offer(id, soils, seconds_left) is some(car) { cars.push(car) }
+  }
+
+  cars.sorted_by(id => Int(id))
+}
+
+// The first car in reach that a working route has the room and the time for, even if it's in use.
+fn Dispatcher.offer(self, spout: SpoutId, soils: [Soil], seconds_left: Int) -> CarId? {
+  // A car further back has no more time, so it needs at least the room that an earlier one did.
+  var searches = Map<CropId, Finest?>()
+  for id in @tracks.cars_in_reach(@site, spout) {
+    crop = @site.cars[id].crop
+    if @is_full(id) or searches.get(crop) is some(earlier) and not @has_room(id, earlier) {
+      continue
+    }
+
+    found =
+      last_resort.finest_route_in_time(Outset { ..@outset(id, seconds_left), soils }, @retired)
+    if @has_room(id, found) { return id }
+
+    // That isn't so of the car last sent for, which may still have further to come than the next.
+    if @cars_at[Int(spout)] != id { searches[crop] = found }
+  }
+
+  none
+}
+
+// The cars that are worth planning for. Of the loose cars that no crew has touched, only the first
+// few of each crop could get a spout, so the rest are left out.
+fn Dispatcher.wants(self, in_line: [CarId], seconds_left: Int) -> List<Want> {
+  free_spout_count = @site.spouts.count(spout => spout.track is none)
+    - @jobs.count(job => not @tracks.is_coupled(job.car))
   var wants = List<Want>(), queued = List.filled(@site.crops.size, 0)
-  for id: CarId, car in @site.cars {
+  for id in in_line {
     loaded_kg = @ledger.loaded_kg(id)
-    if car.is_full(loaded_kg) or @jobs.any(job => job.car == id) { continue }
-    spout = @spout_over(id)
-    if loaded_kg == 0 and spout is none and not @tight_room_kg.has(id) {
-      queued[Int(car.crop)] += 1
-      if queued[Int(car.crop)] > @site.spouts.size - @jobs.size { continue }
+    whereabouts = @whereabouts(id, seconds_left)
+    if loaded_kg == 0 and whereabouts is :loose(none) and not @tight_room_kg.has(id) {
+      crop = @site.cars[id].crop
+      queued[Int(crop)] += 1
+      if queued[Int(crop)] > free_spout_count { continue }
     }
 
     bins = @bins_for(id)
-    if not bins.is_empty() {
-      wants.push(Want { car: id, loaded_kg, whereabouts: :loose(spout), bins })
-    }
+    if not bins.is_empty() { wants.push(Want { car: id, loaded_kg, whereabouts, bins }) }
   }
 
   wants

@@ -112,10 +112,10 @@ test "a car that has moved on isn't taken to be under its first spout" {
     started(one_spout.replace(`{"name": "east"}`, `{"name": "east"}, {"name": "west"}`))
   expect dispatcher.spout_over(CarId(0)) == SpoutId(0)
   dispatcher.jobs.clear()
-  dispatcher.assign(Job {
-    car: CarId(0),
-    route: Route { bin: BinId(0), conveyors: [], spout: SpoutId(1) },
-  })
+  dispatcher.assign(
+    Job { car: CarId(0), route: Route { bin: BinId(0), conveyors: [], spout: SpoutId(1) } },
+    seconds_left: 3600,
+  )
 
   expect dispatcher.spout_over(CarId(0)) == SpoutId(1)
 }

@@ -110,6 +110,14 @@ test "a missing or mistaken site exits with 2" with scenarios {
   })
 }
 
+test "a car that's on two tracks exits with 2" with scenarios {
+  tracks = `{"name": "east", "track": ["c1", "c2"]}, {"name": "west", "track": ["c3", "c2"]}`
+  with_site(hard_day.replace(`{"name": "east"}`, tracks), () => {
+    expect run_command("site.json")
+      == CommandResult { exit_code: 2, stderr: "graintrain: the car c2 is on a track twice\n" }
+  })
+}
+
 test "a car that's short at the deadline is reported" with scenarios {
   with_site(one_car, () => {
     run = run_command("site.json --deadline 1m")

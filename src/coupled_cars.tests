@@ -1,0 +1,325 @@
+// Whole days on sites with tracks. Gates this small pour just what they're rated to.
+import ./day
+import ./plant/simulator { Plant, Simulator }
+import ./report
+import ./site_file
+
+// The log, and then the report.
+pub fn load(text: Str, deadline: Int = 86_400) -> Text {
+  (yard, hidden) = site_file.parse(text)
+  var log = ""
+  summary = with Plant = Simulator.new(yard, hidden, 1) {
+    day.run(yard, deadline, (second, entries) => {
+      log += report.log_lines(yard, second, entries)
+      :carry_on
+    })
+  }
+
+  "{log}\n{report.text(yard, summary)}"
+}
+
+const mixed_string = `
+  {
+    "bins": [
+      {"name": "W", "crop": "wheat", "kg": 100000, "gate_kg_per_second": 2,
+       "gate_close_seconds": 1, "feeds": ["leg"]},
+      {"name": "C", "crop": "canola", "kg": 100000, "gate_kg_per_second": 2,
+       "gate_close_seconds": 1, "feeds": ["leg"]}
+    ],
+    "conveyors": [
+      {"name": "leg", "transit_seconds": 5, "start_seconds": 1, "flush_seconds": 60,
+       "residue_kg": 4, "feeds": ["east"]}
+    ],
+    "spouts": [{"name": "east", "spot_seconds": 10, "track": ["c1", "c2", "c3"]}],
+    "cars": [
+      {"name": "c1", "crop": "wheat", "target_kg": 200, "limit_kg": 300, "tolerance_kg": 10},
+      {"name": "c2", "crop": "canola", "target_kg": 200, "limit_kg": 300, "tolerance_kg": 10},
+      {"name": "c3", "crop": "wheat", "target_kg": 200, "limit_kg": 300, "tolerance_kg": 10}
+    ]
+  }
+  `
+
+test "a string is loaded in its order, though that takes two flushes" {
+  expect load(mixed_string) == """
+    00:00:01 east: c1 by W > leg > east
+    00:00:02 east: leg is running
+    00:00:11 east: W opens
+    00:01:50 east: W closes at 184 kg, expecting 16 more
+    00:01:56 east: c1 settles at 196 kg, after 12 more
+    00:01:56 east: c1 is full
+    00:01:57 east: c2 by C > leg > east
+    00:01:58 east: leg is running
+    00:01:58 east: flushing leg
+    00:02:58 east: C opens
+    00:04:37 east: C closes at 184 kg, expecting 16 more
+    00:04:43 east: c2 settles at 196 kg, after 12 more
+    00:04:43 east: c2 is full
+    00:04:44 east: c3 by W > leg > east
+    00:04:45 east: leg is running
+    00:04:45 east: flushing leg
+    00:05:45 east: W opens
+    00:07:26 east: W closes at 188 kg, expecting 12 more
+    00:07:32 east: c3 settles at 200 kg, after 12 more
+    00:07:32 east: c3 is full
+
+    Car  Crop    Target kg  Limit kg  Loaded kg  Sources  Result
+    c1   wheat         200       300        196  W 196    full
+    c2   canola        200       300        196  C 196    full
+    c3   wheat         200       300        200  W 200    full
+
+    Bin  Crop    Drawn kg
+    W    wheat        404
+    C    canola       200
+
+    Drawn                   604 kg
+    Loaded                  592 kg
+    Flushed                   8 kg
+    Still in the equipment    4 kg
+      leg                     4 kg
+
+    3 of 3 cars full after 00:07:32.
+
+    """
+}
+
+const shared_leg = `
+  {
+    "bins": [
+      {"name": "W1", "crop": "wheat", "kg": 90, "gate_kg_per_second": 3, "gate_close_seconds": 0,
+       "feeds": ["east"]},
+      {"name": "W2", "crop": "wheat", "kg": 100000, "gate_kg_per_second": 2,
+       "gate_close_seconds": 0, "feeds": ["leg"]},
+      {"name": "O", "crop": "oats", "kg": 100000, "gate_kg_per_second": 3, "gate_close_seconds": 0,
+       "feeds": ["east"]}
+    ],
+    "conveyors": [
+      {"name": "leg", "transit_seconds": 5, "start_seconds": 1, "feeds": ["east", "west"]}
+    ],
+    "spouts": [
+      {"name": "east", "spot_seconds": 10, "track": ["c1", "c2"]},
+      {"name": "west", "spot_seconds": 10, "track": ["c3"]}
+    ],
+    "cars": [
+      {"name": "c1", "crop": "wheat", "target_kg": 300, "limit_kg": 400, "tolerance_kg": 10},
+      {"name": "c2", "crop": "oats", "target_kg": 150, "limit_kg": 250, "tolerance_kg": 10},
+      {"name": "c3", "crop": "wheat", "target_kg": 400, "limit_kg": 500, "tolerance_kg": 10}
+    ]
+  }
+  `
+
+test "after a dry bin the string waits for a busy route, though the next car could be loaded" {
+  expect load(shared_leg) == """
+    00:00:01 east: c1 by W1 > east
+    00:00:01 west: c3 by W2 > leg > west
+    00:00:02 west: leg is running
+    00:00:11 east: W1 opens
+    00:00:11 west: W2 opens
+    00:00:42 east: W1 is dry
+    00:03:31 west: W2 closes at 390 kg, expecting 10 more
+    00:03:36 west: c3 settles at 400 kg, after 10 more
+    00:03:36 west: c3 is full
+    00:03:37 east: c1 by W2 > leg > east
+    00:03:38 east: leg is running
+    00:03:38 east: W2 opens
+    00:05:23 east: W2 closes at 290 kg, expecting 10 more
+    00:05:28 east: c1 settles at 300 kg, after 10 more
+    00:05:28 east: c1 is full
+    00:05:29 east: c2 by O > east
+    00:05:39 east: O opens
+    00:06:29 east: O closes at 150 kg, expecting 0 more
+    00:06:29 east: c2 settles at 150 kg, after 0 more
+    00:06:29 east: c2 is full
+
+    Car  Crop   Target kg  Limit kg  Loaded kg  Sources         Result
+    c1   wheat        300       400        300  W1 90 + W2 210  full
+    c2   oats         150       250        150  O 150           full
+    c3   wheat        400       500        400  W2 400          full
+
+    Bin  Crop   Drawn kg
+    W1   wheat        90
+    W2   wheat       610
+    O    oats        150
+
+    Drawn                   850 kg
+    Loaded                  850 kg
+    Flushed                   0 kg
+    Still in the equipment    0 kg
+
+    3 of 3 cars full after 00:06:29.
+
+    """
+}
+
+const little_wheat = `
+  {
+    "bins": [
+      {"name": "W", "crop": "wheat", "kg": 300, "gate_kg_per_second": 2, "gate_close_seconds": 0,
+       "feeds": ["east"]},
+      {"name": "O", "crop": "oats", "kg": 100000, "gate_kg_per_second": 2, "gate_close_seconds": 0,
+       "feeds": ["east"]}
+    ],
+    "conveyors": [],
+    "spouts": [
+      {"name": "east", "spot_seconds": 20, "track": ["c1", "c2", "c3", "c4", "c5", "c6"]}
+    ],
+    "cars": [
+      {"name": "c1", "crop": "wheat", "target_kg": 200, "limit_kg": 300, "tolerance_kg": 10},
+      {"name": "c2", "crop": "wheat", "target_kg": 200, "limit_kg": 300, "tolerance_kg": 10},
+      {"name": "c3", "crop": "wheat", "target_kg": 200, "limit_kg": 300, "tolerance_kg": 10},
+      {"name": "c4", "crop": "rye", "target_kg": 200, "limit_kg": 300, "tolerance_kg": 10},
+      {"name": "c5", "crop": "oats", "target_kg": 200, "limit_kg": 300, "tolerance_kg": 10},
+      {"name": "c6", "crop": "wheat", "target_kg": 200, "limit_kg": 300, "tolerance_kg": 10}
+    ]
+  }
+  `
+
+test "short cars are passed when a later one is sent for, and each place takes its time" {
+  expect load(little_wheat) == """
+    00:00:01 east: c1 by W > east
+    00:00:21 east: W opens
+    00:02:01 east: W closes at 200 kg, expecting 0 more
+    00:02:01 east: c1 settles at 200 kg, after 0 more
+    00:02:01 east: c1 is full
+    00:02:02 east: c2 by W > east
+    00:02:22 east: W opens
+    00:03:13 east: W is dry
+    00:03:14 east: c2 is passed
+    00:03:14 east: c3 is passed
+    00:03:14 east: c4 is passed
+    00:03:14 east: c5 by O > east
+    00:04:14 east: O opens
+    00:05:54 east: O closes at 200 kg, expecting 0 more
+    00:05:54 east: c5 settles at 200 kg, after 0 more
+    00:05:54 east: c5 is full
+
+    Car  Crop   Target kg  Limit kg  Loaded kg  Sources  Result
+    c1   wheat        200       300        200  W 200    full
+    c2   wheat        200       300        100  W 100    SHORT 100 kg: the wheat ran out
+    c3   wheat        200       300          0  -        SHORT 200 kg: the wheat ran out
+    c4   rye          200       300          0  -        SHORT 200 kg: no bin holds rye
+    c5   oats         200       300        200  O 200    full
+    c6   wheat        200       300          0  -        SHORT 200 kg: the wheat ran out
+
+    Bin  Crop   Drawn kg
+    W    wheat       300
+    O    oats        200
+
+    Drawn                   500 kg
+    Loaded                  500 kg
+    Flushed                   0 kg
+    Still in the equipment    0 kg
+
+    2 of 6 cars full after 00:05:54.
+
+    """
+}
+
+const long_flush = `
+  {
+    "bins": [
+      {"name": "W", "crop": "wheat", "kg": 100000, "gate_kg_per_second": 2,
+       "gate_close_seconds": 0, "feeds": ["leg"]},
+      {"name": "C", "crop": "canola", "kg": 100000, "gate_kg_per_second": 2,
+       "gate_close_seconds": 0, "feeds": ["leg"]}
+    ],
+    "conveyors": [
+      {"name": "leg", "transit_seconds": 5, "start_seconds": 1, "flush_seconds": 300,
+       "last_crop": "wheat", "feeds": ["east"]}
+    ],
+    "spouts": [{"name": "east", "spot_seconds": 30, "track": ["c1", "c2", "c3", "c4"]}],
+    "cars": [
+      {"name": "c1", "crop": "canola", "target_kg": 200, "limit_kg": 300, "tolerance_kg": 10},
+      {"name": "c2", "crop": "wheat", "target_kg": 200, "limit_kg": 300, "tolerance_kg": 10},
+      {"name": "c3", "crop": "canola", "target_kg": 200, "limit_kg": 300, "tolerance_kg": 10},
+      {"name": "c4", "crop": "wheat", "target_kg": 200, "limit_kg": 300, "tolerance_kg": 10}
+    ]
+  }
+  `
+
+test "a car with no time for its flush is passed, and one that's too far back isn't sent for" {
+  expect load(long_flush, deadline: 220) == """
+    00:00:01 east: c1 is passed
+    00:00:01 east: c2 by W > leg > east
+    00:00:02 east: leg is running
+    00:01:01 east: W opens
+    00:02:41 east: W closes at 190 kg, expecting 10 more
+    00:02:46 east: c2 settles at 200 kg, after 10 more
+    00:02:46 east: c2 is full
+
+    Car  Crop    Target kg  Limit kg  Loaded kg  Sources  Result
+    c1   canola        200       300          0  -        SHORT 200 kg: time ran out
+    c2   wheat         200       300        200  W 200    full
+    c3   canola        200       300          0  -        SHORT 200 kg: time ran out
+    c4   wheat         200       300          0  -        SHORT 200 kg: time ran out
+
+    Bin  Crop    Drawn kg
+    W    wheat        200
+    C    canola         0
+
+    Drawn                   200 kg
+    Loaded                  200 kg
+    Flushed                   0 kg
+    Still in the equipment    0 kg
+
+    1 of 4 cars full after 00:02:46.
+
+    """
+}
+
+const empty_track = `
+  {
+    "bins": [
+      {"name": "F", "crop": "wheat", "kg": 100000, "gate_kg_per_second": 3,
+       "gate_close_seconds": 0, "feeds": ["east", "north"]},
+      {"name": "S", "crop": "wheat", "kg": 100000, "gate_kg_per_second": 1,
+       "gate_close_seconds": 0, "feeds": ["west"]},
+      {"name": "O", "crop": "oats", "kg": 100000, "gate_kg_per_second": 2, "gate_close_seconds": 0,
+       "feeds": ["west", "north"]}
+    ],
+    "conveyors": [],
+    "spouts": [
+      {"name": "east", "spot_seconds": 10, "track": ["c3", "c1"]},
+      {"name": "west", "spot_seconds": 10},
+      {"name": "north", "spot_seconds": 10, "track": []}
+    ],
+    "cars": [
+      {"name": "c1", "crop": "wheat", "target_kg": 150, "limit_kg": 250, "tolerance_kg": 10},
+      {"name": "c2", "crop": "wheat", "target_kg": 400, "limit_kg": 500, "tolerance_kg": 10},
+      {"name": "c3", "crop": "oats", "target_kg": 200, "limit_kg": 300, "tolerance_kg": 10}
+    ]
+  }
+  `
+
+test "a loose car keeps off a spout whose track is empty or done, and a coupled one off the rest" {
+  expect load(empty_track) == """
+    00:00:01 east: c3 is passed
+    00:00:01 east: c1 by F > east
+    00:00:01 west: c2 by S > west
+    00:00:11 west: S opens
+    00:00:21 east: F opens
+    00:01:11 east: F closes at 150 kg, expecting 0 more
+    00:01:11 east: c1 settles at 150 kg, after 0 more
+    00:01:11 east: c1 is full
+    00:06:51 west: S closes at 400 kg, expecting 0 more
+    00:06:51 west: c2 settles at 400 kg, after 0 more
+    00:06:51 west: c2 is full
+
+    Car  Crop   Target kg  Limit kg  Loaded kg  Sources  Result
+    c1   wheat        150       250        150  F 150    full
+    c2   wheat        400       500        400  S 400    full
+    c3   oats         200       300          0  -        SHORT 200 kg: no working route
+
+    Bin  Crop   Drawn kg
+    F    wheat       150
+    S    wheat       400
+    O    oats          0
+
+    Drawn                   550 kg
+    Loaded                  550 kg
+    Flushed                   0 kg
+    Still in the equipment    0 kg
+
+    2 of 3 cars full after 00:06:51.
+
+    """
+}
