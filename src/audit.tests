@@ -3,9 +3,10 @@
 import random
 import ./choices { HandOut }
 import ./day
+import ./order
 import ./plant/hidden { Hidden }
 import ./plant/simulator { Plant, Simulator }
-import ./random_days { Day, exact_day, quiet_day, random_day, rushed_day, uneven_day }
+import ./random_days { Day, coupled_day, exact_day, quiet_day, random_day, rushed_day, uneven_day }
 import ./readings { Aim, Reading }
 import ./reasons { Evening }
 import ./rehearsal
@@ -42,10 +43,11 @@ data Scene {
   held_kg: List<Int>,
   crops_on: List<Set<CropId>>,
   cars_at: List<CarId?>,
+  arrivals: Map<CarId, Int>,
   readings: Map<Route, Reading>,
 }
 
-data Logged { second: Int, spout: SpoutId, text: Text }
+pub data Logged { second: Int, spout: SpoutId, text: Text }
 
 shared type Inspector {
   yard: Site,
@@ -60,6 +62,7 @@ shared type Inspector {
   held_kg: List<Int>,              // by conveyor
   flushed_kg: List<Int>,           // by spout
   cars_at: List<CarId?>,           // by spout
+  arrivals: Map<CarId, Int> = Map(),
   stints: List<Stint> = [],
   scenes: List<Scene> = [],  // One for each second in which a job may have ended.
 }
@@ -122,6 +125,11 @@ Inspector is Plant {
       ended_at: @second,
     })
 
+    places = @places_to(spout, car)
+    if @cars_at[Int(spout)] != car {
+      @arrivals[car] = @second + places * @yard.spouts[spout].spot_seconds
+    }
+
     if @cars_at.find(car) is some(from) { @cars_at[from] = none }
     @cars_at[Int(spout)] = car
     @plant.spot_car(spout, car)
@@ -180,6 +188,19 @@ Inspector is Plant {
   }
 }
 
+// A spout with a track only sends for its own cars, and never backs up. The rest only take loose
+// ones.
+fn Inspector.places_to(self, spout: SpoutId, car: CarId) -> Int {
+  track = @yard.spouts[spout].track else {
+    expect not @yard.spouts.any(other => other.track is some(cars) and cars.has(car))
+    return 1
+  }
+
+  at = track.find(car) else panic("the car isn't on this spout's track")
+  expect not @stints.any(stint => track[at + 1..].has(stint.car))
+  at - (track.find_where(other => other == @cars_at[Int(spout)]) else -1)
+}
+
 fn Inspector.may_have_just_ended(self, stint: Stint) -> Bool {
   stint.ended_at == @second and is_at_standstill(@plant.read(stint.route))
 }
@@ -236,6 +257,7 @@ fn Inspector.follow_grain(edit self, route: Route, before: Reading) {
   if kg == now.flushed_kg - before.flushed_kg { return }
 
   car = now.car else panic("grain left the spout and went nowhere")
+  expect car == stint.car and @cars_at[Int(route.spout)] == car and @second >= @arrivals[car]
   stint.loaded_kg += kg
   stint.weighings.push((@second, now.car_kg))
   @cars_kg[Int(car)] += kg
@@ -297,6 +319,7 @@ fn Inspector.scene(self) -> Scene {
     held_kg: @held_kg,
     crops_on: @crops_on,
     cars_at: @cars_at,
+    arrivals: @arrivals,
     readings: Map.of(@routes, route => (copy route, @plant.read(route))),
   }
 }
@@ -310,6 +333,7 @@ fn Scene.evening(self, today: Day, log: [Logged]) -> Evening {
     held_kg: @held_kg,
     crops_on: @crops_on,
     cars_at: @cars_at,
+    arrivals: @arrivals,
   }
 }
 
@@ -377,6 +401,7 @@ pub fn audit(today: Day) -> Audited {
     .filter(scene => scene.second < (stop_at else deadline))
     .map(scene => HandOut { now: scene.evening(today, log), readings: scene.readings })
   choices.check(yard, hand_outs, stints, stop_at)
+  for hand_out in hand_outs { order.check(hand_out.now, stints, log) }
 
   // The reasons for short cars rest on these lines of the log.
   evening = inspector.scene().evening(today, log)
@@ -391,8 +416,8 @@ pub fn audit(today: Day) -> Audited {
   }
 
   for id: CarId, car in yard.cars {
-    if summary.shortfalls[Int(id)] is not some(:out_of_time) { continue }
-    for route in evening.working_routes(car.crop) {
+    if summary.shortfalls[Int(id)] is not some(:out_of_time) or evening.is_passed(id) { continue }
+    for route in evening.routes_to(id) {
       has_room = inspector.cars_kg[Int(id)] + evening.smallest_pour_kg(route) <= car.limit_kg
       expect not (has_room and rehearsal.delivers(inspector.plant, today, route, id))
     }
@@ -415,10 +440,16 @@ test "grain isn't drawn twice from a bin for a car that gets none of it" (seed: 
   set_time_limit(120s)
   var rng = random.new(seed)
   for _ in 0..20 {
-    stints = audit(quiet_day(edit rng, seed)).stints.filter(stint => not stint.is_moved)
-    wasted = stints.filter(stint => stint.drawn_kg > 0 and stint.loaded_kg == 0)
-    expect Set.of(wasted.map(stint => (stint.car, stint.route.bin))).size == wasted.size
+    today = quiet_day(edit rng, seed)
+    check_wasted_tries(today)
+    check_wasted_tries(today.with_tracks(edit rng))
   }
+}
+
+fn check_wasted_tries(today: Day) {
+  stints = audit(today).stints.filter(stint => not stint.is_moved)
+  wasted = stints.filter(stint => stint.drawn_kg > 0 and stint.loaded_kg == 0)
+  expect Set.of(wasted.map(stint => (stint.car, stint.route.bin))).size == wasted.size
 }
 
 test "a short day doesn't end while a route could still deliver" (seed: Int) {
@@ -431,6 +462,12 @@ test "where gates differ widely, no car is left on a worse route than it could h
   set_time_limit(120s)
   var rng = random.new(seed)
   for _ in 0..20 { _ = audit(uneven_day(edit rng, seed)) }
+}
+
+test "each track offers the right car, and passes only those that can get no more" (seed: Int) {
+  set_time_limit(120s)
+  var rng = random.new(seed)
+  for _ in 0..20 { _ = audit(coupled_day(edit rng, seed)) }
 }
 
 // On one of these days, a later car takes the only route that could have filled an earlier one.
@@ -450,12 +487,17 @@ test "no crew is sent on a job whose gate can't open in time" (seed: Int) {
   var rng = random.new(seed)
   for _ in 0..20 {
     today = rushed_day(edit rng, seed)
-    for stint in audit(today).stints {
-      gate = today.yard.bins[stint.route.bin].gate
-      residue_kg = stint.route.conveyors.sum(id => Int(today.yard.conveyors[id].residue_kg))
-      has_room = gate.kg_per_second * (1 + gate.close_seconds) + residue_kg <= stint.room_kg
-      if has_room and not stint.is_moved { expect stint.drawn_kg > 0 }
-    }
+    check_gates_open(today)
+    check_gates_open(today.with_tracks(edit rng))
+  }
+}
+
+fn check_gates_open(today: Day) {
+  for stint in audit(today).stints {
+    gate = today.yard.bins[stint.route.bin].gate
+    residue_kg = stint.route.conveyors.sum(id => Int(today.yard.conveyors[id].residue_kg))
+    has_room = gate.kg_per_second * (1 + gate.close_seconds) + residue_kg <= stint.room_kg
+    if has_room and not stint.is_moved { expect stint.drawn_kg > 0 }
   }
 }
 

@@ -26,7 +26,7 @@ pub fn check(yard: Site, hand_outs: [HandOut], stints: [Stint], stop_at: Int?) {
 
 fn rate(yard: Site, route: Route) -> Int { yard.bins[route.bin].gate.kg_per_second }
 
-fn sequel(old_job: Stint, stints: [Stint]) -> Stint? {
+pub fn sequel(old_job: Stint, stints: [Stint]) -> Stint? {
   stints.first_where(stint => stint.car == old_job.car and stint.handed_out_at == old_job.ended_at)
 }
 
@@ -104,4 +104,6 @@ fn has_time_to_spare(now: Evening, route: Route, job: Stint) -> Bool {
   forecasts.of_new_job(now, route, job.car).second < now.today.deadline
 }
 
-fn is_free(route: Route, taken: [Route]) -> Bool { not taken.any(other => overlap(route, other)) }
+pub fn is_free(route: Route, taken: [Route]) -> Bool {
+  not taken.any(other => overlap(route, other))
+}

@@ -64,6 +64,7 @@ pub fn of_pour(now: Evening, route: Route, car: CarId, seen: Reading) -> Forecas
 // empty.
 pub fn once_stopped(take now: Evening, route: Route, car: CarId, seen: Reading?) -> Evening {
   // Even a job that stops in its first second has sent for the car.
+  now.arrivals[car] = now.second + 1 + now.seconds_to_bring(car, route.spout)
   if now.cars_at.find(car) is some(from) { now.cars_at[from] = none }
   now.cars_at[Int(route.spout)] = car
   now.second += 1
@@ -121,8 +122,8 @@ pub fn rank(now: Evening, route: Route, car: CarId) -> (Int, Int, Int) {
 
 // The working routes that this car has room and time for.
 pub fn open_routes(now: Evening, car: CarId) -> List<Route> {
-  Car { crop, limit_kg, .. } = now.today.yard.cars[car]
-  now.working_routes(crop).filter(route => {
+  limit_kg = now.today.yard.cars[car].limit_kg
+  now.routes_to(car).filter(route => {
     now.cars_kg[Int(car)] + now.smallest_pour_kg(route) <= limit_kg
       and now.second + now.seconds_to_deliver(route, car) <= now.today.deadline
   })

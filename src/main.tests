@@ -2,7 +2,7 @@
 import random
 import server/scenarios { CommandResult, run_command, start_command, wait }
 import ./audit
-import ./random_days { Day, random_day }
+import ./random_days { Day, coupled_day, random_day }
 
 const one_car = `
   {
@@ -74,9 +74,9 @@ test "the report gives each car's weight and sources, and why it's short" with s
   })
 }
 
-fn compare_with_audit(seed: Int) {
+fn compare_with_audit(seed: Int, make_day: fn(edit random.Rng, Int) -> Day) {
   var rng = random.new(seed)
-  today = Day { ..random_day(edit rng, seed), stop_at: none }
+  today = Day { ..make_day(edit rng, seed), stop_at: none }
   audited = audit.audit(today)
   with_site(today.site_file(), () => {
     // The half second is dropped.
@@ -91,12 +91,17 @@ fn compare_with_audit(seed: Int) {
 test "for a generated file, main prints the report that the inspector checked" (seed: Int)
     with scenarios {
   set_time_limit(120s)
-  compare_with_audit(seed)
+  compare_with_audit(seed, random_day)
+}
+
+test "it does so for a file with tracks too" (seed: Int) with scenarios {
+  set_time_limit(120s)
+  compare_with_audit(seed, coupled_day)
 }
 
 // On this day, two crops want the same last-resort route.
 test "it doesn't matter in which order a file names its crops" with scenarios {
-  compare_with_audit(34_425_784_821_845_228)
+  compare_with_audit(34_425_784_821_845_228, random_day)
 }
 
 test "a missing or mistaken site exits with 2" with scenarios {

@@ -1,7 +1,8 @@
 // Generates days for the inspector in audit.tests.
 import random
 import ./site {
-  Bin, Car, Conveyor, ConveyorId, CropId, GateRating, Inlet, Kg, Seconds, Site, Spout, SpoutId,
+  Bin, Car, CarId, Conveyor, ConveyorId, CropId, GateRating, Inlet, Kg, Seconds, Site, Spout,
+  SpoutId,
 }
 
 pub data Day {
@@ -68,6 +69,38 @@ pub fn uneven_day(edit rng: random.Rng, seed: Int) -> Day {
   }
 
   today
+}
+
+// Any of those days, with tracks. More of its routes reach a spout, since most cars have only one.
+pub fn coupled_day(edit rng: random.Rng, seed: Int) -> Day {
+  var today = match rng.below(3) {
+    0 => random_day(edit rng, seed)
+    1 => rushed_day(edit rng, seed)
+    else => uneven_day(edit rng, seed)
+  }
+
+  spout_count = today.yard.spouts.size
+  for edit conveyor in today.yard.conveyors {
+    conveyor.feeds.push_unique(:spout(SpoutId(rng.below(spout_count))))
+  }
+
+  today.with_tracks(edit rng)
+}
+
+// Most spouts get a track, which may be empty, and most cars are coupled, in any order.
+pub fn Day.with_tracks(take self, edit rng: random.Rng) -> Day {
+  for edit spout in @yard.spouts {
+    if rng.chance(0.75) { spout.track = List<CarId>() }
+  }
+
+  for at in 0..@yard.cars.size {
+    spout_at = rng.below(@yard.spouts.size)
+    if edit @yard.spouts[spout_at].track is some(track) and rng.chance(0.9) {
+      track.insert(rng.between(0, track.size), CarId(at))
+    }
+  }
+
+  self
 }
 
 // Two wheat cars, and a fast line and a slow one that do just what they're rated to. The simulator
@@ -192,9 +225,14 @@ pub fn Day.site_file(self) -> Text {
       """
   })
 
-  spouts = @yard.spouts.map(spout => """
-    \{"name": "{spout.name}", "spot_seconds": {spout.spot_seconds}}
-    """)
+  spouts = @yard.spouts.map(spout => {
+    names = spout.track.map(cars => cars.map(id => "\"{@yard.cars[id].name}\"").join(", "))
+    track = if names is some(list) { ", \"track\": [{list}]" } else { "" }
+    """
+      \{"name": "{spout.name}", "spot_seconds": {spout.spot_seconds}{track}}
+      """
+  })
+
   cars = @yard.cars.map(car => """
     \{"name": "{car.name}", "crop": "{@yard.crops[car.crop]}", "target_kg": {car.target_kg},
      "limit_kg": {car.limit_kg}, "tolerance_kg": {car.tolerance_kg}}

@@ -1,7 +1,7 @@
 // Works out why a car is short at the end of a generated day, by trying every route. Like the
 // inspector, it calls none of the controller's rules.
 import ./random_days { Day }
-import ./site { BinId, CarId, ConveyorId, CropId, Inlet, Route }
+import ./site { BinId, CarId, ConveyorId, CropId, Inlet, Route, SpoutId }
 
 // How things stand when the day ends, or when jobs are handed out.
 pub data Evening {
@@ -12,6 +12,8 @@ pub data Evening {
   held_kg: List<Int>,           // by conveyor
   crops_on: List<Set<CropId>>,  // by conveyor
   cars_at: List<CarId?>,        // by spout
+  // When each car that was sent for is, or was, in place.
+  arrivals: Map<CarId, Int> = Map(),
 }
 
 // The reason that the report has to give for this car. It goes by what the log has told the user,
@@ -26,16 +28,62 @@ pub fn Evening.reason(self, car_at: Int) -> Text {
     return "the {crop} ran out"
   }
 
-  var routes = @working_routes(car.crop)
+  var routes = @routes_to(CarId(car_at))
   if routes.is_empty() { return "no working route" }
   routes.retain(route => @cars_kg[car_at] + @smallest_pour_kg(route) <= car.limit_kg)
   if routes.is_empty() { return "another pour could pass its limit" }
   if @today.stop_at is some(second) and second <= @second { return "loading was stopped" }
+  if @is_passed(CarId(car_at)) { return "time ran out" }
   if routes.any(route => @second + @seconds_to_deliver(route, CarId(car_at)) <= @today.deadline) {
     return "none, since a working route has room and time"
   }
 
   "time ran out"
+}
+
+pub fn Evening.is_short(self, id: CarId) -> Bool {
+  car = @today.yard.cars[id]
+  @cars_kg[Int(id)] + car.tolerance_kg < car.target_kg
+}
+
+// How many cars of this spout's track there are up to this one, or 0 if it isn't among them.
+fn Evening.place(self, car: CarId?, spout: SpoutId) -> Int {
+  track = @today.yard.spouts[spout].track else return 0
+  at = track.find_where(other => other == car) else return 0
+  at + 1
+}
+
+// The spout whose track this car is on.
+pub fn Evening.track_of(self, car: CarId) -> SpoutId? {
+  at = try @today.yard.spouts.find_where(spout => spout.track is some(track) and track.has(car))
+  SpoutId(at)
+}
+
+// Whether a later car of its track has been sent for.
+pub fn Evening.is_passed(self, car: CarId) -> Bool {
+  spout = @track_of(car) else return false
+  @place(car, spout) < @place(@cars_at[Int(spout)], spout)
+}
+
+// From the first second of a job that's handed out now.
+pub fn Evening.seconds_to_bring(self, car: CarId, spout: SpoutId) -> Int {
+  last_sent = @cars_at[Int(spout)]
+  spot_seconds = @today.yard.spouts[spout].spot_seconds
+  if @track_of(car) is none {
+    return if last_sent == car { 0 } else { spot_seconds }
+  }
+
+  if last_sent == car { return max(@arrivals[car] - (@second + 1), 0) }
+  spot_seconds * (@place(car, spout) - @place(last_sent, spout))
+}
+
+// The working routes for this car's crop, to the spouts that it may use.
+pub fn Evening.routes_to(self, car: CarId) -> List<Route> {
+  yard = @today.yard
+  own = @track_of(car)
+  @working_routes(yard.cars[car].crop).filter(route => {
+    if own is none { yard.spouts[route.spout].track is none } else { own == route.spout }
+  })
 }
 
 pub fn Evening.working_routes(self, crop: CropId) -> List<Route> {
@@ -98,8 +146,7 @@ pub fn Evening.seconds_to_deliver(self, route: Route, car: CarId) -> Int {
   yard = @today.yard
   start_seconds = route.conveyors.sum(id => Int(yard.conveyors[id].start_seconds))
   setup_seconds = start_seconds + @seconds_to_flush(route, yard.cars[car].crop)
-  is_in_place = @cars_at[Int(route.spout)] == car
-  spot_seconds = if is_in_place { 0 } else { yard.spouts[route.spout].spot_seconds }
+  spot_seconds = @seconds_to_bring(car, route.spout)
   transit_seconds = route.conveyors.sum(id => Int(yard.conveyors[id].transit_seconds))
   close_seconds = yard.bins[route.bin].gate.close_seconds
   1 + max(setup_seconds, spot_seconds) + 1 + close_seconds + transit_seconds
