@@ -78,10 +78,12 @@ fn moves_that_gain(
     forecasts.of_new_job(began, job.route, job.car)
   }
 
+  // A coupled car may use what its own job has.
+  others = taken.filter(route => route != job.route or now.track_of(job.car) is none)
   gains = forecasts.open_routes(then, job.car).filter(route => {
     moving = forecasts.of_new_job(then, route, job.car)
     are_both_full = min(moving.kg, staying.kg) + car.tolerance_kg >= car.target_kg
-    is_free(route, taken)
+    is_free(route, others)
       and rate(yard, route) >= 2 * rate(yard, job.route)
       and (moving.kg > staying.kg or are_both_full and moving.second < staying.second)
   })

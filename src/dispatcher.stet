@@ -122,8 +122,8 @@ pub fn Dispatcher.is_moving(self, car: CarId) -> Bool { @moves.is_moving(car) }
 // The job at this spout is over but for running its belts empty, so there's no need to stop it.
 pub fn Dispatcher.wind_down(edit self, spout: SpoutId) { @progress[Int(spout)] = none }
 
-// Starts as many jobs as fit beside those that are running, and have time to land some grain. Any
-// spout that's left may take a car off a slow route.
+// Starts as many jobs as fit beside those that are running, and have time to land some grain.
+// What's left may take a car off a slow route.
 pub fn Dispatcher.hand_out_jobs(edit self, seconds_left: Int) {
   if @was_called_off or not replace(edit @has_news, false) { return }
   for job in @moves.take_ready(@jobs) { @assign(job, seconds_left) }
@@ -136,7 +136,10 @@ pub fn Dispatcher.hand_out_jobs(edit self, seconds_left: Int) {
   @move_cars(seconds_left)
 }
 
-fn Dispatcher.idle_spout_count(self) -> Int { @site.spouts.size - @jobs.size - @moves.waiting.size }
+// A loose car that's being moved holds two spouts.
+fn Dispatcher.idle_spout_count(self) -> Int {
+  @site.spouts.size - @jobs.size - @moves.waiting.count(job => not @tracks.is_coupled(job.car))
+}
 
 // The car on the slowest gate goes first, and then the earlier in the train.
 fn Dispatcher.move_cars(edit self, seconds_left: Int) {
@@ -146,9 +149,15 @@ fn Dispatcher.move_cars(edit self, seconds_left: Int) {
       if (old @moves).has_moved(car) { @moves.has_moved(car) }
     }
 
-    if @idle_spout_count() == 0 { return }
     if @moves.has_moved(job.car) { continue }
-    route = @faster_route(job, unavailable, seconds_left) else continue
+    route = if @tracks.is_coupled(job.car) {
+      // It stays at its spout, and may keep any of its conveyors.
+      @faster_route(job, unavailable.difference(Set.of(job.pieces())), seconds_left) else continue
+    } else {
+      if @idle_spout_count() == 0 { continue }
+      @faster_route(job, unavailable, seconds_left) else continue
+    }
+
     unavailable.extend(Job { car: job.car, route }.pieces())
     @moves.add(@site, job, route)
   }
@@ -165,8 +174,15 @@ fn Dispatcher.faster_route(self, job: Job, unavailable: Set<Piece>, seconds_left
   stop = progress.if_stopped(@site, @ledger.loaded_kg(job.car))
   if car.is_full(stop.car_kg) { return none }
 
-  var outset = @outset(job.car, seconds_left - stop.seconds)
-  outset.least_kg_per_second = 2 * @site.bins[job.route.bin].gate.kg_per_second
+  var soils = copy @soils, held_kg = copy @ledger.held_kg
+  progress.leave_belts(@site, edit soils, edit held_kg)
+  outset = Outset {
+    ..@outset(job.car, seconds_left - stop.seconds),
+    soils,
+    held_kg,
+    least_kg_per_second: 2 * @site.bins[job.route.bin].gate.kg_per_second,
+  }
+
   best = try Errand { outset, car, car_kg: stop.car_kg }.best_route(unavailable)
   if best.score.outlook.gains_on(progress.if_left(@site, seconds_left), car) {
     best.route

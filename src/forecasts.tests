@@ -76,6 +76,16 @@ pub fn once_stopped(take now: Evening, route: Route, car: CarId, seen: Reading?)
     now.cars_kg[Int(car)] += max(coming_kg - residue_kg(yard, route), 0)
   }
 
+  // Each conveyor keeps what it can, and the rest soils the next one.
+  var spilled_kg = run_on_kg(yard, route, reading), crops = Set.of([yard.bins[route.bin].crop])
+  for id in route.conveyors {
+    if spilled_kg > 0 { now.crops_on[Int(id)].add_all(crops) }
+    crops = now.crops_on[Int(id)]
+    now.held_kg[Int(id)] += spilled_kg
+    spilled_kg = max(now.held_kg[Int(id)] - yard.conveyors[id].residue_kg, 0)
+    now.held_kg[Int(id)] -= spilled_kg
+  }
+
   now
 }
 

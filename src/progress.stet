@@ -3,7 +3,7 @@
 import ./outlook { Flow, Outlook }
 import ./planner { Job }
 import ./readings { Reading }
-import ./site { GateRating, Site }
+import ./site { GateRating, Site, Soil }
 
 pub type Progress {
   job: Job,
@@ -52,6 +52,21 @@ pub fn Progress.if_stopped(self, site: Site, loaded_kg: Int) -> Stop {
   if not @has_opened { return Stop { car_kg: loaded_kg, seconds } }
   coming_kg = reading.on_belts_kg() + last_flow_kg(@gate(site), reading)
   Stop { car_kg: reading.car_kg + max(coming_kg - @residue_kg(site), 0), seconds }
+}
+
+// Sets the entries for the job's own conveyors to what they'd hold once it had stopped. A flush
+// that hasn't finished is abandoned.
+pub fn Progress.leave_belts(self, site: Site, edit soils: List<Soil>, edit held_kg: List<Int>) {
+  reading = @latest else return
+  var falling_kg = last_flow_kg(@gate(site), reading), soil = Soil.only(site.cars[@job.car].crop)
+  for at, id in @job.route.conveyors {
+    belt = reading.belts[at]
+    soil = if falling_kg > 0 { belt.soil.mixed_with(soil) } else { belt.soil }
+    kept_kg = min(belt.held_kg + falling_kg, site.conveyors[id].residue_kg)
+    falling_kg += belt.held_kg - kept_kg
+    soils[Int(id)] = soil
+    held_kg[Int(id)] = kept_kg
+  }
 }
 
 // What a gate would still let by, if it were told to close in the next second.
