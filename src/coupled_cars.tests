@@ -323,3 +323,59 @@ test "a loose car keeps off a spout whose track is empty or done, and a coupled 
 
     """
 }
+
+const long_way_round = `
+  {
+    "bins": [
+      {"name": "W", "crop": "wheat", "kg": 100000, "gate_kg_per_second": 3,
+       "gate_close_seconds": 0, "feeds": ["leg", "long-belt"]},
+      {"name": "C", "crop": "canola", "kg": 100000, "gate_kg_per_second": 2,
+       "gate_close_seconds": 0, "feeds": ["leg"]}
+    ],
+    "conveyors": [
+      {"name": "leg", "transit_seconds": 5, "start_seconds": 1, "feeds": ["east", "west"]},
+      {"name": "long-belt", "transit_seconds": 40, "start_seconds": 1, "feeds": ["east"]}
+    ],
+    "spouts": [
+      {"name": "east", "spot_seconds": 10, "track": ["c1"]},
+      {"name": "west", "spot_seconds": 10, "track": ["c2"]}
+    ],
+    "cars": [
+      {"name": "c1", "crop": "wheat", "target_kg": 300, "limit_kg": 400, "tolerance_kg": 10},
+      {"name": "c2", "crop": "canola", "target_kg": 400, "limit_kg": 500, "tolerance_kg": 10}
+    ]
+  }
+  `
+
+test "a coupled car takes a slower route if that lets another track be loaded too" {
+  expect load(long_way_round) == """
+    00:00:01 east: c1 by W > long-belt > east
+    00:00:01 west: c2 by C > leg > west
+    00:00:02 east: long-belt is running
+    00:00:02 west: leg is running
+    00:00:11 east: W opens
+    00:00:11 west: C opens
+    00:01:51 east: W closes at 180 kg, expecting 120 more
+    00:02:31 east: c1 settles at 300 kg, after 120 more
+    00:02:31 east: c1 is full
+    00:03:31 west: C closes at 390 kg, expecting 10 more
+    00:03:36 west: c2 settles at 400 kg, after 10 more
+    00:03:36 west: c2 is full
+
+    Car  Crop    Target kg  Limit kg  Loaded kg  Sources  Result
+    c1   wheat         300       400        300  W 300    full
+    c2   canola        400       500        400  C 400    full
+
+    Bin  Crop    Drawn kg
+    W    wheat        300
+    C    canola       400
+
+    Drawn                   700 kg
+    Loaded                  700 kg
+    Flushed                   0 kg
+    Still in the equipment    0 kg
+
+    2 of 2 cars full after 00:03:36.
+
+    """
+}

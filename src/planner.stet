@@ -22,8 +22,8 @@ pub fn Job.pieces(self) -> List<Piece> {
     + @route.conveyors.map(conveyor => Piece.conveyor(conveyor))
 }
 
-// Returns as many jobs as can run together, less any that has no time. `soils` has an entry for
-// each conveyor.
+// Returns as many jobs as can run together, less any that has no time. With coupled cars it may
+// find fewer. `soils` has an entry for each conveyor.
 pub fn plan(
   site: Site,
   soils: [Soil],
@@ -32,19 +32,69 @@ pub fn plan(
   has_time: fn(Job) -> Bool,
 ) -> List<Job> {
   // A quick route may cut across two others, so taking the best each time can leave a spout idle.
-  preferred = one_at_a_time(site, soils, wants, copy unavailable, has_time, (job, _) => job)
-  most = Web
+  var best = filled_out([], site, soils, wants, unavailable, has_time)
+  flow = Web
     .new(site, wants, unavailable, id => wants.any(want => want.may_use(site, id)))
     .most_jobs(site, wants)
-    .filter(job => is_allowed(site, wants, job) and has_time(job))
-  if most.size > preferred.size { most } else { preferred }
+  if flow.all(job => is_allowed(site, wants, job)) {
+    most = flow.filter(has_time)
+    return if most.size > best.size { most } else { best }
+  }
+
+  // The flow has led a car to a spout that it can't use, so it only shows how many jobs might fit.
+  // Begin with what can be kept of it, or else let a car that was left out go first.
+  if best.size == flow.size { return best }
+  web = Web.new(site, wants, unavailable, id => site.spouts[id].track is none)
+  left_out = wants.filter(want => not best.any(job => job.car == want.car))
+  var openings: List<List<Job>> = [with_cars_swapped(site, wants, flow).filter(has_time)]
+  for offer in left_out.filter_map(want => web.quickest(site, soils, want)) {
+    if has_time(offer.job) { openings.push([offer.job]) }
+  }
+
+  for opening in openings {
+    jobs = filled_out(opening, site, soils, wants, unavailable, has_time)
+    if jobs.size > best.size { best = jobs }
+    if best.size == flow.size { break }
+  }
+
+  best
+}
+
+// These jobs, and then as many more as fit, one at a time.
+fn filled_out(
+  take jobs: List<Job>,
+  site: Site,
+  soils: [Soil],
+  wants: [Want],
+  unavailable: Set<Piece>,
+  has_time: fn(Job) -> Bool,
+) -> List<Job> {
+  var taken = copy unavailable
+  for job in jobs { taken.extend(job.pieces()) }
+  jobs + one_at_a_time(site, soils, wants, taken, has_time, (job, _) => job)
 }
 
 fn Want.may_use(self, site: Site, spout: SpoutId) -> Bool { @whereabouts.may_use(site, spout) }
 
-// A flow doesn't tell one spout from another, so it may lead a car to one that it can't use.
+fn Want.can_take(self, site: Site, route: Route) -> Bool {
+  @may_use(site, route.spout) and @bins.has(route.bin)
+}
+
 fn is_allowed(site: Site, wants: [Want], job: Job) -> Bool {
-  wants.any(want => want.car == job.car and want.may_use(site, job.route.spout))
+  wants.any(want => want.car == job.car and want.can_take(site, job.route))
+}
+
+// Gives each route that its car can't take to one that can, or else drops it.
+fn with_cars_swapped(site: Site, wants: [Want], flow: [Job]) -> List<Job> {
+  var jobs = flow.filter(job => is_allowed(site, wants, job))
+  for Job { route, .. } in flow.filter(job => not is_allowed(site, wants, job)) {
+    free =
+      wants.filter(want => want.can_take(site, route) and not jobs.any(job => job.car == want.car))
+    want = free.min_by(want => want.loaded_kg == 0) else continue
+    jobs.push(Job { car: want.car, route })
+  }
+
+  jobs
 }
 
 // Gives out one job after another, until no more fit. Part-loaded cars come first, and then

@@ -91,6 +91,29 @@ test "the time to bring a coupled car counts in which would be done soonest" {
   expect planned(with_track(two_lines, "west", "c1"), wants, [:bin(BinId(1))]) == [job]
 }
 
+// The shortest two routes are W's to west and C's to east, and neither car can use its own.
+test "a coupled car that was left out goes first, if that lets another route run" {
+  text = `
+    {
+      "bins": [
+        {"name": "W", "crop": "wheat", "kg": 1, "gate_kg_per_second": 9, "feeds": ["leg", "long", "west"]},
+        {"name": "C", "crop": "canola", "kg": 1, "gate_kg_per_second": 1, "feeds": ["leg"]}
+      ],
+      "conveyors": [
+        {"name": "leg", "transit_seconds": 5, "feeds": ["east", "west"]},
+        {"name": "long", "transit_seconds": 40, "feeds": ["east"]}
+      ],
+      "spouts": [{"name": "east", "track": ["c1"]}, {"name": "west", "track": ["c2"]}],
+      "cars": [
+        {"name": "c1", "crop": "wheat", "target_kg": 900, "limit_kg": 990},
+        {"name": "c2", "crop": "canola", "target_kg": 900, "limit_kg": 990}
+      ]
+    }
+    `
+  wants = [0, 1].map(at => Want { ..coupled(at, spout: at), bins: [BinId(at)] })
+  expect planned(text, wants) == ["c2: C > leg > west", "c1: W > long > east"]
+}
+
 // For each of 3 bins and then 4 conveyors, whether it feeds each of the conveyors and then 3
 // spouts.
 data SmallWeb { feeds: [[Bool; 7]; 7], car_bins: [[Bool; 3]; 3] }
@@ -160,6 +183,46 @@ test "a plan has real routes that share nothing, and as many as a full search fi
   yard = web.site()
   jobs = plan(yard, List.filled(4, Soil.clean), wants, Set(), _ => true)
   expect jobs.size == web.most(0, [])
+  check_routes(yard, wants, jobs)
+}
+
+// Each of the first few cars is alone on a track, at the spout with its own number.
+type TrackCount = Int where 1 <= it <= 3
+
+fn SmallWeb.plan_with_tracks(self, tracks: TrackCount) -> List<Job> {
+  var yard = @site()
+  for at in 0..tracks { yard.spouts[at].track = [CarId(at)] }
+  wants = List.filled_by(3, car => Want {
+    car: CarId(car),
+    whereabouts: if car < tracks { :coupled(SpoutId(car), 10) } else { :loose(none) },
+    bins: [0, 1, 2].filter(bin => @car_bins[car][bin]).map(bin => BinId(bin)),
+  })
+
+  jobs = plan(yard, List.filled(4, Soil.clean), wants, Set(), _ => true)
+  check_routes(yard, wants, jobs)
+  jobs
+}
+
+test "a plan with tracks has real routes, each to a spout that its car may use" (
+  web: SmallWeb,
+  tracks: TrackCount,
+) {
+  for job in web.plan_with_tracks(tracks) {
+    (car, spout) = (Int(job.car), Int(job.route.spout))
+    expect car == spout or min(car, spout) >= tracks
+  }
+}
+
+test "if every car can use the same bins, tracks cost no routes" (
+  feeds: [[Bool; 7]; 7],
+  bins: [Bool; 3],
+  tracks: TrackCount,
+) {
+  web = SmallWeb { feeds, car_bins: [bins; 3] }
+  expect web.plan_with_tracks(tracks).size == web.most(0, [])
+}
+
+fn check_routes(yard: Site, wants: [Want], jobs: [Job]) {
   pieces = jobs.flat_map(job => job.pieces())
   expect Set.of(pieces).size == pieces.size
   for job in jobs {
