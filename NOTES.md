@@ -25,7 +25,7 @@
 - A flush uses no grain. It opens no gate: the conveyors sweep out what earlier pours left in them, and that is the flushed grain.
 - No grain falls after the deadline. Gates close early enough for the belts to run empty by then.
 - The car mover can bring any loose car to any spout that has no track, and bring a part-loaded one back later.
-- Whenever jobs are handed out, an idle track offers one car: the first, from the car last sent for onward, that isn't full and that a working route to its spout has the room and the time for. Equipment that's in use counts as free and clean there, so the string waits for it. That includes a route that's kept for a move, but not one that's only given out in the same hand-out.
+- Whenever jobs are handed out, an idle track offers one car: the first, from the car last sent for onward, that isn't full and that a working route to its spout has the room and the time for. Equipment that's in use counts as free and clean there, so the string waits for it. That includes a route that's kept for a move, but not one that's only given out in the same hand-out. A bin or a conveyor stops counting in the second that the log says it's dry or has failed.
 - The offered cars and the loose ones compete by the same rules. No track stands idle while its offered car has a free route with room and time.
 - A short car is passed when a later one is sent for, and not before. A full car goes by with no line in the log.
 - Bringing a coupled car takes `spot_seconds` for each place from the car last sent for. If it gets a new job while it's still on its way, the forecasts count the rest of that time.

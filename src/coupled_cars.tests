@@ -379,3 +379,18 @@ test "a coupled car takes a slower route if that lets another track be loaded to
 
     """
 }
+
+test "a string doesn't wait for a bin that's been found dry, while that job's belt runs empty" {
+  // W2 is found dry at 00:00:32, and the leg is empty a minute later.
+  output = load(
+    shared_leg
+      .replace(`100000, "gate_kg_per_second": 2`, `40, "gate_kg_per_second": 2`)
+      .replace(`"transit_seconds": 5`, `"transit_seconds": 60`)
+  )
+  expect output.contains("""
+    00:00:32 west: W2 is dry
+    00:00:42 east: W1 is dry
+    00:00:43 east: c1 is passed
+    00:00:43 east: c2 by O > east
+    """)
+}

@@ -159,7 +159,7 @@ fn Crew.work(take self) {
   @note("{@car.name} by {@site.route_name(@job.route)}")
   outcome = @load() catch Setback(setback) { setback.outcome }
   @note(@describe(outcome))
-  Dispatch.wind_down(@job.route.spout)
+  Dispatch.wind_down(@job, outcome)
   @shut_down()
   Dispatch.finish(@job, outcome, @read(), @afterflow)
 }

@@ -46,8 +46,10 @@ pub type Dispatcher {
   afterflows: Map<Route, Afterflow> = Map(),
   cars_at: List<CarId?>,  // by spout
   soils: List<Soil>,      // by conveyor
-  // The dry bins and failed conveyors.
+  // The dry bins and failed conveyors, once their jobs have ended.
   retired: Set<Piece> = Set(),
+  // The same, from the second that they're found, so that no string waits for one.
+  faults: Set<Piece> = Set(),
   // The least room that has been seen in each car that some gate was too coarse to finish.
   tight_room_kg: Map<CarId, Int> = Map(),
   // Whether anything has changed since the last plan.
@@ -119,8 +121,12 @@ pub fn Dispatcher.report(edit self, spout: SpoutId, take latest: Reading) {
 // Whether this car's job has to stop, for a faster one.
 pub fn Dispatcher.is_moving(self, car: CarId) -> Bool { @moves.is_moving(car) }
 
-// The job at this spout is over but for running its belts empty, so there's no need to stop it.
-pub fn Dispatcher.wind_down(edit self, spout: SpoutId) { @progress[Int(spout)] = none }
+// The job is over but for running its belts empty, so there's no need to stop it.
+pub fn Dispatcher.wind_down(edit self, job: Job, outcome: Outcome) {
+  @progress[Int(job.route.spout)] = none
+  if outcome is :bin_dry { @faults.add(:bin(job.route.bin)) }
+  if outcome is :broken(conveyor) { @faults.add(:conveyor(conveyor)) }
+}
 
 // Starts as many jobs as fit beside those that are running, and have time to land some grain.
 // What's left may take a car off a slow route.
@@ -358,8 +364,7 @@ fn Dispatcher.offer(self, spout: SpoutId, soils: [Soil], seconds_left: Int) -> C
       continue
     }
 
-    found =
-      last_resort.finest_route_in_time(Outset { ..@outset(id, seconds_left), soils }, @retired)
+    found = last_resort.finest_route_in_time(Outset { ..@outset(id, seconds_left), soils }, @faults)
     if @has_room(id, found) { return id }
 
     // That isn't so of the car last sent for, which may still have further to come than the next.
