@@ -394,3 +394,43 @@ test "a string doesn't wait for a bin that's been found dry, while that job's be
     00:00:43 east: c2 by O > east
     """)
 }
+
+// A would shut both other tracks out, so the plan for the most routes gives c1 the slow B. For c3
+// it has the dusty belt, which has no time. The deadline then puts c1 on M, and that frees the
+// boom.
+const freed_boom = `
+  {
+    "bins": [
+      {"name": "A", "crop": "wheat", "kg": 9000, "gate_kg_per_second": 9, "feeds": ["leg"]},
+      {"name": "B", "crop": "wheat", "kg": 9000, "gate_kg_per_second": 1, "feeds": ["boom"]},
+      {"name": "M", "crop": "wheat", "kg": 9000, "gate_kg_per_second": 3, "feeds": ["long"]},
+      {"name": "C", "crop": "canola", "kg": 9000, "gate_kg_per_second": 1, "feeds": ["leg"]},
+      {"name": "O", "crop": "oats", "kg": 9000, "gate_kg_per_second": 1, "feeds": ["dusty", "boom"]}
+    ],
+    "conveyors": [
+      {"name": "leg", "transit_seconds": 5, "feeds": ["boom", "west"]},
+      {"name": "boom", "transit_seconds": 2, "feeds": ["east", "north"]},
+      {"name": "long", "transit_seconds": 9, "feeds": ["east"]},
+      {"name": "dusty", "transit_seconds": 1, "flush_seconds": 900, "last_crop": "peas",
+       "feeds": ["north"]}
+    ],
+    "spouts": [
+      {"name": "east", "track": ["c1"]},
+      {"name": "west", "track": ["c2"]},
+      {"name": "north", "track": ["c3"]}
+    ],
+    "cars": [
+      {"name": "c1", "crop": "wheat", "target_kg": 900, "limit_kg": 990},
+      {"name": "c2", "crop": "canola", "target_kg": 900, "limit_kg": 990},
+      {"name": "c3", "crop": "oats", "target_kg": 900, "limit_kg": 990}
+    ]
+  }
+  `
+
+test "a track doesn't stand idle when another car's better route leaves one free for it" {
+  expect load(freed_boom, deadline: 300).lines()[..3] == [
+    "00:00:01 east: c1 by M > long > east",
+    "00:00:01 west: c2 by C > leg > west",
+    "00:00:01 north: c3 by O > boom > north",
+  ]
+}

@@ -212,8 +212,12 @@ fn Dispatcher.plan(self, seconds_left: Int) -> List<Job> {
     if in_turn.size >= jobs.size { jobs = in_turn }
   }
 
-  @reroute_around_each_other(edit jobs, seconds_left)
-  jobs
+  // What a car gives up for a better route may be all that an idle track was waiting for.
+  offered = cars.filter(car => @tracks.is_coupled(car))
+  loop {
+    @reroute_around_each_other(edit jobs, seconds_left)
+    jobs.push(@last_resort_job(offered, jobs, seconds_left) else return jobs)
+  }
 }
 
 fn Dispatcher.plan_rerouting_in_turn(
