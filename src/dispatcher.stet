@@ -60,6 +60,9 @@ pub type Dispatcher {
   claim every i in 0..@jobs.size {
     every j in 0..@jobs.size { i == j or share_nothing(@jobs[i], @jobs[j]) }
   }
+  // A coupled car only has a job at its own spout, and only until a later car is sent for.
+  claim every job in @jobs { @tracks.may_load(@site, job.car, job.route.spout) }
+  claim every method { @tracks.is_no_further_back_than(old @tracks) }
   // A car that has been moved stays on record.
   claim every method {
     every car: CarId {
@@ -326,7 +329,7 @@ fn Dispatcher.has_room(self, car: CarId, found: Finest?) -> Bool {
 
 fn Dispatcher.assign(edit self, job: Job, seconds_left: Int) {
   if not @jobs.all(other => are_apart(job, other)) { panic("the planner shared out a piece twice") }
-  left_behind = @tracks.send_for(@site, job.car, seconds_left)
+  left_behind = @tracks.send_for(@site, job.car, job.route.spout, seconds_left)
   @passed[Int(job.route.spout)] = left_behind.filter(car => not @is_full(car))
   @jobs.push(job)
   for edit car in @cars_at {

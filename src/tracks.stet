@@ -15,6 +15,13 @@ pub type Tracks {
   couplings: List<Coupling?>,  // by car, and none for a loose one
   pulls: List<Pull>,           // by spout
 }
+  claim every method { @is_no_further_back_than(old self) }
+
+// A string only moves forward.
+pub spec fn Tracks.is_no_further_back_than(self, earlier: Tracks) -> Bool {
+  @pulls.size == earlier.pulls.size
+    and every at in 0..@pulls.size { @pulls[at].place >= earlier.pulls[at].place }
+}
 
 pub fn Tracks.new(site: Site) -> Tracks {
   var couplings: List<Coupling?> = site.cars.map(_ => none)
@@ -47,14 +54,39 @@ fn Tracks.seconds_to_bring(self, site: Site, coupling: Coupling, seconds_left: I
   (coupling.place - pull.place) * site.spouts[coupling.spout].spot_seconds
 }
 
-// Pulls a coupled car's string up to it, and returns the cars that this leaves behind.
-pub fn Tracks.send_for(edit self, site: Site, car: CarId, seconds_left: Int) -> List<CarId> {
-  coupling = @couplings[Int(car)] else return []
-  left_behind = @cars_in_reach(site, coupling.spout).filter(other => {
-    @couplings[Int(other)] is some(ahead) and ahead.place < coupling.place
-  })
+// The car is a loose one at a spout with no track, or else the last that its own spout sent for.
+pub spec fn Tracks.may_load(self, site: Site, car: CarId, spout: SpoutId) -> Bool {
+  Int(spout) < site.spouts.size and Int(spout) < @pulls.size and match site.spouts[spout].track {
+    none => Int(car) < @couplings.size and @couplings[Int(car)] is none
+    some(cars) => cars.get(@pulls[Int(spout)].place - 1) == car
+  }
+}
 
+// Pulls the spout's string up to this car, if it has one. Returns the cars that this leaves behind.
+pub fn Tracks.send_for(
+  edit self,
+  site: Site,
+  car: CarId,
+  spout: SpoutId,
+  seconds_left: Int,
+) -> List<CarId> {
+  claim @may_load(site, car, spout)
+  claim every other: CarId, elsewhere: SpoutId {
+    if elsewhere != spout and (old self).may_load(site, other, elsewhere) {
+      @may_load(site, other, elsewhere)
+    }
+  }
+
+  last_place = @pulls[Int(spout)].place
+  cars = site.spouts[spout].track else {
+    if @is_coupled(car) { panic("a coupled car was sent to another spout") }
+    return []
+  }
+
+  at = cars.find(car) else panic("a track's spout was given another car")
+  coupling = Coupling { spout, place: at + 1 }
+  if coupling.place < last_place { panic("a car was sent for after it was passed") }
   left_on_arrival = seconds_left - @seconds_to_bring(site, coupling, seconds_left)
-  @pulls[Int(coupling.spout)] = Pull { place: coupling.place, left_on_arrival }
-  left_behind
+  @pulls[Int(spout)] = Pull { place: coupling.place, left_on_arrival }
+  copy cars[max(last_place - 1, 0)..at]
 }
