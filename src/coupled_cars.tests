@@ -1,4 +1,5 @@
 // Whole days on sites with tracks. Gates this small pour just what they're rated to.
+import sim
 import ./day
 import ./plant/simulator { Plant, Simulator }
 import ./report
@@ -433,4 +434,90 @@ test "a track doesn't stand idle when another car's better route leaves one free
     "00:00:01 west: c2 by C > leg > west",
     "00:00:01 north: c3 by O > boom > north",
   ]
+}
+
+// The leg is dusty as the day begins, and c3's job is still flushing it when W1 runs dry.
+test "a conveyor that's in use counts as clean, though a second flush would have no time" {
+  text = shared_leg
+    .replace(`"name": "leg",`, `"name": "leg", "last_crop": "oats", "flush_seconds": 200,`)
+    .replace(`"target_kg": 400`, `"target_kg": 20`)
+  output = load(text, deadline: 240)
+  expect not output.contains("is passed") and output.contains("east: c1 by W2 > leg > east")
+}
+
+// c1 can't be loaded, so c2 is sent for and comes at 00:03:21. The leg fails long before that.
+const failing_leg = `
+  {
+    "bins": [
+      {"name": "W", "crop": "wheat", "kg": 9000, "gate_kg_per_second": 2,
+       "gate_close_seconds": 0, "feeds": ["leg", "long"]}
+    ],
+    "conveyors": [
+      {"name": "leg", "transit_seconds": 5, "start_seconds": 1, "breaks_at_second": 10,
+       "feeds": ["east"]},
+      {"name": "long", "transit_seconds": 60, "start_seconds": 1, "feeds": ["east"]}
+    ],
+    "spouts": [{"name": "east", "spot_seconds": 100, "track": ["c1", "c2", "c3"]}],
+    "cars": [
+      {"name": "c1", "crop": "rye", "target_kg": 20, "limit_kg": 300, "tolerance_kg": 0},
+      {"name": "c2", "crop": "wheat", "target_kg": 20, "limit_kg": 300, "tolerance_kg": 0},
+      {"name": "c3", "crop": "wheat", "target_kg": 20, "limit_kg": 300, "tolerance_kg": 0}
+    ]
+  }
+  `
+
+test "a car that's still on its way only gets a new job if there's time once it has come" {
+  just_in_time = load(failing_leg, deadline: 262)
+  expect just_in_time.contains("00:00:12 east: c2 by W > long > east\n")
+  expect just_in_time.contains("00:03:21 east: W opens\n")
+  too_late = load(failing_leg, deadline: 261)
+  expect too_late.contains("00:00:12 east: c2 is passed\n00:00:12 east: c3 by W > long > east\n")
+  expect too_late.contains("00:01:52 east: W opens\n")
+}
+
+// Only the last car is small. It goes first if it's weighed.
+test "as many loose cars of a crop are weighed as there are idle spouts with no track" {
+  (north, first) = each((`"track": []`, "c1"), (`"track": ["c1"]`, "c2"), (`"track": null`, "c1"))
+  text = `
+    {
+      "bins": [{"name": "W", "crop": "rye", "kg": 9000, "gate_kg_per_second": 2, "feeds": ["east"]}],
+      "conveyors": [],
+      "spouts": [{"name": "east"}, {"name": "north", TRACK}],
+      "cars": [
+        {"name": "c1", "crop": "rye", "target_kg": 300, "limit_kg": 400},
+        {"name": "c2", "crop": "rye", "target_kg": 300, "limit_kg": 400},
+        {"name": "c3", "crop": "rye", "target_kg": 200, "limit_kg": 400}
+      ]
+    }
+    `
+  expect load(text.replace("TRACK", north)).starts_with("00:00:01 east: {first} by W")
+}
+
+// This day is short, so that many orders can be tried.
+test "the order in which two crews run doesn't change which cars are passed, or when" {
+  text = `
+    {
+      "bins": [
+        {"name": "A", "crop": "rye", "kg": 2, "gate_kg_per_second": 1, "feeds": ["east"]},
+        {"name": "B", "crop": "rye", "kg": 2, "gate_kg_per_second": 1, "feeds": ["west"]},
+        {"name": "O", "crop": "oats", "kg": 2, "gate_kg_per_second": 1, "feeds": ["east", "west"]}
+      ],
+      "conveyors": [],
+      "spouts": [
+        {"name": "east", "spot_seconds": 0, "track": ["c1", "c3"]},
+        {"name": "west", "spot_seconds": 0, "track": ["c2", "c4"]}
+      ],
+      "cars": [
+        {"name": "c1", "crop": "rye", "target_kg": 9, "limit_kg": 99, "tolerance_kg": 0},
+        {"name": "c2", "crop": "rye", "target_kg": 9, "limit_kg": 99, "tolerance_kg": 0},
+        {"name": "c3", "crop": "oats", "target_kg": 9, "limit_kg": 99, "tolerance_kg": 0},
+        {"name": "c4", "crop": "oats", "target_kg": 9, "limit_kg": 99, "tolerance_kg": 0}
+      ]
+    }
+    `
+  output = simulate(only: [], () => load(text))
+  expect output == load(text)
+
+  // O runs dry for c3, so west's string never moves on.
+  expect output.contains("east: c1 is passed") and not output.contains("c2 is passed")
 }
