@@ -110,3 +110,24 @@ test "a coupled car isn't moved to a faster route at an idle spout" {
   expect not load(text).contains("moving")
   expect load(text.replace(`, "track": ["c3"]`, "")).contains("c3 is moving")
 }
+
+test "a coupled car's move doesn't use up the idle spout that a loose car needs for its own" {
+  bins = `
+    {"name": "R3", "crop": "rye", "kg": 999, "gate_kg_per_second": 3, "gate_close_seconds": 0,
+     "feeds": ["north"]},
+    {"name": "R1", "crop": "rye", "kg": 999, "gate_kg_per_second": 1, "feeds": ["south"]},
+    `
+  cars = `
+    {"name": "r1", "crop": "rye", "target_kg": 300, "limit_kg": 400},
+    {"name": "r2", "crop": "rye", "target_kg": 600, "limit_kg": 700}
+    `
+  spouts = `{"name": "north", "spot_seconds": 10}, {"name": "south", "spot_seconds": 10},`
+  text = shared_boom
+    .replace(`"bins": [`, `"bins": [` + bins)
+    .replace(`"spouts": [`, `"spouts": [` + spouts)
+    .replace(`700, "tolerance_kg": 10}`, `700, "tolerance_kg": 10},` + cars)
+  expect load(text).lines().filter(line => line.contains("moving")) == [
+    "00:01:52 south: r2 is moving to a faster route",
+    "00:01:52 west: c3 is moving to a faster route",
+  ]
+}
