@@ -73,6 +73,36 @@ def check_uneven(site):
     print(run.stdout.splitlines()[-1])
 
 
+# Most spouts get a string of cars in a random order. The wheat runs out, so many cars are passed.
+def check_tracks(site, track_count):
+    rng = random.Random(3)
+    for grain_bin in site["bins"]:
+        kg = 100_000 if grain_bin["crop"] == "wheat" else 10_000_000
+        grain_bin.update(kg=kg, gate_kg_per_second=rng.randint(60, 280))
+    names = [car["name"] for car in site["cars"]]
+    rng.shuffle(names)
+    places = {}
+    for at, spout in enumerate(site["spouts"][:track_count]):
+        spout["track"] = names[at::len(site["spouts"])]
+        places.update({name: (spout["name"], place) for place, name in enumerate(spout["track"])})
+
+    run = load(site, "--log")
+    assert run.returncode == 1 and run.stderr == "", run.stderr
+    reached = {spout: 0 for spout, _ in places.values()}
+    for words in (line.split() for line in run.stdout.splitlines() if " by " in line):
+        spout, car = words[1].rstrip(":"), words[2]
+        assert (spout in reached) == (car in places), words
+        if car in places:
+            assert places[car][0] == spout and places[car][1] >= reached[spout], words
+            reached[spout] = places[car][1]
+
+    assert " is passed" in run.stdout and "faster route" in run.stdout
+    short = [line for line in run.stdout.splitlines() if "SHORT" in line]
+    assert all(line.endswith("the wheat ran out") for line in short), short
+    print(run.stdout.splitlines()[-1])
+
+
 check(make_site(bin_count=20, width=3, car_count=150))
 check(make_site(bin_count=300, width=40, car_count=2000))
 check_uneven(make_site(bin_count=300, width=40, car_count=1000))
+check_tracks(make_site(bin_count=300, width=40, car_count=2000), track_count=30)
