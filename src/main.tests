@@ -116,8 +116,8 @@ test "a missing or mistaken site exits with 2" with scenarios {
 }
 
 test "a car that's on two tracks exits with 2" with scenarios {
-  tracks = `{"name": "east", "track": ["c1", "c2"]}, {"name": "west", "track": ["c3", "c2"]}`
-  with_site(hard_day.replace(`{"name": "east"}`, tracks), () => {
+  spouts = `{"name": "east", "track": ["c1", "c2"]}, {"name": "west", "track": ["c3", "c2"]}`
+  with_site(hard_day.replace(`{"name": "east"}`, spouts), () => {
     expect run_command("site.json")
       == CommandResult { exit_code: 2, stderr: "graintrain: the car c2 is on a track twice\n" }
   })
@@ -180,6 +180,7 @@ test "Ctrl-C closes the gate, runs the belts empty and still reports" with scena
 }
 
 const prairie: Str = embed "../examples/prairie.json"
+const tracks: Str = embed "../examples/tracks.json"
 
 test "the example changes bins and crops, and runs out of barley" with scenarios {
   with_site(prairie, () => {
@@ -191,5 +192,16 @@ test "the example changes bins and crops, and runs out of barley" with scenarios
       Still in the equipment      325 kg
         north-tunnel               25 kg
       """)
+  })
+}
+
+test "the example with a track passes the car that the canola ran out for" with scenarios {
+  with_site(tracks, () => {
+    output = run_command("site.json --log").stdout
+    expect output.contains("""
+      00:55:13 east: car-03 is passed
+      00:55:13 east: car-04 by W > north-leg > east
+      """)
+    expect output.contains("west: car-05 by W") and output.contains("4 of 5 cars full")
   })
 }
