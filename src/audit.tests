@@ -6,7 +6,9 @@ import ./day
 import ./order
 import ./plant/hidden { Hidden }
 import ./plant/simulator { Plant, Simulator }
-import ./random_days { Day, coupled_day, exact_day, quiet_day, random_day, rushed_day, uneven_day }
+import ./random_days {
+  Day, coupled_day, exact_day, interrupted_day, quiet_day, random_day, rushed_day, uneven_day,
+}
 import ./readings { Aim, Reading }
 import ./reasons { Evening }
 import ./rehearsal
@@ -127,7 +129,12 @@ Inspector is Plant {
 
     places = @places_to(spout, car)
     if @cars_at[Int(spout)] != car {
-      @arrivals[car] = @second + places * @yard.spouts[spout].spot_seconds
+      var pulled_from = copy @second
+      if @yard.spouts[spout].track is not none and @cars_at[Int(spout)] is some(earlier) {
+        pulled_from = max(pulled_from, @arrivals[earlier])
+      }
+
+      @arrivals[car] = pulled_from + places * @yard.spouts[spout].spot_seconds
     }
 
     if @cars_at.find(car) is some(from) { @cars_at[from] = none }
@@ -468,6 +475,12 @@ test "each track offers the right car, and passes only those that can get no mor
   set_time_limit(120s)
   var rng = random.new(seed)
   for _ in 0..20 { _ = audit(coupled_day(edit rng, seed)) }
+}
+
+test "a string that's still being pulled when a conveyor fails finishes that pull" (seed: Int) {
+  set_time_limit(120s)
+  var rng = random.new(seed)
+  for _ in 0..20 { _ = audit(interrupted_day(edit rng, seed)) }
 }
 
 // On one of these days, a later car takes the only route that could have filled an earlier one.

@@ -470,9 +470,73 @@ test "a car that's still on its way only gets a new job if there's time once it 
   just_in_time = load(failing_leg, deadline: 262)
   expect just_in_time.contains("00:00:12 east: c2 by W > long > east\n")
   expect just_in_time.contains("00:03:21 east: W opens\n")
+
+  // c3 would come later still, so it isn't sent for.
   too_late = load(failing_leg, deadline: 261)
-  expect too_late.contains("00:00:12 east: c2 is passed\n00:00:12 east: c3 by W > long > east\n")
-  expect too_late.contains("00:01:52 east: W opens\n")
+  expect too_late.contains("00:00:11 east: leg has failed\n\n")
+  expect too_late.count("SHORT 20 kg: time ran out") == 2
+}
+
+const unfinished_pull = `
+  {
+    "bins": [
+      {"name": "W1", "crop": "wheat", "kg": 5000, "gate_kg_per_second": 2,
+       "gate_close_seconds": 0, "feeds": ["north"]},
+      {"name": "C1", "crop": "canola", "kg": 5000, "gate_kg_per_second": 2,
+       "gate_close_seconds": 0, "feeds": ["south"]}
+    ],
+    "conveyors": [
+      {"name": "north", "transit_seconds": 5, "start_seconds": 1, "breaks_at_second": 20,
+       "feeds": ["east"]},
+      {"name": "south", "transit_seconds": 5, "start_seconds": 1, "feeds": ["east"]}
+    ],
+    "spouts": [{"name": "east", "spot_seconds": 60, "track": ["c1", "c2", "c3"]}],
+    "cars": [
+      {"name": "c1", "crop": "oats", "target_kg": 200, "limit_kg": 250, "tolerance_kg": 10},
+      {"name": "c2", "crop": "wheat", "target_kg": 200, "limit_kg": 250, "tolerance_kg": 10},
+      {"name": "c3", "crop": "canola", "target_kg": 200, "limit_kg": 250, "tolerance_kg": 10}
+    ]
+  }
+  `
+
+test "a pull that's under way is finished before the string moves on to a later car" {
+  expect load(unfinished_pull) == """
+    00:00:01 east: c1 is passed
+    00:00:01 east: c2 by W1 > north > east
+    00:00:02 east: north is running
+    00:00:21 east: north has failed
+    00:00:22 east: c2 is passed
+    00:00:22 east: c3 by C1 > south > east
+    00:00:23 east: south is running
+    00:03:01 east: C1 opens
+    00:04:41 east: C1 closes at 190 kg, expecting 10 more
+    00:04:46 east: c3 settles at 200 kg, after 10 more
+    00:04:46 east: c3 is full
+
+    Car  Crop    Target kg  Limit kg  Loaded kg  Sources  Result
+    c1   oats          200       250          0  -        SHORT 200 kg: no bin holds oats
+    c2   wheat         200       250          0  -        SHORT 200 kg: no working route
+    c3   canola        200       250        200  C1 200   full
+
+    Bin  Crop    Drawn kg
+    W1   wheat          0
+    C1   canola       200
+
+    Drawn                   200 kg
+    Loaded                  200 kg
+    Flushed                   0 kg
+    Still in the equipment    0 kg
+
+    1 of 3 cars full after 00:04:46.
+
+    """
+}
+
+test "a later car is only sent for if there's time once both pulls are over" {
+  expect load(unfinished_pull, deadline: 187).contains("00:03:01 east: C1 opens\n")
+  too_late = load(unfinished_pull, deadline: 186)
+  expect too_late.contains("00:00:21 east: north has failed\n\n")
+  expect too_late.contains("SHORT 200 kg: time ran out")
 }
 
 // Only the last car is small. It goes first if it's weighed.

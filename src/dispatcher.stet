@@ -373,9 +373,7 @@ fn Dispatcher.offer(self, spout: SpoutId, soils: [Soil], seconds_left: Int) -> C
 
     found = last_resort.finest_route_in_time(Outset { ..@outset(id, seconds_left), soils }, @faults)
     if @has_room(id, found) { return id }
-
-    // That isn't so of the car last sent for, which may still have further to come than the next.
-    if @cars_at[Int(spout)] != id { searches[crop] = found }
+    searches[crop] = found
   }
 
   none

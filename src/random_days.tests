@@ -87,6 +87,18 @@ pub fn coupled_day(edit rng: random.Rng, seed: Int) -> Day {
   today.with_tracks(edit rng)
 }
 
+// A day with tracks, on which conveyors often fail before the car has come.
+pub fn interrupted_day(edit rng: random.Rng, seed: Int) -> Day {
+  var today = coupled_day(edit rng, seed)
+  today.deadline = rng.between(40, 400)
+  for edit spout in today.yard.spouts { spout.spot_seconds = rng.between(20, 60) }
+  for edit second in today.breaks_at_seconds {
+    if rng.chance(0.5) { second = Seconds(rng.between(0, 40)) }
+  }
+
+  today
+}
+
 // Most spouts get a track, which may be empty, and most cars are coupled, in any order.
 pub fn Day.with_tracks(take self, edit rng: random.Rng) -> Day {
   for edit spout in @yard.spouts {

@@ -73,8 +73,10 @@ pub fn Evening.seconds_to_bring(self, car: CarId, spout: SpoutId) -> Int {
     return if last_sent == car { 0 } else { spot_seconds }
   }
 
-  if last_sent == car { return max(@arrivals[car] - (@second + 1), 0) }
-  spot_seconds * (@place(car, spout) - @place(last_sent, spout))
+  // The pull that's under way is finished first.
+  var pulled_from = @second + 1
+  if last_sent is some(earlier) { pulled_from = max(pulled_from, @arrivals[earlier]) }
+  pulled_from + spot_seconds * (@place(car, spout) - @place(last_sent, spout)) - (@second + 1)
 }
 
 // The working routes for this car's crop, to the spouts that it may use.

@@ -1,5 +1,5 @@
 // The strings of coupled cars, and how far each has been pulled.
-import ./site { CarId, Site, SpoutId }
+import ./site { CarId, Site, SpoutId, seconds_per_day }
 import ./whereabouts { Whereabouts }
 
 // Where a car stands in its string. The front car's place is 1.
@@ -30,7 +30,9 @@ pub fn Tracks.new(site: Site) -> Tracks {
     for at, car in cars { couplings[Int(car)] = Coupling { spout: id, place: at + 1 } }
   }
 
-  Tracks { couplings, pulls: site.spouts.map(_ => Pull { place: 0, left_on_arrival: 0 }) }
+  // No string is moving as the day begins.
+  standing = Pull { place: 0, left_on_arrival: seconds_per_day }
+  Tracks { couplings, pulls: site.spouts.map(_ => standing) }
 }
 
 pub fn Tracks.is_coupled(self, car: CarId) -> Bool { @couplings[Int(car)] is not none }
@@ -47,11 +49,12 @@ pub fn Tracks.whereabouts(self, site: Site, car: CarId, seconds_left: Int) -> Wh
   :coupled(coupling.spout, @seconds_to_bring(site, coupling, seconds_left))
 }
 
-// The car that was last sent for may still be on its way.
+// The car that was last sent for may still be on its way, and that pull is finished first.
 fn Tracks.seconds_to_bring(self, site: Site, coupling: Coupling, seconds_left: Int) -> Int {
   pull = @pulls[Int(coupling.spout)]
-  if coupling.place <= pull.place { return max(seconds_left - pull.left_on_arrival, 0) }
-  (coupling.place - pull.place) * site.spouts[coupling.spout].spot_seconds
+  rest_seconds = max(seconds_left - pull.left_on_arrival, 0)
+  if coupling.place <= pull.place { return rest_seconds }
+  rest_seconds + (coupling.place - pull.place) * site.spouts[coupling.spout].spot_seconds
 }
 
 // The car is a loose one at a spout with no track, or else the last that its own spout sent for.

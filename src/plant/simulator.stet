@@ -116,7 +116,10 @@ pub fn Simulator.spot_car(edit self, spout: SpoutId, car: CarId) {
   if @bays[Int(spout)].car == car { return }
   if @bays.find_where(bay => bay.car == car) is some(from) { @bays[from].car = none }
   edit bay = @bays[Int(spout)]
-  bay.arrives_at = @second + bay.spot_seconds * bay.places_to(car)
+
+  // A string finishes the pull that it's in before it's pulled any further.
+  starts_at = if bay.track is none { @second } else { max(@second, bay.arrives_at) }
+  bay.arrives_at = starts_at + bay.spot_seconds * bay.places_to(car)
   bay.car = car
 }
 

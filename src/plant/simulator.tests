@@ -134,3 +134,21 @@ test "a coupled car takes the spout's time for each place that its string moves 
   expect seconds_to_bring([3, 3, 2, 0]) == [20, 0, 20, 40]
   expect seconds_to_bring([1, 0]) == [60, 20]
 }
+
+test "a string finishes its pull before it moves on, but a loose car is sent for at once" {
+  (track, waited, arrives_at) = each(
+    (`["c4", "c3", "c2", "c1"]`, 0, 80),
+    (`["c4", "c3", "c2", "c1"]`, 39, 80),
+    (`["c4", "c3", "c2", "c1"]`, 41, 81),
+    ("null", 5, 25),
+  )
+
+  (yard, hidden) = site_file.parse(string_of_four.replace(`["c4", "c3", "c2", "c1"]`, track))
+  var plant = Simulator.new(yard, hidden, 1)
+  chute = Route { ..route, conveyors: [] }
+  plant.spot_car(chute.spout, CarId(2))
+  for _ in 0..waited { plant.tick() }
+  plant.spot_car(chute.spout, CarId(0))
+  while plant.read(chute).car != CarId(0) { plant.tick() }
+  expect plant.second == arrives_at
+}
