@@ -123,6 +123,14 @@ test "a car that's on two tracks exits with 2" with scenarios {
   })
 }
 
+test "a list of bins that's mistaken or empty exits with 2" with scenarios {
+  (list, fault) = each((`["W", "leg"]`, "has leg, which isn't a bin"), ("[]", "is empty"))
+  with_site(one_car.replace(`"c1"`, `"hopper7", "from_bins": ` + list), () => {
+    expect run_command("site.json")
+      == CommandResult { exit_code: 2, stderr: "graintrain: hopper7's from_bins {fault}\n" }
+  })
+}
+
 test "a car that's short at the deadline is reported" with scenarios {
   with_site(one_car, () => {
     run = run_command("site.json --deadline 1m")

@@ -65,7 +65,15 @@ pub data Spout {
   track: List<CarId>? = none,
 }
 
-pub data Car { name: Text, crop: CropId, target_kg: PositiveKg, limit_kg: Kg, tolerance_kg: Kg }
+pub data Car {
+  name: Text,
+  crop: CropId,
+  target_kg: PositiveKg,
+  limit_kg: Kg,
+  tolerance_kg: Kg,
+  // The only bins that it may be loaded from, in the site's order. With none, any of its crop.
+  from_bins: List<BinId>? = none,
+}
 
 // One way for grain to get from a bin to a spout. The conveyors are in the order that it rides
 // them.

@@ -2,8 +2,8 @@
 import json { Json }
 import ./plant/hidden { Hidden }
 import ./site {
-  Bin, Car, CarId, Conveyor, ConveyorId, CropId, GateRating, Inlet, Kg, PositiveKg, PositiveSeconds,
-  Seconds, Site, Spout, SpoutId,
+  Bin, BinId, Car, CarId, Conveyor, ConveyorId, CropId, GateRating, Inlet, Kg, PositiveKg,
+  PositiveSeconds, Seconds, Site, Spout, SpoutId,
 }
 
 pub data Invalid { reason: Text }
@@ -49,6 +49,7 @@ data CarEntry {
   target_kg: PositiveKg,
   limit_kg: Kg,
   tolerance_kg: Kg = 100,
+  from_bins: List<Name>?,
 }
   where target_kg <= limit_kg, "has a target_kg above its limit_kg",
     tolerance_kg < target_kg, "needs a tolerance_kg below its target_kg"
@@ -87,12 +88,15 @@ pub fn parse(source: [u8]) -> (Site, Hidden) fails Invalid {
   })
 
   spouts = read_spouts(file)
+  var bin_ids = Map<Text, BinId>()
+  for at, bin in file.bins { bin_ids[bin.name] = BinId(at) }
   cars = file.cars.map(car => Car {
     name: car.name,
     crop: crop_id(edit crops, car.crop),
     target_kg: car.target_kg,
     limit_kg: car.limit_kg,
     tolerance_kg: car.tolerance_kg,
+    from_bins: car.from_bins.map(names => find_bins(bin_ids, car.name, names)),
   })
 
   hidden = Hidden.new(
@@ -138,4 +142,18 @@ fn crop_id(edit crops: List<Text>, name: Str) -> CropId {
 fn find_inlets(inlets: Map<Text, Inlet>, feeder: Str, names: [Name]) -> List<Inlet> {
   names.map(name => inlets.get(name)
     else fail Invalid { reason: "{feeder} feeds {name}, which isn't a conveyor or a spout" })
+}
+
+fn find_bins(bin_ids: Map<Text, BinId>, car: Str, names: [Name]) -> List<BinId> {
+  if names.is_empty() { fail Invalid { reason: "{car}'s from_bins is empty" } }
+  var listed = Set<BinId>()
+  for name in names {
+    id = bin_ids.get(name)
+      else fail Invalid { reason: "{car}'s from_bins has {name}, which isn't a bin" }
+    if not listed.add(id) {
+      fail Invalid { reason: "{car}'s from_bins has {name} twice" }
+    }
+  }
+
+  listed.keys().sorted_by(id => Int(id))
 }

@@ -91,3 +91,35 @@ test track_refusal {
   `["c1", "c2", "c1"]`, "[]" => "the car c1 is on a track twice"
   `["c1", "c2"]`, `["c2"]`   => "the car c2 is on a track twice"
 }
+
+// The sample, with a second bin, and these lists for its oats car and its wheat car.
+fn with_lists(c1: Str, c2: Str) -> Text {
+  oats = `{"name": "O", "crop": "oats", "kg": 9000, "gate_kg_per_second": 50, "feeds": ["leg"]}, `
+  sample
+    .replace(`"bins": [`, `"bins": [` + oats)
+    .replace(`"name": "c1"`, `"name": "c1", "from_bins": ` + c1)
+    .replace(`"name": "c2"`, `"name": "c2", "from_bins": ` + c2)
+}
+
+test "the order of a car's bins means nothing" {
+  (parsed, _) = parse(with_lists(`["W", "O"]`, `["O", "W"]`))
+  for car in parsed.cars {
+    expect car.from_bins is some(bins) and bins == [BinId(0), BinId(1)]
+  }
+
+  expect parse(sample).0.cars[0].from_bins is none
+}
+
+fn list_refusal(c1: Str, c2: Str) -> Text {
+  _ = parse(with_lists(c1, c2)) catch e { return e.reason }
+  "accepted"
+}
+
+test list_refusal {
+  `["O"]`, `["W"]`           => "accepted"
+  `["W"]`, `["W"]`           => "accepted"
+  `["O"]`, `["w"]`           => "c2's from_bins has w, which isn't a bin"
+  `["O", "leg"]`, `["W"]`    => "c1's from_bins has leg, which isn't a bin"
+  `["O", "W", "O"]`, `["W"]` => "c1's from_bins has O twice"
+  `["O"]`, "[]"              => "c2's from_bins is empty"
+}
