@@ -4,11 +4,11 @@ import ./last_resort
 import ./lead_time { Outset }
 import ./outlook { Flow, Outlook }
 import ./planner { Piece }
-import ./site { BinId, Car, ConveyorId, GateRating, Route, SpoutId }
+import ./site { ConveyorId, GateRating, Route, SpoutId }
 import ./stretch { Stretch }
 
 // A car that isn't full, as it's about to be given a job.
-pub data Errand { outset: Outset, car: Car, car_kg: Int }
+pub data Errand { outset: Outset, car_kg: Int }
 
 // What would come of a route, and the room that a car needs for its smallest pour.
 pub data Score { outlook: Outlook, room_kg: Int }
@@ -21,7 +21,9 @@ pub fn Score.beats(self, other: Score) -> Bool {
     > (other.outlook.kg, other.outlook.spare_seconds, -other.room_kg)
 }
 
-pub fn Errand.has_room(self, score: Score) -> Bool { @car_kg + score.room_kg <= @car.limit_kg }
+pub fn Errand.has_room(self, score: Score) -> Bool {
+  @car_kg + score.room_kg <= @outset.car.limit_kg
+}
 
 // The score of a route that has time.
 pub fn Errand.score(self, route: Route) -> Score {
@@ -44,7 +46,7 @@ fn Errand.score_at(self, stretch: Stretch, spot_seconds: Int) -> Score? {
     residue_kg: stretch.room_kg - cutoff.worst_case_kg(gate),
   }
 
-  Score { outlook: Outlook.new(@car, @car_kg, flow), room_kg: stretch.room_kg }
+  Score { outlook: Outlook.new(@outset.car, @car_kg, flow), room_kg: stretch.room_kg }
 }
 
 // A route to take in place of the planned one, if the deadline decides what the car gets. A planned
@@ -83,8 +85,8 @@ pub fn Errand.best_route(self, unavailable: Set<Piece>) -> Choice? {
   }
 
   var queue = Heap<Prospect>()
-  for id: BinId, bin in site.bins {
-    if not @outset.can_draw_on(bin) or unavailable.has(:bin(id)) { continue }
+  for id in @outset.bins() {
+    if unavailable.has(:bin(id)) { continue }
     @enqueue(edit queue, Stretch.new(site, id), least_spot_seconds)
   }
 

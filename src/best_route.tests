@@ -34,12 +34,12 @@ test "the search finds a route as good as any, and scores each as the model does
       site: yard,
       soils,
       held_kg: now.held_kg,
-      crop: car.crop,
+      car,
       whereabouts: :loose(spout),
       seconds_left,
     }
 
-    errand = Errand { outset, car, car_kg }
+    errand = Errand { outset, car_kg }
     routes = forecasts.open_routes(now, CarId(0))
     ranks = routes.map(route => forecasts.rank(now, route, CarId(0)))
     expect routes.map(route => errand.score(route).rank(seconds_left)) == ranks

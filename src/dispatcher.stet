@@ -192,7 +192,7 @@ fn Dispatcher.faster_route(self, job: Job, unavailable: Set<Piece>, seconds_left
     least_kg_per_second: 2 * @site.bins[job.route.bin].gate.kg_per_second,
   }
 
-  best = try Errand { outset, car, car_kg: stop.car_kg }.best_route(unavailable)
+  best = try Errand { outset, car_kg: stop.car_kg }.best_route(unavailable)
   if best.score.outlook.gains_on(progress.if_left(@site, seconds_left), car) {
     best.route
   } else {
@@ -274,10 +274,11 @@ fn Dispatcher.last_resort_job(self, in_line: [CarId], planned: [Job], seconds_le
   cars = in_line.filter(id => not unavailable.has(:car(id)))
 
   // Most cars can share one search.
-  var searches = Map<(CropId, Whereabouts), Finest?>()
+  var searches = Map<(CropId, List<BinId>?, Whereabouts), Finest?>()
   for id in cars.sorted_by(id => @ledger.loaded_kg(id) == 0) {
     outset = @outset(id, seconds_left)
-    found = searches.get_or_insert_by((outset.crop, outset.whereabouts), () => {
+    key = (outset.car.crop, outset.car.from_bins, outset.whereabouts)
+    found = searches.get_or_insert_by(key, () => {
       last_resort.finest_route_in_time(outset, unavailable)
     })
 
@@ -300,18 +301,14 @@ fn Dispatcher.outset(self, car: CarId, seconds_left: Int) -> Outset {
     site: @site,
     soils: @soils,
     held_kg: @ledger.held_kg,
-    crop: @site.cars[car].crop,
+    car: @site.cars[car],
     whereabouts: @whereabouts(car, seconds_left),
     seconds_left,
   }
 }
 
 fn Dispatcher.errand(self, car: CarId, seconds_left: Int) -> Errand {
-  Errand {
-    outset: @outset(car, seconds_left),
-    car: @site.cars[car],
-    car_kg: @ledger.loaded_kg(car),
-  }
+  Errand { outset: @outset(car, seconds_left), car_kg: @ledger.loaded_kg(car) }
 }
 
 fn Dispatcher.whereabouts(self, car: CarId, seconds_left: Int) -> Whereabouts {
@@ -363,17 +360,18 @@ fn Dispatcher.cars_in_line(self, seconds_left: Int) -> List<CarId> {
 
 // The first car in reach that a working route has the room and the time for, even if it's in use.
 fn Dispatcher.offer(self, spout: SpoutId, soils: [Soil], seconds_left: Int) -> CarId? {
-  // A car further back has no more time, so it needs at least the room that an earlier one did.
-  var searches = Map<CropId, Finest?>()
+  // A car further back has no more time, so from the same bins it needs at least the room that an
+  // earlier one did.
+  var searches = Map<(CropId, List<BinId>?), Finest?>()
   for id in @tracks.cars_in_reach(@site, spout) {
-    crop = @site.cars[id].crop
-    if @is_full(id) or searches.get(crop) is some(earlier) and not @has_room(id, earlier) {
+    key = (@site.cars[id].crop, @site.cars[id].from_bins)
+    if @is_full(id) or searches.get(key) is some(earlier) and not @has_room(id, earlier) {
       continue
     }
 
     found = last_resort.finest_route_in_time(Outset { ..@outset(id, seconds_left), soils }, @faults)
     if @has_room(id, found) { return id }
-    searches[crop] = found
+    searches[key] = found
   }
 
   none
@@ -401,13 +399,14 @@ fn Dispatcher.wants(self, in_line: [CarId], seconds_left: Int) -> List<Want> {
   wants
 }
 
-// The bins that have this car's crop, and a gate that's fine enough for the room that's left in it.
+// The bins that this car may draw on, with a gate that's fine enough for the room that's left in
+// it.
 fn Dispatcher.bins_for(self, car: CarId) -> List<BinId> {
   room_kg = @tight_room_kg.get(car)
   var bins = List<BinId>()
-  for id: BinId, bin in @site.bins {
-    if bin.crop != @site.cars[car].crop or @retired.has(:bin(id)) { continue }
-    if room_kg is some(kg) and cutoff.worst_case_kg(bin.gate) > kg { continue }
+  for id in @site.bins_of(@site.cars[car]) {
+    if @retired.has(:bin(id)) { continue }
+    if room_kg is some(kg) and cutoff.worst_case_kg(@site.bins[id].gate) > kg { continue }
     bins.push(id)
   }
 
@@ -448,17 +447,10 @@ pub fn Dispatcher.shortfall(self, id: CarId) -> Shortfall? {
 
   car = @site.cars[id]
   if car.is_full(@ledger.loaded_kg(id)) { return none }
-  if not @site.bins.any(bin => bin.crop == car.crop) { return :no_bin }
-  if @has_run_out(car.crop) { return :bins_dry }
+  bins = @site.bins_of(car)
+  if bins.is_empty() { return :no_bin }
+  if bins.all(bin => @retired.has(:bin(bin))) { return :bins_dry }
   finest = last_resort.finest_route(@outset(id, seconds_left: 0), @retired) else return :no_route
   if not @has_room(id, finest) { return :no_room }
   if @was_called_off { :called_off } else { :out_of_time }
-}
-
-fn Dispatcher.has_run_out(self, crop: CropId) -> Bool {
-  for id: BinId, bin in @site.bins {
-    if bin.crop == crop and not @retired.has(:bin(id)) { return false }
-  }
-
-  true
 }

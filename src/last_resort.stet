@@ -5,7 +5,7 @@
 // search misses neither, so it also settles why a car is short.
 import ./lead_time { LeadTime, Outset }
 import ./planner { Piece }
-import ./site { BinId, ConveyorId, Route }
+import ./site { ConveyorId, Route }
 import ./stretch { Stretch }
 
 // A route, and the room that a car needs to be sure of getting any grain along it.
@@ -29,10 +29,10 @@ fn search(outset: Outset, unavailable: Set<Piece>, is_timed: Bool) -> Finest? {
 
   site = outset.site
   var queue = Heap<Stretch>()
-  for id: BinId, bin in site.bins {
+  for id in outset.bins() {
     invariant every queued in queue.items() { outset.admits(queued.bin) }
 
-    if not outset.can_draw_on(bin) or unavailable.has(:bin(id)) { continue }
+    if unavailable.has(:bin(id)) { continue }
     queue.push(Stretch.new(site, id), needs_less_room)
   }
 

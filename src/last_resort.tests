@@ -34,7 +34,7 @@ test "the search finds a route as fine as any that has time" (seed: Int) {
       site: yard,
       soils,
       held_kg: evening.held_kg,
-      crop,
+      car: yard.cars[car],
       whereabouts: :loose(spout),
       seconds_left,
     }
@@ -64,7 +64,7 @@ test "a clean way isn't passed over for one whose sweepings cost time further on
         {"name": "boom", "transit_seconds": 1, "flush_seconds": 600, "feeds": ["east"]}
       ],
       "spouts": [{"name": "east"}],
-      "cars": []
+      "cars": [{"name": "c1", "crop": "rye", "target_kg": 900, "limit_kg": 990}]
     }
     `)
   soils = yard.conveyors.map(conveyor => conveyor.soil)
@@ -73,7 +73,7 @@ test "a clean way isn't passed over for one whose sweepings cost time further on
     site: yard,
     soils,
     held_kg,
-    crop: CropId(0),
+    car: yard.cars[0],
     whereabouts: :loose(none),
     seconds_left: 300,
   }

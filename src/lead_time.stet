@@ -1,6 +1,6 @@
 // Whether a job has time to land any grain, if its motors and its gate take as long as they're
 // rated to. Grain that a breakdown stranded may take longer to clear than this allows for.
-import ./site { Bin, BinId, ConveyorId, CropId, GateRating, Route, Site, Soil, SpoutId }
+import ./site { BinId, Car, ConveyorId, GateRating, Route, Site, Soil, SpoutId }
 import ./whereabouts { Whereabouts }
 
 // How things stand for a car that's about to be given a job.
@@ -8,19 +8,26 @@ pub data Outset {
   site: read Site,
   soils: [Soil],   // by conveyor
   held_kg: [Int],  // by conveyor
-  crop: CropId,
+  car: read Car,
   whereabouts: Whereabouts,
   seconds_left: Int,
   least_kg_per_second: Int = 1,  // A gate that's rated slower than this is of no use.
 }
 
-pub fn Outset.can_draw_on(self, bin: Bin) -> Bool {
-  bin.crop == @crop and bin.gate.kg_per_second >= @least_kg_per_second
+// The bins that can be drawn on.
+pub fn Outset.bins(self) -> List<BinId> {
+  claim every id in result { @admits(id) }
+
+  @site.bins_of(@car).filter(id => @site.bins[id].gate.kg_per_second >= @least_kg_per_second)
 }
 
-// The bin is one of the site's, and can be drawn on.
+// The bin is one of the site's, has the car's crop, is on its list if it has one, and is fast
+// enough.
 pub spec fn Outset.admits(self, id: BinId) -> Bool {
-  Int(id) < @site.bins.size and @can_draw_on(@site.bins[id])
+  Int(id) < @site.bins.size
+    and @site.bins[id].crop == @car.crop
+    and (@car.from_bins is none or @car.from_bins is some(listed) and listed.has(id))
+    and @site.bins[id].gate.kg_per_second >= @least_kg_per_second
 }
 
 // The time that a route takes, as far as some conveyor.
@@ -46,7 +53,7 @@ pub fn LeadTime.is_as_quick_as(self, other: LeadTime) -> Bool {
 
 // What's swept out of the earlier conveyors has to ride over this one, and soils it.
 pub fn Outset.must_flush(self, lead: LeadTime, id: ConveyorId) -> Bool {
-  lead.swept_seconds is not none or not @soils[Int(id)].is_clean_for(@crop)
+  lead.swept_seconds is not none or not @soils[Int(id)].is_clean_for(@car.crop)
 }
 
 // Adds a conveyor.

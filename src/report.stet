@@ -4,7 +4,7 @@ import ./day { Summary }
 import ./dispatcher { Shortfall }
 import ./journal { Entry }
 import ./ledger { Ledger, Sources }
-import ./site { BinId, CarId, ConveyorId, Site }
+import ./site { BinId, Car, CarId, ConveyorId, Site }
 
 pub fn text(site: Site, summary: Summary) -> Text {
   full_count = summary.shortfalls.count(shortfall => shortfall is none)
@@ -34,7 +34,7 @@ fn car_table(site: Site, summary: Summary) -> Text {
     loaded_kg = summary.ledger.loaded_kg(id)
     status = match summary.shortfalls[Int(id)] {
       none => "full"
-      some(why) => "SHORT {(car.target_kg - loaded_kg).with_commas()} kg: {explain(why, crop)}"
+      some(why) => "SHORT {(car.target_kg - loaded_kg).with_commas()} kg: {explain(why, car, crop)}"
     }
 
     rows.push([
@@ -51,10 +51,10 @@ fn car_table(site: Site, summary: Summary) -> Text {
   unicode.format_table(rows, [:left, :left, :right, :right, :right, :left, :left])
 }
 
-fn explain(shortfall: Shortfall, crop: Str) -> Text {
+fn explain(shortfall: Shortfall, car: Car, crop: Str) -> Text {
   match shortfall {
     :no_bin => "no bin holds {crop}"
-    :bins_dry => "the {crop} ran out"
+    :bins_dry => if car.from_bins is none { "the {crop} ran out" } else { "its bins ran out" }
     :no_room => "another pour could pass its limit"
     :no_route => "no working route"
     :out_of_time => "time ran out"

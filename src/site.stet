@@ -81,6 +81,17 @@ pub data Route { bin: BinId, conveyors: List<ConveyorId>, spout: SpoutId }
 
 pub fn Car.is_full(self, loaded_kg: Int) -> Bool { loaded_kg >= @target_kg - @tolerance_kg }
 
+// The bins that this car may be loaded from. A list never lets in another crop.
+pub fn Site.bins_of(self, car: Car) -> List<BinId> {
+  if car.from_bins is some(listed) { return listed.filter(id => @bins[id].crop == car.crop) }
+  var ids = List<BinId>()
+  for id: BinId, bin in @bins {
+    if bin.crop == car.crop { ids.push(id) }
+  }
+
+  ids
+}
+
 pub fn Site.route_name(self, route: Route) -> Text {
   var name = copy @bins[route.bin].name
   for conveyor in route.conveyors { name += " > {@conveyors[conveyor].name}" }
