@@ -7,7 +7,8 @@ import ./order
 import ./plant/hidden { Hidden }
 import ./plant/simulator { Plant, Simulator }
 import ./random_days {
-  Day, coupled_day, exact_day, interrupted_day, quiet_day, random_day, rushed_day, uneven_day,
+  Day, coupled_day, exact_day, interrupted_day, listed_day, quiet_day, random_day, rushed_day,
+  uneven_day,
 }
 import ./readings { Aim, Reading }
 import ./reasons { Evening }
@@ -170,6 +171,7 @@ Inspector is Plant {
     expect seen.car is some(car) and @yard.cars[car].crop == crop
     for conveyor in route.conveyors { expect @crops_on[Int(conveyor)].all(other => other == crop) }
     edit stint = @stints.last_where(stint => stint.route == route) else panic("it has no car")
+    if @yard.cars[stint.car].from_bins is some(listed) { expect listed.has(bin) }
     stint.opened_at = stint.opened_at else @second
     @plant.open_gate(bin)
   }
@@ -386,6 +388,7 @@ pub fn audit(today: Day) -> Audited {
       == if inspector.cars_kg[at] == 0 { :clean } else { :only(car.crop) }
     if summary.shortfalls[at] is some(:bins_dry) {
       for bin_at, bin in yard.bins {
+        if car.from_bins is some(listed) and not listed.has(BinId(bin_at)) { continue }
         if bin.crop == car.crop { expect inspector.drawn_kg[bin_at] == bins_kg[bin_at] }
       }
     }
@@ -450,6 +453,7 @@ test "grain isn't drawn twice from a bin for a car that gets none of it" (seed: 
     today = quiet_day(edit rng, seed)
     check_wasted_tries(today)
     check_wasted_tries(today.with_tracks(edit rng))
+    check_wasted_tries(today.with_lists(edit rng))
   }
 }
 
@@ -483,6 +487,12 @@ test "a string that's still being pulled when a conveyor fails finishes that pul
   for _ in 0..20 { _ = audit(interrupted_day(edit rng, seed)) }
 }
 
+test "a car that names its bins gets no others, and the best that they can give" (seed: Int) {
+  set_time_limit(120s)
+  var rng = random.new(seed)
+  for _ in 0..20 { _ = audit(listed_day(edit rng, seed)) }
+}
+
 // On one of these days, a later car takes the only route that could have filled an earlier one.
 test "a car isn't left to try a route with no room once the deadline decides what it gets" {
   var rng = random.new(-16_153)
@@ -502,6 +512,7 @@ test "no crew is sent on a job whose gate can't open in time" (seed: Int) {
     today = rushed_day(edit rng, seed)
     check_gates_open(today)
     check_gates_open(today.with_tracks(edit rng))
+    check_gates_open(today.with_lists(edit rng))
   }
 }
 

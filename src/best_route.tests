@@ -8,7 +8,8 @@ test "the search finds a route as good as any, and scores each as the model does
   set_time_limit(120s)
   var rng = random.new(seed)
   for _ in 0..20 {
-    today = uneven_day(edit rng, seed)
+    var today = uneven_day(edit rng, seed)
+    if rng.chance(0.3) { today = today.with_lists(edit rng) }
     yard = today.yard
     car = yard.cars[0]
     car_kg = if rng.chance(0.5) { 0 } else { rng.below(car.target_kg - car.tolerance_kg) }

@@ -4,12 +4,12 @@ import ./reasons { Evening }
 import ./site { CarId, CropId, SpoutId }
 import ./site_file
 
-test "the search finds a route as fine as any that has time" (seed: Int) {
+test "the search finds a route as fine as any that has time" (seed: Int, is_listed: Bool) {
   set_time_limit(120s)
   var rng = random.new(seed)
   var today = random_day(edit rng, seed)
-  crop = today.yard.bins[0].crop
-  today.yard.cars[0].crop = crop
+  today.yard.cars[0].crop = today.yard.bins[0].crop
+  if is_listed { today = today.with_lists(edit rng) }
   car = CarId(0)
   spout = if rng.chance(0.5) { SpoutId(0) } else { none }
   yard = today.yard
@@ -24,7 +24,7 @@ test "the search finds a route as fine as any that has time" (seed: Int) {
     cars_at: List.filled_by(yard.spouts.size, at => if spout == SpoutId(at) { car } else { none }),
   }
 
-  routes = evening.working_routes(crop)
+  routes = evening.routes_to(car)
 
   // The answer can only change at the second that some route needs.
   needs = routes.first_items(10).map(route => evening.seconds_to_deliver(route, car))

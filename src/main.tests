@@ -2,7 +2,7 @@
 import random
 import server/scenarios { CommandResult, run_command, start_command, wait }
 import ./audit
-import ./random_days { Day, coupled_day, random_day }
+import ./random_days { Day, coupled_day, listed_day, random_day }
 
 const one_car = `
   {
@@ -97,6 +97,11 @@ test "for a generated file, main prints the report that the inspector checked" (
 test "it does so for a file with tracks too" (seed: Int) with scenarios {
   set_time_limit(120s)
   compare_with_audit(seed, coupled_day)
+}
+
+test "it does so for a file whose cars name their bins" (seed: Int) with scenarios {
+  set_time_limit(120s)
+  compare_with_audit(seed, listed_day)
 }
 
 // On this day, two crops want the same last-resort route.

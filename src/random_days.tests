@@ -1,7 +1,7 @@
 // Generates days for the inspector in audit.tests.
 import random
 import ./site {
-  Bin, Car, CarId, Conveyor, ConveyorId, CropId, GateRating, Inlet, Kg, Seconds, Site, Spout,
+  Bin, BinId, Car, CarId, Conveyor, ConveyorId, CropId, GateRating, Inlet, Kg, Seconds, Site, Spout,
   SpoutId,
 }
 
@@ -110,6 +110,32 @@ pub fn Day.with_tracks(take self, edit rng: random.Rng) -> Day {
     if edit @yard.spouts[spout_at].track is some(track) and rng.chance(0.9) {
       track.insert(rng.between(0, track.size), CarId(at))
     }
+  }
+
+  self
+}
+
+// Any of those days, with or without tracks, on which most cars name their bins.
+pub fn listed_day(edit rng: random.Rng, seed: Int) -> Day {
+  today = match rng.below(4) {
+    0 => random_day(edit rng, seed)
+    1 => rushed_day(edit rng, seed)
+    2 => uneven_day(edit rng, seed)
+    else => coupled_day(edit rng, seed)
+  }
+
+  today.with_lists(edit rng)
+}
+
+// Most cars get a list, which now and then has a bin of another crop.
+pub fn Day.with_lists(take self, edit rng: random.Rng) -> Day {
+  for edit car in @yard.cars {
+    var listed = List<BinId>()
+    for id: BinId, bin in @yard.bins {
+      if rng.chance(if bin.crop == car.crop { 0.5 } else { 0.1 }) { listed.push(id) }
+    }
+
+    if not listed.is_empty() and rng.chance(0.8) { car.from_bins = listed }
   }
 
   self
@@ -245,10 +271,16 @@ pub fn Day.site_file(self) -> Text {
       """
   })
 
-  cars = @yard.cars.map(car => """
-    \{"name": "{car.name}", "crop": "{@yard.crops[car.crop]}", "target_kg": {car.target_kg},
-     "limit_kg": {car.limit_kg}, "tolerance_kg": {car.tolerance_kg}}
-    """)
+  cars = @yard.cars.map(car => {
+    // They're written backward, since their order means nothing.
+    names = car.from_bins.map(ids => ids.reversed().map(id => "\"{@yard.bins[id].name}\""))
+    from_bins = if names is some(list) { ", \"from_bins\": [{list.join(", ")}]" } else { "" }
+    """
+      \{"name": "{car.name}", "crop": "{@yard.crops[car.crop]}", "target_kg": {car.target_kg},
+       "limit_kg": {car.limit_kg}, "tolerance_kg": {car.tolerance_kg}{from_bins}}
+      """
+  })
+
   """
     \{"bins": [{bins.join(",")}], "conveyors": [{conveyors.join(",")}],
      "spouts": [{spouts.join(",")}], "cars": [{cars.join(",")}]}

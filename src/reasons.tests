@@ -22,10 +22,11 @@ pub fn Evening.reason(self, car_at: Int) -> Text {
   yard = @today.yard
   car = yard.cars[car_at]
   crop = yard.crops[car.crop]
-  if not yard.bins.any(bin => bin.crop == car.crop) { return "no bin holds {crop}" }
+  bins = if car.from_bins is some(ids) { ids.map(id => copy yard.bins[id]) } else { copy yard.bins }
+  if not bins.any(bin => bin.crop == car.crop) { return "no bin holds {crop}" }
 
-  if yard.bins.all(bin => bin.crop != car.crop or @log.has("{bin.name} is dry")) {
-    return "the {crop} ran out"
+  if bins.all(bin => bin.crop != car.crop or @log.has("{bin.name} is dry")) {
+    return if car.from_bins is none { "the {crop} ran out" } else { "its bins ran out" }
   }
 
   var routes = @routes_to(CarId(car_at))
@@ -79,16 +80,17 @@ pub fn Evening.seconds_to_bring(self, car: CarId, spout: SpoutId) -> Int {
   pulled_from + spot_seconds * (@place(car, spout) - @place(last_sent, spout)) - (@second + 1)
 }
 
-// The working routes for this car's crop, to the spouts that it may use.
+// The working routes for this car's crop, from the bins and to the spouts that it may use.
 pub fn Evening.routes_to(self, car: CarId) -> List<Route> {
   yard = @today.yard
   own = @track_of(car)
   @working_routes(yard.cars[car].crop).filter(route => {
+    if yard.cars[car].from_bins is some(listed) and not listed.has(route.bin) { return false }
     if own is none { yard.spouts[route.spout].track is none } else { own == route.spout }
   })
 }
 
-pub fn Evening.working_routes(self, crop: CropId) -> List<Route> {
+fn Evening.working_routes(self, crop: CropId) -> List<Route> {
   var routes = List<Route>()
   for id: BinId, bin in @today.yard.bins {
     if bin.crop == crop and not @log.has("{bin.name} is dry") {
