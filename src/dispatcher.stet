@@ -378,21 +378,20 @@ fn Dispatcher.offer(self, spout: SpoutId, soils: [Soil], seconds_left: Int) -> C
 }
 
 // The cars that are worth planning for. Of the loose cars that no crew has touched, only the first
-// few of each crop could get a spout, so the rest are left out.
+// few that may use each bin could get a spout, so the rest are left out.
 fn Dispatcher.wants(self, in_line: [CarId], seconds_left: Int) -> List<Want> {
   free_spout_count = @site.spouts.count(spout => spout.track is none)
     - @jobs.count(job => not @tracks.is_coupled(job.car))
-  var wants = List<Want>(), queued = List.filled(@site.crops.size, 0)
+  var wants = List<Want>(), queued = List.filled(@site.bins.size, 0)
   for id in in_line {
     loaded_kg = @ledger.loaded_kg(id)
     whereabouts = @whereabouts(id, seconds_left)
+    bins = @bins_for(id)
     if loaded_kg == 0 and whereabouts is :loose(none) and not @tight_room_kg.has(id) {
-      crop = @site.cars[id].crop
-      queued[Int(crop)] += 1
-      if queued[Int(crop)] > free_spout_count { continue }
+      if bins.all(bin => queued[Int(bin)] >= free_spout_count) { continue }
+      for bin in bins { queued[Int(bin)] += 1 }
     }
 
-    bins = @bins_for(id)
     if not bins.is_empty() { wants.push(Want { car: id, loaded_kg, whereabouts, bins }) }
   }
 

@@ -289,3 +289,37 @@ test "a car whose bin is dry is passed, and the next of its crop is still loaded
     load(one_slow_bin.replace(`5000, "gate_kg_per_second": 1`, `50, "gate_kg_per_second": 1`))
   expect output.contains("east: c2 is passed\n") and output.contains("2 of 3 cars full")
 }
+
+// A only reaches east. F and S reach both spouts, and F is the faster.
+const three_bins = `
+  {
+    "bins": [
+      {"name": "A", "crop": "rye", "kg": 9000, "gate_kg_per_second": 3, "feeds": ["east"]},
+      {"name": "F", "crop": "rye", "kg": 9000, "gate_kg_per_second": 3, "feeds": ["east", "west"]},
+      {"name": "S", "crop": "rye", "kg": 9000, "gate_kg_per_second": 2, "feeds": ["east", "west"]}
+    ],
+    "conveyors": [],
+    "spouts": [{"name": "east"}, {"name": "west"}],
+    "cars": [
+      {"name": "c1", "crop": "rye", "target_kg": 300, "limit_kg": 400, "from_bins": FIRST},
+      {"name": "c2", "crop": "rye", "target_kg": 300, "limit_kg": 400, "from_bins": FIRST},
+      {"name": "c3", "crop": "rye", "target_kg": 200, "limit_kg": 400, "from_bins": LAST}
+    ]
+  }
+  `
+
+fn first_jobs(first: Str, last: Str) -> List<Text> {
+  log = load(three_bins.replace("FIRST", first).replace("LAST", last))
+  log.lines().filter_map(line => line.strip_prefix("00:00:01 ")).map(line => "{line}")
+}
+
+test "cars that queue for one bin don't keep a later car from its quickest route" {
+  expect first_jobs(`["A"]`, each(`["F", "S"]`, "null"))
+    == ["east: c1 by A > east", "west: c3 by F > west"]
+}
+
+// c3 is the smallest, so it would go first if it were weighed.
+test "a car waits its turn if enough earlier ones may use each of its bins" {
+  expect first_jobs(each("null", `["F", "S"]`), each(`["F"]`, `["F", "S"]`))
+    .all(job => not job.contains("c3"))
+}
