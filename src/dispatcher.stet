@@ -383,12 +383,22 @@ fn Dispatcher.wants(self, in_line: [CarId], seconds_left: Int) -> List<Want> {
   free_spout_count = @site.spouts.count(spout => spout.track is none)
     - @jobs.count(job => not @tracks.is_coupled(job.car))
   var wants = List<Want>(), queued = List.filled(@site.bins.size, 0)
+
+  // By crop, whether all of its bins have their few. That spares a look at most of a long train.
+  var is_spoken_for = List.filled(@site.crops.size, false)
   for id in in_line {
     loaded_kg = @ledger.loaded_kg(id)
     whereabouts = @whereabouts(id, seconds_left)
+    is_untouched = loaded_kg == 0 and whereabouts is :loose(none) and not @tight_room_kg.has(id)
+    car = @site.cars[id]
+    if is_untouched and is_spoken_for[Int(car.crop)] { continue }
     bins = @bins_for(id)
-    if loaded_kg == 0 and whereabouts is :loose(none) and not @tight_room_kg.has(id) {
-      if bins.all(bin => queued[Int(bin)] >= free_spout_count) { continue }
+    if is_untouched {
+      if bins.all(bin => queued[Int(bin)] >= free_spout_count) {
+        if car.from_bins is none { is_spoken_for[Int(car.crop)] = true }
+        continue
+      }
+
       for bin in bins { queued[Int(bin)] += 1 }
     }
 

@@ -45,7 +45,14 @@ pub fn plan(
   // Begin with what can be kept of it, or else let a car that was left out go first.
   if best.size == flow.size { return best }
   web = Web.new(site, wants, unavailable, id => site.spouts[id].track is none)
-  left_out = wants.filter(want => not best.any(job => job.car == want.car))
+  var left_out = wants.filter(want => not best.any(job => job.car == want.car))
+
+  // Loose cars with lists can far outnumber the spouts, so of those only the flow's are tried.
+  left_out.retain(want => {
+    is_one_of_many = want.whereabouts is :loose(_) and site.cars[want.car].from_bins is not none
+    not is_one_of_many or flow.any(job => job.car == want.car)
+  })
+
   var openings: List<List<Job>> = [with_cars_swapped(site, wants, flow).filter(has_time)]
   for offer in left_out.filter_map(want => web.quickest(site, soils, want)) {
     if has_time(offer.job) { openings.push([offer.job]) }

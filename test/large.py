@@ -102,7 +102,31 @@ def check_tracks(site, track_count):
     print(run.stdout.splitlines()[-1])
 
 
+# Each car lists three bins, so hardly two can share a search. Many of the bins run dry.
+def check_lists(site, track_count):
+    rng = random.Random(4)
+    for car in site["cars"]:
+        names = [each["name"] for each in site["bins"] if each["crop"] == car["crop"]]
+        car["from_bins"] = rng.sample(names, 3)
+    lists = {car["name"]: car["from_bins"] for car in site["cars"]}
+    for at, spout in enumerate(site["spouts"][:track_count]):
+        spout["track"] = list(lists)[at::len(site["spouts"]) + 1]
+
+    run = load(site, "--log")
+    assert run.returncode == 1 and run.stderr == "", run.stderr
+    lines = run.stdout.splitlines()
+    jobs = [line.split() for line in lines if " by " in line]
+    assert len(jobs) > 1000 and all(words[4] in lists[words[2]] for words in jobs)
+
+    dry = {line.split()[2] for line in lines if line.endswith(" is dry")}
+    short = {line.split()[0]: line for line in lines if "SHORT" in line}
+    ran_out = {car for car, line in short.items() if line.endswith("its bins ran out")}
+    assert ran_out and ran_out == {car for car in short if dry.issuperset(lists[car])}
+    print(lines[-1])
+
+
 check(make_site(bin_count=20, width=3, car_count=150))
 check(make_site(bin_count=300, width=40, car_count=2000))
 check_uneven(make_site(bin_count=300, width=40, car_count=1000))
 check_tracks(make_site(bin_count=300, width=40, car_count=2000), track_count=30)
+check_lists(make_site(bin_count=300, width=40, car_count=2000), track_count=30)
