@@ -30,6 +30,11 @@ fn do_job(site: Site, job: Job, deadline: Int) {
       and interlock.is_confirmed(job, bin.crop, reading)
   }
 
+  // If the car names its bins, the gate is one of theirs.
+  claim before Plant.open_gate(opened) {
+    if car.from_bins is some(listed) { listed.has(opened) }
+  }
+
   // No second passes with the gate open, unless that second's own reading has room, and shows every
   // conveyor running.
   claim before metronome.wait_a_second() {
@@ -138,6 +143,9 @@ data Setback { outcome: Outcome }
 fn Crew.new(site: Site, job: Job, deadline: Int) -> Crew {
   // The interlock goes by the car's crop, so that has to be the one that the gate lets out.
   require site.bins[job.route.bin].crop == site.cars[job.car].crop
+
+  // A car that names its bins gets no other.
+  require site.cars[job.car].from_bins is not some(listed) or listed.has(job.route.bin)
 
   gate = site.bins[job.route.bin].gate
   Crew {

@@ -17,10 +17,12 @@ pub type Tracks {
 }
   claim every method { @is_no_further_back_than(old self) }
 
-// A string only moves forward.
+// A string only moves forward, and no car is expected sooner than the one before it was.
 pub spec fn Tracks.is_no_further_back_than(self, earlier: Tracks) -> Bool {
-  @pulls.size == earlier.pulls.size
-    and every at in 0..@pulls.size { @pulls[at].place >= earlier.pulls[at].place }
+  @pulls.size == earlier.pulls.size and every at in 0..@pulls.size {
+    @pulls[at].place >= earlier.pulls[at].place
+      and @pulls[at].left_on_arrival <= earlier.pulls[at].left_on_arrival
+  }
 }
 
 pub fn Tracks.new(site: Site) -> Tracks {

@@ -6,7 +6,9 @@ import random
 import /src/cutoff
 import /src/interlock
 import /src/readings { Aim, Reading }
-import /src/site { BinId, Car, CarId, ConveyorId, Inlet, CropId, Route, Site, Soil, SpoutId }
+import /src/site {
+  BinId, Car, CarId, ConveyorId, Inlet, CropId, Route, Seconds, Site, Soil, SpoutId,
+}
 import ./belt { Belt, Grain }
 import ./gate { Gate }
 import ./hidden { Hidden }
@@ -25,7 +27,7 @@ pub shared port Plant = Simulator {
 }
 
 type Bay {
-  spot_seconds: Int,
+  spot_seconds: Seconds,
   track: List<CarId>?,
   aim: Aim = :flush_bin,
   car: CarId? = none,
@@ -113,6 +115,11 @@ pub fn Simulator.aim(edit self, spout: SpoutId, aim: Aim) { @bays[Int(spout)].ai
 
 // Sends for the car, wherever it is. It takes the place of the one that was under the spout.
 pub fn Simulator.spot_car(edit self, spout: SpoutId, car: CarId) {
+  // A coupled car never arrives sooner than the car sent for before it would have.
+  claim if @bays[Int(spout)].track is not none {
+    @bays[Int(spout)].arrives_at >= (old @bays)[Int(spout)].arrives_at
+  }
+
   if @bays[Int(spout)].car == car { return }
   if @bays.find_where(bay => bay.car == car) is some(from) { @bays[from].car = none }
   edit bay = @bays[Int(spout)]
