@@ -22,6 +22,9 @@ pub fn Job.pieces(self) -> List<Piece> {
     + @route.conveyors.map(conveyor => Piece.conveyor(conveyor))
 }
 
+// Up to this many cars can each be tried first in a plan without making it slow.
+const many_openings = 50
+
 // Returns as many jobs as can run together, less any that has no time. With coupled cars it may
 // find fewer. `soils` has an entry for each conveyor.
 pub fn plan(
@@ -47,11 +50,14 @@ pub fn plan(
   web = Web.new(site, wants, unavailable, id => site.spouts[id].track is none)
   var left_out = wants.filter(want => not best.any(job => job.car == want.car))
 
-  // Loose cars with lists can far outnumber the spouts, so of those only the flow's are tried.
-  left_out.retain(want => {
-    is_one_of_many = want.whereabouts is :loose(_) and site.cars[want.car].from_bins is not none
-    not is_one_of_many or flow.any(job => job.car == want.car)
-  })
+  // Each opening costs a whole plan, and lists can leave a thousand loose cars out. Of those, only
+  // the flow's are then tried.
+  if left_out.size > many_openings {
+    left_out.retain(want => {
+      is_one_of_many = want.whereabouts is :loose(_) and site.cars[want.car].from_bins is not none
+      not is_one_of_many or flow.any(job => job.car == want.car)
+    })
+  }
 
   var openings: List<List<Job>> = [with_cars_swapped(site, wants, flow).filter(has_time)]
   for offer in left_out.filter_map(want => web.quickest(site, soils, want)) {

@@ -1,3 +1,5 @@
+import arrays
+import random
 import ./site { Bin, Car, Conveyor, CropId, GateRating, Spout }
 import ./site_file
 
@@ -189,7 +191,7 @@ test "a plan has real routes that share nothing, and as many as a full search fi
 // Each of the first few cars is alone on a track, at the spout with its own number.
 type TrackCount = Int where 1 <= it <= 3
 
-fn SmallWeb.plan_with_tracks(self, tracks: TrackCount) -> List<Job> {
+fn SmallWeb.plan_with_tracks(self, tracks: TrackCount, has_lists: Bool = false) -> List<Job> {
   var yard = @site()
   for at in 0..tracks { yard.spouts[at].track = [CarId(at)] }
   wants = List.filled_by(3, car => Want {
@@ -197,6 +199,10 @@ fn SmallWeb.plan_with_tracks(self, tracks: TrackCount) -> List<Job> {
     whereabouts: if car < tracks { :coupled(SpoutId(car), 10) } else { :loose(none) },
     bins: [0, 1, 2].filter(bin => @car_bins[car][bin]).map(bin => BinId(bin)),
   })
+
+  if has_lists {
+    for at, want in wants { yard.cars[at].from_bins = want.bins }
+  }
 
   jobs = plan(yard, List.filled(4, Soil.clean), wants, Set(), _ => true)
   check_routes(yard, wants, jobs)
@@ -220,6 +226,18 @@ test "if every car can use the same bins, tracks cost no routes" (
 ) {
   web = SmallWeb { feeds, car_bins: [bins; 3] }
   expect web.plan_with_tracks(tracks).size == web.most(0, [])
+}
+
+test "a small plan with tracks is searched as hard when its cars name their bins" (seed: Int) {
+  var rng = random.new(seed)
+  for _ in 0..20 {
+    web = SmallWeb {
+      feeds: arrays.map([0; 7], _ => arrays.map([0; 7], _ => rng.chance(0.35))),
+      car_bins: arrays.map([0; 3], _ => arrays.map([0; 3], _ => rng.chance(0.5))),
+    }
+
+    expect web.plan_with_tracks(1, has_lists: true) == web.plan_with_tracks(1)
+  }
 }
 
 fn check_routes(yard: Site, wants: [Want], jobs: [Job]) {
