@@ -303,7 +303,8 @@ const three_bins = `
     "cars": [
       {"name": "c1", "crop": "rye", "target_kg": 300, "limit_kg": 400, "from_bins": FIRST},
       {"name": "c2", "crop": "rye", "target_kg": 300, "limit_kg": 400, "from_bins": FIRST},
-      {"name": "c3", "crop": "rye", "target_kg": 200, "limit_kg": 400, "from_bins": LAST}
+      {"name": "c3", "crop": "rye", "target_kg": 300, "limit_kg": 400, "from_bins": FIRST},
+      {"name": "c4", "crop": "rye", "target_kg": 200, "limit_kg": 400, "from_bins": LAST}
     ]
   }
   `
@@ -315,11 +316,11 @@ fn first_jobs(first: Str, last: Str) -> List<Text> {
 
 test "cars that queue for one bin don't keep a later car from its quickest route" {
   expect first_jobs(`["A"]`, each(`["F", "S"]`, "null"))
-    == ["east: c1 by A > east", "west: c3 by F > west"]
+    == ["east: c1 by A > east", "west: c4 by F > west"]
 }
 
-// c3 is the smallest, so it would go first if it were weighed.
+// c4 is the smallest, so it would go first if it were weighed.
 test "a car waits its turn if enough earlier ones may use each of its bins" {
   expect first_jobs(each("null", `["F", "S"]`), each(`["F"]`, `["F", "S"]`))
-    .all(job => not job.contains("c3"))
+    .all(job => not job.contains("c4"))
 }
