@@ -194,6 +194,7 @@ test "Ctrl-C closes the gate, runs the belts empty and still reports" with scena
 
 const prairie: Str = embed "../examples/prairie.json"
 const tracks: Str = embed "../examples/tracks.json"
+const named_bins: Str = embed "../examples/named_bins.json"
 
 test "the example changes bins and crops, and runs out of barley" with scenarios {
   with_site(prairie, () => {
@@ -216,5 +217,13 @@ test "the example with a track passes the car that the canola ran out for" with 
       00:55:13 east: car-04 by W > north-leg > east
       """)
     expect output.contains("west: car-05 by W") and output.contains("4 of 5 cars full")
+  })
+}
+
+test "the example with named bins leaves a car short while another bin has wheat" with scenarios {
+  with_site(named_bins, () => {
+    run = run_command("site.json")
+    expect run.exit_code == 1 and run.stdout.contains("W2 90,000 + W3 10,097  full")
+    expect run.stdout.contains("W3 59,903              SHORT 40,097 kg: its bins ran out")
   })
 }
