@@ -1,4 +1,3 @@
-import arrays
 import random
 import ./site { Bin, Car, Conveyor, CropId, GateRating, Spout }
 import ./site_file
@@ -231,11 +230,9 @@ test "if every car can use the same bins, tracks cost no routes" (
 test "a small plan with tracks is searched as hard when its cars name their bins" (seed: Int) {
   var rng = random.new(seed)
   for _ in 0..20 {
-    web = SmallWeb {
-      feeds: arrays.map([0; 7], _ => arrays.map([0; 7], _ => rng.chance(0.35))),
-      car_bins: arrays.map([0; 3], _ => arrays.map([0; 3], _ => rng.chance(0.5))),
-    }
-
+    var web = SmallWeb { feeds: [[false; 7]; 7], car_bins: [[false; 3]; 3] }
+    for at in 0..49 { web.feeds[at / 7][at % 7] = rng.chance(0.35) }
+    for at in 0..9 { web.car_bins[at / 3][at % 3] = rng.chance(0.5) }
     expect web.plan_with_tracks(1, has_lists: true) == web.plan_with_tracks(1)
   }
 }
