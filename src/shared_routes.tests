@@ -1,0 +1,126 @@
+// Which routes the cars start on, when the quickest for one would keep another from running.
+import ./coupled_cars { load }
+
+// The oats can only go by b, so the wheat has to go to east.
+const slow_bins_first = `
+  {
+    "bins": [
+      {"name": "W1", "crop": "wheat", "kg": 5000, "gate_kg_per_second": 1, "gate_close_seconds": 0,
+       "feeds": ["a"]},
+      {"name": "O1", "crop": "oats", "kg": 5000, "gate_kg_per_second": 1, "gate_close_seconds": 0,
+       "feeds": ["b"]},
+      {"name": "W2", "crop": "wheat", "kg": 5000, "gate_kg_per_second": 2, "gate_close_seconds": 0,
+       "feeds": ["a"]},
+      {"name": "O2", "crop": "oats", "kg": 5000, "gate_kg_per_second": 3, "gate_close_seconds": 0,
+       "feeds": ["b"]}
+    ],
+    "conveyors": [
+      {"name": "a", "transit_seconds": 5, "start_seconds": 1, "feeds": ["east"]},
+      {"name": "b", "transit_seconds": 5, "start_seconds": 1, "feeds": ["east", "west"]}
+    ],
+    "spouts": [{"name": "east", "spot_seconds": 10}, {"name": "west", "spot_seconds": 20}],
+    "cars": [
+      {"name": "c1", "crop": "wheat", "target_kg": 600, "limit_kg": 650, "tolerance_kg": 10},
+      {"name": "c2", "crop": "oats", "target_kg": 600, "limit_kg": 650, "tolerance_kg": 10}
+    ]
+  }
+  `
+
+test "cars that make way for each other still start on their fast bins" {
+  expect load(slow_bins_first) == """
+    00:00:01 east: c1 by W2 > a > east
+    00:00:01 west: c2 by O2 > b > west
+    00:00:02 east: a is running
+    00:00:02 west: b is running
+    00:00:11 east: W2 opens
+    00:00:21 west: O2 opens
+    00:03:41 west: O2 closes at 585 kg, expecting 15 more
+    00:03:46 west: c2 settles at 600 kg, after 15 more
+    00:03:46 west: c2 is full
+    00:05:11 east: W2 closes at 590 kg, expecting 10 more
+    00:05:16 east: c1 settles at 600 kg, after 10 more
+    00:05:16 east: c1 is full
+
+    Car  Crop   Target kg  Limit kg  Loaded kg  Sources  Result
+    c1   wheat        600       650        600  W2 600   full
+    c2   oats         600       650        600  O2 600   full
+
+    Bin  Crop   Drawn kg
+    W1   wheat         0
+    O1   oats          0
+    W2   wheat       600
+    O2   oats        600
+
+    Drawn                   1,200 kg
+    Loaded                  1,200 kg
+    Flushed                     0 kg
+    Still in the equipment      0 kg
+
+    2 of 2 cars full after 00:05:16.
+
+    """
+}
+
+const dusty_shortcut = `
+  {
+    "bins": [
+      {"name": "W1", "crop": "wheat", "kg": 5000, "gate_kg_per_second": 1, "gate_close_seconds": 0,
+       "feeds": ["a"]},
+      {"name": "W2", "crop": "wheat", "kg": 5000, "gate_kg_per_second": 2, "gate_close_seconds": 0,
+       "feeds": ["a"]},
+      {"name": "W3", "crop": "wheat", "kg": 5000, "gate_kg_per_second": 3, "gate_close_seconds": 0,
+       "feeds": ["a"]},
+      {"name": "O", "crop": "oats", "kg": 5000, "gate_kg_per_second": 3, "gate_close_seconds": 0,
+       "feeds": ["b"]}
+    ],
+    "conveyors": [
+      {"name": "a", "transit_seconds": 5, "start_seconds": 1, "feeds": ["east"]},
+      {"name": "b", "transit_seconds": 5, "start_seconds": 1, "feeds": ["east", "short", "long"]},
+      {"name": "short", "transit_seconds": 3, "start_seconds": 1, "last_crop": "peas",
+       "flush_seconds": 600, "feeds": ["west"]},
+      {"name": "long", "transit_seconds": 12, "start_seconds": 1, "feeds": ["west"]}
+    ],
+    "spouts": [{"name": "east", "spot_seconds": 10}, {"name": "west", "spot_seconds": 20}],
+    "cars": [
+      {"name": "c1", "crop": "wheat", "target_kg": 600, "limit_kg": 650, "tolerance_kg": 10,
+       "from_bins": ["W1", "W2"]},
+      {"name": "c2", "crop": "oats", "target_kg": 600, "limit_kg": 650, "tolerance_kg": 10}
+    ]
+  }
+  `
+
+test "a car that makes way keeps to its list, and doesn't wait for a flush beside a clean belt" {
+  expect load(dusty_shortcut) == """
+    00:00:01 east: c1 by W2 > a > east
+    00:00:01 west: c2 by O > b > long > west
+    00:00:02 east: a is running
+    00:00:02 west: long is running
+    00:00:03 west: b is running
+    00:00:11 east: W2 opens
+    00:00:21 west: O opens
+    00:03:41 west: O closes at 549 kg, expecting 51 more
+    00:03:58 west: c2 settles at 600 kg, after 51 more
+    00:03:58 west: c2 is full
+    00:05:11 east: W2 closes at 590 kg, expecting 10 more
+    00:05:16 east: c1 settles at 600 kg, after 10 more
+    00:05:16 east: c1 is full
+
+    Car  Crop   Target kg  Limit kg  Loaded kg  Sources  Result
+    c1   wheat        600       650        600  W2 600   full
+    c2   oats         600       650        600  O 600    full
+
+    Bin  Crop   Drawn kg
+    W1   wheat         0
+    W2   wheat       600
+    W3   wheat         0
+    O    oats        600
+
+    Drawn                   1,200 kg
+    Loaded                  1,200 kg
+    Flushed                     0 kg
+    Still in the equipment      0 kg
+
+    2 of 2 cars full after 00:05:16.
+
+    """
+}
