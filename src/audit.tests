@@ -7,8 +7,8 @@ import ./order
 import ./plant/hidden { Hidden }
 import ./plant/simulator { Plant, Simulator }
 import ./random_days {
-  Day, coupled_day, exact_day, interrupted_day, listed_day, quiet_day, random_day, rushed_day,
-  uneven_day,
+  Day, coupled_day, crowded_day, exact_day, interrupted_day, listed_day, quiet_day, random_day,
+  rushed_day, uneven_day,
 }
 import ./readings { Aim, Reading }
 import ./reasons { Evening }
@@ -26,6 +26,8 @@ pub data Stint {
   opened_at: Int? = none,
   stopped_at: Int = 0,  // The second of its last line in the log.
   is_moved: Bool = false,
+  last_room_kg: Int = 0,  // Under the car's limit as the job ended, less what the conveyors held.
+  tight_kg: Int? = none,  // The same, if the job ended for want of room.
   drawn_kg: Int = 0,
   loaded_kg: Int = 0,
   // Each second in which grain landed, and the car's weight then.
@@ -36,7 +38,8 @@ fn Stint.with_ending(self, yard: Site, log: [Logged]) -> Stint {
   line = log.last_where(line => line.spout == @route.spout and line.second <= @ended_at)
     else panic("a job is logged")
   is_moved = line.text == "{yard.cars[@car].name} is moving to a faster route"
-  Stint { ..self, stopped_at: line.second, is_moved }
+  tight_kg = if line.text.contains(" is too near its limit ") { @last_room_kg } else { none }
+  Stint { ..self, stopped_at: line.second, is_moved, tight_kg }
 }
 
 // How things stood at the end of some second.
@@ -193,6 +196,8 @@ Inspector is Plant {
   fn read(edit self, route: Route) -> Reading {
     edit stint = @stints.last_where(stint => stint.route == route) else panic("it has no car")
     stint.ended_at = @second
+    stint.last_room_kg =
+      stint.room_kg - stint.loaded_kg - route.conveyors.sum(id => @held_kg[Int(id)])
     @plant.read(route)
   }
 }
@@ -473,6 +478,17 @@ test "where gates differ widely, no car is left on a worse route than it could h
   set_time_limit(120s)
   var rng = random.new(seed)
   for _ in 0..20 { _ = audit(uneven_day(edit rng, seed)) }
+}
+
+test "cars that make way for each other each get the usual route of those left free" (seed: Int) {
+  set_time_limit(120s)
+  var rng = random.new(seed)
+  for _ in 0..10 {
+    today = crowded_day(edit rng, seed)
+    _ = audit(today)
+    _ = audit(today.with_tracks(edit rng))
+    _ = audit(today.with_lists(edit rng))
+  }
 }
 
 test "each track offers the right car, and passes only those that can get no more" (seed: Int) {

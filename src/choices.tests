@@ -5,6 +5,7 @@ import ./forecasts
 import ./readings { Reading }
 import ./reasons { Evening }
 import ./site { Route, Site }
+import ./usual_routes
 
 // A second in which jobs were handed out, and what the scales showed of the routes that were lined
 // up.
@@ -41,7 +42,10 @@ fn check_hand_out(hand_out: HandOut, hand_outs: [HandOut], stints: [Stint]) {
 
   for job in running.filter(stint => stint.handed_out_at == now.second) {
     if moved.any(old_job => sequel(old_job, stints) == job) { continue }
-    check_choice(now, job, taken.filter(route => route != job.route))
+    others = taken.filter(route => route != job.route)
+    check_choice(now, job, others)
+    tight = stints.filter(stint => stint.car == job.car and stint.ended_at <= now.second)
+    usual_routes.check(now, job, others, tight.filter_map(stint => stint.tight_kg).min())
   }
 
   for job in running.sorted_by(stint => (rate(now.today.yard, stint.route), Int(stint.car))) {
@@ -102,7 +106,7 @@ fn check_choice(now: Evening, job: Stint, taken: [Route]) {
   expect forecasts.rank(now, job.route, job.car) == forecasts.rank(now, best, job.car)
 }
 
-fn has_time_to_spare(now: Evening, route: Route, job: Stint) -> Bool {
+pub fn has_time_to_spare(now: Evening, route: Route, job: Stint) -> Bool {
   forecasts.of_new_job(now, route, job.car).second < now.today.deadline
 }
 

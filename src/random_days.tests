@@ -71,7 +71,40 @@ pub fn uneven_day(edit rng: random.Rng, seed: Int) -> Day {
   today
 }
 
-// Any of those days, with tracks. More of its routes reach a spout, since most cars have only one.
+// Two crops, and several bins to each conveyor. The quickest route often blocks another, and the
+// day may be too short for some of the flushes.
+pub fn crowded_day(edit rng: random.Rng, seed: Int) -> Day {
+  var today = quiet_day(edit rng, seed)
+  if rng.chance(0.6) { today.deadline = rng.between(20, 300) }
+  edit yard = today.yard
+  spout_count = rng.between(2, 3)
+  yard.spouts = List.filled_by(spout_count, at => Spout {
+    name: "spout-{at}",
+    spot_seconds: rng.between(0, 40),
+  })
+
+  conveyor_count = rng.between(3, 5)
+  yard.conveyors = List.filled_by(conveyor_count, at => Conveyor {
+    ..random_conveyor(edit rng, at, conveyor_count, spout_count),
+    flush_seconds: rng.between(1, 300),
+    feeds: random_inlets(edit rng, at, spout_count, spout_chance: 0.4),
+  })
+
+  yard.bins = List.filled_by(rng.between(3, 8), at => Bin {
+    name: "bin-{at}",
+    crop: CropId(rng.below(2)),
+    gate: GateRating { kg_per_second: rng.between(5, 60), close_seconds: rng.between(0, 6) },
+    feeds: random_inlets(edit rng, conveyor_count, spouts: 0, spout_chance: 0),
+  })
+
+  yard.cars.truncate(4)
+  for edit car in yard.cars { car.crop = CropId(rng.below(2)) }
+  today.bins_kg = today.yard.bins.map(_ => Kg(1_000_000_000))
+  today.breaks_at_seconds = List.filled(conveyor_count, none)
+  today
+}
+
+// A random, rushed or uneven day, with tracks. More of its routes reach a spout, since most cars have only one.
 pub fn coupled_day(edit rng: random.Rng, seed: Int) -> Day {
   var today = match rng.below(3) {
     0 => random_day(edit rng, seed)
@@ -196,14 +229,8 @@ fn random_site(edit rng: random.Rng) -> Site {
       gate: GateRating { kg_per_second: rng.between(1, 120), close_seconds: rng.between(0, 6) },
       feeds: random_inlets(edit rng, conveyor_count, spout_count, spout_chance: 0.05),
     }),
-    conveyors: List.filled_by(conveyor_count, at => Conveyor {
-      name: "belt-{at}",
-      transit_seconds: rng.between(1, if rng.chance(0.15) { 150 } else { 12 }),
-      start_seconds: rng.between(1, 5),
-      flush_seconds: rng.between(1, 20),
-      residue_kg: if rng.chance(0.3) { 0 } else { rng.between(1, 150) },
-      soil: if rng.chance(0.3) { :only(CropId(rng.below(3))) } else { :clean },
-      feeds: random_inlets(edit rng, conveyor_count, spout_count, spout_chance: 0.25),
+    conveyors: List.filled_by(conveyor_count, at => {
+      random_conveyor(edit rng, at, conveyor_count, spout_count)
     }),
     spouts: List.filled_by(spout_count, at => Spout {
       name: "spout-{at}",
@@ -219,6 +246,18 @@ fn random_site(edit rng: random.Rng) -> Site {
         tolerance_kg: rng.between(0, 49),
       }
     }),
+  }
+}
+
+fn random_conveyor(edit rng: random.Rng, at: Int, conveyors: Int, spouts: Int) -> Conveyor {
+  Conveyor {
+    name: "belt-{at}",
+    transit_seconds: rng.between(1, if rng.chance(0.15) { 150 } else { 12 }),
+    start_seconds: rng.between(1, 5),
+    flush_seconds: rng.between(1, 20),
+    residue_kg: if rng.chance(0.3) { 0 } else { rng.between(1, 150) },
+    soil: if rng.chance(0.3) { :only(CropId(rng.below(3))) } else { :clean },
+    feeds: random_inlets(edit rng, conveyors, spouts, spout_chance: 0.25),
   }
 }
 

@@ -118,7 +118,7 @@ fn Evening.routes_from(self, bin: BinId, so_far: List<ConveyorId>, feeds: [Inlet
   routes
 }
 
-fn Evening.needs_flush(self, id: ConveyorId, crop: CropId) -> Bool {
+pub fn Evening.needs_flush(self, id: ConveyorId, crop: CropId) -> Bool {
   @crops_on[Int(id)].any(other => other != crop)
 }
 
