@@ -65,6 +65,31 @@ pub fn Errand.better_route(self, planned: Route, unavailable: Set<Piece>) -> Rou
   if is_better { best.route } else { none }
 }
 
+// The route that the car would get if it were alone with the free equipment, unless the planned one
+// is as good. It's offered its quickest, or the finest if that has no time, and the deadline may
+// then call for a better one.
+pub fn Errand.usual_route(
+  self,
+  planned: Route,
+  quickest: Route?,
+  unavailable: Set<Piece>,
+) -> Route {
+  offered = if quickest is some(route) and @outset.has_time_for(route) {
+    route
+  } else {
+    last_resort.finest_route_in_time(@outset, unavailable)?.route else panic("one has time")
+  }
+
+  usual = @better_route(offered, unavailable) else offered
+  if offered == planned or usual == quickest or @is_better(usual, planned) { return usual }
+  @better_route(planned, unavailable) else planned
+}
+
+fn Errand.is_better(self, route: Route, other: Route) -> Bool {
+  (score, other_score) = (@score(route), @score(other))
+  @has_room(score) and (not @has_room(other_score) or score.beats(other_score))
+}
+
 // A stretch, and the best that it could come to.
 data Prospect { stretch: Stretch, hope: Score }
 

@@ -200,8 +200,9 @@ fn Dispatcher.faster_route(self, job: Job, unavailable: Set<Piece>, seconds_left
   }
 }
 
-// The planner's choices take no account of the deadline, beyond having time to land some grain. So
-// each car then gets a better route if there's one, as long as no fewer routes run at once.
+// The planner may give up speed to run more routes, and takes no account of the deadline beyond
+// having time to land some grain. So each car then gets a better route if there's one, as long as
+// no fewer routes run at once.
 fn Dispatcher.plan(self, seconds_left: Int) -> List<Job> {
   cars = @cars_in_line(seconds_left)
   wants = @wants(cars, seconds_left)
@@ -215,11 +216,12 @@ fn Dispatcher.plan(self, seconds_left: Int) -> List<Job> {
     if in_turn.size >= jobs.size { jobs = in_turn }
   }
 
-  // What a car gives up for a better route may be all that an idle track was waiting for.
-  offered = cars.filter(car => @tracks.is_coupled(car))
+  // What a car gives up for a better route may be all that an idle spout was waiting for.
+  planned = copy jobs
   loop {
     @reroute_around_each_other(edit jobs, seconds_left)
-    jobs.push(@last_resort_job(offered, jobs, seconds_left) else return jobs)
+    if jobs == planned { return jobs }
+    jobs.push(@last_resort_job(cars, jobs, seconds_left) else return jobs)
   }
 }
 
@@ -245,16 +247,18 @@ fn Dispatcher.plan_rerouting_in_turn(
   jobs
 }
 
-// What one job gives up may suit another. This ends, since each change is for the better.
+// Gives each car its usual route, of those that the other jobs leave free. What one gives up may
+// suit another, so this goes round until it brings nothing new. A route can be better by the
+// planner's sum and worse by the forecast, so just waiting for no change might not end.
 fn Dispatcher.reroute_around_each_other(self, edit jobs: List<Job>, seconds_left: Int) {
-  loop {
-    before = copy jobs
-    for at, job in before {
-      others = jobs.filter(other => other.car != job.car)
-      jobs[at] = @rerouted(job, @unavailable_beside(others), seconds_left)
+  var seen = Set<List<Job>>()
+  while seen.add(jobs) {
+    for at, job in copy jobs {
+      unavailable = @unavailable_beside(jobs.filter(other => other.car != job.car))
+      want = @want(job.car, seconds_left)
+      quickest = planner.quickest_route(@site, @soils, want, job, unavailable)
+      jobs[at].route = @errand(job.car, seconds_left).usual_route(job.route, quickest, unavailable)
     }
-
-    if jobs == before { return }
   }
 }
 
@@ -387,25 +391,34 @@ fn Dispatcher.wants(self, in_line: [CarId], seconds_left: Int) -> List<Want> {
   // By crop, whether all of its bins have their few. That spares a look at most of a long train.
   var is_spoken_for = List.filled(@site.crops.size, false)
   for id in in_line {
-    loaded_kg = @ledger.loaded_kg(id)
-    whereabouts = @whereabouts(id, seconds_left)
-    is_untouched = loaded_kg == 0 and whereabouts is :loose(none) and not @tight_room_kg.has(id)
+    is_untouched = @ledger.loaded_kg(id) == 0
+      and @whereabouts(id, seconds_left) is :loose(none)
+      and not @tight_room_kg.has(id)
     car = @site.cars[id]
     if is_untouched and is_spoken_for[Int(car.crop)] { continue }
-    bins = @bins_for(id)
+    want = @want(id, seconds_left)
     if is_untouched {
-      if bins.all(bin => queued[Int(bin)] >= free_spout_count) {
+      if want.bins.all(bin => queued[Int(bin)] >= free_spout_count) {
         if car.from_bins is none { is_spoken_for[Int(car.crop)] = true }
         continue
       }
 
-      for bin in bins { queued[Int(bin)] += 1 }
+      for bin in want.bins { queued[Int(bin)] += 1 }
     }
 
-    if not bins.is_empty() { wants.push(Want { car: id, loaded_kg, whereabouts, bins }) }
+    if not want.bins.is_empty() { wants.push(want) }
   }
 
   wants
+}
+
+fn Dispatcher.want(self, car: CarId, seconds_left: Int) -> Want {
+  Want {
+    car,
+    loaded_kg: @ledger.loaded_kg(car),
+    whereabouts: @whereabouts(car, seconds_left),
+    bins: @bins_for(car),
+  }
 }
 
 // The bins that this car may draw on, with a gate that's fine enough for the room that's left in

@@ -26,7 +26,8 @@ pub fn Job.pieces(self) -> List<Piece> {
 const many_openings = 50
 
 // Returns as many jobs as can run together, less any that has no time. With coupled cars it may
-// find fewer. `soils` has an entry for each conveyor.
+// find fewer. If cars have had to make way for each other, a job's route may not be the quickest
+// that the others leave free. `soils` has an entry for each conveyor.
 pub fn plan(
   site: Site,
   soils: [Soil],
@@ -41,7 +42,7 @@ pub fn plan(
     .most_jobs(site, wants)
   if flow.all(job => is_allowed(site, wants, job)) {
     most = flow.filter(has_time)
-    return if most.size > best.size { most } else { best }
+    return if most.size > best.size { in_turn(most, site, soils, wants, unavailable) } else { best }
   }
 
   // The flow has led a car to a spout that it can't use, so it only shows how many jobs might fit.
@@ -59,7 +60,8 @@ pub fn plan(
     })
   }
 
-  var openings: List<List<Job>> = [with_cars_swapped(site, wants, flow).filter(has_time)]
+  kept = with_cars_swapped(site, wants, flow).filter(has_time)
+  var openings: List<List<Job>> = [in_turn(kept, site, soils, wants, unavailable)]
   for offer in left_out.filter_map(want => web.quickest(site, soils, want)) {
     if has_time(offer.job) { openings.push([offer.job]) }
   }
@@ -85,6 +87,43 @@ fn filled_out(
   var taken = copy unavailable
   for job in jobs { taken.extend(job.pieces()) }
   jobs + one_at_a_time(site, soils, wants, taken, has_time, (job, _) => job)
+}
+
+// A flow's jobs, in the order that their cars would choose among the routes that it leaves free.
+fn in_turn(
+  jobs: [Job],
+  site: Site,
+  soils: [Soil],
+  wants: [Want],
+  unavailable: Set<Piece>,
+) -> List<Job> {
+  taken = unavailable.union(Set.of(jobs.flat_map(job => job.pieces())))
+  turns = wants.filter_map(want => {
+    job = try jobs.first_where(job => job.car == want.car)
+    offer = quickest(site, soils, want, taken.difference(Set.of(job.pieces())))
+      else panic("the job's own route is free")
+    Offer { ..offer, job }
+  })
+
+  turns.sorted_by(offer => offer.turn()).map(offer => offer.job)
+}
+
+// The car's quickest free route, which is the one that it has unless another is quicker.
+pub fn quickest_route(
+  site: Site,
+  soils: [Soil],
+  want: Want,
+  planned: Job,
+  unavailable: Set<Piece>,
+) -> Route? {
+  offer = try quickest(site, soils, want, unavailable)
+  planned_seconds = planned.pieces().sum(piece => seconds_for(site, soils, want, piece))
+  if offer.seconds < planned_seconds { offer.job.route } else { planned.route }
+}
+
+fn quickest(site: Site, soils: [Soil], want: Want, unavailable: Set<Piece>) -> Offer? {
+  web = Web.new(site, [want], unavailable, id => site.spouts[id].track is none)
+  web.quickest(site, soils, want)
 }
 
 fn Want.may_use(self, site: Site, spout: SpoutId) -> Bool { @whereabouts.may_use(site, spout) }
@@ -126,7 +165,7 @@ pub fn one_at_a_time(
     web = Web.new(site, wants, unavailable, id => site.spouts[id].track is none)
     offers =
       wants.filter_map(want => web.quickest(site, soils, want)).filter(offer => has_time(offer.job))
-    best = offers.min_by(offer => (offer.is_new_car, offer.seconds)) else return jobs
+    best = offers.min_by(offer => offer.turn()) else return jobs
     job = reroute(best.job, unavailable)
     unavailable.extend(job.pieces())
     jobs.push(job)
@@ -134,6 +173,9 @@ pub fn one_at_a_time(
 }
 
 data Offer { job: Job, is_new_car: Bool, seconds: Int }
+
+// The least goes first.
+fn Offer.turn(self) -> (Bool, Int) { (@is_new_car, @seconds) }
 
 // The free pieces as a network, in which a job is a path from a car through its bin and conveyors
 // to a spout. Piece number n is edge number n, from the node entry(n) to the node exit(n). The

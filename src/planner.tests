@@ -65,7 +65,7 @@ test "a slower route is chosen if it saves a longer flush" {
 
 test "the quickest route gives way if it would block another" {
   started = Want { ..want(2), loaded_kg: 1, whereabouts: :loose(SpoutId(1)), bins: [BinId(0)] }
-  expect planned(two_lines, [want(0), started]) == ["c1: W2 > b > west", "c3: W1 > a > east"]
+  expect planned(two_lines, [want(0), started]) == ["c3: W1 > a > east", "c1: W2 > b > west"]
 }
 
 fn coupled(car: Int, spout: Int, seconds: Int = 90) -> Want {

@@ -104,7 +104,8 @@ pub fn crowded_day(edit rng: random.Rng, seed: Int) -> Day {
   today
 }
 
-// A random, rushed or uneven day, with tracks. More of its routes reach a spout, since most cars have only one.
+// A random, rushed or uneven day, with tracks. More of its routes reach a spout, since most cars
+// have only one.
 pub fn coupled_day(edit rng: random.Rng, seed: Int) -> Day {
   var today = match rng.below(3) {
     0 => random_day(edit rng, seed)

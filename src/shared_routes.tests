@@ -124,3 +124,32 @@ test "a car that makes way keeps to its list, and doesn't wait for a flush besid
 
     """
 }
+
+// The oats need b. That leaves F, by a, for whichever of the wheat cars chooses first.
+const one_fast_bin = `
+  {
+    "bins": [
+      {"name": "S1", "crop": "wheat", "kg": 5000, "gate_kg_per_second": 1, "feeds": ["north"]},
+      {"name": "S2", "crop": "wheat", "kg": 5000, "gate_kg_per_second": 1, "feeds": ["east"]},
+      {"name": "F", "crop": "wheat", "kg": 5000, "gate_kg_per_second": 3, "feeds": ["a", "b"]},
+      {"name": "O", "crop": "oats", "kg": 5000, "gate_kg_per_second": 1, "feeds": ["b"]}
+    ],
+    "conveyors": [
+      {"name": "a", "transit_seconds": 9, "feeds": ["north", "east"]},
+      {"name": "b", "transit_seconds": 5, "feeds": ["north", "west"]}
+    ],
+    "spouts": [{"name": "north"}, {"name": "east"}, {"name": "west"}],
+    "cars": [
+      {"name": "c1", "crop": "wheat", "target_kg": 600, "limit_kg": 700},
+      {"name": "c2", "crop": "wheat", "target_kg": SECOND, "limit_kg": 700},
+      {"name": "c3", "crop": "oats", "target_kg": 700, "limit_kg": 700}
+    ]
+  }
+  `
+
+test "of two cars that made way, the one that would be done sooner gets the fast bin" {
+  (target_kg, first) = each((500, "c2"), (600, "c1"), (700, "c1"))
+  jobs = load(one_fast_bin.replace("SECOND", "{target_kg}")).lines().first_items(3)
+  expect jobs.all(line => line.starts_with("00:00:01 ") and line.contains(" by "))
+  expect jobs.any(line => line.contains("{first} by F > a > "))
+}

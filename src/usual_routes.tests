@@ -16,7 +16,8 @@ pub fn check(now: Evening, job: Stint, taken: [Route], tight_kg: Int?) {
   })
 
   // Of the quickest routes, any may be offered. One that has no time gives way to the finest.
-  seconds = offers.filter(route => has_time(now, route, job.car))
+  seconds = offers
+    .filter(route => has_time(now, route, job.car))
     .map(route => rough_seconds(now, route, job.car))
     .min()
   if seconds is some(least) and rough_seconds(now, job.route, job.car) <= least { return }

@@ -57,11 +57,13 @@ def check(site):
     print(run.stdout.splitlines()[-1])
 
 
-# With gates that differ widely, many cars are moved, or else get their route by the deadline.
+# With gates that differ widely, many cars are moved, or else get their route by the deadline. There
+# are fewer fast bins than spouts, so some cars have to start on slow ones.
 def check_uneven(site):
     rng = random.Random(2)
-    for grain_bin in site["bins"]:
-        grain_bin.update(kg=10_000_000, gate_kg_per_second=rng.randint(5, 280))
+    for at, grain_bin in enumerate(site["bins"]):
+        kg_per_second = rng.randint(5, 280 if at < 30 else 60)
+        grain_bin.update(kg=20_000_000, gate_kg_per_second=kg_per_second)
 
     run = load(site, "--log")
     assert run.returncode == 0, run.stdout + run.stderr
