@@ -153,3 +153,58 @@ test "of two cars that made way, the one that would be done sooner gets the fast
   expect jobs.all(line => line.starts_with("00:00:01 ") and line.contains(" by "))
   expect jobs.any(line => line.contains("{first} by F > a > "))
 }
+
+const old_belt = `
+  {
+    "bins": [
+      {"name": "W", "crop": "wheat", "kg": 5000, "gate_kg_per_second": 2, "gate_close_seconds": 0,
+       "feeds": ["main", "side"]},
+      {"name": "C", "crop": "canola", "kg": 5000, "gate_kg_per_second": 2, "gate_close_seconds": 0,
+       "feeds": ["main", "old"]}
+    ],
+    "conveyors": [
+      {"name": "main", "transit_seconds": 5, "start_seconds": 1, "feeds": ["east"]},
+      {"name": "side", "transit_seconds": 15, "start_seconds": 1, "feeds": ["west"]},
+      {"name": "old", "transit_seconds": 5, "start_seconds": 1, "last_crop": "peas",
+       "flush_seconds": 600, "feeds": ["west"]}
+    ],
+    "spouts": [{"name": "east", "spot_seconds": 10}, {"name": "west", "spot_seconds": 10}],
+    "cars": [
+      {"name": "c1", "crop": "wheat", "target_kg": 400, "limit_kg": 450, "tolerance_kg": 10},
+      {"name": "c2", "crop": "canola", "target_kg": 420, "limit_kg": 470, "tolerance_kg": 10}
+    ]
+  }
+  `
+
+test "a belt that can't be flushed in time doesn't keep two other routes from running" {
+  expect load(old_belt, deadline: 240) == """
+    00:00:01 east: c2 by C > main > east
+    00:00:01 west: c1 by W > side > west
+    00:00:02 east: main is running
+    00:00:02 west: side is running
+    00:00:11 east: C opens
+    00:00:11 west: W opens
+    00:03:31 west: W closes at 370 kg, expecting 30 more
+    00:03:41 east: C closes at 410 kg, expecting 10 more
+    00:03:46 east: c2 settles at 420 kg, after 10 more
+    00:03:46 east: c2 is full
+    00:03:46 west: c1 settles at 400 kg, after 30 more
+    00:03:46 west: c1 is full
+
+    Car  Crop    Target kg  Limit kg  Loaded kg  Sources  Result
+    c1   wheat         400       450        400  W 400    full
+    c2   canola        420       470        420  C 420    full
+
+    Bin  Crop    Drawn kg
+    W    wheat        400
+    C    canola       420
+
+    Drawn                   820 kg
+    Loaded                  820 kg
+    Flushed                   0 kg
+    Still in the equipment    0 kg
+
+    2 of 2 cars full after 00:03:46.
+
+    """
+}
