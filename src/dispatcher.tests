@@ -1,3 +1,6 @@
+import random
+import ./random_days { crowded_day }
+import ./site { Conveyor }
 import ./site_file
 
 // The bins drop straight into the spout. W1's gate is the faster, and W2's is the finer.
@@ -118,4 +121,40 @@ test "a car that has moved on isn't taken to be under its first spout" {
   )
 
   expect dispatcher.spout_over(CarId(0)) == SpoutId(1)
+}
+
+fn loose_job_count(yard: Site, deadline: Int) -> Int {
+  var dispatcher = Dispatcher.new(yard)
+  dispatcher.hand_out_jobs(deadline)
+  dispatcher.jobs.count(job => yard.spouts[job.route.spout].track is none)
+}
+
+fn has_time_to_cross(yard: Site, conveyor: Conveyor, deadline: Int) -> Bool {
+  yard.cars.any(car => {
+    is_dusty = conveyor.soil is :only(crop) and crop != car.crop
+    flush_seconds = if is_dusty { conveyor.flush_seconds } else { 0 }
+    conveyor.start_seconds + flush_seconds + conveyor.transit_seconds <= deadline
+  })
+}
+
+test "loose cars get no fewer routes for a conveyor that no car has time for" (seed: Int) {
+  set_time_limit(120s)
+  var rng = random.new(seed)
+  for _ in 0..100 {
+    var today = crowded_day(edit rng, seed)
+    if rng.chance(0.3) { today = today.with_tracks(edit rng) }
+    if rng.chance(0.3) { today = today.with_lists(edit rng) }
+    for edit conveyor in today.yard.conveyors {
+      if rng.chance(0.3) { conveyor.soil = :only(CropId(2)) }
+    }
+
+    deadline = rng.between(20, 200)
+    count = loose_job_count(today.yard, deadline)
+    for at, conveyor in today.yard.conveyors {
+      if has_time_to_cross(today.yard, conveyor, deadline) { continue }
+      var without = copy today.yard
+      without.conveyors[at].feeds = []
+      expect count >= loose_job_count(without, deadline)
+    }
+  }
 }
