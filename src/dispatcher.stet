@@ -147,7 +147,7 @@ pub fn Dispatcher.hand_out_jobs(edit self, seconds_left: Int) {
 
 // A loose car that's being moved holds two spouts.
 fn Dispatcher.idle_spout_count(self) -> Int {
-  @site.spouts.size - @jobs.size - @moves.waiting.count(job => not @tracks.is_coupled(job.car))
+  @site.spouts.size - @jobs.size - @loose_count(@moves.waiting)
 }
 
 // The car on the slowest gate goes first, and then the earlier in the train.
@@ -200,11 +200,46 @@ fn Dispatcher.faster_route(self, job: Job, unavailable: Set<Piece>, seconds_left
   }
 }
 
+// The planner counts on routes before it knows if they have time, so a conveyor that no car has
+// time for can mislead it. A plan that's made without those settles how many routes the loose cars
+// get. It does so even if the other has more by chance, which one more such conveyor could undo.
+fn Dispatcher.plan(self, seconds_left: Int) -> List<Job> {
+  cars = @cars_in_line(seconds_left)
+  jobs = @plan_for(cars, seconds_left)
+  useless = @conveyors_with_no_time(cars, seconds_left)
+  if useless.is_empty() { return jobs }
+  without = Dispatcher { ..self, retired: @retired.union(useless) }.plan_for(cars, seconds_left)
+  is_as_full = @loose_count(jobs) == @loose_count(without) and jobs.size >= without.size
+  if is_as_full { jobs } else { without }
+}
+
+fn Dispatcher.loose_count(self, jobs: [Job]) -> Int {
+  jobs.count(job => not @tracks.is_coupled(job.car))
+}
+
+// The free conveyors that none of these cars has time to start, flush and cross.
+fn Dispatcher.conveyors_with_no_time(self, cars: [CarId], seconds_left: Int) -> Set<Piece> {
+  unavailable = @unavailable_beside([])
+  var ids = List.filled_by(@site.conveyors.size, at => ConveyorId(at))
+  ids.retain(id => not unavailable.has(:conveyor(id)))
+
+  // Most cars have just as much time as an earlier one.
+  var seen = Set<(CropId, Whereabouts)>()
+  for car in cars {
+    if ids.is_empty() { break }
+    outset = @outset(car, seconds_left)
+    if seen.add((outset.car.crop, outset.whereabouts)) {
+      ids.retain(id => not outset.has_time_to_cross(id))
+    }
+  }
+
+  Set.of(ids.map(id => Piece.conveyor(id)))
+}
+
 // The planner may give up speed to run more routes, and takes no account of the deadline beyond
 // having time to land some grain. So each car then gets a better route if there's one, as long as
 // no fewer routes run at once.
-fn Dispatcher.plan(self, seconds_left: Int) -> List<Job> {
-  cars = @cars_in_line(seconds_left)
+fn Dispatcher.plan_for(self, cars: [CarId], seconds_left: Int) -> List<Job> {
   wants = @wants(cars, seconds_left)
   unavailable = @unavailable_beside([])
   var jobs = planner.plan(@site, @soils, wants, unavailable, job => @has_time(job, seconds_left))
@@ -384,8 +419,7 @@ fn Dispatcher.offer(self, spout: SpoutId, soils: [Soil], seconds_left: Int) -> C
 // The cars that are worth planning for. Of the loose cars that no crew has touched, only the first
 // few that may use each bin could get a spout, so the rest are left out.
 fn Dispatcher.wants(self, in_line: [CarId], seconds_left: Int) -> List<Want> {
-  free_spout_count = @site.spouts.count(spout => spout.track is none)
-    - @jobs.count(job => not @tracks.is_coupled(job.car))
+  free_spout_count = @site.spouts.count(spout => spout.track is none) - @loose_count(@jobs)
   var wants = List<Want>(), queued = List.filled(@site.bins.size, 0)
 
   // By crop, whether all of its bins have their few. That spares a look at most of a long train.

@@ -137,24 +137,33 @@ fn has_time_to_cross(yard: Site, conveyor: Conveyor, deadline: Int) -> Bool {
   })
 }
 
+// Takes out each conveyor that no car has time for, in turn.
+fn check_conveyors_with_no_time(edit rng: random.Rng) {
+  var today = crowded_day(edit rng, seed: 1)
+  if rng.chance(0.3) { today = today.with_tracks(edit rng) }
+  if rng.chance(0.3) { today = today.with_lists(edit rng) }
+  for edit conveyor in today.yard.conveyors {
+    if rng.chance(0.3) { conveyor.soil = :only(CropId(2)) }
+  }
+
+  deadline = rng.between(20, 200)
+  count = loose_job_count(today.yard, deadline)
+  for at, conveyor in today.yard.conveyors {
+    if has_time_to_cross(today.yard, conveyor, deadline) { continue }
+    var without = copy today.yard
+    without.conveyors[at].feeds = []
+    expect count >= loose_job_count(without, deadline)
+  }
+}
+
 test "loose cars get no fewer routes for a conveyor that no car has time for" (seed: Int) {
   set_time_limit(120s)
   var rng = random.new(seed)
-  for _ in 0..100 {
-    var today = crowded_day(edit rng, seed)
-    if rng.chance(0.3) { today = today.with_tracks(edit rng) }
-    if rng.chance(0.3) { today = today.with_lists(edit rng) }
-    for edit conveyor in today.yard.conveyors {
-      if rng.chance(0.3) { conveyor.soil = :only(CropId(2)) }
-    }
+  for _ in 0..100 { check_conveyors_with_no_time(edit rng) }
+}
 
-    deadline = rng.between(20, 200)
-    count = loose_job_count(today.yard, deadline)
-    for at, conveyor in today.yard.conveyors {
-      if has_time_to_cross(today.yard, conveyor, deadline) { continue }
-      var without = copy today.yard
-      without.conveyors[at].feeds = []
-      expect count >= loose_job_count(without, deadline)
-    }
-  }
+// This site has two, and the planner happens to find another route when it sees just one of them.
+test "one conveyor with no time doesn't undo what another would have gained by chance" {
+  var rng = random.new(26_108)
+  check_conveyors_with_no_time(edit rng)
 }

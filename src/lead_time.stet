@@ -93,3 +93,13 @@ pub fn Outset.has_time_for(self, route: Route) -> Bool {
   for id in route.conveyors { lead = @over(lead, id) }
   @has_time_to_end_at(lead, route.spout)
 }
+
+// If this is false, no route over the conveyor has time, whatever its gate and its other conveyors.
+pub fn Outset.has_time_to_cross(self, id: ConveyorId) -> Bool {
+  lead = @over(LeadTime.new(GateRating { kg_per_second: 1, close_seconds: 0 }), id)
+  for spout: SpoutId, _ in @site.spouts {
+    if @may_use(spout) and @has_time_to_end_at(lead, spout) { return true }
+  }
+
+  false
+}
