@@ -7,8 +7,8 @@ import ./order
 import ./plant/hidden { Hidden }
 import ./plant/simulator { Plant, Simulator }
 import ./random_days {
-  Day, coupled_day, crowded_day, exact_day, interrupted_day, listed_day, quiet_day, random_day,
-  rushed_day, uneven_day,
+  Day, coupled_day, crowded_day, exact_day, interrupted_day, interrupted_loose_day, listed_day,
+  quiet_day, random_day, rushed_day, uneven_day,
 }
 import ./readings { Aim, Reading }
 import ./reasons { Evening }
@@ -501,6 +501,14 @@ test "a string that's still being pulled when a conveyor fails finishes that pul
   set_time_limit(120s)
   var rng = random.new(seed)
   for _ in 0..20 { _ = audit(interrupted_day(edit rng, seed)) }
+}
+
+test "a loose car whose conveyor fails while it's on its way needs the rest of its trip" (
+  seed: Int,
+) {
+  set_time_limit(120s)
+  var rng = random.new(seed)
+  for _ in 0..20 { _ = audit(interrupted_loose_day(edit rng, seed)) }
 }
 
 test "a car that names its bins gets no others, and the best that they can give" (seed: Int) {

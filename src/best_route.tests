@@ -28,6 +28,7 @@ test "the search finds a route as good as any, and scores each as the model does
       } else {
         none
       }),
+      arrivals: Map.of_pairs([(CarId(0), 0)]),
     }
 
     seconds_left = today.deadline

@@ -41,6 +41,7 @@ fn check_hand_out(hand_out: HandOut, hand_outs: [HandOut], stints: [Stint]) {
   }
 
   for job in running.filter(stint => stint.handed_out_at == now.second) {
+    expect now.has_time(job.route, job.car)
     if moved.any(old_job => sequel(old_job, stints) == job) { continue }
     others = taken.filter(route => route != job.route)
     check_choice(now, job, others)

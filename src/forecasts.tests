@@ -135,6 +135,6 @@ pub fn open_routes(now: Evening, car: CarId) -> List<Route> {
   limit_kg = now.today.yard.cars[car].limit_kg
   now.routes_to(car).filter(route => {
     now.cars_kg[Int(car)] + now.smallest_pour_kg(route) <= limit_kg
-      and now.second + now.seconds_to_deliver(route, car) <= now.today.deadline
+      and now.has_time(route, car)
   })
 }

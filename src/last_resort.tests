@@ -22,6 +22,7 @@ test "the search finds a route as fine as any that has time" (seed: Int, is_list
     held_kg: yard.conveyors.map(_ => rng.between(0, 200)),
     crops_on: soils.map(soil => if soil is :only(dust) { Set.of([dust]) } else { Set<CropId>() }),
     cars_at: List.filled_by(yard.spouts.size, at => if spout == SpoutId(at) { car } else { none }),
+    arrivals: Map.of_pairs([(car, 0)]),
   }
 
   routes = evening.routes_to(car)

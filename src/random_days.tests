@@ -123,14 +123,22 @@ pub fn coupled_day(edit rng: random.Rng, seed: Int) -> Day {
 
 // A day with tracks, on which conveyors often fail before the car has come.
 pub fn interrupted_day(edit rng: random.Rng, seed: Int) -> Day {
-  var today = coupled_day(edit rng, seed)
-  today.deadline = rng.between(40, 400)
-  for edit spout in today.yard.spouts { spout.spot_seconds = rng.between(20, 60) }
-  for edit second in today.breaks_at_seconds {
+  coupled_day(edit rng, seed).with_early_breakdowns(edit rng, longest: 400)
+}
+
+// A day of loose cars, likewise.
+pub fn interrupted_loose_day(edit rng: random.Rng, seed: Int) -> Day {
+  crowded_day(edit rng, seed).with_early_breakdowns(edit rng, longest: 150)
+}
+
+fn Day.with_early_breakdowns(take self, edit rng: random.Rng, longest: Int) -> Day {
+  @deadline = rng.between(40, longest)
+  for edit spout in @yard.spouts { spout.spot_seconds = rng.between(20, 60) }
+  for edit second in @breaks_at_seconds {
     if rng.chance(0.5) { second = Seconds(rng.between(0, 40)) }
   }
 
-  today
+  self
 }
 
 // Most spouts get a track, which may be empty, and most cars are coupled, in any order.

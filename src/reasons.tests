@@ -35,7 +35,7 @@ pub fn Evening.reason(self, car_at: Int) -> Text {
   if routes.is_empty() { return "another pour could pass its limit" }
   if @today.stop_at is some(second) and second <= @second { return "loading was stopped" }
   if @is_passed(CarId(car_at)) { return "time ran out" }
-  if routes.any(route => @second + @seconds_to_deliver(route, CarId(car_at)) <= @today.deadline) {
+  if routes.any(route => @has_time(route, CarId(car_at))) {
     return "none, since a working route has room and time"
   }
 
@@ -71,7 +71,7 @@ pub fn Evening.seconds_to_bring(self, car: CarId, spout: SpoutId) -> Int {
   last_sent = @cars_at[Int(spout)]
   spot_seconds = @today.yard.spouts[spout].spot_seconds
   if @track_of(car) is none {
-    return if last_sent == car { 0 } else { spot_seconds }
+    return if last_sent == car { max(@arrivals[car] - (@second + 1), 0) } else { spot_seconds }
   }
 
   // The pull that's under way is finished first.
@@ -154,6 +154,11 @@ pub fn Evening.seconds_to_deliver(self, route: Route, car: CarId) -> Int {
   transit_seconds = route.conveyors.sum(id => Int(yard.conveyors[id].transit_seconds))
   close_seconds = yard.bins[route.bin].gate.close_seconds
   1 + max(setup_seconds, spot_seconds) + 1 + close_seconds + transit_seconds
+}
+
+// Whether the car could arrive, and a pour land, by the deadline.
+pub fn Evening.has_time(self, route: Route, car: CarId) -> Bool {
+  @second + @seconds_to_deliver(route, car) <= @today.deadline
 }
 
 // Follows each heap that a flush sweeps out, by the second that it falls on the next conveyor.

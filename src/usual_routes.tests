@@ -17,7 +17,7 @@ pub fn check(now: Evening, job: Stint, taken: [Route], tight_kg: Int?) {
 
   // Of the quickest routes, any may be offered. One that has no time gives way to the finest.
   seconds = offers
-    .filter(route => has_time(now, route, job.car))
+    .filter(route => now.has_time(route, job.car))
     .map(route => rough_seconds(now, route, job.car))
     .min()
   if seconds is some(least) and rough_seconds(now, job.route, job.car) <= least { return }
@@ -25,11 +25,11 @@ pub fn check(now: Evening, job: Stint, taken: [Route], tight_kg: Int?) {
     seconds is not some(least) or rough_seconds(now, route, job.car) <= least
   })
 
-  if quickest.any(route => has_time(now, route, job.car) and is_instead_of(now, job, route, open)) {
+  if quickest.any(route => now.has_time(route, job.car) and is_instead_of(now, job, route, open)) {
     return
   }
 
-  expect quickest.is_empty() or quickest.any(route => not has_time(now, route, job.car))
+  expect quickest.is_empty() or quickest.any(route => not now.has_time(route, job.car))
   least_kg = open.map(route => now.smallest_pour_kg(route)).min() else return
   expect open.has(job.route) and open.any(route => {
     now.smallest_pour_kg(route) == least_kg
@@ -45,10 +45,6 @@ fn is_instead_of(now: Evening, job: Stint, offered: Route, open: [Route]) -> Boo
   not is_kept
     and open.has(job.route)
     and forecasts.rank(now, job.route, job.car) == forecasts.rank(now, best, job.car)
-}
-
-fn has_time(now: Evening, route: Route, car: CarId) -> Bool {
-  now.second + now.seconds_to_deliver(route, car) <= now.today.deadline
 }
 
 // The sum by which routes are offered: each step of the job, one after another.
