@@ -20,6 +20,7 @@
 14. A gate is only opened for a car with `from_bins` if its bin is on that list.
 15. A coupled car never arrives sooner than the car sent for before it would have.
 16. A conveyor that no waiting car has time to start, flush and cross never lowers the number of routes that loose cars get.
+17. No job starts unless its car can arrive, and its grain land, by the deadline, going by the ratings and leaving stranded grain aside.
 
 ## Other rules
 - Scales are exact, and read whole kilograms. Each gate, conveyor, car and flush bin has one.
@@ -30,6 +31,7 @@
 - For a car with `from_bins`, every rule here about a route or a bin counts only the listed bins of its own crop. The list's order means nothing, and it reserves nothing.
 - A car's sources name the gates that were opened for it. What a conveyor had kept from another bin is counted under the job's own.
 - The car mover can bring any loose car to any spout that has no track, and bring a part-loaded one back later.
+- A loose car that's still on its way to a spout needs the rest of that trip, and no more. Sent to another spout, it takes that spout's whole `spot_seconds`. Every forecast, choice of route and deadline check counts this.
 - Whenever jobs are handed out, an idle track offers one car: the first, from the car last sent for onward, that isn't full and that a working route to its spout has the room and the time for. Equipment that's in use counts as free and clean there, so the string waits for it. That includes a route that's kept for a move, but not one that's only given out in the same hand-out. A bin or a conveyor stops counting in the second that the log says it's dry or has failed.
 - The offered cars and the loose ones compete by the same rules. No track stands idle while its offered car has a free route with room and time.
 - A short car is passed when a later one is sent for, and not before. A full car goes by with no line in the log.

@@ -3,6 +3,7 @@ import ./forecasts
 import ./random_days { uneven_day }
 import ./reasons { Evening }
 import ./site { CarId, CropId, Soil }
+import ./whereabouts { Trip }
 
 test "the search finds a route as good as any, and scores each as the model does" (seed: Int) {
   set_time_limit(120s)
@@ -14,6 +15,7 @@ test "the search finds a route as good as any, and scores each as the model does
     car = yard.cars[0]
     car_kg = if rng.chance(0.5) { 0 } else { rng.below(car.target_kg - car.tolerance_kg) }
     spout = if rng.chance(0.5) { SpoutId(0) } else { none }
+    rest_seconds = if rng.chance(0.5) { 0 } else { rng.between(1, 20) }
     soils =
       yard.conveyors.map(_ => rng.choice([Soil.only(CropId(0)), :only(CropId(1))]) else :clean)
     now = Evening {
@@ -28,7 +30,7 @@ test "the search finds a route as good as any, and scores each as the model does
       } else {
         none
       }),
-      arrivals: Map.of_pairs([(CarId(0), 0)]),
+      arrivals: Map.of_pairs([(CarId(0), 1 + rest_seconds)]),
     }
 
     seconds_left = today.deadline
@@ -37,7 +39,7 @@ test "the search finds a route as good as any, and scores each as the model does
       soils,
       held_kg: now.held_kg,
       car,
-      whereabouts: :loose(spout),
+      whereabouts: :loose(spout.map(id => Trip { spout: id, seconds: rest_seconds })),
       seconds_left,
     }
 

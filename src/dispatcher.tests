@@ -113,14 +113,14 @@ test "a spout whose job ran out of time still gets the quickest route that has t
 test "a car that has moved on isn't taken to be under its first spout" {
   var dispatcher =
     started(one_spout.replace(`{"name": "east"}`, `{"name": "east"}, {"name": "west"}`))
-  expect dispatcher.spout_over(CarId(0)) == SpoutId(0)
+  expect dispatcher.trip(CarId(0), seconds_left: 3600) == Trip { spout: SpoutId(0), seconds: 90 }
   dispatcher.jobs.clear()
   dispatcher.assign(
     Job { car: CarId(0), route: Route { bin: BinId(0), conveyors: [], spout: SpoutId(1) } },
     seconds_left: 3600,
   )
 
-  expect dispatcher.spout_over(CarId(0)) == SpoutId(1)
+  expect dispatcher.trip(CarId(0), seconds_left: 3590) == Trip { spout: SpoutId(1), seconds: 80 }
 }
 
 fn loose_job_count(yard: Site, deadline: Int) -> Int {

@@ -134,7 +134,6 @@ pub fn rank(now: Evening, route: Route, car: CarId) -> (Int, Int, Int) {
 pub fn open_routes(now: Evening, car: CarId) -> List<Route> {
   limit_kg = now.today.yard.cars[car].limit_kg
   now.routes_to(car).filter(route => {
-    now.cars_kg[Int(car)] + now.smallest_pour_kg(route) <= limit_kg
-      and now.has_time(route, car)
+    now.cars_kg[Int(car)] + now.smallest_pour_kg(route) <= limit_kg and now.has_time(route, car)
   })
 }

@@ -3,6 +3,7 @@ import ./random_days { random_day }
 import ./reasons { Evening }
 import ./site { CarId, CropId, SpoutId }
 import ./site_file
+import ./whereabouts { Trip }
 
 test "the search finds a route as fine as any that has time" (seed: Int, is_listed: Bool) {
   set_time_limit(120s)
@@ -12,6 +13,7 @@ test "the search finds a route as fine as any that has time" (seed: Int, is_list
   if is_listed { today = today.with_lists(edit rng) }
   car = CarId(0)
   spout = if rng.chance(0.5) { SpoutId(0) } else { none }
+  rest_seconds = if rng.chance(0.5) { 0 } else { rng.between(1, 20) }
   yard = today.yard
   soils = yard.conveyors.map(conveyor => conveyor.soil)
   evening = Evening {
@@ -22,7 +24,7 @@ test "the search finds a route as fine as any that has time" (seed: Int, is_list
     held_kg: yard.conveyors.map(_ => rng.between(0, 200)),
     crops_on: soils.map(soil => if soil is :only(dust) { Set.of([dust]) } else { Set<CropId>() }),
     cars_at: List.filled_by(yard.spouts.size, at => if spout == SpoutId(at) { car } else { none }),
-    arrivals: Map.of_pairs([(car, 0)]),
+    arrivals: Map.of_pairs([(car, 1 + rest_seconds)]),
   }
 
   routes = evening.routes_to(car)
@@ -36,7 +38,7 @@ test "the search finds a route as fine as any that has time" (seed: Int, is_list
       soils,
       held_kg: evening.held_kg,
       car: yard.cars[car],
-      whereabouts: :loose(spout),
+      whereabouts: :loose(spout.map(id => Trip { spout: id, seconds: rest_seconds })),
       seconds_left,
     }
 

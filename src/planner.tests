@@ -1,6 +1,7 @@
 import random
 import ./site { Bin, Car, Conveyor, CropId, GateRating, Spout }
 import ./site_file
+import ./whereabouts { Trip }
 
 // W1 and W2 both reach each spout. The belts between them make a loop.
 const two_lines = `
@@ -24,6 +25,8 @@ const two_lines = `
 
 fn want(car: Int) -> Want { Want { car: CarId(car), bins: [BinId(0), BinId(1)] } }
 
+const under_west = Whereabouts.loose(Trip { spout: SpoutId(1), seconds: 0 })
+
 // Each job, as its car's name and then its route's.
 fn planned(text: Str, wants: [Want], unavailable: [Piece] = []) -> List<Text> {
   (yard, _) = site_file.parse(text)
@@ -44,7 +47,7 @@ test "equipment that's taken is routed around" {
 }
 
 test "a part-loaded car comes first, and stays under its spout" {
-  started = Want { ..want(2), loaded_kg: 1, whereabouts: :loose(SpoutId(1)) }
+  started = Want { ..want(2), loaded_kg: 1, whereabouts: under_west }
   expect planned(two_lines, [want(0), started], [:bin(BinId(1))]) == ["c3: W1 > a > b > west"]
 }
 
@@ -64,7 +67,7 @@ test "a slower route is chosen if it saves a longer flush" {
 }
 
 test "the quickest route gives way if it would block another" {
-  started = Want { ..want(2), loaded_kg: 1, whereabouts: :loose(SpoutId(1)), bins: [BinId(0)] }
+  started = Want { ..want(2), loaded_kg: 1, whereabouts: under_west, bins: [BinId(0)] }
   expect planned(two_lines, [want(0), started]) == ["c3: W1 > a > east", "c1: W2 > b > west"]
 }
 

@@ -85,6 +85,7 @@ test "a car that's still on its way only needs the rest of its trip" {
 
 test "the rest of a trip is counted to the second" {
   // The car comes at 301 s. A second's flow then takes 30 s to land.
-  expect load(nearly_there(), deadline: 332).contains("00:05:01 east: W opens\n")
-  expect load(nearly_there(), deadline: 331).contains("00:03:21 east: a has failed\n\n")
+  east_only = nearly_there().replace(`["a", "b", "c"]`, `["a", "b"]`)
+  expect load(east_only, deadline: 332).contains("00:05:01 east: W opens\n")
+  expect load(east_only, deadline: 331).contains("00:03:21 east: a has failed\n\n")
 }
