@@ -131,3 +131,42 @@ test "a coupled car's move doesn't use up the idle spout that a loose car needs 
     "00:01:52 west: c3 is moving to a faster route",
   ]
 }
+
+// F comes free with a second of the tunnel's flush to go. The oats then fall on the leg, so the
+// route that c2 was moved to needs a flush that wasn't forecast.
+const last_second_sweep = `
+  {
+    "bins": [
+      {"name": "O", "crop": "oats", "kg": 5000, "gate_kg_per_second": 3, "gate_close_seconds": 0,
+       "feeds": ["tunnel"]},
+      {"name": "S", "crop": "wheat", "kg": 5000, "gate_kg_per_second": 1, "gate_close_seconds": 0,
+       "feeds": ["tunnel"]},
+      {"name": "F", "crop": "wheat", "kg": 5000, "gate_kg_per_second": 3, "gate_close_seconds": 0,
+       "feeds": ["long", "west"]}
+    ],
+    "conveyors": [
+      {"name": "tunnel", "transit_seconds": 5, "start_seconds": 1, "flush_seconds": 20,
+       "residue_kg": 4, "feeds": ["leg", "north"]},
+      {"name": "long", "transit_seconds": 100, "start_seconds": 1, "feeds": ["leg"]},
+      {"name": "leg", "transit_seconds": 5, "start_seconds": 1, "flush_seconds": 200,
+       "feeds": ["east"]}
+    ],
+    "spouts": [
+      {"name": "north", "spot_seconds": 0, "track": ["c1"]},
+      {"name": "east", "spot_seconds": 0, "track": ["c2"]},
+      {"name": "west", "spot_seconds": 0, "track": ["c3"]}
+    ],
+    "cars": [
+      {"name": "c1", "crop": "oats", "target_kg": 30, "limit_kg": 60, "tolerance_kg": 10},
+      {"name": "c2", "crop": "wheat", "target_kg": 900, "limit_kg": 950, "tolerance_kg": 10},
+      {"name": "c3", "crop": "wheat", "target_kg": 114, "limit_kg": 200, "tolerance_kg": 10}
+    ]
+  }
+  `
+
+test "a moved car's new job isn't started if it no longer has time" {
+  output = load(last_second_sweep, deadline: 300)
+  expect output.contains("00:00:40 east: c2 is moving to a faster route\n")
+  expect not output.contains("c2 by F")
+  expect output.contains("00:00:46 east: c2 by S > tunnel > leg > east\n")
+}
