@@ -48,7 +48,7 @@
 - Those forecasts go by the ratings. They count a gate's flow as it closes, and take off what the conveyors will keep. A car is full from its target less its tolerance. An offered route that has time to give all that its residue leaves room for is kept, since a finer one can top the car up.
 - Whenever handing out jobs leaves a spout with no track idle, a loose car that's in a job is moved to a route of free equipment if the new gate is rated at least twice as fast, the car has room for a pour from it, and it hasn't been moved before. It must also hold more at the deadline, or be full either way, but sooner. That counts the time to run the old route empty, bring the car, start and flush the conveyors, and land the grain. The car on the slowest gate goes first, then the earlier in the train, and it gets the route that gains the most.
 - A coupled car is weighed for a move after every hand-out, by the same tests and in the same order. It stays at its own spout, and its new route may use its old job's conveyors. They count as that job would leave them: clean if it has flushed them, and holding what they've kept of its grain.
-- The old job stops in the second after the hand-out, and its belts run empty into the car. The new route is kept for the car meanwhile, and the new job begins one second after the old one ends, unless Ctrl-C came first. It's then an ordinary job, so any route may finish the car, the slow one too.
+- The old job stops in the second after the hand-out, and its belts run empty into the car. The new route is kept for the car meanwhile, and the new job begins one second after the old one ends, unless Ctrl-C came first or it no longer has time. It's then an ordinary job, so any route may finish the car, the slow one too.
 - Jobs are handed out at the start and whenever one ends, so those are the only times that a move is weighed. A job that was only just handed out can be stopped in its first second. One that's already running its belts empty is left to end.
 - In weighing a move, grain that's on its way is counted at its most and its slowest. A route is only good for the car's limit less its residue, so a car that would be full isn't moved to one that can't fill it.
 - A short car's reason is the first of these that's true when the day ends: no bin holds its crop, every bin of it was found dry, no working route reaches a spout that it may use, no such route leaves room, loading was stopped, time ran out. That goes for a car that was passed too. For a car with `from_bins`, the second reads `its bins ran out`.

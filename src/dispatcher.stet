@@ -138,7 +138,11 @@ pub fn Dispatcher.wind_down(edit self, job: Job, outcome: Outcome) {
 // What's left may take a car off a slow route.
 pub fn Dispatcher.hand_out_jobs(edit self, seconds_left: Int) {
   if @was_called_off or not replace(edit @has_news, false) { return }
-  for job in @moves.take_ready(@jobs) { @assign(job, seconds_left) }
+  for job in @moves.take_ready(@jobs) {
+    // The old job's last second may have left more to flush than was forecast.
+    if @has_time(job, seconds_left) { @assign(job, seconds_left) }
+  }
+
   for job in @plan(seconds_left) {
     outlook = @errand(job.car, seconds_left).score(job.route).outlook
     @progress[Int(job.route.spout)] = Progress.new(job, outlook)
