@@ -8,7 +8,7 @@ import ./plant/hidden { Hidden }
 import ./plant/simulator { Plant, Simulator }
 import ./random_days {
   Day, coupled_day, crowded_day, exact_day, interrupted_day, interrupted_loose_day, listed_day,
-  quiet_day, random_day, rushed_day, uneven_day,
+  quiet_day, random_day, rushed_day, top_up_day, uneven_day,
 }
 import ./readings { Aim, Reading }
 import ./reasons { Evening }
@@ -32,6 +32,34 @@ pub data Stint {
   loaded_kg: Int = 0,
   // Each second in which grain landed, and the car's weight then.
   weighings: List<(Int, Int)> = [],
+  pours: List<Pour> = [],
+}
+
+// One opening of a gate.
+pub data Pour {
+  loaded_kg: Int,  // What its job had loaded before it.
+  // The second that it was closed, if there was the room and the time to go on.
+  given_up_at: Int? = none,
+}
+
+// A pour that's closed for the car's target gives it some grain, unless a conveyor fails. One that
+// a dry bin, a move or Ctrl-C ends has another line in the log.
+fn Stint.check_pours(self, today: Day, log: [Logged]) {
+  for id in @route.conveyors {
+    if today.breaks_at_seconds[Int(id)] is some(second) and second < @ended_at { return }
+  }
+
+  for at, pour in @pours {
+    is_for_target = log.any(line => {
+      line.second == pour.given_up_at
+        and line.spout == @route.spout
+        and line.text.contains(" closes at ")
+    })
+
+    if is_for_target {
+      expect (@pours.get(at + 1)?.loaded_kg else @loaded_kg) > pour.loaded_kg
+    }
+  }
 }
 
 fn Stint.with_ending(self, yard: Site, log: [Logged]) -> Stint {
@@ -176,7 +204,23 @@ Inspector is Plant {
     edit stint = @stints.last_where(stint => stint.route == route) else panic("it has no car")
     if @yard.cars[stint.car].from_bins is some(listed) { expect listed.has(bin) }
     stint.opened_at = stint.opened_at else @second
+    stint.pours.push(Pour { loaded_kg: stint.loaded_kg })
     @plant.open_gate(bin)
+  }
+
+  fn close_gate(edit self, bin: BinId) {
+    edit stint = @stints.last_where(stint => stint.route.bin == bin) else panic("it has no car")
+    gate = @yard.bins[bin].gate
+    seconds = 1 + gate.close_seconds
+    held_kg = stint.route.conveyors.sum(id => @held_kg[Int(id)])
+    ride_seconds = stint.route.conveyors.sum(id => Int(@yard.conveyors[id].transit_seconds))
+    if @plant.read(stint.route).gate is :open
+        and stint.loaded_kg + held_kg + gate.kg_per_second * seconds <= stint.room_kg
+        and @second + seconds + ride_seconds <= @deadline {
+      stint.pours[stint.pours.size - 1].given_up_at = @second
+    }
+
+    @plant.close_gate(bin)
   }
 
   fn tick(edit self) {
@@ -191,7 +235,6 @@ Inspector is Plant {
 
   fn flush(edit self, conveyor: ConveyorId) { @plant.flush(conveyor) }
   fn aim(edit self, spout: SpoutId, aim: Aim) { @plant.aim(spout, aim) }
-  fn close_gate(edit self, bin: BinId) { @plant.close_gate(bin) }
 
   fn read(edit self, route: Route) -> Reading {
     edit stint = @stints.last_where(stint => stint.route == route) else panic("it has no car")
@@ -411,6 +454,7 @@ pub fn audit(today: Day) -> Audited {
   }
 
   stints = inspector.stints.map(stint => stint.with_ending(yard, log))
+  for stint in stints { stint.check_pours(today, log) }
   hand_outs = inspector.scenes
     .filter(scene => scene.second == 0 or stints.any(stint => stint.ended_at == scene.second))
     .filter(scene => scene.second < (stop_at else deadline))
@@ -466,6 +510,12 @@ fn check_wasted_tries(today: Day) {
   stints = audit(today).stints.filter(stint => not stint.is_moved)
   wasted = stints.filter(stint => stint.drawn_kg > 0 and stint.loaded_kg == 0)
   expect Set.of(wasted.map(stint => (stint.car, stint.route.bin))).size == wasted.size
+}
+
+test "a pour that's closed for the car's target gives it some grain" (seed: Int) {
+  set_time_limit(120s)
+  var rng = random.new(seed)
+  for _ in 0..20 { _ = audit(top_up_day(edit rng, seed)) }
 }
 
 test "a short day doesn't end while a route could still deliver" (seed: Int) {

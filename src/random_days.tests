@@ -104,6 +104,18 @@ pub fn crowded_day(edit rng: random.Rng, seed: Int) -> Day {
   today
 }
 
+// A crowded day on which bins run dry just short of a car's target, so that it's topped up over
+// conveyors that may be empty.
+pub fn top_up_day(edit rng: random.Rng, seed: Int) -> Day {
+  var today = crowded_day(edit rng, seed)
+  today.deadline = if rng.chance(0.3) { rng.between(100, 600) } else { 86_400 }
+  for edit kg in today.bins_kg {
+    if rng.chance(0.5) { kg = today.yard.cars[rng.below(today.yard.cars.size)].target_kg }
+  }
+
+  today
+}
+
 // A random, rushed or uneven day, with tracks. More of its routes reach a spout, since most cars
 // have only one.
 pub fn coupled_day(edit rng: random.Rng, seed: Int) -> Day {
