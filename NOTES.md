@@ -21,6 +21,7 @@
 15. A coupled car never arrives sooner than the car sent for before it would have.
 16. A conveyor that no waiting car has time to start, flush and cross never lowers the number of routes that loose cars get.
 17. No job starts unless its car can arrive, and its grain land, by the deadline, going by the ratings and leaving stranded grain aside.
+18. A pour that's closed for a car's target gives it some grain unless a conveyor fails, and never takes it over its limit.
 
 ## Other rules
 - Scales are exact, and read whole kilograms. Each gate, conveyor, car and flush bin has one.
@@ -38,6 +39,7 @@
 - Bringing a coupled car takes `spot_seconds` for each place from the car last sent for. A pull that's under way is finished first, whether the new job is for the same car or a later one. Every forecast and deadline check counts the rest of it.
 - Residue counts against a car's limit, since a conveyor's scale can't tell it from moving grain. So a car whose limit equals its target can't be filled over a route that keeps more than its tolerance.
 - A car that settles light is topped up. The smallest pour is one second plus the gate's closing time, so a car may end above its target, but never its limit.
+- A gate isn't closed for the car's target until that pour has let by more than its conveyors will still keep. That's their `residue_kg`, less what they hold as the gate opens. The car's limit and the deadline may close it sooner.
 - If no working route has a gate that's fine enough for the room under a car's limit, less all the residue that the route can hold, the car is left short. A bin may be tried once before that's found out.
 - Part-loaded cars go first, and then whichever would be done soonest, so one crop tends to be finished before the next. Of the loose cars that no crew has touched, only the first few that may use each bin are weighed: as many as there are spouts with no track and no job. With no `from_bins`, those are the first few of each crop. Every offered car is weighed. That order gives way if another plan would run more routes at once, though with coupled cars or a deadline such a plan may be missed.
 - The loose cars get just as many routes as they would without the conveyors that no waiting car has time for. That counts starting, flushing and crossing the conveyor, and bringing the car. If leaving those out changes that number, or runs more routes in all, the jobs are the ones that a site without them would get.

@@ -97,6 +97,4 @@ fn Progress.seconds_to_empty(self, site: Site, reading: Reading) -> Int {
 
 fn Progress.gate(self, site: Site) -> GateRating { site.bins[@job.route.bin].gate }
 
-fn Progress.residue_kg(self, site: Site) -> Int {
-  @job.route.conveyors.sum(id => Int(site.conveyors[id].residue_kg))
-}
+fn Progress.residue_kg(self, site: Site) -> Int { site.residue_kg(@job.route.conveyors) }

@@ -110,7 +110,9 @@ pub fn top_up_day(edit rng: random.Rng, seed: Int) -> Day {
   var today = crowded_day(edit rng, seed)
   today.deadline = if rng.chance(0.3) { rng.between(100, 600) } else { 86_400 }
   for edit kg in today.bins_kg {
-    if rng.chance(0.5) { kg = today.yard.cars[rng.below(today.yard.cars.size)].target_kg }
+    if rng.chance(0.5) {
+      kg = today.yard.cars[rng.below(today.yard.cars.size)].target_kg
+    }
   }
 
   today

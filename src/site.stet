@@ -98,6 +98,11 @@ pub fn Site.route_name(self, route: Route) -> Text {
   name + " > {@spouts[route.spout].name}"
 }
 
+// All that these conveyors can keep until they're flushed.
+pub fn Site.residue_kg(self, conveyors: [ConveyorId]) -> Int {
+  conveyors.sum(conveyor => Int(@conveyors[conveyor].residue_kg))
+}
+
 // How long grain takes to ride over these conveyors.
 pub fn Site.transit_seconds(self, conveyors: [ConveyorId]) -> Int {
   conveyors.sum(conveyor => Int(@conveyors[conveyor].transit_seconds))
