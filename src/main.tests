@@ -136,6 +136,41 @@ test "a list of bins that's mistaken or empty exits with 2" with scenarios {
   })
 }
 
+const mixed_list = `
+  {
+    "bins": [
+      {"name": "W", "crop": "wheat", "kg": 5000, "gate_kg_per_second": 2, "gate_close_seconds": 0,
+       "feeds": ["leg"]},
+      {"name": "hopper9", "crop": "canola", "kg": 5000, "gate_kg_per_second": 2,
+       "gate_close_seconds": 0, "feeds": ["leg"]}
+    ],
+    "conveyors": [{"name": "leg", "transit_seconds": 5, "start_seconds": 1, "feeds": ["east"]}],
+    "spouts": [{"name": "east", "spot_seconds": 10}],
+    "cars": [
+      {"name": "c1", "crop": "wheat", "target_kg": 100, "limit_kg": 150, "tolerance_kg": 10,
+       "from_bins": ["W", "hopper9"]}
+    ]
+  }
+  `
+
+test "a list with a bin of another crop exits with 2, even beside a good bin" with scenarios {
+  with_site(mixed_list, () => {
+    expect run_command("site.json") == CommandResult {
+      exit_code: 2,
+      stderr: "graintrain: c1's from_bins has hopper9, which holds canola and not wheat\n",
+    }
+  })
+}
+
+test "a wheat car that lists only a barley bin isn't told that no bin holds wheat" with scenarios {
+  with_site(prairie.replace(`"car-01"`, `"car-01", "from_bins": ["B1"]`), () => {
+    expect run_command("site.json") == CommandResult {
+      exit_code: 2,
+      stderr: "graintrain: car-01's from_bins has B1, which holds barley and not wheat\n",
+    }
+  })
+}
+
 test "a car that's short at the deadline is reported" with scenarios {
   with_site(one_car, () => {
     run = run_command("site.json --deadline 1m")
