@@ -1,3 +1,6 @@
+import random
+import ./random_days { random_day }
+
 const sample = `
   {
     "bins": [{"name": "W", "crop": "wheat", "kg": 9000, "gate_kg_per_second": 50, "feeds": ["leg"]}],
@@ -122,4 +125,25 @@ test list_refusal {
   `["O", "leg"]`, `["W"]`    => "c1's from_bins has leg, which isn't a bin"
   `["O", "W", "O"]`, `["W"]` => "c1's from_bins has O twice"
   `["O"]`, "[]"              => "c2's from_bins is empty"
+}
+
+test "a list is refused just if it has a bin of another crop, which the message names" (seed: Int) {
+  var rng = random.new(seed)
+  var today = random_day(edit rng, seed)
+  var ids = List.filled_by(today.yard.bins.size, at => BinId(at))
+  rng.shuffle(edit ids)
+  ids.truncate(rng.between(1, 3))
+  at = rng.below(today.yard.cars.size)
+  today.yard.cars[at].from_bins = ids
+  car = today.yard.cars[at]
+  slips = ids.filter(id => today.yard.bins[id].crop != car.crop)
+  _ = parse(today.site_file()) catch e {
+    expect slips.any(id => {
+      e.reason.starts_with("{car.name}'s from_bins has {today.yard.bins[id].name}, ")
+    })
+
+    return
+  }
+
+  expect slips.is_empty()
 }
