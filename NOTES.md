@@ -1,7 +1,7 @@
 # Notes
 
 ## Open questions about the spec
-- Should a `from_bins` list that names a bin of another crop be refused? The ticket doesn't refuse it, so the file is accepted, but rule 2 keeps the car from that bin. If the list has no bin of the car's crop, the car stays empty. Its reason counts only the list, so it reads `no bin holds wheat` even if an unlisted bin does.
+None.
 
 ## Rules that must always hold
 1. A gate opens only when everything downstream is confirmed running and clean for that crop.
@@ -29,7 +29,7 @@
 - `last_crop` is dust that weighs nothing. It calls for a flush, but adds nothing to the books.
 - A flush uses no grain. It opens no gate: the conveyors sweep out what earlier pours left in them, and that is the flushed grain.
 - No grain falls after the deadline. Gates close early enough for the belts to run empty by then.
-- For a car with `from_bins`, every rule here about a route or a bin counts only the listed bins of its own crop. The list's order means nothing, and it reserves nothing.
+- For a car with `from_bins`, every rule here about a route or a bin counts only the listed bins. The list's order means nothing, and it reserves nothing.
 - A car's sources name the gates that were opened for it. What a conveyor had kept from another bin is counted under the job's own.
 - The car mover can bring any loose car to any spout that has no track, and bring a part-loaded one back later.
 - A loose car that's still on its way to a spout needs the rest of that trip, and no more. Sent to another spout, it takes that spout's whole `spot_seconds`. Every forecast, choice of route and deadline check counts this.

@@ -273,17 +273,6 @@ test "a coupled car is moved to the fastest bin that it lists" {
     """
 }
 
-test "a listed bin of another crop is never drawn on, and doesn't count in the reason" {
-  (list, row_end) = each(
-    (`["W1", "W3"]`, "W3 100   SHORT 300 kg: its bins ran out\n"),
-    (`["W1"]`, "-        SHORT 400 kg: no bin holds wheat\n"),
-  )
-
-  text = two_small_bins.replace(`"W1", "crop": "wheat"`, `"W1", "crop": "oats"`)
-  output = load(text.replace(`["W3", "W2"]`, list))
-  expect output.contains(row_end) and not output.contains("W1 opens")
-}
-
 test "a car whose bin is dry is passed, and the next of its crop is still loaded" {
   output =
     load(one_slow_bin.replace(`5000, "gate_kg_per_second": 1`, `50, "gate_kg_per_second": 1`))

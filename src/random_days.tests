@@ -183,12 +183,12 @@ pub fn listed_day(edit rng: random.Rng, seed: Int) -> Day {
   today.with_lists(edit rng)
 }
 
-// Most cars get a list, which now and then has a bin of another crop.
+// Most cars get a list of some bins of their crop.
 pub fn Day.with_lists(take self, edit rng: random.Rng) -> Day {
   for edit car in @yard.cars {
     var listed = List<BinId>()
     for id: BinId, bin in @yard.bins {
-      if rng.chance(if bin.crop == car.crop { 0.5 } else { 0.1 }) { listed.push(id) }
+      if rng.chance(0.5) and bin.crop == car.crop { listed.push(id) }
     }
 
     if not listed.is_empty() and rng.chance(0.8) { car.from_bins = listed }

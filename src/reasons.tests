@@ -22,9 +22,9 @@ pub fn Evening.reason(self, car_at: Int) -> Text {
   yard = @today.yard
   car = yard.cars[car_at]
   crop = yard.crops[car.crop]
-  bins = if car.from_bins is some(ids) { ids.map(id => copy yard.bins[id]) } else { copy yard.bins }
-  if not bins.any(bin => bin.crop == car.crop) { return "no bin holds {crop}" }
+  if not yard.bins.any(bin => bin.crop == car.crop) { return "no bin holds {crop}" }
 
+  bins = if car.from_bins is some(ids) { ids.map(id => copy yard.bins[id]) } else { copy yard.bins }
   if bins.all(bin => bin.crop != car.crop or @log.has("{bin.name} is dry")) {
     return if car.from_bins is none { "the {crop} ran out" } else { "its bins ran out" }
   }

@@ -104,7 +104,22 @@ pub fn parse(source: [u8]) -> (Site, Hidden) fails Invalid {
     file.conveyors.map(conveyor => conveyor.breaks_at_second),
   )
 
-  (Site { crops, bins, conveyors, spouts, cars }, hidden)
+  site = Site { crops, bins, conveyors, spouts, cars }
+  check_listed_crops(site)
+  (site, hidden)
+}
+
+fn check_listed_crops(site: Site) {
+  for car in site.cars {
+    listed = car.from_bins else continue
+    for id in listed {
+      bin = site.bins[id]
+      if bin.crop != car.crop {
+        crops = "{site.crops[bin.crop]} and not {site.crops[car.crop]}"
+        fail Invalid { reason: "{car.name}'s from_bins has {bin.name}, which holds {crops}" }
+      }
+    }
+  }
 }
 
 fn read_spouts(file: SiteFile) -> List<Spout> {

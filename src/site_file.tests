@@ -105,7 +105,7 @@ fn with_lists(c1: Str, c2: Str) -> Text {
 }
 
 test "the order of a car's bins means nothing" {
-  (parsed, _) = parse(with_lists(`["W", "O"]`, `["O", "W"]`))
+  (parsed, _) = parse(with_lists(`["W", "O"]`, `["O", "W"]`).replace("oats", "wheat"))
   for car in parsed.cars {
     expect car.from_bins is some(bins) and bins == [BinId(0), BinId(1)]
   }
@@ -120,7 +120,8 @@ fn list_refusal(c1: Str, c2: Str) -> Text {
 
 test list_refusal {
   `["O"]`, `["W"]`           => "accepted"
-  `["W"]`, `["W"]`           => "accepted"
+  `["W"]`, `["W"]`           => "c1's from_bins has W, which holds wheat and not oats"
+  `["O"]`, `["W", "O"]`      => "c2's from_bins has O, which holds oats and not wheat"
   `["O"]`, `["w"]`           => "c2's from_bins has w, which isn't a bin"
   `["O", "leg"]`, `["W"]`    => "c1's from_bins has leg, which isn't a bin"
   `["O", "W", "O"]`, `["W"]` => "c1's from_bins has O twice"
