@@ -308,23 +308,25 @@ fn Crew.watch_pour(self, at_open: Reading) -> PourEnd {
       or has_fresh_room(@job.route, @car, @gate) and is_seen_running()
   }
 
-  // The car gets nothing until the conveyors have all that they keep, whatever the forecast says.
-  kept_kg = @site.residue_kg(@job.route.conveyors) - at_open.on_belts_kg()
-
   // That reading was taken just before the gate was opened.
   var reading = Reading { ..at_open, gate: :open }
   loop {
     drawn_kg = reading.drawn_kg
     reading = @watch(reading)
     flow_kg = reading.drawn_kg - drawn_kg
-    reaches_car = reading.drawn_kg - at_open.drawn_kg > kept_kg
     if flow_kg == 0
         or reading.second > @last_call
         or not cutoff.has_room(@car, @gate, reading)
-        or reaches_car and @afterflow.reaches_target(@car, reading, flow_kg) {
+        or @has_poured_enough(at_open, reading, flow_kg) {
       return PourEnd { reading, is_dry: flow_kg == 0 }
     }
   }
+}
+
+// The car gets nothing until the conveyors have all that they keep, whatever the forecast says.
+fn Crew.has_poured_enough(self, at_open: Reading, latest: Reading, flow_kg: Int) -> Bool {
+  kept_kg = @site.residue_kg(@job.route.conveyors) - at_open.on_belts_kg()
+  latest.drawn_kg - at_open.drawn_kg > kept_kg and @afterflow.reaches_target(@car, latest, flow_kg)
 }
 
 // Stops the route from the bin forward. Each conveyor runs until it's empty, unless one after it
