@@ -43,7 +43,7 @@ None.
 - If no working route has a gate that's fine enough for the room under a car's limit, less all the residue that the route can hold, the car is left short. A bin may be tried once before that's found out.
 - Part-loaded cars go first, and then whichever would be done soonest, so one crop tends to be finished before the next. Of the loose cars that no crew has touched, only the first few that may use each bin are weighed: as many as there are spouts with no track and no job. With no `from_bins`, those are the first few of each crop. Every offered car is weighed. That order gives way if another plan would run more routes at once, though with coupled cars or a deadline such a plan may be missed.
 - The loose cars get just as many routes as they would without the conveyors that no waiting car has time for. That counts starting, flushing and crossing the conveyor, and bringing the car. If leaving those out changes that number, or runs more routes in all, the jobs are the ones that a site without them would get.
-- A car is offered its quickest route by a rough sum: the time to bring it, to start, flush and cross each conveyor, and to pour. Once it's settled which cars get jobs, each takes the route that it would get if it were alone with what the other jobs leave free, and keeps the one that it has in a tie. Cars that made way for each other choose in the same order as above. None of this counts as a move, and equipment that it frees may start another job.
+- A car is offered its quickest route by a rough sum: the time to bring it, to start, flush and cross each conveyor, and to pour. Once it's settled which cars get jobs, each takes the route that it would get if it were alone with what the other jobs leave free, and keeps the one that it has in a tie. Cars that made way for each other choose part-loaded first and then soonest done, and go round again until that gives no new plan. None of this counts as a move, and equipment that it frees may start another job.
 - A conveyor that stops, or isn't running within its `start_seconds`, is out for the day. Grain that's stranded behind it is flushed by the next route to use those conveyors, even if it's the right crop.
 - A job is only started if its gate could open in time for the grain to land, with each motor and gate at its rated time. Clearing stranded grain isn't allowed for. A car whose quickest route has no time waits behind the other cars, and is then offered the route with the finest pour that does.
 - Where no free route could fill a car by the deadline, it gets the one that would give it the most by then, of those that it has room for. A tie goes to the finer pour. If only the route that it was offered is too slow, it gets the one that would fill it soonest. Neither changes which car goes first, and both give way if fewer routes would run at once.

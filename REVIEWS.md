@@ -1,4 +1,5 @@
 # Reviews
+The four bugs below have since been fixed, and a list with a bin of another crop is now refused. The other questions for the owner are still open.
 
 ## 2027-01-09, at 61bb46c
 One bug, and five known gaps for the owner to decide.
