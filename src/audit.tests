@@ -3,13 +3,13 @@
 import random
 import ./choices { HandOut }
 import ./day
-import ./order
-import ./plant/hidden { Hidden }
-import ./plant/simulator { Plant, Simulator }
-import ./random_days {
+import ./helpers/random_days {
   Day, coupled_day, crowded_day, exact_day, interrupted_day, interrupted_loose_day, listed_day,
   quiet_day, random_day, rushed_day, top_up_day, uneven_day,
 }
+import ./order
+import ./plant/hidden { Hidden }
+import ./plant/simulator { Plant, Simulator }
 import ./readings { Aim, Reading }
 import ./reasons { Evening }
 import ./rehearsal

@@ -1,6 +1,6 @@
 import random
 import ./forecasts
-import ./random_days { uneven_day }
+import ./helpers/random_days { uneven_day }
 import ./reasons { Evening }
 import ./site { CarId, CropId, Soil }
 import ./whereabouts { Trip }

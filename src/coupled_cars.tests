@@ -1,23 +1,6 @@
 // Whole days on sites with tracks. Gates this small pour just what they're rated to.
 import sim
-import ./day
-import ./plant/simulator { Plant, Simulator }
-import ./report
-import ./site_file
-
-// The log, and then the report.
-pub fn load(text: Str, deadline: Int = 86_400) -> Text {
-  (yard, hidden) = site_file.parse(text)
-  var log = ""
-  summary = with Plant = Simulator.new(yard, hidden, 1) {
-    day.run(yard, deadline, (second, entries) => {
-      log += report.log_lines(yard, second, entries)
-      :carry_on
-    })
-  }
-
-  "{log}\n{report.text(yard, summary)}"
-}
+import ./helpers/days { transcript }
 
 const mixed_string = `
   {
@@ -41,7 +24,7 @@ const mixed_string = `
   `
 
 test "a string is loaded in its order, though that takes two flushes" {
-  expect load(mixed_string) == """
+  expect transcript(mixed_string) == """
     00:00:01 east: c1 by W > leg > east
     00:00:02 east: leg is running
     00:00:11 east: W opens
@@ -109,7 +92,7 @@ const shared_leg = `
   `
 
 test "after a dry bin the string waits for a busy route, though the next car could be loaded" {
-  expect load(shared_leg) == """
+  expect transcript(shared_leg) == """
     00:00:01 east: c1 by W1 > east
     00:00:01 west: c3 by W2 > leg > west
     00:00:02 west: leg is running
@@ -175,7 +158,7 @@ const little_wheat = `
   `
 
 test "short cars are passed when a later one is sent for, and each place takes its time" {
-  expect load(little_wheat) == """
+  expect transcript(little_wheat) == """
     00:00:01 east: c1 by W > east
     00:00:21 east: W opens
     00:02:01 east: W closes at 200 kg, expecting 0 more
@@ -238,7 +221,7 @@ const long_flush = `
   `
 
 test "a car with no time for its flush is passed, and one that's too far back isn't sent for" {
-  expect load(long_flush, deadline: 220) == """
+  expect transcript(long_flush, deadline: 220) == """
     00:00:01 east: c1 is passed
     00:00:01 east: c2 by W > leg > east
     00:00:02 east: leg is running
@@ -292,7 +275,7 @@ const empty_track = `
   `
 
 test "a loose car keeps off a spout whose track is empty or done, and a coupled one off the rest" {
-  expect load(empty_track) == """
+  expect transcript(empty_track) == """
     00:00:01 east: c3 is passed
     00:00:01 east: c1 by F > east
     00:00:01 west: c2 by S > west
@@ -349,7 +332,7 @@ const long_way_round = `
   `
 
 test "a coupled car takes a slower route if that lets another track be loaded too" {
-  expect load(long_way_round) == """
+  expect transcript(long_way_round) == """
     00:00:01 east: c1 by W > long-belt > east
     00:00:01 west: c2 by C > leg > west
     00:00:02 east: long-belt is running
@@ -383,7 +366,7 @@ test "a coupled car takes a slower route if that lets another track be loaded to
 
 test "a string doesn't wait for a bin that's been found dry, while that job's belt runs empty" {
   // W2 is found dry at 00:00:32, and the leg is empty a minute later.
-  output = load(
+  output = transcript(
     shared_leg
       .replace(`100000, "gate_kg_per_second": 2`, `40, "gate_kg_per_second": 2`)
       .replace(`"transit_seconds": 5`, `"transit_seconds": 60`)
@@ -429,7 +412,7 @@ const freed_boom = `
   `
 
 test "a track doesn't stand idle when another car's better route leaves one free for it" {
-  expect load(freed_boom, deadline: 300).lines()[..3] == [
+  expect transcript(freed_boom, deadline: 300).lines()[..3] == [
     "00:00:01 east: c1 by M > long > east",
     "00:00:01 west: c2 by C > leg > west",
     "00:00:01 north: c3 by O > boom > north",
@@ -441,7 +424,7 @@ test "a conveyor that's in use counts as clean, though a second flush would have
   text = shared_leg
     .replace(`"name": "leg",`, `"name": "leg", "last_crop": "oats", "flush_seconds": 200,`)
     .replace(`"target_kg": 400`, `"target_kg": 20`)
-  output = load(text, deadline: 240)
+  output = transcript(text, deadline: 240)
   expect not output.contains("is passed") and output.contains("east: c1 by W2 > leg > east")
 }
 
@@ -467,12 +450,12 @@ const failing_leg = `
   `
 
 test "a car that's still on its way only gets a new job if there's time once it has come" {
-  just_in_time = load(failing_leg, deadline: 262)
+  just_in_time = transcript(failing_leg, deadline: 262)
   expect just_in_time.contains("00:00:12 east: c2 by W > long > east\n")
   expect just_in_time.contains("00:03:21 east: W opens\n")
 
   // c3 would come later still, so it isn't sent for.
-  too_late = load(failing_leg, deadline: 261)
+  too_late = transcript(failing_leg, deadline: 261)
   expect too_late.contains("00:00:11 east: leg has failed\n\n")
   expect too_late.count("SHORT 20 kg: time ran out") == 2
 }
@@ -500,7 +483,7 @@ const unfinished_pull = `
   `
 
 test "a pull that's under way is finished before the string moves on to a later car" {
-  expect load(unfinished_pull) == """
+  expect transcript(unfinished_pull) == """
     00:00:01 east: c1 is passed
     00:00:01 east: c2 by W1 > north > east
     00:00:02 east: north is running
@@ -533,8 +516,8 @@ test "a pull that's under way is finished before the string moves on to a later 
 }
 
 test "a later car is only sent for if there's time once both pulls are over" {
-  expect load(unfinished_pull, deadline: 187).contains("00:03:01 east: C1 opens\n")
-  too_late = load(unfinished_pull, deadline: 186)
+  expect transcript(unfinished_pull, deadline: 187).contains("00:03:01 east: C1 opens\n")
+  too_late = transcript(unfinished_pull, deadline: 186)
   expect too_late.contains("00:00:21 east: north has failed\n\n")
   expect too_late.contains("SHORT 200 kg: time ran out")
 }
@@ -554,7 +537,7 @@ test "as many loose cars of a crop are weighed as there are idle spouts with no 
       ]
     }
     `
-  expect load(text.replace("TRACK", north)).starts_with("00:00:01 east: {first} by W")
+  expect transcript(text.replace("TRACK", north)).starts_with("00:00:01 east: {first} by W")
 }
 
 // This day is short, so that many orders can be tried.
@@ -579,8 +562,8 @@ test "the order in which two crews run doesn't change which cars are passed, or 
       ]
     }
     `
-  output = simulate(only: [], () => load(text))
-  expect output == load(text)
+  output = simulate(only: [], () => transcript(text))
+  expect output == transcript(text)
 
   // O runs dry for c3, so west's string never moves on.
   expect output.contains("east: c1 is passed") and not output.contains("c2 is passed")

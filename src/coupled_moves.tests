@@ -1,5 +1,5 @@
 // When a coupled car changes to a faster route at its own spout.
-import ./coupled_cars { load }
+import ./helpers/days { transcript }
 
 const shared_boom = `
   {
@@ -25,7 +25,7 @@ const shared_boom = `
   `
 
 test "a coupled car changes to a faster bin over its own belt, with no spout idle" {
-  expect load(shared_boom) == """
+  expect transcript(shared_boom) == """
     00:00:01 east: c1 by F > east
     00:00:01 west: c3 by S > boom > west
     00:00:02 west: boom is running
@@ -72,7 +72,7 @@ fn is_moved(boom: Str, target_kg: Int) -> Bool {
   text = shared_boom
     .replace(`"transit_seconds": 5,`, boom + ",")
     .replace(`"target_kg": 600`, "\"target_kg\": {target_kg}")
-  load(text).contains("00:01:52 west: c3 is moving to a faster route")
+  transcript(text).contains("00:01:52 west: c3 is moving to a faster route")
 }
 
 test "a belt that the old job has flushed counts as clean" {
@@ -99,7 +99,7 @@ test "a car that's still on its way gains nothing from a route that would be rea
     )
     .replace(`"west", "spot_seconds": 10`, `"west", "spot_seconds": 200`)
     .replace(`"target_kg": 600`, "\"target_kg\": {target_kg}")
-  expect load(text).count("c3 is moving") == move_count
+  expect transcript(text).count("c3 is moving") == move_count
 }
 
 test "a coupled car isn't moved to a faster route at an idle spout" {
@@ -107,8 +107,8 @@ test "a coupled car isn't moved to a faster route at an idle spout" {
     .replace(`["east", "boom"]`, `["east"]`)
     .replace(`, "track": ["c1", "c2"]`, "")
     .replace(`"crop": "oats", "target_kg"`, `"crop": "rye", "target_kg"`)
-  expect not load(text).contains("moving")
-  expect load(text.replace(`, "track": ["c3"]`, "")).contains("c3 is moving")
+  expect not transcript(text).contains("moving")
+  expect transcript(text.replace(`, "track": ["c3"]`, "")).contains("c3 is moving")
 }
 
 test "a coupled car's move doesn't use up the idle spout that a loose car needs for its own" {
@@ -126,7 +126,7 @@ test "a coupled car's move doesn't use up the idle spout that a loose car needs 
     .replace(`"bins": [`, `"bins": [` + bins)
     .replace(`"spouts": [`, `"spouts": [` + spouts)
     .replace(`700, "tolerance_kg": 10}`, `700, "tolerance_kg": 10},` + cars)
-  expect load(text).lines().filter(line => line.contains("moving")) == [
+  expect transcript(text).lines().filter(line => line.contains("moving")) == [
     "00:01:52 south: r2 is moving to a faster route",
     "00:01:52 west: c3 is moving to a faster route",
   ]
@@ -165,7 +165,7 @@ const last_second_sweep = `
   `
 
 test "a moved car's new job isn't started if it no longer has time" {
-  output = load(last_second_sweep, deadline: 300)
+  output = transcript(last_second_sweep, deadline: 300)
   expect output.contains("00:00:40 east: c2 is moving to a faster route\n")
   expect not output.contains("c2 by F")
   expect output.contains("00:00:46 east: c2 by S > tunnel > leg > east\n")

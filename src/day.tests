@@ -1,19 +1,15 @@
 import sim
+import ./helpers/days { load }
+import ./helpers/samples { two_crops, two_lines }
 import ./plant/simulator { Simulator }
-import ./samples { two_crops, two_lines }
 import ./site { BinId, ConveyorId }
 import ./site_file
-
-fn load(text: Str, seed: Int = 1, deadline: Int = 86_400) -> Summary {
-  (yard, hidden) = site_file.parse(text)
-  with Plant = Simulator.new(yard, hidden, seed) { run(yard, deadline, (_, _) => :carry_on) }
-}
 
 fn Summary.weights(self) -> List<Int> { @ledger.loads.map(load => load.values().sum()) }
 
 test "two spouts fill the train in about half the time of one" (seed: Int) {
-  both = load(two_lines, seed)
-  one = load(two_lines.replace(`["west"]`, "[]"), seed)
+  both = load(two_lines, seed: seed).summary
+  one = load(two_lines.replace(`["west"]`, "[]"), seed: seed).summary
   expect (both.weights() + one.weights()).all(kg => 9900 <= kg <= 10_500)
   expect both.seconds * 10 < one.seconds * 7
 }
@@ -24,18 +20,18 @@ test "each route starts from the railcar backward" {
 }
 
 test "once a route has been learned, one pour fills a car" (seed: Int) {
-  summary = load(two_lines.replace(`["west"]`, "[]"), seed)
+  summary = load(two_lines.replace(`["west"]`, "[]"), seed: seed).summary
   expect summary.weights()[1..].all(kg => 9930 <= kg <= 10_070)
   expect Plant.open_gate.calls.size <= 4 + 1
 }
 
 test "a car whose target is its limit isn't overfilled" (seed: Int) {
-  summary = load(two_lines.replace("11000", "10000"), seed)
+  summary = load(two_lines.replace("11000", "10000"), seed: seed).summary
   expect summary.weights().all(kg => 9500 < kg <= 10_000)
 }
 
 test "a car is finished from another bin when its own runs dry" {
-  summary = load(two_lines.replace("90000", "4000"))
+  summary = load(two_lines.replace("90000", "4000")).summary
   expect summary.weights().all(kg => kg >= 9900)
   expect summary.ledger.loads[0].keys() == [BinId(0), BinId(1)]
   expect summary.ledger.loads[0][BinId(0)] == 4000
@@ -43,11 +39,12 @@ test "a car is finished from another bin when its own runs dry" {
 
 test "the order in which the tasks run changes nothing" {
   text = two_lines.replace("90000", "4000")
-  expect simulate(only: [], () => load(text)).ledger.loads == load(text).ledger.loads
+  expect simulate(only: [], () => load(text).summary).ledger.loads
+    == load(text).summary.ledger.loads
 }
 
 test "shared conveyors are flushed once, between the two crops" (seed: Int) {
-  summary = load(two_crops, seed)
+  summary = load(two_crops, seed: seed).summary
   expect summary.shortfalls.all(shortfall => shortfall is none)
   expect Plant.flush.calls.map(call => Int(call.args.conveyor)) == [1, 2]
   expect summary.ledger.flushed_kg == [60 + 7]
@@ -56,14 +53,14 @@ test "shared conveyors are flushed once, between the two crops" (seed: Int) {
 
 test "yesterday's dust is flushed before the first gate opens" {
   one_line = two_lines.replace(`["west"]`, "[]")
-  summary = load(one_line.replace(`"name": "a1",`, `"name": "a1", "last_crop": "oats",`))
+  summary = load(one_line.replace(`"name": "a1",`, `"name": "a1", "last_crop": "oats",`)).summary
   expect summary.shortfalls.all(shortfall => shortfall is none)
   expect Plant.flush.calls.map(call => Int(call.args.conveyor)) == [0]
 }
 
 test "whenever the deadline is, it's kept, and only residue is left on the belts" {
   deadline = each(0..140) * 11
-  summary = load(two_crops, deadline: deadline)
+  summary = load(two_crops, deadline: deadline).summary
   expect summary.seconds <= deadline
 
   // A flush that's cut short may leave one conveyor's residue on the next.
@@ -75,7 +72,7 @@ test "whenever the deadline is, it's kept, and only residue is left on the belts
 }
 
 test "a pour goes on for as long as its grain can land in time" {
-  summary = load(two_crops, deadline: 150)
+  summary = load(two_crops, deadline: 150).summary
 
   // The car is in place at 91 s. The last 39 s are for the gate to close and the belts to empty.
   expect 20 * 70 < summary.weights()[0] < 24 * 100
@@ -88,14 +85,14 @@ fn breaking(text: Str, conveyor: Str, second: Int) -> Text {
 }
 
 test "a conveyor that doesn't start gets no grain, and its car is filled elsewhere" {
-  summary = load(breaking(two_lines, "a2", 0))
+  summary = load(breaking(two_lines, "a2", 0)).summary
   expect summary.shortfalls.all(shortfall => shortfall is none)
   expect summary.ledger.held_kg == [0, 0, 0, 0]
   expect Plant.start(conveyor: ConveyorId(0)) never called
 }
 
 test "a breakdown during a pour strands the grain before it, and the rest reaches the car" {
-  summary = load(breaking(two_crops, "leg", 140))
+  summary = load(breaking(two_crops, "leg", 140)).summary
   expect summary.shortfalls.all(shortfall => shortfall is some(:no_route))
   expect summary.ledger.held_kg is [tunnel_kg, leg_kg, 7] and tunnel_kg > 700 and leg_kg > 1400
   expect summary.ledger.flushed_kg == [0]
@@ -108,7 +105,7 @@ test "stranded grain goes to the flush bin when another route takes its conveyor
   with_bypass = two_crops
     .replace(`15, "feeds": ["leg"]`, `15, "feeds": ["leg", "bypass"]`)
     .replace(`["east"]}`, `["east"]}, {"name": "bypass", "transit_seconds": 90, "feeds": ["boom"]}`)
-  summary = load(breaking(with_bypass, "leg", 140))
+  summary = load(breaking(with_bypass, "leg", 140)).summary
   expect summary.shortfalls == [none, :no_route, none, :no_route]
   expect summary.ledger.held_kg[0] == 15 and summary.ledger.flushed_kg[0] > 700
 }
@@ -129,12 +126,12 @@ test "two crews that pour and finish in the same seconds keep their loads apart"
       ]
     }
     `
-  expect simulate(only: [], () => load(text)).ledger.loads
+  expect simulate(only: [], () => load(text).summary).ledger.loads
     == [Map.of_pairs([(BinId(0), 3)]), Map.of_pairs([(BinId(1), 3)])]
 }
 
 test "the crews find out that a bin is empty by opening it" {
-  summary = load(two_lines.replace("90000", "0"))
+  summary = load(two_lines.replace("90000", "0")).summary
   expect Plant.open_gate.calls.count(call => call.args.bin == BinId(0)) == 1
   expect summary.shortfalls.all(shortfall => shortfall is none)
 }
@@ -161,7 +158,7 @@ const fast_and_fine = `
   `
 
 test "one route's residue doesn't keep a car from another route that has none" {
-  summary = load(fast_and_fine.replace(`10001, "limit_kg": 12000`, `800, "limit_kg": 800`))
+  summary = load(fast_and_fine.replace(`10001, "limit_kg": 12000`, `800, "limit_kg": 800`)).summary
   expect summary.shortfalls == [none, none]
   expect summary.ledger.loads[1].keys() == [BinId(1)]
 }
@@ -172,26 +169,26 @@ test "a bin that had no room for a car isn't tried again after a coarser gate" (
     .replace(`"c1", "crop": "rye"`, `"c1", "crop": "oats"`)
     .replace(`second": 100,`, `second": 50, "gate_close_seconds": 0,`)
     .replace(`second": 10,`, `second": 1, "gate_close_seconds": 499,`)
-  expect load(text, seed).ledger.loads[1].keys() == [BinId(1)]
+  expect load(text, seed: seed).summary.ledger.loads[1].keys() == [BinId(1)]
   expect Plant.line_up.calls.map(call => Int(call.args.route.bin)) == [0, 1]
 }
 
 test "a route that's too long for the deadline doesn't keep a shorter one from its spout" {
   long_leg = fast_and_fine.replace(`"transit_seconds": 10`, `"transit_seconds": 600`)
-  summary = load(long_leg, deadline: 600)
+  summary = load(long_leg, deadline: 600).summary
   expect summary.weights()[0] > 3500 and summary.seconds >= 597
 }
 
 test "a flush that's too long for the deadline doesn't keep a clean route from its spout" {
   dusty_leg =
     fast_and_fine.replace(`"residue_kg": 900`, `"last_crop": "oats", "flush_seconds": 600`)
-  summary = load(dusty_leg, deadline: 600)
+  summary = load(dusty_leg, deadline: 600).summary
   expect summary.weights()[0] > 3500 and summary.seconds >= 597
 }
 
 test "a car that's under its spout isn't given up on for the time that it took to get there" {
   long_leg = fast_and_fine.replace(`"transit_seconds": 10`, `"transit_seconds": 600`)
-  summary = load(long_leg, deadline: 180)
+  summary = load(long_leg, deadline: 180).summary
 
   // The car is in place at 91 s.
   expect summary.weights()[0] > 600 and summary.seconds >= 177
@@ -201,8 +198,8 @@ test "a car isn't said to be too near its limit once its crop has run out" {
   tight = fast_and_fine
     .replace("12000", "10001")
     .replace(`"B", "crop": "rye", "kg": 90000`, `"B", "crop": "rye", "kg": 0`)
-  expect load(tight).shortfalls == [:no_room, :no_room]
-  expect load(tight.replace("90000", "15000")).shortfalls == [:bins_dry, :bins_dry]
+  expect load(tight).summary.shortfalls == [:no_room, :no_room]
+  expect load(tight.replace("90000", "15000")).summary.shortfalls == [:bins_dry, :bins_dry]
 }
 
 data OutputLost {}
@@ -222,7 +219,7 @@ test "a gate is closed even if the day fails in the middle of a pour" {
 // The leg keeps more than the last few pours into a car, and the other crop's job flushes it.
 test "two short cars don't take turns pouring their crops into the flush bin" {
   tight = two_crops.replace("11000", "10000").replace(`"residue_kg": 60`, `"residue_kg": 900`)
-  summary = load(tight)
+  summary = load(tight).summary
   expect summary.ledger.flushed_kg[0] < 4 * (900 + 7)
   expect summary.shortfalls.all(shortfall => shortfall is some(:no_room))
 }

@@ -1,5 +1,5 @@
 import random
-import ./random_days { crowded_day }
+import ./helpers/random_days { crowded_day }
 import ./site { Conveyor }
 import ./site_file
 

@@ -1,24 +1,6 @@
 // When a car is taken off a slow route.
 import sim
-import ./day
-import ./plant/simulator { Plant, Simulator }
-import ./report
-import ./site_file
-
-data Output { log: Text, report: Text }
-
-fn load(text: Str, deadline: Int = 86_400) -> Output {
-  (yard, hidden) = site_file.parse(text)
-  var log = ""
-  summary = with Plant = Simulator.new(yard, hidden, 1) {
-    day.run(yard, deadline, (second, entries) => {
-      log += report.log_lines(yard, second, entries)
-      :carry_on
-    })
-  }
-
-  Output { log, report: report.text(yard, summary) }
-}
+import ./helpers/days { Loading, load }
 
 const two_legs = `
   {
@@ -198,8 +180,8 @@ test "the slow route finishes a moved car whose new bin runs dry" {
 }
 
 // The log's lines about moves, and about the jobs that begin after the first second.
-fn Output.changes(self) -> List<Text> {
-  lines = @log.lines().filter(line => line.contains(" moving ") or line.contains(" by "))
+fn changes(loading: Loading) -> List<Text> {
+  lines = loading.log.lines().filter(line => line.contains(" moving ") or line.contains(" by "))
   lines.filter(line => not line.starts_with("00:00:01")).map(line => "{line}")
 }
 
@@ -221,10 +203,10 @@ fn three_chutes(kg_per_second: Int) -> Text {
 test "the car on the slowest gate is moved first, and then the earlier in the train" {
   fast = three_chutes(2).replace(`second": 3`, `second": 20`)
   expect load(fast).log.contains("00:00:01 north: c1 by C > north\n00:00:01 east: c0")
-  expect load(fast).changes()[0].ends_with("west: c2 is moving to a faster route")
+  expect changes(load(fast))[0].ends_with("west: c2 is moving to a faster route")
   tied = load(three_chutes(1))
   expect tied.log.contains("00:00:01 west: c1 by B > west")
-  expect tied.changes()[0] == "00:03:32 west: c1 is moving to a faster route"
+  expect changes(tied)[0] == "00:03:32 west: c1 is moving to a faster route"
 }
 
 test "a car isn't moved a second time, even to a gate that's faster again" {
@@ -238,7 +220,7 @@ test "a car isn't moved a second time, even to a gate that's faster again" {
       `"bins": [{"name": "O", "crop": "oats", "kg": 999, "gate_kg_per_second": 3, "feeds": ["north"]},`,
     )
   output = load(text)
-  expect output.changes().map(line => line[9..])
+  expect changes(output).map(line => line[9..])
     == ["west: c2 is moving to a faster route", "north: c2 by C > north"]
   expect output.log.ends_with("north: c2 is full\n")
 }
@@ -257,7 +239,7 @@ test "a car isn't moved to a gate whose smallest pour it has no room for" {
 test "a moved car is finished on the slow route if its new conveyor fails" {
   output =
     load(two_legs.replace(`"name": "new-leg",`, `"name": "new-leg", "breaks_at_second": 1700,`))
-  expect output.changes().map(line => line[9..]) == [
+  expect changes(output).map(line => line[9..]) == [
     "west: c2 is moving to a faster route",
     "east: c2 by A > new-leg > east",
     "west: c2 by B > old-leg > west",
@@ -279,6 +261,6 @@ test "the order in which the two crews run doesn't change a move" {
     .replace("600", "15")
   output = simulate(only: [], () => load(text))
   expect output == load(text)
-  expect output.changes()
+  expect changes(output)
     == ["00:00:04 west: c2 is moving to a faster route", "00:00:05 east: c2 by A > east"]
 }

@@ -1,20 +1,8 @@
 // Which route a car gets when there's no time to fill it.
-import ./day
 import ./dispatcher { Dispatcher }
-import ./plant/simulator { Plant, Simulator }
-import ./report
+import ./helpers/days { load }
 import ./site { SpoutId }
 import ./site_file
-
-// The report of a day on this site.
-fn report_of(text: Str, deadline: Int) -> Text {
-  (yard, hidden) = site_file.parse(text)
-  summary = with Plant = Simulator.new(yard, hidden, 1) {
-    day.run(yard, deadline, (_, _) => :carry_on)
-  }
-
-  report.text(yard, summary)
-}
 
 // A is the quickest way to fill the car, but it's behind a five-minute flush.
 const three_bins = `
@@ -34,7 +22,7 @@ const three_bins = `
   `
 
 test "a car whose quickest route has no time gets the one that gives it the most" {
-  expect report_of(three_bins, deadline: 300) == """
+  expect load(three_bins, deadline: 300).report == """
     Car  Crop   Target kg  Limit kg  Loaded kg  Sources   Result
     c1   wheat    100,000   102,000     16,503  C 16,503  SHORT 83,497 kg: time ran out
 
@@ -54,7 +42,7 @@ test "a car whose quickest route has no time gets the one that gives it the most
 }
 
 test "a car doesn't wait for a flush that leaves only seconds to pour" {
-  expect report_of(three_bins, deadline: 330) == """
+  expect load(three_bins, deadline: 330).report == """
     Car  Crop   Target kg  Limit kg  Loaded kg  Sources   Result
     c1   wheat    100,000   102,000     18,865  C 18,865  SHORT 81,135 kg: time ran out
 

@@ -1,5 +1,5 @@
 import random
-import ./random_days { random_day }
+import ./helpers/random_days { random_day }
 import ./reasons { Evening }
 import ./site { CarId, CropId, SpoutId }
 import ./site_file

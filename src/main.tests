@@ -2,7 +2,7 @@
 import random
 import server/scenarios { CommandResult, run_command, start_command, wait }
 import ./audit
-import ./random_days { Day, coupled_day, listed_day, random_day }
+import ./helpers/random_days { Day, coupled_day, listed_day, random_day }
 
 const one_car = `
   {

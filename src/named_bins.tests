@@ -1,5 +1,5 @@
 // Whole days on sites whose cars name their bins.
-import ./coupled_cars { load }
+import ./helpers/days { transcript }
 
 const one_slow_bin = `
   {
@@ -23,7 +23,7 @@ const one_slow_bin = `
   `
 
 test "a car keeps to its bin though another is faster, and the leg isn't flushed for it" {
-  expect load(one_slow_bin) == """
+  expect transcript(one_slow_bin) == """
     00:00:01 east: c1 by W1 > leg > east
     00:00:02 east: leg is running
     00:00:11 east: W1 opens
@@ -83,7 +83,7 @@ const two_small_bins = `
   `
 
 test "a car goes through its bins by today's rules, and is short once they're dry" {
-  expect load(two_small_bins) == """
+  expect transcript(two_small_bins) == """
     00:00:01 east: c1 by W2 > leg > east
     00:00:02 east: leg is running
     00:00:11 east: W2 opens
@@ -133,7 +133,7 @@ const failing_line = `
   `
 
 test "a car has no working route if only an unlisted bin has one" {
-  expect load(failing_line) == """
+  expect transcript(failing_line) == """
     00:00:01 east: c1 by W2 > south > east
     00:00:02 east: south is running
     00:00:11 east: W2 opens
@@ -176,7 +176,7 @@ const shared_bin = `
   `
 
 test "a list reserves nothing, so an earlier car may empty the bin" {
-  expect load(shared_bin) == """
+  expect transcript(shared_bin) == """
     00:00:01 east: c1 by W1 > leg > east
     00:00:02 east: leg is running
     00:00:11 east: W1 opens
@@ -235,7 +235,7 @@ const two_faster_bins = `
   `
 
 test "a coupled car is moved to the fastest bin that it lists" {
-  expect load(two_faster_bins) == """
+  expect transcript(two_faster_bins) == """
     00:00:01 east: c1 by W1 > east
     00:00:01 west: c2 by C1 > leg > west
     00:00:02 west: leg is running
@@ -275,7 +275,7 @@ test "a coupled car is moved to the fastest bin that it lists" {
 
 test "a car whose bin is dry is passed, and the next of its crop is still loaded" {
   output =
-    load(one_slow_bin.replace(`5000, "gate_kg_per_second": 1`, `50, "gate_kg_per_second": 1`))
+    transcript(one_slow_bin.replace(`5000, "gate_kg_per_second": 1`, `50, "gate_kg_per_second": 1`))
   expect output.contains("east: c2 is passed\n") and output.contains("2 of 3 cars full")
 }
 
@@ -299,7 +299,7 @@ const three_bins = `
   `
 
 fn first_jobs(first: Str, last: Str) -> List<Text> {
-  log = load(three_bins.replace("FIRST", first).replace("LAST", last))
+  log = transcript(three_bins.replace("FIRST", first).replace("LAST", last))
   log.lines().filter_map(line => line.strip_prefix("00:00:01 ")).map(line => "{line}")
 }
 

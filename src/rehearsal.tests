@@ -1,6 +1,6 @@
 // Finds out whether a route still has time by trying it on a copy of the plant, and not by a sum.
+import ./helpers/random_days { Day }
 import ./plant/simulator { Simulator }
-import ./random_days { Day }
 import ./readings { Reading }
 import ./site { CarId, Route }
 

@@ -1,5 +1,5 @@
 // Which routes the cars start on, when the quickest for one would keep another from running.
-import ./coupled_cars { load }
+import ./helpers/days { transcript }
 
 // The oats can only go by b, so the wheat has to go to east.
 const slow_bins_first = `
@@ -27,7 +27,7 @@ const slow_bins_first = `
   `
 
 test "cars that make way for each other still start on their fast bins" {
-  expect load(slow_bins_first) == """
+  expect transcript(slow_bins_first) == """
     00:00:01 east: c1 by W2 > a > east
     00:00:01 west: c2 by O2 > b > west
     00:00:02 east: a is running
@@ -90,7 +90,7 @@ const dusty_shortcut = `
   `
 
 test "a car that makes way keeps to its list, and doesn't wait for a flush beside a clean belt" {
-  expect load(dusty_shortcut) == """
+  expect transcript(dusty_shortcut) == """
     00:00:01 east: c1 by W2 > a > east
     00:00:01 west: c2 by O > b > long > west
     00:00:02 east: a is running
@@ -149,7 +149,7 @@ const one_fast_bin = `
 
 test "of two cars that made way, the one that would be done sooner gets the fast bin" {
   (target_kg, first) = each((500, "c2"), (600, "c1"), (700, "c1"))
-  jobs = load(one_fast_bin.replace("SECOND", "{target_kg}")).lines().first_items(3)
+  jobs = transcript(one_fast_bin.replace("SECOND", "{target_kg}")).lines().first_items(3)
   expect jobs.all(line => line.starts_with("00:00:01 ") and line.contains(" by "))
   expect jobs.any(line => line.contains("{first} by F > a > "))
 }
@@ -177,7 +177,7 @@ const old_belt = `
   `
 
 test "a belt that can't be flushed in time doesn't keep two other routes from running" {
-  expect load(old_belt, deadline: 240) == """
+  expect transcript(old_belt, deadline: 240) == """
     00:00:01 east: c2 by C > main > east
     00:00:01 west: c1 by W > side > west
     00:00:02 east: main is running

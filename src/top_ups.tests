@@ -1,5 +1,5 @@
 // Days on which a nearly full car is finished over a conveyor that has yet to keep its residue.
-import ./coupled_cars { load }
+import ./helpers/days { transcript }
 
 const empty_side_belt = `
   {
@@ -20,7 +20,7 @@ const empty_side_belt = `
   `
 
 test "a top-up over an empty belt goes on until some of it will reach the car" {
-  expect load(empty_side_belt, deadline: 360) == """
+  expect transcript(empty_side_belt, deadline: 360) == """
     00:00:01 east: c1 by W > main > east
     00:00:02 east: main is running
     00:00:11 east: W opens
@@ -73,7 +73,7 @@ const used_leg = `
   `
 
 test "a top-up doesn't pour again for the residue that a belt already holds" {
-  expect load(used_leg) == """
+  expect transcript(used_leg) == """
     00:00:01 east: c1 by W > leg > east
     00:00:02 east: leg is running
     00:00:11 east: W opens

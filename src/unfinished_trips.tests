@@ -1,5 +1,5 @@
 // Days on which a conveyor fails while its loose car is still on its way to the spout.
-import ./coupled_cars { load }
+import ./helpers/days { transcript }
 
 const long_way_round = `
   {
@@ -22,7 +22,7 @@ const long_way_round = `
   `
 
 test "a car that's still on its way isn't given a job that it can't arrive in time for" {
-  expect load(long_way_round, deadline: 390) == """
+  expect transcript(long_way_round, deadline: 390) == """
     00:00:01 east: c1 by W > a > east
     00:00:02 east: a has failed
     00:00:03 west: c1 by W > c > west
@@ -56,7 +56,7 @@ fn nearly_there() -> Text {
 }
 
 test "a car that's still on its way only needs the rest of its trip" {
-  expect load(nearly_there(), deadline: 420) == """
+  expect transcript(nearly_there(), deadline: 420) == """
     00:00:01 east: c1 by W > a > east
     00:00:02 east: a is running
     00:03:21 east: a has failed
@@ -86,6 +86,6 @@ test "a car that's still on its way only needs the rest of its trip" {
 test "the rest of a trip is counted to the second" {
   // The car comes at 301 s. A second's flow then takes 30 s to land.
   east_only = nearly_there().replace(`["a", "b", "c"]`, `["a", "b"]`)
-  expect load(east_only, deadline: 332).contains("00:05:01 east: W opens\n")
-  expect load(east_only, deadline: 331).contains("00:03:21 east: a has failed\n\n")
+  expect transcript(east_only, deadline: 332).contains("00:05:01 east: W opens\n")
+  expect transcript(east_only, deadline: 331).contains("00:03:21 east: a has failed\n\n")
 }

@@ -1,6 +1,6 @@
 // Generates days for the inspector in audit.tests.
 import random
-import ./site {
+import ../site {
   Bin, BinId, Car, CarId, Conveyor, ConveyorId, CropId, GateRating, Inlet, Kg, Seconds, Site, Spout,
   SpoutId,
 }
