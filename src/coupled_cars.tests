@@ -568,3 +568,65 @@ test "the order in which two crews run doesn't change which cars are passed, or 
   // O runs dry for c3, so west's string never moves on.
   expect output.contains("east: c1 is passed") and not output.contains("c2 is passed")
 }
+
+// W2 is found dry at 00:00:32, and the leg takes another minute to run empty.
+const dry_behind_long_leg = `
+  {
+    "bins": [
+      {"name": "W1", "crop": "wheat", "kg": 90, "gate_kg_per_second": 3, "gate_close_seconds": 0,
+       "feeds": ["east"]},
+      {"name": "W2", "crop": "wheat", "kg": 40, "gate_kg_per_second": 2, "gate_close_seconds": 0,
+       "feeds": ["leg"]},
+      {"name": "O", "crop": "oats", "kg": 5000, "gate_kg_per_second": 3, "gate_close_seconds": 0,
+       "feeds": ["east"]}
+    ],
+    "conveyors": [
+      {"name": "leg", "transit_seconds": 60, "start_seconds": 1, "feeds": ["east", "west"]}
+    ],
+    "spouts": [
+      {"name": "east", "spot_seconds": 10, "track": ["c1", "c2"]},
+      {"name": "west", "spot_seconds": 10, "track": ["c3"]}
+    ],
+    "cars": [
+      {"name": "c1", "crop": "wheat", "target_kg": 300, "limit_kg": 350, "tolerance_kg": 10},
+      {"name": "c2", "crop": "oats", "target_kg": 150, "limit_kg": 200, "tolerance_kg": 10},
+      {"name": "c3", "crop": "wheat", "target_kg": 400, "limit_kg": 450, "tolerance_kg": 10}
+    ]
+  }
+  `
+
+test "the log shows a car passed while the dry bin's job is still running its belt empty" {
+  expect transcript(dry_behind_long_leg) == """
+    00:00:01 east: c1 by W1 > east
+    00:00:01 west: c3 by W2 > leg > west
+    00:00:02 west: leg is running
+    00:00:11 east: W1 opens
+    00:00:11 west: W2 opens
+    00:00:32 west: W2 is dry
+    00:00:42 east: W1 is dry
+    00:00:43 east: c1 is passed
+    00:00:43 east: c2 by O > east
+    00:00:53 east: O opens
+    00:01:43 east: O closes at 150 kg, expecting 0 more
+    00:01:43 east: c2 settles at 150 kg, after 0 more
+    00:01:43 east: c2 is full
+
+    Car  Crop   Target kg  Limit kg  Loaded kg  Sources  Result
+    c1   wheat        300       350         90  W1 90    SHORT 210 kg: the wheat ran out
+    c2   oats         150       200        150  O 150    full
+    c3   wheat        400       450         40  W2 40    SHORT 360 kg: the wheat ran out
+
+    Bin  Crop   Drawn kg
+    W1   wheat        90
+    W2   wheat        40
+    O    oats        150
+
+    Drawn                   280 kg
+    Loaded                  280 kg
+    Flushed                   0 kg
+    Still in the equipment    0 kg
+
+    1 of 3 cars full after 00:01:43.
+
+    """
+}

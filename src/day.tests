@@ -1,5 +1,5 @@
 import sim
-import ./helpers/days { load }
+import ./helpers/days { load, transcript }
 import ./helpers/samples { two_crops, two_lines }
 import ./plant/simulator { Simulator }
 import ./site { BinId, ConveyorId }
@@ -222,4 +222,55 @@ test "two short cars don't take turns pouring their crops into the flush bin" {
   summary = load(tight).summary
   expect summary.ledger.flushed_kg[0] < 4 * (900 + 7)
   expect summary.shortfalls.all(shortfall => shortfall is some(:no_room))
+}
+
+const bypassed_leg = `
+  {
+    "bins": [
+      {"name": "W", "crop": "wheat", "kg": 5000, "gate_kg_per_second": 2, "gate_close_seconds": 0,
+       "feeds": ["tunnel"]}
+    ],
+    "conveyors": [
+      {"name": "tunnel", "transit_seconds": 10, "start_seconds": 1, "feeds": ["leg", "bypass"]},
+      {"name": "leg", "transit_seconds": 5, "start_seconds": 1, "breaks_at_second": 60,
+       "feeds": ["east"]},
+      {"name": "bypass", "transit_seconds": 20, "start_seconds": 1, "feeds": ["east"]}
+    ],
+    "spouts": [{"name": "east", "spot_seconds": 10}],
+    "cars": [
+      {"name": "c1", "crop": "wheat", "target_kg": 300, "limit_kg": 350, "tolerance_kg": 10}
+    ]
+  }
+  `
+
+test "stranded grain is flushed even if the same car's next job follows it" {
+  expect transcript(bypassed_leg) == """
+    00:00:01 east: c1 by W > tunnel > leg > east
+    00:00:02 east: leg is running
+    00:00:03 east: tunnel is running
+    00:00:11 east: W opens
+    00:01:01 east: leg has failed
+    00:01:02 east: c1 by W > tunnel > bypass > east
+    00:01:03 east: bypass is running
+    00:01:04 east: tunnel is running
+    00:01:34 east: W opens
+    00:03:30 east: W closes at 240 kg, expecting 60 more
+    00:04:00 east: c1 settles at 300 kg, after 60 more
+    00:04:00 east: c1 is full
+
+    Car  Crop   Target kg  Limit kg  Loaded kg  Sources  Result
+    c1   wheat        300       350        300  W 300    full
+
+    Bin  Crop   Drawn kg
+    W    wheat       332
+
+    Drawn                   332 kg
+    Loaded                  300 kg
+    Flushed                  20 kg
+    Still in the equipment   12 kg
+      leg                    12 kg
+
+    1 of 1 car full after 00:04:00.
+
+    """
 }

@@ -1,6 +1,6 @@
 // When a car is taken off a slow route.
 import sim
-import ./helpers/days { Loading, load }
+import ./helpers/days { Loading, load, transcript }
 
 const two_legs = `
   {
@@ -263,4 +263,72 @@ test "the order in which the two crews run doesn't change a move" {
   expect output == load(text)
   expect changes(output)
     == ["00:00:04 west: c2 is moving to a faster route", "00:00:05 east: c2 by A > east"]
+}
+
+const two_faster_chutes = `
+  {
+    "bins": [
+      {"name": "A", "crop": "wheat", "kg": 5000, "gate_kg_per_second": 3, "gate_close_seconds": 0,
+       "feeds": ["north"]},
+      {"name": "B", "crop": "oats", "kg": 5000, "gate_kg_per_second": 2, "gate_close_seconds": 0,
+       "feeds": ["east"]},
+      {"name": "C", "crop": "wheat", "kg": 5000, "gate_kg_per_second": 1, "gate_close_seconds": 0,
+       "feeds": ["west"]},
+      {"name": "D", "crop": "wheat", "kg": 5000, "gate_kg_per_second": 2, "gate_close_seconds": 0,
+       "feeds": ["east"]}
+    ],
+    "conveyors": [],
+    "spouts": [
+      {"name": "north", "spot_seconds": 10},
+      {"name": "east", "spot_seconds": 10},
+      {"name": "west", "spot_seconds": 10}
+    ],
+    "cars": [
+      {"name": "c1", "crop": "wheat", "target_kg": 300, "limit_kg": 350, "tolerance_kg": 10},
+      {"name": "c2", "crop": "oats", "target_kg": 100, "limit_kg": 150, "tolerance_kg": 10},
+      {"name": "c3", "crop": "wheat", "target_kg": 900, "limit_kg": 950, "tolerance_kg": 10}
+    ]
+  }
+  `
+
+test "a moved car stays on its new route when a faster one comes free" {
+  expect transcript(two_faster_chutes) == """
+    00:00:01 north: c1 by A > north
+    00:00:01 east: c2 by B > east
+    00:00:01 west: c3 by C > west
+    00:00:11 north: A opens
+    00:00:11 east: B opens
+    00:00:11 west: C opens
+    00:01:01 east: B closes at 100 kg, expecting 0 more
+    00:01:01 east: c2 settles at 100 kg, after 0 more
+    00:01:01 east: c2 is full
+    00:01:02 west: c3 is moving to a faster route
+    00:01:03 east: c3 by D > east
+    00:01:13 east: D opens
+    00:01:51 north: A closes at 300 kg, expecting 0 more
+    00:01:51 north: c1 settles at 300 kg, after 0 more
+    00:01:51 north: c1 is full
+    00:08:17 east: D closes at 899 kg, expecting 0 more
+    00:08:17 east: c3 settles at 899 kg, after 0 more
+    00:08:17 east: c3 is full
+
+    Car  Crop   Target kg  Limit kg  Loaded kg  Sources       Result
+    c1   wheat        300       350        300  A 300         full
+    c2   oats         100       150        100  B 100         full
+    c3   wheat        900       950        899  C 51 + D 848  full
+
+    Bin  Crop   Drawn kg
+    A    wheat       300
+    B    oats        100
+    C    wheat        51
+    D    wheat       848
+
+    Drawn                   1,299 kg
+    Loaded                  1,299 kg
+    Flushed                     0 kg
+    Still in the equipment      0 kg
+
+    3 of 3 cars full after 00:08:17.
+
+    """
 }

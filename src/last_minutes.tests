@@ -1,6 +1,6 @@
 // Which route a car gets when there's no time to fill it.
 import ./dispatcher { Dispatcher }
-import ./helpers/days { load }
+import ./helpers/days { load, transcript }
 import ./site { SpoutId }
 import ./site_file
 
@@ -110,4 +110,58 @@ test "the best route gives way if it would leave a spout idle" {
   text = with_two_cars(three_bins)
   expect first_jobs(text, deadline: 330) == ["c1: A > leg > east", "c2: C > west"]
   expect first_jobs(text, deadline: 300).map(job => job[4..]) == ["B > east", "C > west"]
+}
+
+const dusty_fast_bin = `
+  {
+    "bins": [
+      {"name": "F", "crop": "wheat", "kg": 5000, "gate_kg_per_second": 3, "gate_close_seconds": 0,
+       "feeds": ["dusty"]},
+      {"name": "S", "crop": "wheat", "kg": 5000, "gate_kg_per_second": 1, "gate_close_seconds": 0,
+       "feeds": ["east"]},
+      {"name": "O", "crop": "oats", "kg": 5000, "gate_kg_per_second": 1, "gate_close_seconds": 0,
+       "feeds": ["east"]}
+    ],
+    "conveyors": [
+      {"name": "dusty", "transit_seconds": 5, "start_seconds": 1, "last_crop": "peas",
+       "flush_seconds": 300, "feeds": ["east"]}
+    ],
+    "spouts": [{"name": "east", "spot_seconds": 10}],
+    "cars": [
+      {"name": "c1", "crop": "wheat", "target_kg": 600, "limit_kg": 650, "tolerance_kg": 10},
+      {"name": "c2", "crop": "oats", "target_kg": 200, "limit_kg": 250, "tolerance_kg": 10}
+    ]
+  }
+  `
+
+test "a car whose quickest route has no time waits behind the others" {
+  expect transcript(dusty_fast_bin, deadline: 300) == """
+    00:00:01 east: c2 by O > east
+    00:00:11 east: O opens
+    00:03:31 east: O closes at 200 kg, expecting 0 more
+    00:03:31 east: c2 settles at 200 kg, after 0 more
+    00:03:31 east: c2 is full
+    00:03:32 east: c1 by S > east
+    00:03:42 east: S opens
+    00:05:00 east: S closes at 78 kg, expecting 0 more
+    00:05:00 east: c1 settles at 78 kg, after 0 more
+    00:05:00 east: out of time
+
+    Car  Crop   Target kg  Limit kg  Loaded kg  Sources  Result
+    c1   wheat        600       650         78  S 78     SHORT 522 kg: time ran out
+    c2   oats         200       250        200  O 200    full
+
+    Bin  Crop   Drawn kg
+    F    wheat         0
+    S    wheat        78
+    O    oats        200
+
+    Drawn                   278 kg
+    Loaded                  278 kg
+    Flushed                   0 kg
+    Still in the equipment    0 kg
+
+    1 of 2 cars full after 00:05:00.
+
+    """
 }

@@ -120,6 +120,29 @@ test "a missing or mistaken site exits with 2" with scenarios {
   })
 }
 
+const low_limit = `
+  {
+    "bins": [
+      {"name": "W", "crop": "wheat", "kg": 5000, "gate_kg_per_second": 2, "gate_close_seconds": 0,
+       "feeds": ["east"]}
+    ],
+    "conveyors": [],
+    "spouts": [{"name": "east", "spot_seconds": 10}],
+    "cars": [
+      {"name": "c1", "crop": "wheat", "target_kg": 300, "limit_kg": 299, "tolerance_kg": 10}
+    ]
+  }
+  `
+
+test "a car whose limit is below its target exits with 2" with scenarios {
+  with_site(low_limit, () => {
+    expect run_command("site.json") == CommandResult {
+      exit_code: 2,
+      stderr: "graintrain: \"cars[0]\": has a target_kg above its limit_kg\n",
+    }
+  })
+}
+
 test "a car that's on two tracks exits with 2" with scenarios {
   spouts = `{"name": "east", "track": ["c1", "c2"]}, {"name": "west", "track": ["c3", "c2"]}`
   with_site(hard_day.replace(`{"name": "east"}`, spouts), () => {

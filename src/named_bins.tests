@@ -313,3 +313,68 @@ test "a car waits its turn if enough earlier ones may use each of its bins" {
   expect first_jobs(each("null", `["F", "S"]`), each(`["F"]`, `["F", "S"]`))
     .all(job => not job.contains("c4"))
 }
+
+const one_queue_each = `
+  {
+    "bins": [
+      {"name": "W1", "crop": "wheat", "kg": 5000, "gate_kg_per_second": 3, "gate_close_seconds": 0,
+       "feeds": ["east"]},
+      {"name": "W2", "crop": "wheat", "kg": 5000, "gate_kg_per_second": 2, "gate_close_seconds": 0,
+       "feeds": ["east"]}
+    ],
+    "conveyors": [],
+    "spouts": [{"name": "east", "spot_seconds": 10}],
+    "cars": [
+      {"name": "c1", "crop": "wheat", "target_kg": 300, "limit_kg": 350, "tolerance_kg": 10,
+       "from_bins": ["W1"]},
+      {"name": "c2", "crop": "wheat", "target_kg": 150, "limit_kg": 200, "tolerance_kg": 10,
+       "from_bins": ["W1"]},
+      {"name": "c3", "crop": "wheat", "target_kg": 120, "limit_kg": 170, "tolerance_kg": 10,
+       "from_bins": ["W2"]},
+      {"name": "c4", "crop": "wheat", "target_kg": 30, "limit_kg": 80, "tolerance_kg": 10}
+    ]
+  }
+  `
+
+test "a car is weighed once it's the first that may use some bin" {
+  expect transcript(one_queue_each) == """
+    00:00:01 east: c3 by W2 > east
+    00:00:11 east: W2 opens
+    00:01:11 east: W2 closes at 120 kg, expecting 0 more
+    00:01:11 east: c3 settles at 120 kg, after 0 more
+    00:01:11 east: c3 is full
+    00:01:12 east: c4 by W1 > east
+    00:01:22 east: W1 opens
+    00:01:32 east: W1 closes at 30 kg, expecting 0 more
+    00:01:32 east: c4 settles at 30 kg, after 0 more
+    00:01:32 east: c4 is full
+    00:01:33 east: c1 by W1 > east
+    00:01:43 east: W1 opens
+    00:03:23 east: W1 closes at 300 kg, expecting 0 more
+    00:03:23 east: c1 settles at 300 kg, after 0 more
+    00:03:23 east: c1 is full
+    00:03:24 east: c2 by W1 > east
+    00:03:34 east: W1 opens
+    00:04:24 east: W1 closes at 150 kg, expecting 0 more
+    00:04:24 east: c2 settles at 150 kg, after 0 more
+    00:04:24 east: c2 is full
+
+    Car  Crop   Target kg  Limit kg  Loaded kg  Sources  Result
+    c1   wheat        300       350        300  W1 300   full
+    c2   wheat        150       200        150  W1 150   full
+    c3   wheat        120       170        120  W2 120   full
+    c4   wheat         30        80         30  W1 30    full
+
+    Bin  Crop   Drawn kg
+    W1   wheat       480
+    W2   wheat       120
+
+    Drawn                   600 kg
+    Loaded                  600 kg
+    Flushed                   0 kg
+    Still in the equipment    0 kg
+
+    4 of 4 cars full after 00:04:24.
+
+    """
+}
