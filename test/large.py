@@ -3,9 +3,13 @@
 import json
 import os
 import random
+import re
 import subprocess
 
 CROPS = ["wheat", "canola", "barley", "oats", "peas"]
+
+# Without --thorough, PROGRAM is a development build, which says when it skips a slow check.
+BUILD_NOTE = re.compile(r"note: Testing a `require` in `\w+` is slow, so this development build ")
 
 
 # Bins feed the first of five rows of conveyors, and each row feeds three of the next.
@@ -34,18 +38,21 @@ def make_site(bin_count, width, car_count):
     }
 
 
-def load(site, *options):
+# Returns the output, once the exit code is as expected and the program has printed no error.
+def load(site, *options, exit_code):
     with open("site.json", "w") as file:
         json.dump(site, file)
     command = [os.environ["PROGRAM"], "site.json", *options]
-    return subprocess.run(command, capture_output=True, text=True)
+    run = subprocess.run(command, capture_output=True, text=True)
+    errors = [line for line in run.stderr.splitlines() if not BUILD_NOTE.match(line)]
+    assert not errors, run.stderr
+    assert run.returncode == exit_code, (run.returncode, run.stdout)
+    return run.stdout
 
 
 def check(site):
-    run = load(site)
-    assert run.returncode == 0, run.stdout + run.stderr
-
-    rows = [line.replace(",", "").split() for line in run.stdout.splitlines() if line]
+    output = load(site, exit_code=0)
+    rows = [line.replace(",", "").split() for line in output.splitlines() if line]
     weights = [int(row[4]) for row in rows if row[0].startswith("car")]
     assert len(weights) == len(site["cars"])
     # A car that's just too light gets a top-up: one second of flow, and four as the gate closes.
@@ -54,7 +61,7 @@ def check(site):
     total = {row[0]: int(row[-2]) for row in rows if row[0] != "Bin" and row[-1] == "kg"}
     assert total["Loaded"] == sum(weights)
     assert total["Drawn"] == total["Loaded"] + total["Flushed"] + total["Still"]
-    print(run.stdout.splitlines()[-1])
+    print(output.splitlines()[-1])
 
 
 # With gates that differ widely, many cars are moved, or else get their route by the deadline. There
@@ -65,14 +72,12 @@ def check_uneven(site):
         kg_per_second = rng.randint(5, 280 if at < 30 else 60)
         grain_bin.update(kg=20_000_000, gate_kg_per_second=kg_per_second)
 
-    run = load(site, "--log")
-    assert run.returncode == 0, run.stdout + run.stderr
-    moved = [line.split()[2] for line in run.stdout.splitlines() if line.endswith("faster route")]
+    output = load(site, "--log", exit_code=0)
+    moved = [line.split()[2] for line in output.splitlines() if line.endswith("faster route")]
     assert moved and len(set(moved)) == len(moved), moved
 
-    run = load(site, "--deadline", "20m")
-    assert run.returncode == 1 and run.stderr == "", run.stderr
-    print(run.stdout.splitlines()[-1])
+    output = load(site, "--deadline", "20m", exit_code=1)
+    print(output.splitlines()[-1])
 
 
 # Most spouts get a string of cars in a random order. The wheat runs out, so many cars are passed.
@@ -88,20 +93,19 @@ def check_tracks(site, track_count):
         spout["track"] = names[at::len(site["spouts"])]
         places.update({name: (spout["name"], place) for place, name in enumerate(spout["track"])})
 
-    run = load(site, "--log")
-    assert run.returncode == 1 and run.stderr == "", run.stderr
+    output = load(site, "--log", exit_code=1)
     reached = {spout: 0 for spout, _ in places.values()}
-    for words in (line.split() for line in run.stdout.splitlines() if " by " in line):
+    for words in (line.split() for line in output.splitlines() if " by " in line):
         spout, car = words[1].rstrip(":"), words[2]
         assert (spout in reached) == (car in places), words
         if car in places:
             assert places[car][0] == spout and places[car][1] >= reached[spout], words
             reached[spout] = places[car][1]
 
-    assert " is passed" in run.stdout and "faster route" in run.stdout
-    short = [line for line in run.stdout.splitlines() if "SHORT" in line]
+    assert " is passed" in output and "faster route" in output
+    short = [line for line in output.splitlines() if "SHORT" in line]
     assert all(line.endswith("the wheat ran out") for line in short), short
-    print(run.stdout.splitlines()[-1])
+    print(output.splitlines()[-1])
 
 
 # Each car lists three bins, so hardly two can share a search. Many of the bins run dry.
@@ -114,9 +118,8 @@ def check_lists(site, track_count):
     for at, spout in enumerate(site["spouts"][:track_count]):
         spout["track"] = list(lists)[at::len(site["spouts"]) + 1]
 
-    run = load(site, "--log")
-    assert run.returncode == 1 and run.stderr == "", run.stderr
-    lines = run.stdout.splitlines()
+    output = load(site, "--log", exit_code=1)
+    lines = output.splitlines()
     jobs = [line.split() for line in lines if " by " in line]
     assert len(jobs) > 1000 and all(words[4] in lists[words[2]] for words in jobs)
 
