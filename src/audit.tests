@@ -3,6 +3,7 @@
 import random
 import ./choices { HandOut }
 import ./day
+import ./helpers/days { transcript }
 import ./helpers/random_days {
   Day, coupled_day, crowded_day, exact_day, interrupted_day, interrupted_loose_day, listed_day,
   quiet_day, random_day, rushed_day, top_up_day, uneven_day,
@@ -15,6 +16,7 @@ import ./reasons { Evening }
 import ./rehearsal
 import ./report
 import ./site { BinId, CarId, ConveyorId, CropId, Route, Site, SpoutId }
+import ./site_file
 
 // One job, as the scales saw it.
 pub data Stint {
@@ -567,16 +569,56 @@ test "a car that names its bins gets no others, and the best that they can give"
   for _ in 0..20 { _ = audit(listed_day(edit rng, seed)) }
 }
 
-// On one of these days, a later car takes the only route that could have filled an earlier one.
+// c2 goes first, and is offered F, which it has no room for once the leg has its residue. It may
+// still try that while M could fill it in time. But c1 then takes M, and that leaves only S.
+const taken_chute = `
+  {
+    "bins": [
+      {"name": "S", "crop": "wheat", "kg": 9000, "gate_kg_per_second": 2, "feeds": ["leg"]},
+      {"name": "F", "crop": "wheat", "kg": 9000, "gate_kg_per_second": 40, "feeds": ["leg"]},
+      {"name": "M", "crop": "wheat", "kg": 9000, "gate_kg_per_second": 5, "feeds": ["west"]}
+    ],
+    "conveyors": [{"name": "leg", "transit_seconds": 15, "residue_kg": 200, "feeds": ["east"]}],
+    "spouts": [{"name": "east", "spot_seconds": 20}, {"name": "west", "spot_seconds": 20}],
+    "cars": [
+      {"name": "c1", "crop": "wheat", "target_kg": 1500, "limit_kg": 1500},
+      {"name": "c2", "crop": "wheat", "target_kg": 300, "limit_kg": 300}
+    ]
+  }
+  `
+
 test "a car isn't left to try a route with no room once the deadline decides what it gets" {
-  var rng = random.new(-16_153)
-  for _ in 0..20 { _ = audit(uneven_day(edit rng, -16_153)) }
+  _ = audit(Day.quiet(site_file.parse(taken_chute).0, deadline: 160))
+  expect transcript(taken_chute, deadline: 160).lines()[..2]
+    == ["00:00:01 east: c2 by S > leg > east", "00:00:01 west: c1 by M > west"]
 }
 
-// On one of these days, a car's new job takes it away from the spout that a faster route ends at.
+// The leg's residue leaves c1 100 kg short at west, so it's sent to east for a top-up from S. F
+// could finish it sooner by the bypass, if it didn't have to be brought back first.
+const way_back = `
+  {
+    "bins": [
+      {"name": "F", "crop": "wheat", "kg": 9000, "gate_kg_per_second": 3, "gate_close_seconds": 0,
+       "feeds": ["leg", "bypass"]},
+      {"name": "S", "crop": "wheat", "kg": 9000, "gate_kg_per_second": 1, "gate_close_seconds": 0,
+       "feeds": ["east"]}
+    ],
+    "conveyors": [
+      {"name": "leg", "transit_seconds": 5, "residue_kg": 100, "feeds": ["west"]},
+      {"name": "bypass", "transit_seconds": 10, "feeds": ["west"]}
+    ],
+    "spouts": [{"name": "east", "spot_seconds": 0}, {"name": "west", "spot_seconds": SPOT}],
+    "cars": [{"name": "c1", "crop": "wheat", "target_kg": 600, "limit_kg": 600, "tolerance_kg": 5}]
+  }
+  `
+
 test "a move back to the spout that a car has just left counts the time to bring it" {
-  var rng = random.new(257_698_037_860)
-  for _ in 0..20 { _ = audit(rushed_day(edit rng, 257_698_037_860)) }
+  (spot_seconds, move_count) = each((10, 1), (200, 0))
+  text = way_back.replace("SPOT", "{spot_seconds}")
+  _ = audit(Day.quiet(site_file.parse(text).0))
+  output = transcript(text)
+  expect output.contains("west: c1 by F > leg > west") and output.contains("east: c1 by S > east")
+  expect output.count("c1 is moving") == move_count
 }
 
 test "no crew is sent on a job whose gate can't open in time" (seed: Int) {

@@ -138,19 +138,11 @@ fn has_time_to_cross(yard: Site, conveyor: Conveyor, deadline: Int) -> Bool {
 }
 
 // Takes out each conveyor that no car has time for, in turn.
-fn check_conveyors_with_no_time(edit rng: random.Rng) {
-  var today = crowded_day(edit rng, seed: 1)
-  if rng.chance(0.3) { today = today.with_tracks(edit rng) }
-  if rng.chance(0.3) { today = today.with_lists(edit rng) }
-  for edit conveyor in today.yard.conveyors {
-    if rng.chance(0.3) { conveyor.soil = :only(CropId(2)) }
-  }
-
-  deadline = rng.between(20, 200)
-  count = loose_job_count(today.yard, deadline)
-  for at, conveyor in today.yard.conveyors {
-    if has_time_to_cross(today.yard, conveyor, deadline) { continue }
-    var without = copy today.yard
+fn check_conveyors_with_no_time(yard: Site, deadline: Int) {
+  count = loose_job_count(yard, deadline)
+  for at, conveyor in yard.conveyors {
+    if has_time_to_cross(yard, conveyor, deadline) { continue }
+    var without = copy yard
     without.conveyors[at].feeds = []
     expect count >= loose_job_count(without, deadline)
   }
@@ -159,11 +151,48 @@ fn check_conveyors_with_no_time(edit rng: random.Rng) {
 test "loose cars get no fewer routes for a conveyor that no car has time for" (seed: Int) {
   set_time_limit(120s)
   var rng = random.new(seed)
-  for _ in 0..100 { check_conveyors_with_no_time(edit rng) }
+  for _ in 0..100 {
+    var today = crowded_day(edit rng, seed: 1)
+    if rng.chance(0.3) { today = today.with_tracks(edit rng) }
+    if rng.chance(0.3) { today = today.with_lists(edit rng) }
+    for edit conveyor in today.yard.conveyors {
+      if rng.chance(0.3) { conveyor.soil = :only(CropId(2)) }
+    }
+
+    check_conveyors_with_no_time(today.yard, deadline: rng.between(20, 200))
+  }
 }
 
-// This site has two, and the planner happens to find another route when it sees just one of them.
+// Neither old belt can be flushed in time. The planner finds one route with both or with neither,
+// but happens on two when it sees only the canola's: c3 by the main belt and c2 by the long one.
+const two_old_belts = `
+  {
+    "bins": [
+      {"name": "W1", "crop": "wheat", "kg": 1, "gate_kg_per_second": 10, "feeds": ["old1", "main"]},
+      {"name": "C", "crop": "canola", "kg": 1, "gate_kg_per_second": 99, "feeds": ["old2", "long"]},
+      {"name": "W2", "crop": "wheat", "kg": 1, "gate_kg_per_second": 30, "feeds": ["long"]}
+    ],
+    "conveyors": [
+      {"name": "old1", "transit_seconds": 1, "flush_seconds": 200, "last_crop": "oats",
+       "feeds": ["east"]},
+      {"name": "old2", "transit_seconds": 5, "flush_seconds": 200, "last_crop": "oats",
+       "feeds": ["north"]},
+      {"name": "main", "transit_seconds": 10, "feeds": ["east"]},
+      {"name": "long", "transit_seconds": 100, "last_crop": "wheat", "feeds": ["west"]}
+    ],
+    "spouts": [
+      {"name": "north"},
+      {"name": "west", "spot_seconds": 30},
+      {"name": "east", "spot_seconds": 30}
+    ],
+    "cars": [
+      {"name": "c1", "crop": "canola", "target_kg": 2800, "limit_kg": 2900},
+      {"name": "c2", "crop": "wheat", "target_kg": 600, "limit_kg": 900},
+      {"name": "c3", "crop": "wheat", "target_kg": 800, "limit_kg": 800, "from_bins": ["W1"]}
+    ]
+  }
+  `
+
 test "one conveyor with no time doesn't undo what another would have gained by chance" {
-  var rng = random.new(26_108)
-  check_conveyors_with_no_time(edit rng)
+  check_conveyors_with_no_time(site_file.parse(two_old_belts).0, deadline: 146)
 }

@@ -2,7 +2,9 @@
 import random
 import server/scenarios { CommandResult, run_command, start_command, wait }
 import ./audit
+import ./helpers/days { transcript }
 import ./helpers/random_days { Day, coupled_day, listed_day, random_day }
+import ./site { CropId }
 
 const one_car = `
   {
@@ -74,14 +76,17 @@ test "the report gives each car's weight and sources, and why it's short" with s
   })
 }
 
-fn compare_with_audit(seed: Int, make_day: fn(edit random.Rng, Int) -> Day) {
+fn drawn(seed: Int, make_day: fn(edit random.Rng, Int) -> Day) -> Day {
   var rng = random.new(seed)
-  today = Day { ..make_day(edit rng, seed), stop_at: none }
+  Day { ..make_day(edit rng, seed), stop_at: none }
+}
+
+fn compare_with_audit(today: Day) {
   audited = audit.audit(today)
   with_site(today.site_file(), () => {
     // The half second is dropped.
     deadline = if today.deadline == 86_400 { "" } else { " --deadline {today.deadline}.5s" }
-    expect run_command("site.json --seed {seed}{deadline}") == CommandResult {
+    expect run_command("site.json --seed {today.seed}{deadline}") == CommandResult {
       exit_code: if audited.short_count == 0 { 0 } else { 1 },
       stdout: audited.report,
     }
@@ -91,22 +96,51 @@ fn compare_with_audit(seed: Int, make_day: fn(edit random.Rng, Int) -> Day) {
 test "for a generated file, main prints the report that the inspector checked" (seed: Int)
     with scenarios {
   set_time_limit(120s)
-  compare_with_audit(seed, random_day)
+  compare_with_audit(drawn(seed, random_day))
 }
 
 test "it does so for a file with tracks too" (seed: Int) with scenarios {
   set_time_limit(120s)
-  compare_with_audit(seed, coupled_day)
+  compare_with_audit(drawn(seed, coupled_day))
 }
 
 test "it does so for a file whose cars name their bins" (seed: Int) with scenarios {
   set_time_limit(120s)
-  compare_with_audit(seed, listed_day)
+  compare_with_audit(drawn(seed, listed_day))
 }
 
-// On this day, two crops want the same last-resort route.
+// The fast bins are behind a leg that can't be flushed in time, so both cars fall back on the
+// long belt. The file names the wheat first, and the train has the oats first.
+const one_belt_for_two_crops = `
+  {
+    "bins": [
+      {"name": "W1", "crop": "wheat", "kg": 9000, "gate_kg_per_second": 50, "feeds": ["leg"]},
+      {"name": "W2", "crop": "wheat", "kg": 9000, "gate_kg_per_second": 1, "feeds": ["long"]},
+      {"name": "O1", "crop": "oats", "kg": 9000, "gate_kg_per_second": 50, "feeds": ["leg"]},
+      {"name": "O2", "crop": "oats", "kg": 9000, "gate_kg_per_second": 1, "feeds": ["long"]}
+    ],
+    "conveyors": [
+      {"name": "leg", "transit_seconds": 5, "flush_seconds": 300, "last_crop": "peas",
+       "feeds": ["east"]},
+      {"name": "long", "transit_seconds": 10, "feeds": ["east"]}
+    ],
+    "spouts": [{"name": "east"}],
+    "cars": [
+      {"name": "c1", "crop": "oats", "target_kg": 5000, "limit_kg": 5500},
+      {"name": "c2", "crop": "wheat", "target_kg": 5000, "limit_kg": 5500}
+    ]
+  }
+  `
+
 test "it doesn't matter in which order a file names its crops" with scenarios {
-  compare_with_audit(34_425_784_821_845_228, random_day)
+  expect transcript(one_belt_for_two_crops, deadline: 200).starts_with("00:00:01 east: c1 by O2")
+
+  // The inspector gets the same site, with the oats numbered first.
+  var yard = site_file.parse(one_belt_for_two_crops).0
+  yard.crops.swap(0, 1)
+  for edit bin in yard.bins { bin.crop = CropId(1 - Int(bin.crop)) }
+  for edit car in yard.cars { car.crop = CropId(1 - Int(car.crop)) }
+  compare_with_audit(Day.quiet(yard, deadline: 200))
 }
 
 test "a missing or mistaken site exits with 2" with scenarios {

@@ -29,17 +29,21 @@ pub fn random_day(edit rng: random.Rng, seed: Int) -> Day {
   }
 }
 
-// No bin runs dry, nothing breaks, and there's all day.
-pub fn quiet_day(edit rng: random.Rng, seed: Int) -> Day {
-  yard = random_site(edit rng)
+// A day on this site, on which no bin runs dry and nothing breaks.
+pub fn Day.quiet(take yard: Site, deadline: Int = 86_400, seed: Int = 1) -> Day {
   Day {
     bins_kg: yard.bins.map(_ => Kg(1_000_000_000)),
     breaks_at_seconds: yard.conveyors.map(_ => none),
     yard,
     seed,
-    deadline: 86_400,
+    deadline,
     stop_at: none,
   }
+}
+
+// No bin runs dry, nothing breaks, and there's all day.
+pub fn quiet_day(edit rng: random.Rng, seed: Int) -> Day {
+  Day.quiet(random_site(edit rng), seed: seed)
 }
 
 // A quiet day that's short, where bringing a car or a flush may take much of it.
