@@ -49,9 +49,7 @@ pub type Dispatcher {
   afterflows: Map<Route, Afterflow> = Map(),
   arrivals: List<Arrival?>,  // by spout
   soils: List<Soil>,         // by conveyor
-  // The dry bins and failed conveyors, once their jobs have ended.
-  retired: Set<Piece> = Set(),
-  // The same, from the second that they're found, so that no string waits for one.
+  // The dry bins and failed conveyors, from the second that they're found.
   faults: Set<Piece> = Set(),
   // The least room that has been seen in each car that some gate was too coarse to finish.
   tight_room_kg: Map<CarId, Int> = Map(),
@@ -127,11 +125,15 @@ pub fn Dispatcher.report(edit self, spout: SpoutId, take latest: Reading) {
 // Whether this car's job has to stop, for a faster one.
 pub fn Dispatcher.is_moving(self, car: CarId) -> Bool { @moves.is_moving(car) }
 
-// The job is over but for running its belts empty, so there's no need to stop it.
+// The job is over but for running its belts empty, so there's no need to stop it. A fault is
+// recorded now and not as the job ends, so that no string waits for that equipment meanwhile.
 pub fn Dispatcher.wind_down(edit self, job: Job, outcome: Outcome) {
   @progress[Int(job.route.spout)] = none
-  if outcome is :bin_dry { @faults.add(:bin(job.route.bin)) }
-  if outcome is :broken(conveyor) { @faults.add(:conveyor(conveyor)) }
+  match outcome {
+    :bin_dry => @faults.add(:bin(job.route.bin))
+    :broken(conveyor) => @faults.add(:conveyor(conveyor))
+    :full | :no_room | :out_of_time | :called_off | :moving => {}
+  }
 }
 
 // Starts as many jobs as fit beside those that are running, and have time to land some grain.
@@ -215,7 +217,7 @@ fn Dispatcher.plan(self, seconds_left: Int) -> List<Job> {
   jobs = @plan_for(cars, seconds_left)
   useless = @conveyors_with_no_time(cars, seconds_left)
   if useless.is_empty() { return jobs }
-  without = Dispatcher { ..self, retired: @retired.union(useless) }.plan_for(cars, seconds_left)
+  without = Dispatcher { ..self, faults: @faults.union(useless) }.plan_for(cars, seconds_left)
   is_as_full = @loose_count(jobs) == @loose_count(without) and jobs.size >= without.size
   if is_as_full { jobs } else { without }
 }
@@ -337,7 +339,7 @@ fn Dispatcher.last_resort_job(self, in_line: [CarId], planned: [Job], seconds_le
 }
 
 fn Dispatcher.unavailable_beside(self, planned: [Job]) -> Set<Piece> {
-  var pieces = copy @retired
+  var pieces = copy @faults
   for job in @jobs + @moves.waiting + planned { pieces.extend(job.pieces()) }
   pieces
 }
@@ -480,7 +482,7 @@ fn Dispatcher.bins_for(self, car: CarId) -> List<BinId> {
   room_kg = @tight_room_kg.get(car)
   var bins = List<BinId>()
   for id in @site.bins_of(@site.cars[car]) {
-    if @retired.has(:bin(id)) { continue }
+    if @is_retired(id) { continue }
     if room_kg is some(kg) and cutoff.worst_case_kg(@site.bins[id].gate) > kg { continue }
     bins.push(id)
   }
@@ -488,7 +490,12 @@ fn Dispatcher.bins_for(self, car: CarId) -> List<BinId> {
   bins
 }
 
-// Takes back a job's equipment, once its gate is shut and its conveyors are stopped.
+// A dry bin still counts in picking the cars to plan for, until the job that found it has ended.
+fn Dispatcher.is_retired(self, bin: BinId) -> Bool {
+  @faults.has(:bin(bin)) and not @jobs.any(job => job.route.bin == bin)
+}
+
+// Takes back a job's equipment, once it has wound down and its conveyors are stopped.
 pub fn Dispatcher.finish(
   edit self,
   job: Job,
@@ -499,15 +506,10 @@ pub fn Dispatcher.finish(
   @ledger.record(job, last)
   @afterflows[job.route] = afterflow
   for at, conveyor in job.route.conveyors { @soils[Int(conveyor)] = last.belts[at].soil }
-  match outcome {
-    :full | :out_of_time | :called_off | :moving => {}
-    :bin_dry => @retired.add(:bin(job.route.bin))
-    :no_room => {
-      room_kg = cutoff.room_kg(@site.cars[job.car], last)
-      edit least_kg = @tight_room_kg.get_or_insert(job.car, room_kg)
-      least_kg = min(least_kg, room_kg)
-    }
-    :broken(conveyor) => @retired.add(:conveyor(conveyor))
+  if outcome is :no_room {
+    room_kg = cutoff.room_kg(@site.cars[job.car], last)
+    edit least_kg = @tight_room_kg.get_or_insert(job.car, room_kg)
+    least_kg = min(least_kg, room_kg)
   }
 
   @jobs.retain(other => other != job)
@@ -524,8 +526,8 @@ pub fn Dispatcher.shortfall(self, id: CarId) -> Shortfall? {
   if car.is_full(@ledger.loaded_kg(id)) { return none }
   bins = @site.bins_of(car)
   if bins.is_empty() { return :no_bin }
-  if bins.all(bin => @retired.has(:bin(bin))) { return :bins_dry }
-  finest = last_resort.finest_route(@outset(id, seconds_left: 0), @retired) else return :no_route
+  if bins.all(bin => @faults.has(:bin(bin))) { return :bins_dry }
+  finest = last_resort.finest_route(@outset(id, seconds_left: 0), @faults) else return :no_route
   if not @has_room(id, finest) { return :no_room }
   if @was_called_off { :called_off } else { :out_of_time }
 }

@@ -39,6 +39,7 @@ fn Dispatcher.next_after(
     flushed_kg: 0,
   }
 
+  @wind_down(job, outcome)
   @finish(job, outcome, last, @afterflow_on(job.route))
   @hand_out_jobs(seconds_left)
   next = @job_for(SpoutId(0)) else return "idle"

@@ -378,3 +378,31 @@ test "a car is weighed once it's the first that may use some bin" {
 
     """
 }
+
+// W1 is found dry at 00:00:22, and its belt is still running empty when c2 is full. c3 is then the
+// first in line for W2, and c4 is the first only for W1.
+const dry_bin_in_use = `
+  {
+    "bins": [
+      {"name": "W1", "crop": "wheat", "kg": 30, "gate_kg_per_second": 3, "feeds": ["long"]},
+      {"name": "W2", "crop": "wheat", "kg": 9000, "gate_kg_per_second": 3, "feeds": ["east"]}
+    ],
+    "conveyors": [{"name": "long", "transit_seconds": 200, "feeds": ["west"]}],
+    "spouts": [{"name": "east", "spot_seconds": 10}, {"name": "west", "spot_seconds": 10}],
+    "cars": [
+      {"name": "c1", "crop": "wheat", "target_kg": 900, "limit_kg": 990},
+      {"name": "c2", "crop": "wheat", "target_kg": 300, "limit_kg": 400},
+      {"name": "c3", "crop": "wheat", "target_kg": 300, "limit_kg": 400, "from_bins": ["W2"]},
+      {"name": "c4", "crop": "wheat", "target_kg": 200, "limit_kg": 400}
+    ]
+  }
+  `
+
+test "a dry bin keeps its queue of cars until the job that found it has ended" {
+  output = transcript(dry_bin_in_use)
+  expect output.contains("00:00:22 west: W1 is dry\n")
+  expect output.lines()
+      .filter(line => line.contains("east: ") and line.contains(" by "))[..2]
+      .map(line => line[9..])
+    == ["east: c2 by W2 > east", "east: c4 by W2 > east"]
+}
