@@ -10,7 +10,7 @@ import ./progress { Progress }
 import ./readings { Reading }
 import ./site { BinId, CarId, ConveyorId, CropId, Route, Site, Soil, SpoutId }
 import ./tracks { Tracks }
-import ./whereabouts { Trip, Whereabouts }
+import ./whereabouts { Whereabouts }
 
 pub shared port Dispatch = Dispatcher {
   hand_out_jobs,
@@ -33,9 +33,6 @@ pub type Outcome = full | bin_dry | no_room | out_of_time | called_off | moving 
 // Why a car isn't full.
 pub type Shortfall = no_bin | bins_dry | no_room | no_route | out_of_time | called_off
 
-// The car that a spout last sent for, and what's left of the day once it's in place.
-data Arrival { car: CarId, seconds_left: Int }
-
 pub type Dispatcher {
   site: Site,
   pub readonly ledger: Ledger,
@@ -47,8 +44,7 @@ pub type Dispatcher {
   // By spout. There's none for a job that's winding down, or that a car was moved to.
   progress: List<Progress?>,
   afterflows: Map<Route, Afterflow> = Map(),
-  arrivals: List<Arrival?>,  // by spout
-  soils: List<Soil>,         // by conveyor
+  soils: List<Soil>,  // by conveyor
   // The dry bins and failed conveyors, from the second that they're found.
   faults: Set<Piece> = Set(),
   // The least room that has been seen in each car that some gate was too coarse to finish.
@@ -96,7 +92,6 @@ pub fn Dispatcher.new(site: Site) -> Dispatcher {
     tracks: Tracks.new(site),
     passed: site.spouts.map(_ => List<CarId>()),
     progress: site.spouts.map(_ => none),
-    arrivals: site.spouts.map(_ => none),
     soils: site.conveyors.map(conveyor => conveyor.soil),
   }
 }
@@ -360,17 +355,7 @@ fn Dispatcher.errand(self, car: CarId, seconds_left: Int) -> Errand {
 }
 
 fn Dispatcher.whereabouts(self, car: CarId, seconds_left: Int) -> Whereabouts {
-  @tracks.whereabouts(@site, car, seconds_left) else :loose(@trip(car, seconds_left))
-}
-
-fn Dispatcher.trip(self, car: CarId, seconds_left: Int) -> Trip? {
-  for at, arrival in @arrivals {
-    if arrival is some(due) and due.car == car {
-      return Trip { spout: SpoutId(at), seconds: max(seconds_left - due.seconds_left, 0) }
-    }
-  }
-
-  none
+  @tracks.whereabouts(@site, car, seconds_left)
 }
 
 fn Dispatcher.is_full(self, car: CarId) -> Bool { @site.cars[car].is_full(@ledger.loaded_kg(car)) }
@@ -382,18 +367,9 @@ fn Dispatcher.has_room(self, car: CarId, found: Finest?) -> Bool {
 
 fn Dispatcher.assign(edit self, job: Job, seconds_left: Int) {
   if not @jobs.all(other => are_apart(job, other)) { panic("the planner shared out a piece twice") }
-  spot_seconds = @whereabouts(job.car, seconds_left).spot_seconds(@site, job.route.spout)
   left_behind = @tracks.send_for(@site, job.car, job.route.spout, seconds_left)
   @passed[Int(job.route.spout)] = left_behind.filter(car => not @is_full(car))
   @jobs.push(job)
-  for edit arrival in @arrivals {
-    if arrival?.car == job.car { arrival = none }
-  }
-
-  @arrivals[Int(job.route.spout)] = Arrival {
-    car: job.car,
-    seconds_left: seconds_left - spot_seconds,
-  }
 }
 
 // The short cars that may be given a job, in the train's order: each loose one that has none, and

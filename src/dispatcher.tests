@@ -2,6 +2,7 @@ import random
 import ./helpers/random_days { crowded_day }
 import ./site { Conveyor }
 import ./site_file
+import ./whereabouts { Trip }
 
 // The bins drop straight into the spout. W1's gate is the faster, and W2's is the finer.
 const one_spout = `
@@ -114,14 +115,16 @@ test "a spout whose job ran out of time still gets the quickest route that has t
 test "a car that has moved on isn't taken to be under its first spout" {
   var dispatcher =
     started(one_spout.replace(`{"name": "east"}`, `{"name": "east"}, {"name": "west"}`))
-  expect dispatcher.trip(CarId(0), seconds_left: 3600) == Trip { spout: SpoutId(0), seconds: 90 }
+  expect dispatcher.whereabouts(CarId(0), seconds_left: 3600)
+    == :loose(Trip { spout: SpoutId(0), seconds: 90 })
   dispatcher.jobs.clear()
   dispatcher.assign(
     Job { car: CarId(0), route: Route { bin: BinId(0), conveyors: [], spout: SpoutId(1) } },
     seconds_left: 3600,
   )
 
-  expect dispatcher.trip(CarId(0), seconds_left: 3590) == Trip { spout: SpoutId(1), seconds: 80 }
+  expect dispatcher.whereabouts(CarId(0), seconds_left: 3590)
+    == :loose(Trip { spout: SpoutId(1), seconds: 80 })
 }
 
 fn loose_job_count(yard: Site, deadline: Int) -> Int {
