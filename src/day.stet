@@ -1,11 +1,12 @@
 // Runs the day: a task for each spout's crew, and one that hands out jobs and moves time on.
 import tasks
 import ./crew
-import ./dispatcher { Dispatch, Dispatcher, Shortfall }
+import ./dispatcher { Dispatch, Dispatcher }
 import ./journal { Entry, Journal, Notebook }
 import ./ledger { Ledger }
 import ./metronome { Beats, Metronome }
 import ./plant/simulator { Plant }
+import ./shortfall { Shortfall }
 import ./site { CarId, Site, SpoutId }
 
 pub data Summary {

@@ -8,7 +8,9 @@ import ./moves { Moves }
 import ./planner { Job, Piece, Want }
 import ./progress { Progress }
 import ./readings { Reading }
+import ./shortfall { Shortfall }
 import ./site { BinId, CarId, ConveyorId, CropId, Route, Site, Soil, SpoutId }
+import ./situation { Situation }
 import ./tracks { Tracks }
 import ./whereabouts { Whereabouts }
 
@@ -29,9 +31,6 @@ pub shared port Dispatch = Dispatcher {
 
 // Why a job ended.
 pub type Outcome = full | bin_dry | no_room | out_of_time | called_off | moving | broken(ConveyorId)
-
-// Why a car isn't full.
-pub type Shortfall = no_bin | bins_dry | no_room | no_route | out_of_time | called_off
 
 pub type Dispatcher {
   site: Site,
@@ -137,11 +136,11 @@ pub fn Dispatcher.hand_out_jobs(edit self, seconds_left: Int) {
   if @was_called_off or not replace(edit @has_news, false) { return }
   for job in @moves.take_ready(@jobs) {
     // The old job's last second may have left more to flush than was forecast.
-    if @has_time(job, seconds_left) { @assign(job, seconds_left) }
+    if @situation(seconds_left).has_time(job) { @assign(job, seconds_left) }
   }
 
-  for job in @plan(seconds_left) {
-    outlook = @errand(job.car, seconds_left).score(job.route).outlook
+  for job in plan(@situation(seconds_left)) {
+    outlook = @situation(seconds_left).errand(job.car).score(job.route).outlook
     @progress[Int(job.route.spout)] = Progress.new(job, outlook)
     @assign(job, seconds_left)
   }
@@ -149,26 +148,41 @@ pub fn Dispatcher.hand_out_jobs(edit self, seconds_left: Int) {
   @move_cars(seconds_left)
 }
 
-// A loose car that's being moved holds two spouts.
-fn Dispatcher.idle_spout_count(self) -> Int {
-  @site.spouts.size - @jobs.size - @loose_count(@moves.waiting)
+fn Dispatcher.situation(self, seconds_left: Int) -> Situation {
+  Situation {
+    site: @site,
+    ledger: @ledger,
+    tracks: @tracks,
+    soils: @soils,
+    faults: @faults,
+    tight_room_kg: @tight_room_kg,
+    running: @jobs,
+    reserved: @moves.waiting,
+    seconds_left,
+  }
 }
 
 // The car on the slowest gate goes first, and then the earlier in the train.
 fn Dispatcher.move_cars(edit self, seconds_left: Int) {
-  var unavailable = @unavailable_beside([])
+  var unavailable = @situation(seconds_left).unavailable()
   for job in @jobs.sorted_by(job => (@site.bins[job.route.bin].gate.kg_per_second, Int(job.car))) {
     invariant every car: CarId {
       if (old @moves).has_moved(car) { @moves.has_moved(car) }
     }
 
     if @moves.has_moved(job.car) { continue }
+    progress = @progress[Int(job.route.spout)] else continue
     route = if @tracks.is_coupled(job.car) {
       // It stays at its spout, and may keep any of its conveyors.
-      @faster_route(job, unavailable.difference(Set.of(job.pieces())), seconds_left) else continue
+      faster_route(
+        @situation(seconds_left),
+        job,
+        progress,
+        unavailable.difference(Set.of(job.pieces())),
+      ) else continue
     } else {
-      if @idle_spout_count() == 0 { continue }
-      @faster_route(job, unavailable, seconds_left) else continue
+      if @situation(seconds_left).idle_spout_count() == 0 { continue }
+      faster_route(@situation(seconds_left), job, progress, unavailable) else continue
     }
 
     unavailable.extend(Job { car: job.car, route }.pieces())
@@ -177,27 +191,28 @@ fn Dispatcher.move_cars(edit self, seconds_left: Int) {
 }
 
 // The best free route whose gate is twice as fast, if the car would gain by being moved to it.
-fn Dispatcher.faster_route(self, job: Job, unavailable: Set<Piece>, seconds_left: Int) -> Route? {
+fn faster_route(now: Situation, job: Job, progress: Progress, unavailable: Set<Piece>) -> Route? {
   claim if result is some(route) {
-    @site.bins[route.bin].gate.kg_per_second >= 2 * @site.bins[job.route.bin].gate.kg_per_second
+    now.site.bins[route.bin].gate.kg_per_second
+      >= 2 * now.site.bins[job.route.bin].gate.kg_per_second
   }
 
-  progress = try @progress[Int(job.route.spout)]
-  car = @site.cars[job.car]
-  stop = progress.if_stopped(@site, @ledger.loaded_kg(job.car))
+  car = now.site.cars[job.car]
+  stop = progress.if_stopped(now.site, now.ledger.loaded_kg(job.car))
   if car.is_full(stop.car_kg) { return none }
 
-  var soils = copy @soils, held_kg = copy @ledger.held_kg
-  progress.leave_belts(@site, edit soils, edit held_kg)
+  var soils = copy now.soils, held_kg = copy now.ledger.held_kg
+  progress.leave_belts(now.site, edit soils, edit held_kg)
+  later = Situation { ..now, seconds_left: now.seconds_left - stop.seconds }
   outset = Outset {
-    ..@outset(job.car, seconds_left - stop.seconds),
+    ..later.outset(job.car),
     soils,
     held_kg,
-    least_kg_per_second: 2 * @site.bins[job.route.bin].gate.kg_per_second,
+    least_kg_per_second: 2 * now.site.bins[job.route.bin].gate.kg_per_second,
   }
 
   best = try Errand { outset, car_kg: stop.car_kg }.best_route(unavailable)
-  if best.score.outlook.gains_on(progress.if_left(@site, seconds_left), car) {
+  if best.score.outlook.gains_on(progress.if_left(now.site, now.seconds_left), car) {
     best.route
   } else {
     none
@@ -207,31 +222,28 @@ fn Dispatcher.faster_route(self, job: Job, unavailable: Set<Piece>, seconds_left
 // The planner counts on routes before it knows if they have time, so a conveyor that no car has
 // time for can mislead it. A plan that's made without those settles how many routes the loose cars
 // get. It does so even if the other has more by chance, which one more such conveyor could undo.
-fn Dispatcher.plan(self, seconds_left: Int) -> List<Job> {
-  cars = @cars_in_line(seconds_left)
-  jobs = @plan_for(cars, seconds_left)
-  useless = @conveyors_with_no_time(cars, seconds_left)
+fn plan(now: Situation) -> List<Job> {
+  cars = cars_in_line(now)
+  jobs = plan_for(now, cars)
+  useless = conveyors_with_no_time(now, cars)
   if useless.is_empty() { return jobs }
-  without = Dispatcher { ..self, faults: @faults.union(useless) }.plan_for(cars, seconds_left)
-  is_as_full = @loose_count(jobs) == @loose_count(without) and jobs.size >= without.size
+  faults = now.faults.union(useless)
+  without = plan_for(Situation { ..now, faults }, cars)
+  is_as_full = now.loose_count(jobs) == now.loose_count(without) and jobs.size >= without.size
   if is_as_full { jobs } else { without }
 }
 
-fn Dispatcher.loose_count(self, jobs: [Job]) -> Int {
-  jobs.count(job => not @tracks.is_coupled(job.car))
-}
-
 // The free conveyors that none of these cars has time to start, flush and cross.
-fn Dispatcher.conveyors_with_no_time(self, cars: [CarId], seconds_left: Int) -> Set<Piece> {
-  unavailable = @unavailable_beside([])
-  var ids = List.filled_by(@site.conveyors.size, at => ConveyorId(at))
+fn conveyors_with_no_time(now: Situation, cars: [CarId]) -> Set<Piece> {
+  unavailable = now.unavailable()
+  var ids = List.filled_by(now.site.conveyors.size, at => ConveyorId(at))
   ids.retain(id => not unavailable.has(:conveyor(id)))
 
   // Most cars have just as much time as an earlier one.
   var seen = Set<(CropId, Whereabouts)>()
   for car in cars {
     if ids.is_empty() { break }
-    outset = @outset(car, seconds_left)
+    outset = now.outset(car)
     if seen.add((outset.car.crop, outset.whereabouts)) {
       ids.retain(id => not outset.has_time_to_cross(id))
     }
@@ -243,44 +255,39 @@ fn Dispatcher.conveyors_with_no_time(self, cars: [CarId], seconds_left: Int) -> 
 // The planner may give up speed to run more routes, and takes no account of the deadline beyond
 // having time to land some grain. So each car then gets a better route if there's one, as long as
 // no fewer routes run at once.
-fn Dispatcher.plan_for(self, cars: [CarId], seconds_left: Int) -> List<Job> {
-  wants = @wants(cars, seconds_left)
-  unavailable = @unavailable_beside([])
-  var jobs = planner.plan(@site, @soils, wants, unavailable, job => @has_time(job, seconds_left))
-  while @last_resort_job(cars, jobs, seconds_left) is some(job) { jobs.push(job) }
+fn plan_for(now: Situation, cars: [CarId]) -> List<Job> {
+  wants = wants_of(now, cars)
+  unavailable = now.unavailable()
+  var jobs = planner.plan(now.site, now.soils, wants, unavailable, job => now.has_time(job))
+  while last_resort_job(now, cars, jobs) is some(job) { jobs.push(job) }
 
   // A car that goes first may need equipment that was planned for a later one.
-  if jobs.any(job => @rerouted(job, unavailable, seconds_left) != job) {
-    in_turn = @plan_rerouting_in_turn(cars, wants, seconds_left)
+  if jobs.any(job => rerouted(now, job, unavailable) != job) {
+    in_turn = plan_rerouting_in_turn(now, cars, wants)
     if in_turn.size >= jobs.size { jobs = in_turn }
   }
 
   // What a car gives up for a better route may be all that an idle spout was waiting for.
   planned = copy jobs
   loop {
-    @reroute_around_each_other(edit jobs, seconds_left)
+    reroute_around_each_other(now, edit jobs)
     if jobs == planned { return jobs }
-    jobs.push(@last_resort_job(cars, jobs, seconds_left) else return jobs)
+    jobs.push(last_resort_job(now, cars, jobs) else return jobs)
   }
 }
 
-fn Dispatcher.plan_rerouting_in_turn(
-  self,
-  cars: [CarId],
-  wants: [Want],
-  seconds_left: Int,
-) -> List<Job> {
+fn plan_rerouting_in_turn(now: Situation, cars: [CarId], wants: [Want]) -> List<Job> {
   var jobs = planner.one_at_a_time(
-    @site,
-    @soils,
+    now.site,
+    now.soils,
     wants,
-    @unavailable_beside([]),
-    job => @has_time(job, seconds_left),
-    (job, unavailable) => @rerouted(job, unavailable, seconds_left),
+    now.unavailable(),
+    job => now.has_time(job),
+    (job, unavailable) => rerouted(now, job, unavailable),
   )
 
-  while @last_resort_job(cars, jobs, seconds_left) is some(job) {
-    jobs.push(@rerouted(job, @unavailable_beside(jobs), seconds_left))
+  while last_resort_job(now, cars, jobs) is some(job) {
+    jobs.push(rerouted(now, job, unavailable_beside(now, jobs)))
   }
 
   jobs
@@ -289,43 +296,39 @@ fn Dispatcher.plan_rerouting_in_turn(
 // Gives each car its usual route, of those that the other jobs leave free. What one gives up may
 // suit another, so this goes round until it brings nothing new. A route can be better by the
 // planner's sum and worse by the forecast, so just waiting for no change might not end.
-fn Dispatcher.reroute_around_each_other(self, edit jobs: List<Job>, seconds_left: Int) {
+fn reroute_around_each_other(now: Situation, edit jobs: List<Job>) {
   var seen = Set<List<Job>>()
   while seen.add(jobs) {
     for at, job in copy jobs {
-      unavailable = @unavailable_beside(jobs.filter(other => other.car != job.car))
-      want = @want(job.car, seconds_left)
-      quickest = planner.quickest_route(@site, @soils, want, job, unavailable)
-      jobs[at].route = @errand(job.car, seconds_left).usual_route(job.route, quickest, unavailable)
+      unavailable = unavailable_beside(now, jobs.filter(other => other.car != job.car))
+      want = now.want(job.car)
+      quickest = planner.quickest_route(now.site, now.soils, want, job, unavailable)
+      jobs[at].route = now.errand(job.car).usual_route(job.route, quickest, unavailable)
     }
   }
 }
 
-fn Dispatcher.has_time(self, job: Job, seconds_left: Int) -> Bool {
-  @outset(job.car, seconds_left).has_time_for(job.route)
-}
-
-fn Dispatcher.rerouted(self, job: Job, unavailable: Set<Piece>, seconds_left: Int) -> Job {
-  route = @errand(job.car, seconds_left).better_route(job.route, unavailable) else return job
+fn rerouted(now: Situation, job: Job, unavailable: Set<Piece>) -> Job {
+  route = now.errand(job.car).better_route(job.route, unavailable) else return job
   Job { car: job.car, route }
 }
 
 // A job that the planner passed over, for a part-loaded car if one has room.
-fn Dispatcher.last_resort_job(self, in_line: [CarId], planned: [Job], seconds_left: Int) -> Job? {
-  if planned.size == @idle_spout_count() { return none }
-  unavailable = @unavailable_beside(planned)
+fn last_resort_job(now: Situation, in_line: [CarId], planned: [Job]) -> Job? {
+  if planned.size == now.idle_spout_count() { return none }
+  unavailable = unavailable_beside(now, planned)
   cars = in_line.filter(id => not unavailable.has(:car(id)))
 
   // Most cars can share one search.
   var searches = Map<(CropId, List<BinId>?, Whereabouts), Finest?>()
-  for id in cars.sorted_by(id => @ledger.loaded_kg(id) == 0) {
-    outset = @outset(id, seconds_left)
+  for id in cars.sorted_by(id => now.ledger.loaded_kg(id) == 0) {
+    outset = now.outset(id)
     key = (outset.car.crop, outset.car.from_bins, outset.whereabouts)
     found = searches.get_or_insert_by(key, () => {
       last_resort.finest_route_in_time(outset, unavailable)
     })
 
-    if found is some(finest) and @has_room(id, finest) {
+    if found is some(finest) and now.has_room(id, finest) {
       return Job { car: id, route: finest.route }
     }
   }
@@ -333,80 +336,59 @@ fn Dispatcher.last_resort_job(self, in_line: [CarId], planned: [Job], seconds_le
   none
 }
 
-fn Dispatcher.unavailable_beside(self, planned: [Job]) -> Set<Piece> {
-  var pieces = copy @faults
-  for job in @jobs + @moves.waiting + planned { pieces.extend(job.pieces()) }
+fn unavailable_beside(now: Situation, planned: [Job]) -> Set<Piece> {
+  var pieces = now.unavailable()
+  for job in planned { pieces.extend(job.pieces()) }
   pieces
-}
-
-fn Dispatcher.outset(self, car: CarId, seconds_left: Int) -> Outset {
-  Outset {
-    site: @site,
-    soils: @soils,
-    held_kg: @ledger.held_kg,
-    car: @site.cars[car],
-    whereabouts: @whereabouts(car, seconds_left),
-    seconds_left,
-  }
-}
-
-fn Dispatcher.errand(self, car: CarId, seconds_left: Int) -> Errand {
-  Errand { outset: @outset(car, seconds_left), car_kg: @ledger.loaded_kg(car) }
-}
-
-fn Dispatcher.whereabouts(self, car: CarId, seconds_left: Int) -> Whereabouts {
-  @tracks.whereabouts(@site, car, seconds_left)
-}
-
-fn Dispatcher.is_full(self, car: CarId) -> Bool { @site.cars[car].is_full(@ledger.loaded_kg(car)) }
-
-// Whether a search found a route, and the car has room for it.
-fn Dispatcher.has_room(self, car: CarId, found: Finest?) -> Bool {
-  found is some(finest) and @ledger.loaded_kg(car) + finest.room_kg <= @site.cars[car].limit_kg
 }
 
 fn Dispatcher.assign(edit self, job: Job, seconds_left: Int) {
   if not @jobs.all(other => are_apart(job, other)) { panic("the planner shared out a piece twice") }
   left_behind = @tracks.send_for(@site, job.car, job.route.spout, seconds_left)
-  @passed[Int(job.route.spout)] = left_behind.filter(car => not @is_full(car))
+  @passed[Int(job.route.spout)] =
+    left_behind.filter(car => not @situation(seconds_left).is_full(car))
   @jobs.push(job)
 }
 
 // The short cars that may be given a job, in the train's order: each loose one that has none, and
 // the one that each idle track offers.
-fn Dispatcher.cars_in_line(self, seconds_left: Int) -> List<CarId> {
+fn cars_in_line(now: Situation) -> List<CarId> {
   var cars = List<CarId>()
-  for id: CarId, _ in @site.cars {
-    if @tracks.is_coupled(id) or @is_full(id) or @jobs.any(job => job.car == id) { continue }
+  for id: CarId, _ in now.site.cars {
+    if now.tracks.is_coupled(id) or now.is_full(id) or now.running.any(job => job.car == id) {
+      continue
+    }
+
     cars.push(id)
   }
 
   // There's no telling what a conveyor that's in use will hold once it's free.
-  var soils = copy @soils
-  for job in @jobs + @moves.waiting {
+  var soils = copy now.soils
+  for job in now.running + now.reserved {
     for id in job.route.conveyors { soils[Int(id)] = :clean }
   }
 
-  for id: SpoutId, _ in @site.spouts {
-    if @job_for(id) is none and @offer(id, soils, seconds_left) is some(car) { cars.push(car) }
+  for id: SpoutId, _ in now.site.spouts {
+    is_idle = not now.running.any(job => job.route.spout == id)
+    if is_idle and offer(now, id, soils) is some(car) { cars.push(car) }
   }
 
   cars.sorted_by(id => Int(id))
 }
 
 // The first car in reach that a working route has the room and the time for, even if it's in use.
-fn Dispatcher.offer(self, spout: SpoutId, soils: [Soil], seconds_left: Int) -> CarId? {
+fn offer(now: Situation, spout: SpoutId, soils: [Soil]) -> CarId? {
   // A car further back has no more time, so from the same bins it needs at least the room that an
   // earlier one did.
   var searches = Map<(CropId, List<BinId>?), Finest?>()
-  for id in @tracks.cars_in_reach(@site, spout) {
-    key = (@site.cars[id].crop, @site.cars[id].from_bins)
-    if @is_full(id) or searches.get(key) is some(earlier) and not @has_room(id, earlier) {
+  for id in now.tracks.cars_in_reach(now.site, spout) {
+    key = (now.site.cars[id].crop, now.site.cars[id].from_bins)
+    if now.is_full(id) or searches.get(key) is some(earlier) and not now.has_room(id, earlier) {
       continue
     }
 
-    found = last_resort.finest_route_in_time(Outset { ..@outset(id, seconds_left), soils }, @faults)
-    if @has_room(id, found) { return id }
+    found = last_resort.finest_route_in_time(Outset { ..now.outset(id), soils }, now.faults)
+    if now.has_room(id, found) { return id }
     searches[key] = found
   }
 
@@ -415,19 +397,20 @@ fn Dispatcher.offer(self, spout: SpoutId, soils: [Soil], seconds_left: Int) -> C
 
 // The cars that are worth planning for. Of the loose cars that no crew has touched, only the first
 // few that may use each bin could get a spout, so the rest are left out.
-fn Dispatcher.wants(self, in_line: [CarId], seconds_left: Int) -> List<Want> {
-  free_spout_count = @site.spouts.count(spout => spout.track is none) - @loose_count(@jobs)
-  var wants = List<Want>(), queued = List.filled(@site.bins.size, 0)
+fn wants_of(now: Situation, in_line: [CarId]) -> List<Want> {
+  free_spout_count =
+    now.site.spouts.count(spout => spout.track is none) - now.loose_count(now.running)
+  var wants = List<Want>(), queued = List.filled(now.site.bins.size, 0)
 
   // By crop, whether all of its bins have their few. That spares a look at most of a long train.
-  var is_spoken_for = List.filled(@site.crops.size, false)
+  var is_spoken_for = List.filled(now.site.crops.size, false)
   for id in in_line {
-    is_untouched = @ledger.loaded_kg(id) == 0
-      and @whereabouts(id, seconds_left) is :loose(none)
-      and not @tight_room_kg.has(id)
-    car = @site.cars[id]
+    is_untouched = now.ledger.loaded_kg(id) == 0
+      and now.whereabouts(id) is :loose(none)
+      and not now.tight_room_kg.has(id)
+    car = now.site.cars[id]
     if is_untouched and is_spoken_for[Int(car.crop)] { continue }
-    want = @want(id, seconds_left)
+    want = now.want(id)
     if is_untouched {
       if want.bins.all(bin => queued[Int(bin)] >= free_spout_count) {
         if car.from_bins is none { is_spoken_for[Int(car.crop)] = true }
@@ -441,34 +424,6 @@ fn Dispatcher.wants(self, in_line: [CarId], seconds_left: Int) -> List<Want> {
   }
 
   wants
-}
-
-fn Dispatcher.want(self, car: CarId, seconds_left: Int) -> Want {
-  Want {
-    car,
-    loaded_kg: @ledger.loaded_kg(car),
-    whereabouts: @whereabouts(car, seconds_left),
-    bins: @bins_for(car),
-  }
-}
-
-// The bins that this car may draw on, with a gate that's fine enough for the room that's left in
-// it.
-fn Dispatcher.bins_for(self, car: CarId) -> List<BinId> {
-  room_kg = @tight_room_kg.get(car)
-  var bins = List<BinId>()
-  for id in @site.bins_of(@site.cars[car]) {
-    if @is_retired(id) { continue }
-    if room_kg is some(kg) and cutoff.worst_case_kg(@site.bins[id].gate) > kg { continue }
-    bins.push(id)
-  }
-
-  bins
-}
-
-// A dry bin still counts in picking the cars to plan for, until the job that found it has ended.
-fn Dispatcher.is_retired(self, bin: BinId) -> Bool {
-  @faults.has(:bin(bin)) and not @jobs.any(job => job.route.bin == bin)
 }
 
 // Takes back a job's equipment, once it has wound down and its conveyors are stopped.
@@ -498,12 +453,6 @@ pub fn Dispatcher.shortfall(self, id: CarId) -> Shortfall? {
     == (@ledger.loads[Int(id)].values().sum() + @site.cars[id].tolerance_kg
       >= @site.cars[id].target_kg)
 
-  car = @site.cars[id]
-  if car.is_full(@ledger.loaded_kg(id)) { return none }
-  bins = @site.bins_of(car)
-  if bins.is_empty() { return :no_bin }
-  if bins.all(bin => @faults.has(:bin(bin))) { return :bins_dry }
-  finest = last_resort.finest_route(@outset(id, seconds_left: 0), @faults) else return :no_route
-  if not @has_room(id, finest) { return :no_room }
-  if @was_called_off { :called_off } else { :out_of_time }
+  if @site.cars[id].is_full(@ledger.loaded_kg(id)) { return none }
+  shortfall.explain(@situation(seconds_left: 0), id, @was_called_off)
 }

@@ -115,7 +115,7 @@ test "a spout whose job ran out of time still gets the quickest route that has t
 test "a car that has moved on isn't taken to be under its first spout" {
   var dispatcher =
     started(one_spout.replace(`{"name": "east"}`, `{"name": "east"}, {"name": "west"}`))
-  expect dispatcher.whereabouts(CarId(0), seconds_left: 3600)
+  expect dispatcher.situation(seconds_left: 3600).whereabouts(CarId(0))
     == :loose(Trip { spout: SpoutId(0), seconds: 90 })
   dispatcher.jobs.clear()
   dispatcher.assign(
@@ -123,7 +123,7 @@ test "a car that has moved on isn't taken to be under its first spout" {
     seconds_left: 3600,
   )
 
-  expect dispatcher.whereabouts(CarId(0), seconds_left: 3590)
+  expect dispatcher.situation(seconds_left: 3590).whereabouts(CarId(0))
     == :loose(Trip { spout: SpoutId(1), seconds: 80 })
 }
 

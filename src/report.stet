@@ -1,9 +1,9 @@
 // Writes up the day.
 import unicode
 import ./day { Summary }
-import ./dispatcher { Shortfall }
 import ./journal { Entry }
 import ./ledger { Ledger, Sources }
+import ./shortfall { Shortfall }
 import ./site { BinId, Car, CarId, ConveyorId, Site }
 
 pub fn text(site: Site, summary: Summary) -> Text {
