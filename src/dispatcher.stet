@@ -4,6 +4,7 @@ import ./cutoff { Afterflow }
 import ./last_resort { Finest }
 import ./lead_time { Outset }
 import ./ledger { Ledger }
+import ./line
 import ./moves { Moves }
 import ./planner { Job, Piece, Want }
 import ./progress { Progress }
@@ -223,7 +224,7 @@ fn faster_route(now: Situation, job: Job, progress: Progress, unavailable: Set<P
 // time for can mislead it. A plan that's made without those settles how many routes the loose cars
 // get. It does so even if the other has more by chance, which one more such conveyor could undo.
 fn plan(now: Situation) -> List<Job> {
-  cars = cars_in_line(now)
+  cars = line.cars(now)
   jobs = plan_for(now, cars)
   useless = conveyors_with_no_time(now, cars)
   if useless.is_empty() { return jobs }
@@ -256,7 +257,7 @@ fn conveyors_with_no_time(now: Situation, cars: [CarId]) -> Set<Piece> {
 // having time to land some grain. So each car then gets a better route if there's one, as long as
 // no fewer routes run at once.
 fn plan_for(now: Situation, cars: [CarId]) -> List<Job> {
-  wants = wants_of(now, cars)
+  wants = line.wants(now, cars)
   unavailable = now.unavailable()
   var jobs = planner.plan(now.site, now.soils, wants, unavailable, job => now.has_time(job))
   while last_resort_job(now, cars, jobs) is some(job) { jobs.push(job) }
@@ -348,82 +349,6 @@ fn Dispatcher.assign(edit self, job: Job, seconds_left: Int) {
   @passed[Int(job.route.spout)] =
     left_behind.filter(car => not @situation(seconds_left).is_full(car))
   @jobs.push(job)
-}
-
-// The short cars that may be given a job, in the train's order: each loose one that has none, and
-// the one that each idle track offers.
-fn cars_in_line(now: Situation) -> List<CarId> {
-  var cars = List<CarId>()
-  for id: CarId, _ in now.site.cars {
-    if now.tracks.is_coupled(id) or now.is_full(id) or now.running.any(job => job.car == id) {
-      continue
-    }
-
-    cars.push(id)
-  }
-
-  // There's no telling what a conveyor that's in use will hold once it's free.
-  var soils = copy now.soils
-  for job in now.running + now.reserved {
-    for id in job.route.conveyors { soils[Int(id)] = :clean }
-  }
-
-  for id: SpoutId, _ in now.site.spouts {
-    is_idle = not now.running.any(job => job.route.spout == id)
-    if is_idle and offer(now, id, soils) is some(car) { cars.push(car) }
-  }
-
-  cars.sorted_by(id => Int(id))
-}
-
-// The first car in reach that a working route has the room and the time for, even if it's in use.
-fn offer(now: Situation, spout: SpoutId, soils: [Soil]) -> CarId? {
-  // A car further back has no more time, so from the same bins it needs at least the room that an
-  // earlier one did.
-  var searches = Map<(CropId, List<BinId>?), Finest?>()
-  for id in now.tracks.cars_in_reach(now.site, spout) {
-    key = (now.site.cars[id].crop, now.site.cars[id].from_bins)
-    if now.is_full(id) or searches.get(key) is some(earlier) and not now.has_room(id, earlier) {
-      continue
-    }
-
-    found = last_resort.finest_route_in_time(Outset { ..now.outset(id), soils }, now.faults)
-    if now.has_room(id, found) { return id }
-    searches[key] = found
-  }
-
-  none
-}
-
-// The cars that are worth planning for. Of the loose cars that no crew has touched, only the first
-// few that may use each bin could get a spout, so the rest are left out.
-fn wants_of(now: Situation, in_line: [CarId]) -> List<Want> {
-  free_spout_count =
-    now.site.spouts.count(spout => spout.track is none) - now.loose_count(now.running)
-  var wants = List<Want>(), queued = List.filled(now.site.bins.size, 0)
-
-  // By crop, whether all of its bins have their few. That spares a look at most of a long train.
-  var is_spoken_for = List.filled(now.site.crops.size, false)
-  for id in in_line {
-    is_untouched = now.ledger.loaded_kg(id) == 0
-      and now.whereabouts(id) is :loose(none)
-      and not now.tight_room_kg.has(id)
-    car = now.site.cars[id]
-    if is_untouched and is_spoken_for[Int(car.crop)] { continue }
-    want = now.want(id)
-    if is_untouched {
-      if want.bins.all(bin => queued[Int(bin)] >= free_spout_count) {
-        if car.from_bins is none { is_spoken_for[Int(car.crop)] = true }
-        continue
-      }
-
-      for bin in want.bins { queued[Int(bin)] += 1 }
-    }
-
-    if not want.bins.is_empty() { wants.push(want) }
-  }
-
-  wants
 }
 
 // Takes back a job's equipment, once it has wound down and its conveyors are stopped.

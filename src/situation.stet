@@ -93,6 +93,6 @@ fn Situation.bins_for(self, car: CarId) -> List<BinId> {
 }
 
 // A dry bin still counts in picking the cars to plan for, until the job that found it has ended.
-fn Situation.is_retired(self, bin: BinId) -> Bool {
+pub fn Situation.is_retired(self, bin: BinId) -> Bool {
   @faults.has(:bin(bin)) and not @running.any(job => job.route.bin == bin)
 }
