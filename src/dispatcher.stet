@@ -1,19 +1,18 @@
 // Hands out jobs, and remembers what came of them. This is the state that the crews share.
 import ./best_route { Errand }
 import ./cutoff { Afterflow }
-import ./last_resort { Finest }
 import ./lead_time { Outset }
 import ./ledger { Ledger }
-import ./line
 import ./moves { Moves }
-import ./planner { Job, Piece, Want }
+import ./planner { Job, Piece }
 import ./progress { Progress }
 import ./readings { Reading }
+import ./schedule
 import ./shortfall { Shortfall }
-import ./site { BinId, CarId, ConveyorId, CropId, Route, Site, Soil, SpoutId }
+import ./site { CarId, ConveyorId, Route, Site, Soil, SpoutId }
 import ./situation { Situation }
 import ./tracks { Tracks }
-import ./whereabouts { Whereabouts }
+import ./whereabouts
 
 pub shared port Dispatch = Dispatcher {
   hand_out_jobs,
@@ -140,7 +139,7 @@ pub fn Dispatcher.hand_out_jobs(edit self, seconds_left: Int) {
     if @situation(seconds_left).has_time(job) { @assign(job, seconds_left) }
   }
 
-  for job in plan(@situation(seconds_left)) {
+  for job in schedule.new_jobs(@situation(seconds_left)) {
     outlook = @situation(seconds_left).errand(job.car).score(job.route).outlook
     @progress[Int(job.route.spout)] = Progress.new(job, outlook)
     @assign(job, seconds_left)
@@ -218,129 +217,6 @@ fn faster_route(now: Situation, job: Job, progress: Progress, unavailable: Set<P
   } else {
     none
   }
-}
-
-// The planner counts on routes before it knows if they have time, so a conveyor that no car has
-// time for can mislead it. A plan that's made without those settles how many routes the loose cars
-// get. It does so even if the other has more by chance, which one more such conveyor could undo.
-fn plan(now: Situation) -> List<Job> {
-  cars = line.cars(now)
-  jobs = plan_for(now, cars)
-  useless = conveyors_with_no_time(now, cars)
-  if useless.is_empty() { return jobs }
-  faults = now.faults.union(useless)
-  without = plan_for(Situation { ..now, faults }, cars)
-  is_as_full = now.loose_count(jobs) == now.loose_count(without) and jobs.size >= without.size
-  if is_as_full { jobs } else { without }
-}
-
-// The free conveyors that none of these cars has time to start, flush and cross.
-fn conveyors_with_no_time(now: Situation, cars: [CarId]) -> Set<Piece> {
-  unavailable = now.unavailable()
-  var ids = List.filled_by(now.site.conveyors.size, at => ConveyorId(at))
-  ids.retain(id => not unavailable.has(:conveyor(id)))
-
-  // Most cars have just as much time as an earlier one.
-  var seen = Set<(CropId, Whereabouts)>()
-  for car in cars {
-    if ids.is_empty() { break }
-    outset = now.outset(car)
-    if seen.add((outset.car.crop, outset.whereabouts)) {
-      ids.retain(id => not outset.has_time_to_cross(id))
-    }
-  }
-
-  Set.of(ids.map(id => Piece.conveyor(id)))
-}
-
-// The planner may give up speed to run more routes, and takes no account of the deadline beyond
-// having time to land some grain. So each car then gets a better route if there's one, as long as
-// no fewer routes run at once.
-fn plan_for(now: Situation, cars: [CarId]) -> List<Job> {
-  wants = line.wants(now, cars)
-  unavailable = now.unavailable()
-  var jobs = planner.plan(now.site, now.soils, wants, unavailable, job => now.has_time(job))
-  while last_resort_job(now, cars, jobs) is some(job) { jobs.push(job) }
-
-  // A car that goes first may need equipment that was planned for a later one.
-  if jobs.any(job => rerouted(now, job, unavailable) != job) {
-    in_turn = plan_rerouting_in_turn(now, cars, wants)
-    if in_turn.size >= jobs.size { jobs = in_turn }
-  }
-
-  // What a car gives up for a better route may be all that an idle spout was waiting for.
-  planned = copy jobs
-  loop {
-    reroute_around_each_other(now, edit jobs)
-    if jobs == planned { return jobs }
-    jobs.push(last_resort_job(now, cars, jobs) else return jobs)
-  }
-}
-
-fn plan_rerouting_in_turn(now: Situation, cars: [CarId], wants: [Want]) -> List<Job> {
-  var jobs = planner.one_at_a_time(
-    now.site,
-    now.soils,
-    wants,
-    now.unavailable(),
-    job => now.has_time(job),
-    (job, unavailable) => rerouted(now, job, unavailable),
-  )
-
-  while last_resort_job(now, cars, jobs) is some(job) {
-    jobs.push(rerouted(now, job, unavailable_beside(now, jobs)))
-  }
-
-  jobs
-}
-
-// Gives each car its usual route, of those that the other jobs leave free. What one gives up may
-// suit another, so this goes round until it brings nothing new. A route can be better by the
-// planner's sum and worse by the forecast, so just waiting for no change might not end.
-fn reroute_around_each_other(now: Situation, edit jobs: List<Job>) {
-  var seen = Set<List<Job>>()
-  while seen.add(jobs) {
-    for at, job in copy jobs {
-      unavailable = unavailable_beside(now, jobs.filter(other => other.car != job.car))
-      want = now.want(job.car)
-      quickest = planner.quickest_route(now.site, now.soils, want, job, unavailable)
-      jobs[at].route = now.errand(job.car).usual_route(job.route, quickest, unavailable)
-    }
-  }
-}
-
-fn rerouted(now: Situation, job: Job, unavailable: Set<Piece>) -> Job {
-  route = now.errand(job.car).better_route(job.route, unavailable) else return job
-  Job { car: job.car, route }
-}
-
-// A job that the planner passed over, for a part-loaded car if one has room.
-fn last_resort_job(now: Situation, in_line: [CarId], planned: [Job]) -> Job? {
-  if planned.size == now.idle_spout_count() { return none }
-  unavailable = unavailable_beside(now, planned)
-  cars = in_line.filter(id => not unavailable.has(:car(id)))
-
-  // Most cars can share one search.
-  var searches = Map<(CropId, List<BinId>?, Whereabouts), Finest?>()
-  for id in cars.sorted_by(id => now.ledger.loaded_kg(id) == 0) {
-    outset = now.outset(id)
-    key = (outset.car.crop, outset.car.from_bins, outset.whereabouts)
-    found = searches.get_or_insert_by(key, () => {
-      last_resort.finest_route_in_time(outset, unavailable)
-    })
-
-    if found is some(finest) and now.has_room(id, finest) {
-      return Job { car: id, route: finest.route }
-    }
-  }
-
-  none
-}
-
-fn unavailable_beside(now: Situation, planned: [Job]) -> Set<Piece> {
-  var pieces = now.unavailable()
-  for job in planned { pieces.extend(job.pieces()) }
-  pieces
 }
 
 fn Dispatcher.assign(edit self, job: Job, seconds_left: Int) {

@@ -1,6 +1,6 @@
 import random
 import ./helpers/random_days { crowded_day }
-import ./site { Conveyor }
+import ./site { BinId, Conveyor, CropId }
 import ./site_file
 import ./whereabouts { Trip }
 

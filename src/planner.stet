@@ -28,7 +28,7 @@ const many_openings = 50
 // Returns as many jobs as can run together, less any that has no time. With coupled cars it may
 // find fewer. If cars have had to make way for each other, a job's route may not be the quickest
 // that the others leave free. `soils` has an entry for each conveyor.
-pub fn plan(
+pub fn most_at_once(
   site: Site,
   soils: [Soil],
   wants: [Want],

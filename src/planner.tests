@@ -31,7 +31,7 @@ const under_west = Whereabouts.loose(Trip { spout: SpoutId(1), seconds: 0 })
 fn planned(text: Str, wants: [Want], unavailable: [Piece] = []) -> List<Text> {
   (yard, _) = site_file.parse(text)
   soils = yard.conveyors.map(conveyor => conveyor.soil)
-  plan(yard, soils, wants, Set.of(unavailable), _ => true)
+  most_at_once(yard, soils, wants, Set.of(unavailable), _ => true)
     .map(job => { "{yard.cars[job.car].name}: {yard.route_name(job.route)}" })
 }
 
@@ -185,7 +185,7 @@ test "a plan has real routes that share nothing, and as many as a full search fi
   })
 
   yard = web.site()
-  jobs = plan(yard, List.filled(4, Soil.clean), wants, Set(), _ => true)
+  jobs = most_at_once(yard, List.filled(4, Soil.clean), wants, Set(), _ => true)
   expect jobs.size == web.most(0, [])
   check_routes(yard, wants, jobs)
 }
@@ -206,7 +206,7 @@ fn SmallWeb.plan_with_tracks(self, tracks: TrackCount, has_lists: Bool = false) 
     for at, want in wants { yard.cars[at].from_bins = want.bins }
   }
 
-  jobs = plan(yard, List.filled(4, Soil.clean), wants, Set(), _ => true)
+  jobs = most_at_once(yard, List.filled(4, Soil.clean), wants, Set(), _ => true)
   check_routes(yard, wants, jobs)
   jobs
 }
