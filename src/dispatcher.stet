@@ -1,7 +1,6 @@
 // Hands out jobs, and remembers what came of them. This is the state that the crews share.
-import ./best_route { Errand }
 import ./cutoff { Afterflow }
-import ./lead_time { Outset }
+import ./faster_route
 import ./ledger { Ledger }
 import ./moves { Moves }
 import ./planner { Job, Piece }
@@ -12,7 +11,6 @@ import ./shortfall { Shortfall }
 import ./site { CarId, ConveyorId, Route, Site, Soil, SpoutId }
 import ./situation { Situation }
 import ./tracks { Tracks }
-import ./whereabouts
 
 pub shared port Dispatch = Dispatcher {
   hand_out_jobs,
@@ -145,7 +143,7 @@ pub fn Dispatcher.hand_out_jobs(edit self, seconds_left: Int) {
     @assign(job, seconds_left)
   }
 
-  @move_cars(seconds_left)
+  @moves = faster_route.move_cars(@situation(seconds_left), @progress, copy @moves)
 }
 
 fn Dispatcher.situation(self, seconds_left: Int) -> Situation {
@@ -159,63 +157,6 @@ fn Dispatcher.situation(self, seconds_left: Int) -> Situation {
     running: @jobs,
     reserved: @moves.waiting,
     seconds_left,
-  }
-}
-
-// The car on the slowest gate goes first, and then the earlier in the train.
-fn Dispatcher.move_cars(edit self, seconds_left: Int) {
-  var unavailable = @situation(seconds_left).unavailable()
-  for job in @jobs.sorted_by(job => (@site.bins[job.route.bin].gate.kg_per_second, Int(job.car))) {
-    invariant every car: CarId {
-      if (old @moves).has_moved(car) { @moves.has_moved(car) }
-    }
-
-    if @moves.has_moved(job.car) { continue }
-    progress = @progress[Int(job.route.spout)] else continue
-    route = if @tracks.is_coupled(job.car) {
-      // It stays at its spout, and may keep any of its conveyors.
-      faster_route(
-        @situation(seconds_left),
-        job,
-        progress,
-        unavailable.difference(Set.of(job.pieces())),
-      ) else continue
-    } else {
-      if @situation(seconds_left).idle_spout_count() == 0 { continue }
-      faster_route(@situation(seconds_left), job, progress, unavailable) else continue
-    }
-
-    unavailable.extend(Job { car: job.car, route }.pieces())
-    @moves.add(@site, job, route)
-  }
-}
-
-// The best free route whose gate is twice as fast, if the car would gain by being moved to it.
-fn faster_route(now: Situation, job: Job, progress: Progress, unavailable: Set<Piece>) -> Route? {
-  claim if result is some(route) {
-    now.site.bins[route.bin].gate.kg_per_second
-      >= 2 * now.site.bins[job.route.bin].gate.kg_per_second
-  }
-
-  car = now.site.cars[job.car]
-  stop = progress.if_stopped(now.site, now.ledger.loaded_kg(job.car))
-  if car.is_full(stop.car_kg) { return none }
-
-  var soils = copy now.soils, held_kg = copy now.ledger.held_kg
-  progress.leave_belts(now.site, edit soils, edit held_kg)
-  later = Situation { ..now, seconds_left: now.seconds_left - stop.seconds }
-  outset = Outset {
-    ..later.outset(job.car),
-    soils,
-    held_kg,
-    least_kg_per_second: 2 * now.site.bins[job.route.bin].gate.kg_per_second,
-  }
-
-  best = try Errand { outset, car_kg: stop.car_kg }.best_route(unavailable)
-  if best.score.outlook.gains_on(progress.if_left(now.site, now.seconds_left), car) {
-    best.route
-  } else {
-    none
   }
 }
 
