@@ -49,25 +49,25 @@ fn Errand.score_at(self, stretch: Stretch, spot_seconds: Int) -> Score? {
   Score { outlook: Outlook.new(@outset.car, @car_kg, flow), room_kg: stretch.room_kg }
 }
 
-// A route to take in place of the planned one, if the deadline decides what the car gets. A planned
-// route with no room is still tried while there's time to spare, since its belts may be empty.
-pub fn Errand.better_route(self, planned: Route, unavailable: Set<Piece>) -> Route? {
-  score = @score(planned)
+// The offered route, unless the deadline decides what the car gets and another route is better. One
+// with no room is still tried while there's time to spare, since its belts may be empty.
+pub fn Errand.route_for_deadline(self, offered: Route, unavailable: Set<Piece>) -> Route {
+  score = @score(offered)
   has_time_to_spare = not score.outlook.is_cut_short()
-  if has_time_to_spare and @has_room(score) { return none }
-  best = try @best_route(unavailable)
+  if has_time_to_spare and @has_room(score) { return offered }
+  best = @best_route(unavailable) else return offered
   is_better = if @has_room(score) {
     best.score.beats(score)
   } else {
     not has_time_to_spare or best.score.outlook.is_cut_short()
   }
 
-  if is_better { best.route } else { none }
+  if is_better { best.route } else { offered }
 }
 
 // The route that the car would get if it were alone with the free equipment, unless the planned one
 // is as good. It's offered its quickest, or the finest if that has no time, and the deadline may
-// then call for a better one.
+// then call for a better one. `quickest` has to be the planned route if that's as quick as any.
 pub fn Errand.usual_route(
   self,
   planned: Route,
@@ -80,9 +80,20 @@ pub fn Errand.usual_route(
     last_resort.finest_route_in_time(@outset, unavailable)?.route else panic("one has time")
   }
 
-  usual = @better_route(offered, unavailable) else offered
-  if offered == planned or usual == quickest or @is_better(usual, planned) { return usual }
-  @better_route(planned, unavailable) else planned
+  usual = @route_for_deadline(offered, unavailable)
+
+  // If the planned route was offered, the deadline has had its say and there's nothing to compare.
+  if offered == planned { return usual }
+
+  // The quickest route wins by the planner's sum alone, whatever its forecast.
+  if usual == quickest { return usual }
+
+  // Any other was picked for its forecast or its fine pour, so it has to score better.
+  if @is_better(usual, planned) { return usual }
+
+  // The car keeps its planned route. But the deadline has only been asked about the offered one,
+  // and may call for a better route than this.
+  @route_for_deadline(planned, unavailable)
 }
 
 fn Errand.is_better(self, route: Route, other: Route) -> Bool {

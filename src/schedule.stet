@@ -101,8 +101,7 @@ fn Pool.jobs_chosen_in_turn(self) -> List<Job> {
 }
 
 fn Pool.for_deadline(self, job: Job, unavailable: Set<Piece>) -> Job {
-  route = @now.errand(job.car).better_route(job.route, unavailable) else return job
-  Job { car: job.car, route }
+  Job { car: job.car, route: @now.errand(job.car).route_for_deadline(job.route, unavailable) }
 }
 
 // What one car gives up may suit another, so this goes round until it brings nothing new. A route
