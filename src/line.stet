@@ -62,37 +62,48 @@ pub fn wants(now: Situation, in_line: [CarId]) -> List<Want> {
 
 fn is_untouched(now: Situation, car: CarId) -> Bool {
   now.ledger.loaded_kg(car) == 0
-    and now.whereabouts(car) is :loose(none)
+    and now.tracks.is_standing_by(car)
     and not now.tight_room_kg.has(car)
 }
 
 // Each bin has a queue, with a place for each spout that has no track and no job.
 type Queues {
-  places: List<Map<BinId, Int>>,  // By crop, the places that are left in the queues that have any.
+  places: List<Int>,             // By bin, how many are left.
+  open_bins: List<List<BinId>>,  // By crop, its bins, until they're all full.
 }
 
 fn Queues.new(now: Situation) -> Queues {
   count = now.site.spouts.count(spout => spout.track is none) - now.loose_count(now.running)
-  var places = now.site.crops.map(_ => Map<BinId, Int>())
+  var places = List.filled(now.site.bins.size, 0)
+  var open_bins = now.site.crops.map(_ => List<BinId>())
   for id: BinId, bin in now.site.bins {
-    if count > 0 and not now.is_retired(id) { places[Int(bin.crop)][id] = count }
+    if now.is_retired(id) { continue }
+    places[Int(id)] = count
+    open_bins[Int(bin.crop)].push(id)
   }
 
-  Queues { places }
+  Queues { places, open_bins }
 }
 
-// Takes a place at each bin that the car may use, and returns whether it found any.
+// Returns whether the car found a place at any bin that it may use.
 fn Queues.join(edit self, car: Car) -> Bool {
-  edit places = @places[Int(car.crop)]
-  bins = match car.from_bins {
-    some(listed) => listed.filter(bin => places.has(bin))
-    none => places.keys()
-  }
+  if car.from_bins is some(listed) { return take_places(edit @places, listed) }
+  edit bins = @open_bins[Int(car.crop)]
+  if take_places(edit @places, bins) { return true }
 
+  // They're all full, so the rest of a long train needn't look at them.
+  bins.clear()
+  false
+}
+
+// Takes a place at each of these bins that has one, and returns whether any had.
+fn take_places(edit places: List<Int>, bins: [BinId]) -> Bool {
+  var has_place = false
   for bin in bins {
-    places[bin] -= 1
-    if places[bin] == 0 { _ = places.swap_remove(bin) }
+    if places[Int(bin)] == 0 { continue }
+    places[Int(bin)] -= 1
+    has_place = true
   }
 
-  not bins.is_empty()
+  has_place
 }

@@ -52,6 +52,11 @@ pub fn Tracks.new(site: Site) -> Tracks {
 
 pub fn Tracks.is_coupled(self, car: CarId) -> Bool { @couplings[Int(car)] is not none }
 
+// Whether the car is loose, and neither at a spout nor on its way to one.
+pub fn Tracks.is_standing_by(self, car: CarId) -> Bool {
+  not @is_coupled(car) and not @visits.any(visit => visit?.car == car)
+}
+
 // The cars that this spout can still load, from the one last sent for onward.
 pub fn Tracks.cars_in_reach(self, site: Site, spout: SpoutId) -> List<CarId> {
   cars = site.spouts[spout].track else return []
