@@ -1,7 +1,7 @@
 import random
-import ./forecasts
 import ./helpers/random_days { uneven_day }
-import ./reasons { Evening }
+import ./inspector/forecasts
+import ./inspector/reasons { Evening }
 import ./site { CarId, CropId, Soil }
 import ./whereabouts { Trip }
 

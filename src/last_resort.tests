@@ -1,6 +1,6 @@
 import random
 import ./helpers/random_days { random_day }
-import ./reasons { Evening }
+import ./inspector/reasons { Evening }
 import ./site { CarId, CropId, SpoutId }
 import ./site_file
 import ./whereabouts { Trip }

@@ -1,9 +1,9 @@
 // These tests run the real main on a simulated machine.
 import random
 import server/scenarios { CommandResult, run_command, start_command, wait }
-import ./audit
 import ./helpers/days { transcript }
 import ./helpers/random_days { Day, coupled_day, listed_day, random_day }
+import ./inspector/audit
 import ./site { CropId }
 
 const one_car = `

@@ -1,4 +1,4 @@
-// Generates days for the inspector in audit.tests.
+// Generates days for the inspector, and for the tests of the searches and the site file.
 import random
 import ../site {
   Bin, BinId, Car, CarId, Conveyor, ConveyorId, CropId, GateRating, Inlet, Kg, Seconds, Site, Spout,

@@ -1,8 +1,8 @@
 // Finds out whether a route still has time by trying it on a copy of the plant, and not by a sum.
-import ./helpers/random_days { Day }
-import ./plant/simulator { Simulator }
-import ./readings { Reading }
-import ./site { CarId, Route }
+import ../helpers/random_days { Day }
+import ../plant/simulator { Simulator }
+import ../readings { Reading }
+import ../site { CarId, Route }
 
 // Whether a crew that got this job now could land a second's flow by the deadline, even if the
 // motors and the gate took as long as they're rated to.

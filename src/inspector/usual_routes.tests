@@ -1,10 +1,10 @@
 // Checks that a job has the route that its car would get if it were alone with the free equipment.
 // Like the inspector, this calls none of the controller's rules.
+import ../site { CarId, Route, seconds_per_day }
 import ./audit { Stint }
 import ./choices { has_time_to_spare, is_free }
 import ./forecasts
 import ./reasons { Evening }
-import ./site { CarId, Route, seconds_per_day }
 
 // `tight_kg` is the least room that the car has had when a gate was found too coarse for it.
 pub fn check(now: Evening, job: Stint, taken: [Route], tight_kg: Int?) {

@@ -1,7 +1,7 @@
 // Works out why a car is short at the end of a generated day, by trying every route. Like the
 // inspector, it calls none of the controller's rules.
-import ./helpers/random_days { Day }
-import ./site { BinId, CarId, ConveyorId, CropId, Inlet, Route, SpoutId }
+import ../helpers/random_days { Day }
+import ../site { BinId, CarId, ConveyorId, CropId, Inlet, Route, SpoutId }
 
 // How things stand when the day ends, or when jobs are handed out.
 pub data Evening {

@@ -1,8 +1,8 @@
 // What a route would give a car by the rated figures, counted a second at a time. Like the
 // inspector, this calls none of the controller's rules.
-import ./readings { Reading }
+import ../readings { Reading }
+import ../site { Car, CarId, ConveyorId, Route, Site }
 import ./reasons { Evening }
-import ./site { Car, CarId, ConveyorId, Route, Site }
 
 // What a car would hold, up to the weight that makes it full, and the second at which it would.
 pub data Forecast { kg: Int, second: Int }

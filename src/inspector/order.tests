@@ -1,9 +1,9 @@
 // Goes back over a day that the inspector watched, and checks what each track did at each hand-out.
+import ../site { CarId, Route, SpoutId }
 import ./audit { Logged, Stint }
 import ./choices { is_free, sequel }
 import ./forecasts
 import ./reasons { Evening }
-import ./site { CarId, Route, SpoutId }
 
 pub fn check(now: Evening, stints: [Stint], log: [Logged]) {
   running = stints.filter(stint => stint.handed_out_at <= now.second < stint.ended_at)

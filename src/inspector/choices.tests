@@ -1,10 +1,10 @@
 // Goes back over a day that the inspector watched, and weighs each choice of a route against every
 // other that was free.
+import ../readings { Reading }
+import ../site { Route, Site }
 import ./audit { Stint, overlap }
 import ./forecasts
-import ./readings { Reading }
 import ./reasons { Evening }
-import ./site { Route, Site }
 import ./usual_routes
 
 // A second in which jobs were handed out, and what the scales showed of the routes that were lined
