@@ -1,7 +1,8 @@
 import random
 import ./helpers/random_days { uneven_day }
 import ./inspector/forecasts
-import ./inspector/reasons { Evening }
+import ./inspector/route_model { open_routes }
+import ./inspector/scene { Scene }
 import ./site { CarId, CropId, Soil }
 import ./whereabouts { Trip }
 
@@ -18,7 +19,7 @@ test "the search finds a route as good as any, and scores each as the model does
     rest_seconds = if rng.chance(0.5) { 0 } else { rng.between(1, 20) }
     soils =
       yard.conveyors.map(_ => rng.choice([Soil.only(CropId(0)), :only(CropId(1))]) else :clean)
-    now = Evening {
+    now = Scene {
       today,
       second: 0,
       log: [],
@@ -44,7 +45,7 @@ test "the search finds a route as good as any, and scores each as the model does
     }
 
     errand = Errand { outset, car_kg }
-    routes = forecasts.open_routes(now, CarId(0))
+    routes = open_routes(now, CarId(0))
     ranks = routes.map(route => forecasts.rank(now, route, CarId(0)))
     expect routes.map(route => errand.score(route).rank(seconds_left)) == ranks
     found = errand.best_route(Set())

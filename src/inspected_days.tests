@@ -7,6 +7,7 @@ import ./helpers/random_days {
   quiet_day, random_day, rushed_day, top_up_day, uneven_day,
 }
 import ./inspector/audit { Stint, audit }
+import ./inspector/route_model { smallest_pour_kg }
 import ./site { CarId }
 import ./site_file
 
@@ -155,9 +156,7 @@ test "no crew is sent on a job whose gate can't open in time" (seed: Int) {
 
 fn check_gates_open(today: Day) {
   for stint in audit(today).stints {
-    gate = today.yard.bins[stint.route.bin].gate
-    residue_kg = stint.route.conveyors.sum(id => Int(today.yard.conveyors[id].residue_kg))
-    has_room = gate.kg_per_second * (1 + gate.close_seconds) + residue_kg <= stint.room_kg
+    has_room = smallest_pour_kg(today.yard, stint.route) <= stint.room_kg
     if has_room and not stint.is_moved { expect stint.drawn_kg > 0 }
   }
 }

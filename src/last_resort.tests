@@ -1,6 +1,7 @@
 import random
 import ./helpers/random_days { random_day }
-import ./inspector/reasons { Evening }
+import ./inspector/route_model { routes_to, seconds_to_deliver, smallest_pour_kg }
+import ./inspector/scene { Scene }
 import ./site { CarId, CropId, SpoutId }
 import ./site_file
 import ./whereabouts { Trip }
@@ -16,7 +17,7 @@ test "the search finds a route as fine as any that has time" (seed: Int, is_list
   rest_seconds = if rng.chance(0.5) { 0 } else { rng.between(1, 20) }
   yard = today.yard
   soils = yard.conveyors.map(conveyor => conveyor.soil)
-  evening = Evening {
+  evening = Scene {
     today,
     second: 0,
     log: [],
@@ -27,12 +28,12 @@ test "the search finds a route as fine as any that has time" (seed: Int, is_list
     arrivals: Map.of_pairs([(car, 1 + rest_seconds)]),
   }
 
-  routes = evening.routes_to(car)
+  routes = routes_to(evening, car)
 
   // The answer can only change at the second that some route needs.
-  needs = routes.first_items(10).map(route => evening.seconds_to_deliver(route, car))
+  needs = routes.first_items(10).map(route => seconds_to_deliver(evening, route, car))
   for seconds_left in needs.flat_map(seconds => [seconds - 1, seconds]) + [86_400] {
-    in_time = routes.filter(route => evening.seconds_to_deliver(route, car) <= seconds_left)
+    in_time = routes.filter(route => seconds_to_deliver(evening, route, car) <= seconds_left)
     outset = Outset {
       site: yard,
       soils,
@@ -44,10 +45,10 @@ test "the search finds a route as fine as any that has time" (seed: Int, is_list
 
     expect routes.filter(route => outset.has_time_for(route)) == in_time
     found = finest_route_in_time(outset, Set())
-    expect found?.room_kg == in_time.map(route => evening.smallest_pour_kg(route)).min()
+    expect found?.room_kg == in_time.map(route => smallest_pour_kg(evening.today.yard, route)).min()
     if found is some(finest) {
       expect in_time.has(finest.route)
-      expect finest.room_kg == evening.smallest_pour_kg(finest.route)
+      expect finest.room_kg == smallest_pour_kg(evening.today.yard, finest.route)
     }
   }
 }

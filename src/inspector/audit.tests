@@ -2,15 +2,18 @@
 // every command. The inspector keeps its own books, and calls none of the controller's rules.
 import ../day
 import ../helpers/random_days { Day }
+import ../journal { Entry }
 import ../plant/hidden { Hidden }
 import ../plant/simulator { Plant, Simulator }
 import ../readings { Aim, Reading }
 import ../report
-import ../site { BinId, CarId, ConveyorId, CropId, Route, Site, SpoutId }
+import ../site { BinId, CarId, ConveyorId, Route, Site, SpoutId }
 import ./choices { HandOut }
 import ./order
-import ./reasons { Evening }
+import ./reasons { reason }
 import ./rehearsal
+import ./route_model { overlap, routes_to, smallest_pour_kg, transit_seconds }
+import ./scene { Logged, Scene }
 
 // One job, as the scales saw it.
 pub data Stint {
@@ -66,52 +69,36 @@ fn Stint.with_ending(self, yard: Site, log: [Logged]) -> Stint {
   Stint { ..self, stopped_at: line.second, is_moved, tight_kg }
 }
 
-// How things stood at the end of some second.
-data Scene {
-  second: Int,
-  cars_kg: List<Int>,
-  held_kg: List<Int>,
-  crops_on: List<Set<CropId>>,
-  cars_at: List<CarId?>,
-  arrivals: Map<CarId, Int>,
-  readings: Map<Route, Reading>,
-}
-
-pub data Logged { second: Int, spout: SpoutId, text: Text }
-
 shared type Inspector {
   yard: Site,
   plant: Simulator,
-  deadline: Int,
-  second: Int = 0,
-  routes: List<Route> = [],     // The routes that are still lined up.
-  crops_on: List<Set<CropId>>,  // by conveyor
-  cars_kg: List<Int>,
+  now: Scene,
+  routes: List<Route> = [],        // The routes that are still lined up.
   sources: List<Map<BinId, Int>>,  // by car
   drawn_kg: List<Int>,             // by bin
-  held_kg: List<Int>,              // by conveyor
   flushed_kg: List<Int>,           // by spout
-  cars_at: List<CarId?>,           // by spout
-  arrivals: Map<CarId, Int> = Map(),
   stints: List<Stint> = [],
-  scenes: List<Scene> = [],  // One for each second in which a job may have ended.
+  hand_outs: List<HandOut> = [],  // One for each second in which a job may have ended.
 }
 
-fn Inspector.new(yard: Site, hidden: Hidden, seed: Int, deadline: Int) -> Inspector {
+fn Inspector.new(today: Day) -> Inspector {
+  yard = today.yard
   Inspector {
     yard,
-    plant: Simulator.new(yard, hidden, seed),
-    deadline,
-    crops_on: yard.conveyors.map(conveyor => {
-      if conveyor.soil is :only(crop) { Set.of([crop]) } else { Set<CropId>() }
-    }),
-    cars_kg: yard.cars.map(_ => 0),
+    plant: Simulator.new(yard, Hidden.new(today.bins_kg, today.breaks_at_seconds), today.seed),
+    now: Scene.at_start(today),
     sources: yard.cars.map(_ => Map<BinId, Int>()),
     drawn_kg: yard.bins.map(_ => 0),
-    held_kg: yard.conveyors.map(_ => 0),
     flushed_kg: yard.spouts.map(_ => 0),
-    cars_at: yard.spouts.map(_ => none),
   }
+}
+
+fn Inspector.hear(edit self, entries: [Entry]) {
+  @now.log += entries.map(entry => Logged {
+    second: @now.second,
+    spout: entry.spout,
+    text: entry.text,
+  })
 }
 
 Inspector is Plant {
@@ -143,30 +130,30 @@ Inspector is Plant {
       }
     }
 
-    expect @stints.all(stint => stint.car != car or stint.ended_at < @second)
+    expect @stints.all(stint => stint.car != car or stint.ended_at < @now.second)
 
     lined_up = @routes.first_where(route => route.spout == spout) else panic("not lined up")
-    room_kg = @yard.cars[car].limit_kg - @cars_kg[Int(car)]
+    room_kg = @yard.cars[car].limit_kg - @now.cars_kg[Int(car)]
     @stints.push(Stint {
       route: lined_up,
       car,
       room_kg,
-      handed_out_at: @second - 1,
-      ended_at: @second,
+      handed_out_at: @now.second - 1,
+      ended_at: @now.second,
     })
 
     places = @places_to(spout, car)
-    if @cars_at[Int(spout)] != car {
-      var pulled_from = copy @second
-      if @yard.spouts[spout].track is not none and @cars_at[Int(spout)] is some(earlier) {
-        pulled_from = max(pulled_from, @arrivals[earlier])
+    if @now.cars_at[Int(spout)] != car {
+      var pulled_from = copy @now.second
+      if @yard.spouts[spout].track is not none and @now.cars_at[Int(spout)] is some(earlier) {
+        pulled_from = max(pulled_from, @now.arrivals[earlier])
       }
 
-      @arrivals[car] = pulled_from + places * @yard.spouts[spout].spot_seconds
+      @now.arrivals[car] = pulled_from + places * @yard.spouts[spout].spot_seconds
     }
 
-    if @cars_at.find(car) is some(from) { @cars_at[from] = none }
-    @cars_at[Int(spout)] = car
+    if @now.cars_at.find(car) is some(from) { @now.cars_at[from] = none }
+    @now.cars_at[Int(spout)] = car
     @plant.spot_car(spout, car)
   }
 
@@ -183,7 +170,7 @@ Inspector is Plant {
     at = route.conveyors.find(conveyor) else panic("it's on the route")
     seen = @plant.read(route)
     expect not seen.belts[..at].any(belt => belt.is_running)
-    if seen.belts[at..].all(belt => belt.is_running) and @second < @deadline {
+    if seen.belts[at..].all(belt => belt.is_running) and @now.second < @now.today.deadline {
       expect seen.gate is :shut and not seen.belts[at].is_carrying
     }
 
@@ -196,10 +183,13 @@ Inspector is Plant {
     crop = @yard.bins[bin].crop
     expect seen.belts.all(belt => belt.is_running) and seen.aim is :car
     expect seen.car is some(car) and @yard.cars[car].crop == crop
-    for conveyor in route.conveyors { expect @crops_on[Int(conveyor)].all(other => other == crop) }
+    for conveyor in route.conveyors {
+      expect @now.crops_on[Int(conveyor)].all(other => other == crop)
+    }
+
     edit stint = @stints.last_where(stint => stint.route == route) else panic("it has no car")
     if @yard.cars[stint.car].from_bins is some(listed) { expect listed.has(bin) }
-    stint.opened_at = stint.opened_at else @second
+    stint.opened_at = stint.opened_at else @now.second
     stint.pours.push(Pour { loaded_kg: stint.loaded_kg })
     @plant.open_gate(bin)
   }
@@ -208,12 +198,12 @@ Inspector is Plant {
     edit stint = @stints.last_where(stint => stint.route.bin == bin) else panic("it has no car")
     gate = @yard.bins[bin].gate
     seconds = 1 + gate.close_seconds
-    held_kg = stint.route.conveyors.sum(id => @held_kg[Int(id)])
-    ride_seconds = stint.route.conveyors.sum(id => Int(@yard.conveyors[id].transit_seconds))
+    held_kg = stint.route.conveyors.sum(id => @now.held_kg[Int(id)])
+    ride_seconds = transit_seconds(@yard, stint.route.conveyors)
     if @plant.read(stint.route).gate is :open
         and stint.loaded_kg + held_kg + gate.kg_per_second * seconds <= stint.room_kg
-        and @second + seconds + ride_seconds <= @deadline {
-      stint.pours[stint.pours.size - 1].given_up_at = @second
+        and @now.second + seconds + ride_seconds <= @now.today.deadline {
+      stint.pours[stint.pours.size - 1].given_up_at = @now.second
     }
 
     @plant.close_gate(bin)
@@ -222,11 +212,15 @@ Inspector is Plant {
   fn tick(edit self) {
     before = @routes.map(route => @plant.read(route))
     for at, route in @routes { @check_conditions(route, before[at]) }
-    if @second == 0 or @stints.any(stint => @may_have_just_ended(stint)) { @scenes.push(@scene()) }
+    if @now.second == 0 or @stints.any(stint => @may_have_just_ended(stint)) {
+      readings = Map.of(@routes, route => (copy route, @plant.read(route)))
+      @hand_outs.push(HandOut { now: @now, readings })
+    }
+
     @plant.tick()
-    @second += 1
+    @now.second += 1
     for at, route in copy @routes { @follow_grain(route, before[at]) }
-    expect @drawn_kg.sum() == @cars_kg.sum() + @flushed_kg.sum() + @held_kg.sum()
+    expect @drawn_kg.sum() == @now.cars_kg.sum() + @flushed_kg.sum() + @now.held_kg.sum()
   }
 
   fn flush(edit self, conveyor: ConveyorId) { @plant.flush(conveyor) }
@@ -234,9 +228,9 @@ Inspector is Plant {
 
   fn read(edit self, route: Route) -> Reading {
     edit stint = @stints.last_where(stint => stint.route == route) else panic("it has no car")
-    stint.ended_at = @second
+    stint.ended_at = @now.second
     stint.last_room_kg =
-      stint.room_kg - stint.loaded_kg - route.conveyors.sum(id => @held_kg[Int(id)])
+      stint.room_kg - stint.loaded_kg - route.conveyors.sum(id => @now.held_kg[Int(id)])
     @plant.read(route)
   }
 }
@@ -251,19 +245,15 @@ fn Inspector.places_to(self, spout: SpoutId, car: CarId) -> Int {
 
   at = track.find(car) else panic("the car isn't on this spout's track")
   expect not @stints.any(stint => track[at + 1..].has(stint.car))
-  at - (track.find_where(other => other == @cars_at[Int(spout)]) else -1)
+  at - (track.find_where(other => other == @now.cars_at[Int(spout)]) else -1)
 }
 
 fn Inspector.may_have_just_ended(self, stint: Stint) -> Bool {
-  stint.ended_at == @second and is_at_standstill(@plant.read(stint.route))
+  stint.ended_at == @now.second and is_at_standstill(@plant.read(stint.route))
 }
 
 fn is_at_standstill(seen: Reading) -> Bool {
   seen.gate is :shut and not seen.belts.any(belt => belt.is_running)
-}
-
-pub fn overlap(a: Route, b: Route) -> Bool {
-  a.bin == b.bin or a.spout == b.spout or a.conveyors.any(conveyor => b.conveyors.has(conveyor))
 }
 
 // Checks what the simulator's claims take for granted, as a second is about to pass.
@@ -281,8 +271,8 @@ fn Inspector.check_conditions(self, route: Route, seen: Reading) {
   car = seen.car else panic("a gate is open with no car under its spout")
   gate = @yard.bins[route.bin].gate
   to_come_kg =
-    route.conveyors.sum(id => @held_kg[Int(id)]) + gate.kg_per_second * (1 + gate.close_seconds)
-  expect @cars_kg[Int(car)] + to_come_kg <= @yard.cars[car].limit_kg
+    route.conveyors.sum(id => @now.held_kg[Int(id)]) + gate.kg_per_second * (1 + gate.close_seconds)
+  expect @now.cars_kg[Int(car)] + to_come_kg <= @yard.cars[car].limit_kg
   expect seen.belts.all(belt => belt.is_running)
 }
 
@@ -291,7 +281,7 @@ fn Inspector.follow_grain(edit self, route: Route, before: Reading) {
   now = @plant.read(route)
   var kg = now.drawn_kg - before.drawn_kg, crops = Set.of([@yard.bins[route.bin].crop])
   for at, conveyor in route.conveyors {
-    edit on_belt = @crops_on[Int(conveyor)]
+    edit on_belt = @now.crops_on[Int(conveyor)]
     if kg > 0 { on_belt.add_all(crops) }
     kg += before.belts[at].held_kg - now.belts[at].held_kg
     crops = on_belt
@@ -300,7 +290,7 @@ fn Inspector.follow_grain(edit self, route: Route, before: Reading) {
       on_belt.clear()
     }
 
-    @held_kg[Int(conveyor)] = now.belts[at].held_kg
+    @now.held_kg[Int(conveyor)] = now.belts[at].held_kg
   }
 
   edit stint = @stints.last_where(stint => stint.route == route) else panic("it has no car")
@@ -310,32 +300,34 @@ fn Inspector.follow_grain(edit self, route: Route, before: Reading) {
   if kg == now.flushed_kg - before.flushed_kg { return }
 
   car = now.car else panic("grain left the spout and went nowhere")
-  expect car == stint.car and @cars_at[Int(route.spout)] == car and @second >= @arrivals[car]
+  expect car == stint.car
+    and @now.cars_at[Int(route.spout)] == car
+    and @now.second >= @now.arrivals[car]
   stint.loaded_kg += kg
-  stint.weighings.push((@second, now.car_kg))
-  @cars_kg[Int(car)] += kg
+  stint.weighings.push((@now.second, now.car_kg))
+  @now.cars_kg[Int(car)] += kg
   @sources[Int(car)].get_or_insert(route.bin, 0) += kg
   expect crops == Set.of([@yard.cars[car].crop])
-  expect now.car_kg == @cars_kg[Int(car)] <= @yard.cars[car].limit_kg
+  expect now.car_kg == @now.cars_kg[Int(car)] <= @yard.cars[car].limit_kg
 }
 
 // What the report has to say, cell by cell.
-fn Inspector.report_cells(self, evening: Evening) -> List<List<Text>> {
+fn Inspector.report_cells(self) -> List<List<Text>> {
   var rows: List<List<Text>> = [
     ["Car", "Crop", "Target kg", "Limit kg", "Loaded kg", "Sources", "Result"],
   ]
   for at, car in @yard.cars {
     sources = @sources[at].map((bin, kg) => "{@yard.bins[bin].name} {kg.with_commas()}")
-    missing_kg = car.target_kg - @cars_kg[at]
+    missing_kg = car.target_kg - @now.cars_kg[at]
     rows.push([
       car.name,
       @yard.crops[car.crop],
       car.target_kg.with_commas(),
       car.limit_kg.with_commas(),
-      @cars_kg[at].with_commas(),
+      @now.cars_kg[at].with_commas(),
       if sources.is_empty() { "-" } else { sources.join(" + ") },
-      if @is_short(at) {
-        "SHORT {missing_kg.with_commas()} kg: {evening.reason(at)}"
+      if @now.is_short(CarId(at)) {
+        "SHORT {missing_kg.with_commas()} kg: {reason(@now, CarId(at))}"
       } else {
         "full"
       },
@@ -350,54 +342,26 @@ fn Inspector.report_cells(self, evening: Evening) -> List<List<Text>> {
   rows += [
     [],
     ["Drawn", "{@drawn_kg.sum().with_commas()} kg"],
-    ["Loaded", "{@cars_kg.sum().with_commas()} kg"],
+    ["Loaded", "{@now.cars_kg.sum().with_commas()} kg"],
     ["Flushed", "{@flushed_kg.sum().with_commas()} kg"],
-    ["Still in the equipment", "{@held_kg.sum().with_commas()} kg"],
+    ["Still in the equipment", "{@now.held_kg.sum().with_commas()} kg"],
   ]
-  for at, kg in @held_kg {
+  for at, kg in @now.held_kg {
     if kg > 0 {
       rows.push([@yard.conveyors[at].name, "{kg.with_commas()} kg"])
     }
   }
 
   train = if @yard.cars.size == 1 { "1 car" } else { "{@yard.cars.size} cars" }
-  clock = [@second / 3600, @second % 3600 / 60, @second % 60].map(part => part.zero_pad(2))
+  clock =
+    [@now.second / 3600, @now.second % 3600 / 60, @now.second % 60].map(part => part.zero_pad(2))
   rows + [[], ["{@yard.cars.size - @short_count()} of {train} full after {clock.join(":")}."]]
-}
-
-fn Inspector.scene(self) -> Scene {
-  Scene {
-    second: @second,
-    cars_kg: @cars_kg,
-    held_kg: @held_kg,
-    crops_on: @crops_on,
-    cars_at: @cars_at,
-    arrivals: @arrivals,
-    readings: Map.of(@routes, route => (copy route, @plant.read(route))),
-  }
-}
-
-fn Scene.evening(self, today: Day, log: [Logged]) -> Evening {
-  Evening {
-    today,
-    second: @second,
-    log: log.filter(line => line.second <= @second).map(line => line.text),
-    cars_kg: @cars_kg,
-    held_kg: @held_kg,
-    crops_on: @crops_on,
-    cars_at: @cars_at,
-    arrivals: @arrivals,
-  }
-}
-
-fn Inspector.is_short(self, at: Int) -> Bool {
-  @cars_kg[at] + @yard.cars[at].tolerance_kg < @yard.cars[at].target_kg
 }
 
 fn Inspector.short_count(self) -> Int {
   var count = 0
   for at in 0..@yard.cars.size {
-    if @is_short(at) { count += 1 }
+    if @now.is_short(CarId(at)) { count += 1 }
   }
 
   count
@@ -411,12 +375,11 @@ pub data Audited { report: Text, short_count: Int, stints: List<Stint> }
 
 // Runs the day past the inspector, and returns the report once that has been checked too.
 pub fn audit(today: Day) -> Audited {
-  Day { yard, bins_kg, breaks_at_seconds, seed, deadline, stop_at } = today
-  var inspector = Inspector.new(yard, Hidden.new(bins_kg, breaks_at_seconds), seed, deadline)
-  var log = List<Logged>()
+  Day { yard, bins_kg, breaks_at_seconds, deadline, stop_at, .. } = today
+  var inspector = Inspector.new(today)
   summary = with Plant = edit inspector {
     day.run(yard, deadline, (second, entries) => {
-      log += entries.map(entry => Logged { second, spout: entry.spout, text: entry.text })
+      Plant.hear(entries)
       if second == stop_at { :call_off } else { :carry_on }
     })
   }
@@ -425,11 +388,11 @@ pub fn audit(today: Day) -> Audited {
   expect summary.ledger.loads == inspector.sources
   expect summary.ledger.drawn_kg == inspector.drawn_kg
   expect summary.ledger.flushed_kg == inspector.flushed_kg
-  expect summary.ledger.held_kg == inspector.held_kg
+  expect summary.ledger.held_kg == inspector.now.held_kg
   for at, car in yard.cars {
-    expect (summary.shortfalls[at] is not none) == inspector.is_short(at)
+    expect (summary.shortfalls[at] is not none) == inspector.now.is_short(CarId(at))
     expect inspector.plant.car_soils[at]
-      == if inspector.cars_kg[at] == 0 { :clean } else { :only(car.crop) }
+      == if inspector.now.cars_kg[at] == 0 { :clean } else { :only(car.crop) }
     if summary.shortfalls[at] is some(:bins_dry) {
       for bin_at, bin in yard.bins {
         if car.from_bins is some(listed) and not listed.has(BinId(bin_at)) { continue }
@@ -449,36 +412,40 @@ pub fn audit(today: Day) -> Audited {
     if seen.aim is :car and not can_break { expect not seen.belts.any(belt => belt.is_carrying) }
   }
 
+  log = inspector.now.log
   stints = inspector.stints.map(stint => stint.with_ending(yard, log))
   for stint in stints { stint.check_pours(today, log) }
-  hand_outs = inspector.scenes
-    .filter(scene => scene.second == 0 or stints.any(stint => stint.ended_at == scene.second))
-    .filter(scene => scene.second < (stop_at else deadline))
-    .map(scene => HandOut { now: scene.evening(today, log), readings: scene.readings })
+  hand_outs = inspector.hand_outs.filter(hand_out => {
+    second = hand_out.now.second
+    (second == 0 or stints.any(stint => stint.ended_at == second))
+      and second < (stop_at else deadline)
+  })
+
   choices.check(yard, hand_outs, stints, stop_at)
   for hand_out in hand_outs { order.check(hand_out.now, stints, log) }
 
   // The reasons for short cars rest on these lines of the log.
-  evening = inspector.scene().evening(today, log)
+  evening = inspector.now
   for at, bin in yard.bins {
-    if evening.log.has("{bin.name} is dry") { expect inspector.drawn_kg[at] == bins_kg[at] }
+    if evening.has_logged("{bin.name} is dry") { expect inspector.drawn_kg[at] == bins_kg[at] }
   }
 
   for at, conveyor in yard.conveyors {
-    if evening.log.has("{conveyor.name} has failed") {
-      expect breaks_at_seconds[at] is some(second) and second < inspector.second
+    if evening.has_logged("{conveyor.name} has failed") {
+      expect breaks_at_seconds[at] is some(second) and second < inspector.now.second
     }
   }
 
   for id: CarId, car in yard.cars {
     if summary.shortfalls[Int(id)] is not some(:out_of_time) or evening.is_passed(id) { continue }
-    for route in evening.routes_to(id) {
-      has_room = inspector.cars_kg[Int(id)] + evening.smallest_pour_kg(route) <= car.limit_kg
+    for route in routes_to(evening, id) {
+      has_room =
+        inspector.now.cars_kg[Int(id)] + smallest_pour_kg(evening.today.yard, route) <= car.limit_kg
       expect not (has_room and rehearsal.delivers(inspector.plant, today, route, id))
     }
   }
 
   text = report.text(yard, summary)
-  expect text.lines().map(cells) == inspector.report_cells(evening)
+  expect text.lines().map(cells) == inspector.report_cells()
   Audited { report: text, short_count: inspector.short_count(), stints }
 }

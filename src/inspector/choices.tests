@@ -2,14 +2,15 @@
 // other that was free.
 import ../readings { Reading }
 import ../site { Route, Site }
-import ./audit { Stint, overlap }
+import ./audit { Stint }
 import ./forecasts
-import ./reasons { Evening }
+import ./route_model { has_time, is_free, open_routes }
+import ./scene { Scene }
 import ./usual_routes
 
 // A second in which jobs were handed out, and what the scales showed of the routes that were lined
 // up.
-pub data HandOut { now: Evening, readings: Map<Route, Reading> }
+pub data HandOut { now: Scene, readings: Map<Route, Reading> }
 
 pub fn check(yard: Site, hand_outs: [HandOut], stints: [Stint], stop_at: Int?) {
   for old_job in stints.filter(stint => stint.is_moved) {
@@ -41,7 +42,7 @@ fn check_hand_out(hand_out: HandOut, hand_outs: [HandOut], stints: [Stint]) {
   }
 
   for job in running.filter(stint => stint.handed_out_at == now.second) {
-    expect now.has_time(job.route, job.car)
+    expect has_time(now, job.route, job.car)
     if moved.any(old_job => sequel(old_job, stints) == job) { continue }
     others = taken.filter(route => route != job.route)
     check_choice(now, job, others)
@@ -67,12 +68,12 @@ fn check_hand_out(hand_out: HandOut, hand_outs: [HandOut], stints: [Stint]) {
 
 // How things would stand once the job had stopped, and each route that its car may be moved to.
 fn moves_that_gain(
-  now: Evening,
-  began: Evening,
+  now: Scene,
+  began: Scene,
   job: Stint,
   seen: Reading?,
   taken: [Route],
-) -> (Evening, List<Route>) {
+) -> (Scene, List<Route>) {
   yard = now.today.yard
   car = yard.cars[job.car]
   then = forecasts.once_stopped(now, job.route, job.car, seen)
@@ -85,7 +86,7 @@ fn moves_that_gain(
 
   // A coupled car may use what its own job has.
   others = taken.filter(route => route != job.route or now.track_of(job.car) is none)
-  gains = forecasts.open_routes(then, job.car).filter(route => {
+  gains = open_routes(then, job.car).filter(route => {
     moving = forecasts.of_new_job(then, route, job.car)
     are_both_full = min(moving.kg, staying.kg) + car.tolerance_kg >= car.target_kg
     is_free(route, others)
@@ -98,8 +99,8 @@ fn moves_that_gain(
 
 // If the deadline cuts a job short, or would cut short every one that the car has room for, then no
 // free route was better.
-fn check_choice(now: Evening, job: Stint, taken: [Route]) {
-  routes = forecasts.open_routes(now, job.car).filter(route => is_free(route, taken))
+fn check_choice(now: Scene, job: Stint, taken: [Route]) {
+  routes = open_routes(now, job.car).filter(route => is_free(route, taken))
   best = routes.min_by(route => forecasts.rank(now, route, job.car)) else return
   if [job.route, best].all(route => has_time_to_spare(now, route, job)) { return }
   if has_time_to_spare(now, job.route, job) and routes.has(job.route) { return }
@@ -107,10 +108,6 @@ fn check_choice(now: Evening, job: Stint, taken: [Route]) {
   expect forecasts.rank(now, job.route, job.car) == forecasts.rank(now, best, job.car)
 }
 
-pub fn has_time_to_spare(now: Evening, route: Route, job: Stint) -> Bool {
+pub fn has_time_to_spare(now: Scene, route: Route, job: Stint) -> Bool {
   forecasts.of_new_job(now, route, job.car).second < now.today.deadline
-}
-
-pub fn is_free(route: Route, taken: [Route]) -> Bool {
-  not taken.any(other => overlap(route, other))
 }

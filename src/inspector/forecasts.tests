@@ -1,8 +1,11 @@
 // What a route would give a car by the rated figures, counted a second at a time. Like the
 // inspector, this calls none of the controller's rules.
 import ../readings { Reading }
-import ../site { Car, CarId, ConveyorId, Route, Site }
-import ./reasons { Evening }
+import ../site { Car, CarId, Route, Site }
+import ./route_model {
+  kg_kept_from_pour, residue_kg, seconds_to_deliver, smallest_pour_kg, transit_seconds,
+}
+import ./scene { Scene }
 
 // What a car would hold, up to the weight that makes it full, and the second at which it would.
 pub data Forecast { kg: Int, second: Int }
@@ -27,21 +30,21 @@ pub fn forecast(yard: Site, route: Route, stream: Stream, deadline: Int) -> Fore
 }
 
 // For a job that's handed out now, and has time.
-pub fn of_new_job(now: Evening, route: Route, car: CarId) -> Forecast {
+pub fn of_new_job(now: Scene, route: Route, car: CarId) -> Forecast {
   yard = now.today.yard
   smallest_pour_seconds = 1 + yard.bins[route.bin].gate.close_seconds
   stream = Stream {
     car: yard.cars[car],
     car_kg: now.cars_kg[Int(car)],
-    owed_kg: now.kg_kept_from_pour(route, yard.cars[car].crop),
-    lands_from: now.second + now.seconds_to_deliver(route, car) - smallest_pour_seconds,
+    owed_kg: kg_kept_from_pour(now, route, yard.cars[car].crop),
+    lands_from: now.second + seconds_to_deliver(now, route, car) - smallest_pour_seconds,
   }
 
   forecast(yard, route, stream, now.today.deadline)
 }
 
 // For a job whose gate has been opened. Once it's closed, it opens again when the belts are empty.
-pub fn of_pour(now: Evening, route: Route, car: CarId, seen: Reading) -> Forecast {
+pub fn of_pour(now: Scene, route: Route, car: CarId, seen: Reading) -> Forecast {
   yard = now.today.yard
   deadline = now.today.deadline
   var lands_from = now.second + transit_seconds(yard, route.conveyors)
@@ -62,7 +65,7 @@ pub fn of_pour(now: Evening, route: Route, car: CarId, seen: Reading) -> Forecas
 
 // How things would stand for the car, if its job stopped in the next second and ran its belts
 // empty.
-pub fn once_stopped(take now: Evening, route: Route, car: CarId, seen: Reading?) -> Evening {
+pub fn once_stopped(take now: Scene, route: Route, car: CarId, seen: Reading?) -> Scene {
   // Even a job that stops in its first second has sent for the car.
   now.arrivals[car] = now.second + 1 + now.seconds_to_bring(car, route.spout)
   if now.cars_at.find(car) is some(from) { now.cars_at[from] = none }
@@ -116,24 +119,8 @@ fn seconds_to_empty(yard: Site, route: Route, seen: Reading) -> Int {
   rides.max() else 0
 }
 
-fn transit_seconds(yard: Site, conveyors: [ConveyorId]) -> Int {
-  conveyors.sum(id => Int(yard.conveyors[id].transit_seconds))
-}
-
-fn residue_kg(yard: Site, route: Route) -> Int {
-  route.conveyors.sum(id => Int(yard.conveyors[id].residue_kg))
-}
-
 // Lower is better: the heavier car, then the sooner, then the finer pour.
-pub fn rank(now: Evening, route: Route, car: CarId) -> (Int, Int, Int) {
+pub fn rank(now: Scene, route: Route, car: CarId) -> (Int, Int, Int) {
   Forecast { kg, second } = of_new_job(now, route, car)
-  (-kg, second, now.smallest_pour_kg(route))
-}
-
-// The working routes that this car has room and time for.
-pub fn open_routes(now: Evening, car: CarId) -> List<Route> {
-  limit_kg = now.today.yard.cars[car].limit_kg
-  now.routes_to(car).filter(route => {
-    now.cars_kg[Int(car)] + now.smallest_pour_kg(route) <= limit_kg and now.has_time(route, car)
-  })
+  (-kg, second, smallest_pour_kg(now.today.yard, route))
 }

@@ -1,11 +1,11 @@
 // Goes back over a day that the inspector watched, and checks what each track did at each hand-out.
 import ../site { CarId, Route, SpoutId }
-import ./audit { Logged, Stint }
-import ./choices { is_free, sequel }
-import ./forecasts
-import ./reasons { Evening }
+import ./audit { Stint }
+import ./choices { sequel }
+import ./route_model { is_free, open_routes }
+import ./scene { Logged, Scene }
 
-pub fn check(now: Evening, stints: [Stint], log: [Logged]) {
+pub fn check(now: Scene, stints: [Stint], log: [Logged]) {
   running = stints.filter(stint => stint.handed_out_at <= now.second < stint.ended_at)
   var in_use = running.filter(stint => stint.handed_out_at < now.second).map(stint => stint.route)
   for old_job in stints.filter(stint => stint.is_moved) {
@@ -28,8 +28,7 @@ pub fn check(now: Evening, stints: [Stint], log: [Logged]) {
     job = running.first_where(stint => stint.route.spout == id) else {
       taken = in_use + running.map(stint => stint.route)
       if at is some(offered) {
-        expect not forecasts.open_routes(now, short_cars[offered])
-          .any(route => is_free(route, taken))
+        expect not open_routes(now, short_cars[offered]).any(route => is_free(route, taken))
       }
 
       expect lines.is_empty()
@@ -43,10 +42,10 @@ pub fn check(now: Evening, stints: [Stint], log: [Logged]) {
   }
 }
 
-fn could_get_more(take now: Evening, car: CarId, in_use: [Route]) -> Bool {
+fn could_get_more(take now: Scene, car: CarId, in_use: [Route]) -> Bool {
   for route in in_use {
     for id in route.conveyors { now.crops_on[Int(id)].clear() }
   }
 
-  not forecasts.open_routes(now, car).is_empty()
+  not open_routes(now, car).is_empty()
 }

@@ -3,6 +3,7 @@ import ../helpers/random_days { Day }
 import ../plant/simulator { Simulator }
 import ../readings { Reading }
 import ../site { CarId, Route }
+import ./route_model { transit_seconds }
 
 // Whether a crew that got this job now could land a second's flow by the deadline, even if the
 // motors and the gate took as long as they're rated to.
@@ -27,8 +28,7 @@ pub fn delivers(take plant: Simulator, today: Day, route: Route, car: CarId) -> 
 
   ready = trial.wait_until(seen => seen.car == car)
   pour_seconds = 1 + yard.bins[route.bin].gate.close_seconds
-  transit_seconds = route.conveyors.sum(id => Int(yard.conveyors[id].transit_seconds))
-  ready.second + pour_seconds + transit_seconds <= today.deadline
+  ready.second + pour_seconds + transit_seconds(yard, route.conveyors) <= today.deadline
 }
 
 type Trial { plant: Simulator, route: Route, deadline: Int }

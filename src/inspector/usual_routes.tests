@@ -2,14 +2,15 @@
 // Like the inspector, this calls none of the controller's rules.
 import ../site { CarId, Route, seconds_per_day }
 import ./audit { Stint }
-import ./choices { has_time_to_spare, is_free }
+import ./choices { has_time_to_spare }
 import ./forecasts
-import ./reasons { Evening }
+import ./route_model { has_time, is_free, open_routes, routes_to, smallest_pour_kg }
+import ./scene { Scene }
 
 // `tight_kg` is the least room that the car has had when a gate was found too coarse for it.
-pub fn check(now: Evening, job: Stint, taken: [Route], tight_kg: Int?) {
-  free = now.routes_to(job.car).filter(route => is_free(route, taken))
-  open = forecasts.open_routes(now, job.car).filter(route => is_free(route, taken))
+pub fn check(now: Scene, job: Stint, taken: [Route], tight_kg: Int?) {
+  free = routes_to(now, job.car).filter(route => is_free(route, taken))
+  open = open_routes(now, job.car).filter(route => is_free(route, taken))
   offers = free.filter(route => {
     gate = now.today.yard.bins[route.bin].gate
     tight_kg is not some(kg) or gate.kg_per_second * (1 + gate.close_seconds) <= kg
@@ -17,7 +18,7 @@ pub fn check(now: Evening, job: Stint, taken: [Route], tight_kg: Int?) {
 
   // Of the quickest routes, any may be offered. One that has no time gives way to the finest.
   seconds = offers
-    .filter(route => now.has_time(route, job.car))
+    .filter(route => has_time(now, route, job.car))
     .map(route => rough_seconds(now, route, job.car))
     .min()
   if seconds is some(least) and rough_seconds(now, job.route, job.car) <= least { return }
@@ -25,20 +26,20 @@ pub fn check(now: Evening, job: Stint, taken: [Route], tight_kg: Int?) {
     seconds is not some(least) or rough_seconds(now, route, job.car) <= least
   })
 
-  if quickest.any(route => now.has_time(route, job.car) and is_instead_of(now, job, route, open)) {
+  if quickest.any(route => has_time(now, route, job.car) and is_instead_of(now, job, route, open)) {
     return
   }
 
-  expect quickest.is_empty() or quickest.any(route => not now.has_time(route, job.car))
-  least_kg = open.map(route => now.smallest_pour_kg(route)).min() else return
+  expect quickest.is_empty() or quickest.any(route => not has_time(now, route, job.car))
+  least_kg = open.map(route => smallest_pour_kg(now.today.yard, route)).min() else return
   expect open.has(job.route) and open.any(route => {
-    now.smallest_pour_kg(route) == least_kg
+    smallest_pour_kg(now.today.yard, route) == least_kg
       and forecasts.rank(now, job.route, job.car) <= forecasts.rank(now, route, job.car)
   })
 }
 
 // Whether the deadline takes the car off the offered route, and the job's is the best there is.
-fn is_instead_of(now: Evening, job: Stint, offered: Route, open: [Route]) -> Bool {
+fn is_instead_of(now: Scene, job: Stint, offered: Route, open: [Route]) -> Bool {
   best = open.min_by(route => forecasts.rank(now, route, job.car)) else return false
   is_kept = has_time_to_spare(now, offered, job)
     and (open.has(offered) or has_time_to_spare(now, best, job))
@@ -48,7 +49,7 @@ fn is_instead_of(now: Evening, job: Stint, offered: Route, open: [Route]) -> Boo
 }
 
 // The sum by which routes are offered: each step of the job, one after another.
-fn rough_seconds(now: Evening, route: Route, id: CarId) -> Int {
+fn rough_seconds(now: Scene, route: Route, id: CarId) -> Int {
   yard = now.today.yard
   car = yard.cars[id]
   missing_kg = car.target_kg - now.cars_kg[Int(id)]
