@@ -1,10 +1,9 @@
 import random
 import ./helpers/random_days { random_day }
+import ./helpers/starts { Start }
 import ./inspector/route_model { routes_to, seconds_to_deliver, smallest_pour_kg }
-import ./inspector/scene { Scene }
-import ./site { CarId, CropId, SpoutId }
+import ./site { CarId }
 import ./site_file
-import ./whereabouts { Trip }
 
 test "the search finds a route as fine as any that has time" (seed: Int, is_listed: Bool) {
   set_time_limit(120s)
@@ -13,42 +12,22 @@ test "the search finds a route as fine as any that has time" (seed: Int, is_list
   today.yard.cars[0].crop = today.yard.bins[0].crop
   if is_listed { today = today.with_lists(edit rng) }
   car = CarId(0)
-  spout = if rng.chance(0.5) { SpoutId(0) } else { none }
-  rest_seconds = if rng.chance(0.5) { 0 } else { rng.between(1, 20) }
-  yard = today.yard
-  soils = yard.conveyors.map(conveyor => conveyor.soil)
-  evening = Scene {
-    today,
-    second: 0,
-    log: [],
-    cars_kg: [],
-    held_kg: yard.conveyors.map(_ => rng.between(0, 200)),
-    crops_on: soils.map(soil => if soil is :only(dust) { Set.of([dust]) } else { Set<CropId>() }),
-    cars_at: List.filled_by(yard.spouts.size, at => if spout == SpoutId(at) { car } else { none }),
-    arrivals: Map.of_pairs([(car, 1 + rest_seconds)]),
-  }
-
-  routes = routes_to(evening, car)
+  held_kg = today.yard.conveyors.map(_ => rng.between(0, 200))
+  start = Start.new(edit rng, today, held_kg)
+  now = start.now
+  routes = routes_to(now, car)
 
   // The answer can only change at the second that some route needs.
-  needs = routes.first_items(10).map(route => seconds_to_deliver(evening, route, car))
+  needs = routes.first_items(10).map(route => seconds_to_deliver(now, route, car))
   for seconds_left in needs.flat_map(seconds => [seconds - 1, seconds]) + [86_400] {
-    in_time = routes.filter(route => seconds_to_deliver(evening, route, car) <= seconds_left)
-    outset = Outset {
-      site: yard,
-      soils,
-      held_kg: evening.held_kg,
-      car: yard.cars[car],
-      whereabouts: :loose(spout.map(id => Trip { spout: id, seconds: rest_seconds })),
-      seconds_left,
-    }
-
+    in_time = routes.filter(route => seconds_to_deliver(now, route, car) <= seconds_left)
+    outset = start.outset(seconds_left)
     expect routes.filter(route => outset.has_time_for(route)) == in_time
     found = finest_route_in_time(outset, Set())
-    expect found?.room_kg == in_time.map(route => smallest_pour_kg(evening.today.yard, route)).min()
+    expect found?.room_kg == in_time.map(route => smallest_pour_kg(today.yard, route)).min()
     if found is some(finest) {
       expect in_time.has(finest.route)
-      expect finest.room_kg == smallest_pour_kg(evening.today.yard, finest.route)
+      expect finest.room_kg == smallest_pour_kg(today.yard, finest.route)
     }
   }
 }
