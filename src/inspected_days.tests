@@ -6,8 +6,9 @@ import ./helpers/random_days {
   Day, coupled_day, crowded_day, exact_day, interrupted_day, interrupted_loose_day, listed_day,
   quiet_day, random_day, rushed_day, top_up_day, uneven_day,
 }
-import ./inspector/audit { Stint, audit }
+import ./inspector/audit { audit }
 import ./inspector/route_model { smallest_pour_kg }
+import ./inspector/stints { Stint }
 import ./site { CarId }
 import ./site_file
 

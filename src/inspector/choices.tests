@@ -2,10 +2,10 @@
 // other that was free.
 import ../readings { Reading }
 import ../site { Route, Site }
-import ./audit { Stint }
 import ./forecasts
 import ./route_model { has_time, is_free, open_routes }
 import ./scene { Scene }
+import ./stints { Stint }
 import ./usual_routes
 
 // A second in which jobs were handed out, and what the scales showed of the routes that were lined

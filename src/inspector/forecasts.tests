@@ -1,5 +1,4 @@
-// What a route would give a car by the rated figures, counted a second at a time. Like the
-// inspector, this calls none of the controller's rules.
+// What a route would give a car by the rated figures, counted a second at a time.
 import ../readings { Reading }
 import ../site { Car, CarId, Route, Site }
 import ./route_model {

@@ -1,9 +1,9 @@
 // Goes back over a day that the inspector watched, and checks what each track did at each hand-out.
 import ../site { CarId, Route, SpoutId }
-import ./audit { Stint }
 import ./choices { sequel }
 import ./route_model { is_free, open_routes }
 import ./scene { Logged, Scene }
+import ./stints { Stint }
 
 pub fn check(now: Scene, stints: [Stint], log: [Logged]) {
   running = stints.filter(stint => stint.handed_out_at <= now.second < stint.ended_at)

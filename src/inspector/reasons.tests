@@ -18,9 +18,7 @@ pub fn reason(now: Scene, id: CarId) -> Text {
 
   var routes = routes_to(now, id)
   if routes.is_empty() { return "no working route" }
-  routes.retain(
-    route => now.cars_kg[Int(id)] + smallest_pour_kg(now.today.yard, route) <= car.limit_kg
-  )
+  routes.retain(route => now.cars_kg[Int(id)] + smallest_pour_kg(yard, route) <= car.limit_kg)
   if routes.is_empty() { return "another pour could pass its limit" }
   if now.today.stop_at is some(second) and second <= now.second { return "loading was stopped" }
   if now.is_passed(id) { return "time ran out" }

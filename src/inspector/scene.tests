@@ -1,6 +1,6 @@
 // How things stand at the end of some second of a day, as the inspector knows them.
 import ../helpers/random_days { Day }
-import ../site { CarId, ConveyorId, CropId, SpoutId }
+import ../site { CarId, ConveyorId, CropId, Route, SpoutId }
 
 pub data Logged { second: Int, spout: SpoutId, text: Text }
 
@@ -39,6 +39,10 @@ pub fn Scene.is_short(self, id: CarId) -> Bool {
   @cars_kg[Int(id)] + car.tolerance_kg < car.target_kg
 }
 
+pub fn Scene.short_count(self) -> Int {
+  List.filled_by(@cars_kg.size, at => CarId(at)).count(id => @is_short(id))
+}
+
 // How many cars of this spout's track there are up to this one, or 0 if it isn't among them.
 fn Scene.place(self, car: CarId?, spout: SpoutId) -> Int {
   track = @today.yard.spouts[spout].track else return 0
@@ -70,6 +74,10 @@ pub fn Scene.seconds_to_bring(self, car: CarId, spout: SpoutId) -> Int {
   var pulled_from = @second + 1
   if last_sent is some(earlier) { pulled_from = max(pulled_from, @arrivals[earlier]) }
   pulled_from + spot_seconds * (@place(car, spout) - @place(last_sent, spout)) - (@second + 1)
+}
+
+pub fn Scene.held_kg_along(self, route: Route) -> Int {
+  route.conveyors.sum(id => @held_kg[Int(id)])
 }
 
 pub fn Scene.needs_flush(self, id: ConveyorId, crop: CropId) -> Bool {

@@ -1,11 +1,10 @@
 // Checks that a job has the route that its car would get if it were alone with the free equipment.
-// Like the inspector, this calls none of the controller's rules.
 import ../site { CarId, Route, seconds_per_day }
-import ./audit { Stint }
 import ./choices { has_time_to_spare }
 import ./forecasts
 import ./route_model { has_time, is_free, open_routes, routes_to, smallest_pour_kg }
 import ./scene { Scene }
+import ./stints { Stint }
 
 // `tight_kg` is the least room that the car has had when a gate was found too coarse for it.
 pub fn check(now: Scene, job: Stint, taken: [Route], tight_kg: Int?) {
