@@ -301,6 +301,19 @@ test "the example changes bins and crops, and runs out of barley" with scenarios
   })
 }
 
+test "with no headroom above its target, no car of the example is filled" with scenarios {
+  var tight: Text = prairie
+  for kg in [100_000, 88_000, 80_000] {
+    tight = tight.replace("{kg}, \"limit_kg\": 101000", "{kg}, \"limit_kg\": {kg}")
+  }
+
+  with_site(tight, () => {
+    output = run_command("site.json").stdout
+    expect output.contains("SHORT 531 kg: another pour could pass its limit")
+    expect output.contains("0 of 10 cars full")
+  })
+}
+
 test "the example with a track passes the car that the canola ran out for" with scenarios {
   with_site(tracks, () => {
     output = run_command("site.json --log").stdout
