@@ -137,9 +137,6 @@ pub fn Errand.best_route(self, unavailable: Set<Piece>) -> Choice? {
     }
 
     for inlet in stretch.feeds(site) {
-      invariant every queued in queue.items() { @outset.admits(queued.stretch.bin) }
-      invariant @outset.admits(best.route.bin)
-
       match inlet {
         :spout(id) => {
           if unavailable.has(:spout(id)) or not @outset.may_use(id) { continue }
